@@ -1,0 +1,154 @@
+// A bar's measurements, and the arches that may be cut under it.
+import ./beam { Beam, Slice }
+
+// Sizes are exact, so that no rounding can take a cut past the minimum thickness.
+pub type Millimeters = Decimal(3)
+
+// These ranges reach far beyond any real bar. They catch a size that's in the wrong unit.
+pub type Length = Millimeters where 50 <= it <= 3000
+pub type Breadth = Millimeters where 1 <= it <= 300
+pub type Step = Millimeters where 0.01 <= it <= 10
+pub type Grams = F64 where 1.0 <= it <= 100_000.0
+
+// A shorter block doesn't vibrate as a beam does.
+pub const min_slenderness = 5
+
+pub data Bar {
+  length: Length,
+  width: Breadth,
+  thickness: Breadth,
+  weight: Grams,
+  step: Step,
+  minimum: Breadth,
+} where minimum <= thickness and thickness * min_slenderness <= length
+
+// The depth of the cut at each station, in tool steps, from the center outward. One list serves for
+// both halves. The underside runs straight between stations, and is uncut one spacing past the
+// last.
+pub type Arch = List<Int>
+
+// A line of the template. Its offset is from the center, and is negative on the left.
+pub data Mark { offset: Int, depth: Millimeters }
+
+const slices_per_spacing = 4
+const slices_past_arch = 32
+
+// Returns the distance between stations, in whole millimeters so that it's easy to mark out.
+pub fn Bar.spacing(self) -> Int {
+  claim result >= 1
+
+  @length.units / 40_000
+}
+
+// The arch takes at most 64% of the length, which leaves solid wood near the cord holes.
+pub fn Bar.station_count(self) -> Size { @length.units * 32 / 100_000 / @spacing() }
+
+pub fn Bar.uncut(self) -> Arch {
+  claim @allows(result) and result.all(steps => steps == 0)
+
+  List.filled(@station_count(), 0)
+}
+
+// Returns the most steps that may be cut at any station.
+pub fn Bar.deepest(self) -> Int {
+  claim result >= 0
+  claim @thickness.units - result * @step.units >= @minimum.units
+  claim @thickness.units - (result + 1) * @step.units < @minimum.units
+
+  (@thickness - @minimum).units / @step.units
+}
+
+pub fn Bar.allows(self, arch: [Int]) -> Bool {
+  arch.size == @station_count() and arch.all(steps => 0 <= steps <= @deepest())
+}
+
+// Says whether carving can turn `earlier` into `later`, which it can't if wood has to be put back.
+pub fn can_follow(earlier: [Int], later: [Int]) -> Bool {
+  earlier.size == later.size and every at in 0..earlier.size { earlier[at] <= later[at] }
+}
+
+pub fn Bar.depth(self, steps: Int) -> Millimeters {
+  require 0 <= steps <= @deepest()
+  claim result.units == steps * @step.units
+  claim result >= 0 and @thickness - result >= @minimum
+
+  @step * steps
+}
+
+// Lists the depths from the left edge of the arch to the right edge.
+pub fn Bar.template(self, arch: [Int]) -> List<Mark> {
+  require @allows(arch)
+  claim result.size == 2 * arch.size + 1
+  claim every at in 0..arch.size {
+    result[arch.size + at].offset == at * @spacing()
+      and result[arch.size + at].depth.units == arch[at] * @step.units
+  }
+
+  // The two sides match, each depth is whole steps, and none leaves too little wood.
+  claim every at, mark in result {
+    mark.depth == result[result.size - 1 - at].depth
+      and mark.offset == -result[result.size - 1 - at].offset
+  }
+
+  claim every mark in result { mark.depth.units % @step.units == 0 }
+  claim every mark in result { mark.depth >= 0 and @thickness - mark.depth >= @minimum }
+
+  List.filled_by(2 * arch.size + 1, at => {
+    station = (at - arch.size).abs()
+    Mark {
+      offset: (at - arch.size) * @spacing(),
+      depth: @depth(if station < arch.size { arch[station] } else { 0 }),
+    }
+  })
+}
+
+// Returns the thickness at each station, in millimeters.
+pub fn Bar.thicknesses(self, arch: [Int]) -> List<F64> {
+  arch.map(steps => F64(@thickness - @depth(steps)))
+}
+
+// Returns the thickness at any distance from the center, given the thickness at each station.
+pub fn Bar.thickness_at(self, thicknesses: [F64], distance: F64) -> F64 {
+  stations_out = distance.abs() / F64(@spacing())
+  if stations_out >= F64(thicknesses.size) { return F64(@thickness) }
+  inner = stations_out.floor().to_int() else panic("a distance is a number")
+  outer = if inner + 1 < thicknesses.size { thicknesses[inner + 1] } else { F64(@thickness) }
+  thicknesses[inner] + (outer - thicknesses[inner]) * (stations_out - F64(inner))
+}
+
+pub fn Bar.beam(self, thicknesses: [F64]) -> Beam {
+  in_arch = F64(@spacing()) / F64(slices_per_spacing)
+  var slices = List.filled_by(thicknesses.size * slices_per_spacing, at => Slice {
+    length: in_arch,
+    thickness: @thickness_at(thicknesses, (F64(at) + 0.5) * in_arch),
+  })
+
+  past_arch = F64(@length) / 2.0 - F64(thicknesses.size * @spacing())
+  solid = Slice { length: past_arch / F64(slices_past_arch), thickness: F64(@thickness) }
+  slices.grow_by(slices_past_arch, solid)
+  Beam(slices)
+}
+
+// Turns a rate for each slice of the beam's thickness into a rate for each station's.
+pub fn Bar.rates_by_station(self, by_slice: [F64]) -> List<F64> {
+  var rates = List.filled(@station_count(), 0.0)
+  for at in 0..rates.size * slices_per_spacing {
+    inner = at / slices_per_spacing
+    outer_share = (F64(at % slices_per_spacing) + 0.5) / F64(slices_per_spacing)
+    rates[inner] += by_slice[at] * (1.0 - outer_share)
+    if inner + 1 < rates.size { rates[inner + 1] += by_slice[at] * outer_share }
+  }
+
+  rates
+}
+
+// Returns the wood's density in kilograms per cubic meter.
+pub fn Bar.density(self) -> F64 {
+  @weight / (F64(@length) * F64(@width) * F64(@thickness)) * 1e6
+}
+
+// Returns the bar's weight in grams once this arch has been cut.
+pub fn Bar.weight_with(self, arch: [Int]) -> F64 {
+  removed_area = @template(arch).sum(mark => F64(mark.depth)) * F64(@spacing())
+  @weight * (1.0 - removed_area / (F64(@length) * F64(@thickness)))
+}

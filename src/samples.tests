@@ -1,0 +1,15 @@
+// Bars that several modules' tests use.
+import ./bar { Bar }
+
+// A padauk blank for C3.
+pub const padauk = Bar {
+  length: 450,
+  width: 60,
+  thickness: 22,
+  weight: 445.5,
+  step: 0.1,
+  minimum: 5,
+}
+
+// An arch for that blank, in its steps.
+pub const parabola: List<Int> = [150, 149, 146, 142, 136, 128, 118, 106, 93, 78, 61, 43, 22]
