@@ -1,0 +1,58 @@
+// Predicts a real bar's pitches, by fitting the beam to what the maker has heard.
+import arrays
+import ./bar { Arch, Bar }
+import ./pitch { Hertz, PerMode }
+
+// What was heard with this arch cut. The overtones are harder to catch, so they may be missing.
+pub data Tap { arch: Arch, fundamental: Hertz, overtones: [Hertz?; 2] = [none, none] }
+
+// Each scale turns one of the beam's frequencies into hertz.
+pub data Model { bar: Bar, scales: PerMode }
+
+// `rates` says how many cents each pitch rises for a millimeter more at each station.
+pub data Response { pitches: PerMode, rates: [List<F64>; 3] }
+
+const cents_per_log = 1200.0 / 2.0.ln()
+
+// Takes the taps in the order that they were made. The latest counts for most, since its shape is
+// nearest to the finished one, and it has any change in the wood's moisture in it.
+pub fn Model.fit(bar: Bar, taps: [Tap]) -> Model {
+  require not taps.is_empty()
+  claim identical(result.bar, bar)
+
+  var scales: PerMode = [1.0, 1.0, 1.0]
+  for tap in taps {
+    modes = bar.beam(bar.thicknesses(tap.arch)).modes()
+    scale = tap.fundamental / modes[0].frequency
+    for at, heard in tap.overtones {
+      scales[at + 1] = match heard {
+        some(overtone) => overtone / modes[at + 1].frequency
+        none => scales[at + 1] * scale / scales[0]  // It keeps its last ratio to the fundamental.
+      }
+    }
+
+    scales[0] = scale
+  }
+
+  Model { bar, scales }
+}
+
+pub fn Model.pitches(self, arch: [Int]) -> PerMode {
+  modes = @bar.beam(@bar.thicknesses(arch)).modes()
+  arrays.filled_by(at => modes[at].frequency * @scales[at])
+}
+
+pub fn Model.response(self, thicknesses: [F64]) -> Response {
+  beam = @bar.beam(thicknesses)
+  modes = beam.modes()
+  Response {
+    pitches: arrays.filled_by(at => modes[at].frequency * @scales[at]),
+    rates: arrays.map(
+      modes,
+      mode => @bar.rates_by_station(beam.sensitivities(mode)).map(rate => rate * cents_per_log),
+    ),
+  }
+}
+
+// Returns Young's modulus in gigapascals. The fundamental's scale is the speed of sound in mm/s.
+pub fn Model.stiffness(self) -> F64 { @bar.density() * (@scales[0] / 1000.0).powi(2) / 1e9 }
