@@ -1,0 +1,28 @@
+// The pitches that the maker wants, and how near is near enough.
+import arrays
+import ./pitch { Hertz, PerMode, cents }
+
+pub type Ratio = F64 where 1.0 < it <= 100.0
+pub type Tolerance = F64 where 0.1 <= it <= 1200.0
+
+// The ratios are the two overtones' to the fundamental, and the tolerances are in cents.
+pub data Goal { fundamental: Hertz, ratios: [Ratio; 2], tolerances: [Tolerance; 3] }
+
+pub fn Goal.targets(self) -> PerMode {
+  [@fundamental, @fundamental * @ratios[0], @fundamental * @ratios[1]]
+}
+
+// Returns how many cents sharp each pitch is.
+pub fn Goal.errors(self, pitches: PerMode) -> PerMode {
+  arrays.filled_by(at => cents(pitches[at], @targets()[at]))
+}
+
+pub fn Goal.is_met_by(self, pitches: PerMode) -> Bool {
+  claim result
+    == (cents(pitches[0], @fundamental).abs() <= @tolerances[0]
+      and cents(pitches[1], @fundamental * @ratios[0]).abs() <= @tolerances[1]
+      and cents(pitches[2], @fundamental * @ratios[1]).abs() <= @tolerances[2])
+
+  errors = @errors(pitches)
+  every at in 0..3 { errors[at].abs() <= @tolerances[at] }
+}
