@@ -135,7 +135,7 @@ fn solve(take matrix: List<List<F64>>, take values: List<F64>) -> List<F64> {
   values
 }
 
-fn dot(a: [F64], b: [F64]) -> F64 {
+pub fn dot(a: [F64], b: [F64]) -> F64 {
   var total = 0.0
   for at, value in a { total += value * b[at] }
   total

@@ -1,0 +1,161 @@
+// Finds an arch of whole tool steps whose pitches are as near to the goal as it can get them.
+//
+// Rounding each depth by itself would spoil the tuning, since one step can be worth many cents. So
+// the stations are rounded one at a time, with the rest making up for each, and then nudged.
+import arrays
+import ./bar { Arch, Bar, can_follow }
+import ./goal { Goal }
+import ./least_squares { Bounds, Residual, dot }
+import ./model { Model }
+import ./pitch { PerMode }
+import ./shaping { Objective }
+
+const max_attempts = 8
+const max_nudges = 100
+
+// A new depth for a station, one step from its old one.
+data Nudge { station: Int, steps: Int }
+
+// The search is local, so it may miss an arch that's in tune. Its caller has to judge the result.
+pub fn best_arch(model: Model, goal: Goal, removed: [Int]) -> Arch {
+  require model.bar.allows(removed)
+  claim model.bar.allows(result) and can_follow(removed, result)
+
+  var best = copy removed, best_miss = worst(misses(model, goal, removed))
+  var emphasis: PerMode = [1.0, 1.0, 1.0]
+  for _ in 0..max_attempts {
+    invariant model.bar.allows(best) and can_follow(removed, best)
+
+    weights: PerMode = arrays.filled_by(mode => emphasis[mode] / goal.tolerances[mode])
+    objective = Objective { model, goal, weights }
+    arch = nudged(objective, removed, rounded(objective, removed))
+    missed = misses(model, goal, arch)
+    if worst(missed) < best_miss {
+      best = arch
+      best_miss = worst(missed)
+    }
+
+    if best_miss <= 1.0 { break }
+
+    // Least squares can leave one mode out of tolerance while the others have room to spare. So the
+    // next attempt gives more weight to the modes that missed by most.
+    average = missed.sum() / 3.0
+    for mode, edit weight in emphasis { weight *= (0.25 + missed[mode] / average).sqrt() }
+  }
+
+  best
+}
+
+// Returns how many tolerances each pitch is from its target.
+fn misses(model: Model, goal: Goal, arch: [Int]) -> PerMode {
+  errors = goal.errors(model.pitches(arch))
+  arrays.filled_by(mode => errors[mode].abs() / goal.tolerances[mode])
+}
+
+fn worst(missed: PerMode) -> F64 { max(missed[0], max(missed[1], missed[2])) }
+
+// The thinnest stations go first, since a step matters most there.
+fn rounded(objective: Objective, removed: [Int]) -> Arch {
+  require objective.model.bar.allows(removed)
+  claim objective.model.bar.allows(result) and can_follow(removed, result)
+
+  bar = objective.model.bar
+  var arch = copy removed
+  var levels = objective.smooth_shape(removed), bounds = objective.bounds(removed)
+  for station in List.filled_by(arch.size, at => at).sorted_by(at => levels[at]) {
+    invariant bar.allows(arch) and can_follow(removed, arch)
+
+    steps = (F64(bar.thickness) - levels[station].exp()) / F64(bar.step)
+    arch[station] = steps.round().to_int_clamped(removed[station], bar.deepest())
+    level = objective.levels(arch)[station]
+    bounds[station] = Bounds { low: level, high: level }
+    levels = objective.improve(levels, bounds)
+  }
+
+  arch
+}
+
+// Keeps making the most promising small change, for as long as that really helps.
+fn nudged(objective: Objective, removed: [Int], start: [Int]) -> Arch {
+  require objective.model.bar.allows(start) and can_follow(removed, start)
+  claim objective.model.bar.allows(result) and can_follow(removed, result)
+
+  bar = objective.model.bar
+  var arch = copy start, residuals = objective.residuals(objective.levels(start))
+  for _ in 0..max_nudges {
+    invariant bar.allows(arch) and can_follow(removed, arch)
+
+    nudges = possible_nudges(bar, removed, arch)
+    var next = copy arch
+    for at in most_promising(nudges, effects(objective, arch, residuals, nudges), residuals) {
+      invariant bar.allows(next) and can_follow(removed, next)
+
+      next[nudges[at].station] = nudges[at].steps
+    }
+
+    next_residuals = objective.residuals(objective.levels(next))
+    if not (least_squares.cost(next_residuals) < least_squares.cost(residuals)) { break }
+    arch = next
+    residuals = next_residuals
+  }
+
+  arch
+}
+
+fn possible_nudges(bar: Bar, removed: [Int], arch: [Int]) -> List<Nudge> {
+  claim every nudge in result {
+    0 <= nudge.station < removed.size and removed[nudge.station] <= nudge.steps <= bar.deepest()
+  }
+
+  var nudges = List<Nudge>()
+  for station, depth in arch {
+    for steps in [depth - 1, depth + 1] {
+      if removed[station] <= steps <= bar.deepest() { nudges.push(Nudge { station, steps }) }
+    }
+  }
+
+  nudges
+}
+
+// Returns what each nudge would add to each residual, if they were linear.
+fn effects(
+  objective: Objective,
+  arch: [Int],
+  residuals: [Residual],
+  nudges: [Nudge],
+) -> List<List<F64>> {
+  nudges.map(nudge => {
+    levels = objective.levels([arch[nudge.station], nudge.steps])
+    residuals.map(residual => residual.slopes[nudge.station] * (levels[1] - levels[0]))
+  })
+}
+
+// Returns the positions of up to three nudges, at different stations, that lower the cost most.
+fn most_promising(nudges: [Nudge], effects: [List<F64>], residuals: [Residual]) -> List<Int> {
+  values = residuals.map(residual => residual.value)
+  alone = effects.map(effect => 2.0 * dot(values, effect) + dot(effect, effect))
+  together = List.filled_by(nudges.size, a => List.filled_by(a, b => {
+    is_clash = nudges[a].station == nudges[b].station
+    if is_clash { F64.infinity() } else { 2.0 * dot(effects[a], effects[b]) }
+  }))
+
+  var best = Choice { positions: [], added_cost: 0.0 }
+  for a in 0..nudges.size {
+    best.consider([a], alone[a])
+    for b in 0..a {
+      pair = alone[a] + alone[b] + together[a][b]
+      best.consider([a, b], pair)
+      for c in 0..b {
+        best.consider([a, b, c], pair + alone[c] + together[a][c] + together[b][c])
+      }
+    }
+  }
+
+  best.positions
+}
+
+type Choice { positions: List<Int>, added_cost: F64 }
+
+fn Choice.consider(edit self, positions: [Int], added_cost: F64) {
+  if added_cost < @added_cost { self = Choice { positions, added_cost } }
+}

@@ -1,0 +1,52 @@
+import random
+import ./bar { Millimeters, Step }
+import ./model { Tap }
+import ./samples { padauk }
+
+fn model_of(bar: Bar) -> Model {
+  Model.fit(bar, [Tap { arch: bar.uncut(), fundamental: 440.0 }])
+}
+
+const c3 = Goal { fundamental: 130.81, ratios: [4.0, 10.0], tolerances: [10.0, 10.0, 10.0] }
+
+// Makes an arch of any depth and span, from a V to a flat-topped one.
+fn random_arch(edit rng: random.Rng, bar: Bar) -> Arch {
+  depth = F64(bar.deepest()) * (0.2 + 0.8 * rng.float())
+  span = F64(bar.station_count()) * (0.4 + 0.6 * rng.float())
+  power = 1.0 + 5.0 * rng.float()
+  List.filled_by(bar.station_count(), at => {
+    (depth * (1.0 - (F64(at) / span).pow(power))).to_int_clamped(0, bar.deepest())
+  })
+}
+
+test "if some arch has the pitches, one is found, even with most of that arch already cut" {
+  step: Step = each(0.1, 0.5)
+  tenths_cut = each(0, 9)
+  var rng = random.new(1)
+  for _ in 0..25 {
+    model = model_of(Bar { ..padauk, step, length: Millimeters(200 + rng.below(400)) })
+    known = random_arch(edit rng, model.bar)
+    pitches = model.pitches(known)
+    goal = Goal {
+      fundamental: pitches[0],
+      ratios: [pitches[1] / pitches[0], pitches[2] / pitches[0]],
+      tolerances: [3.0, 3.0, 3.0],
+    }
+
+    found = best_arch(model, goal, known.map(steps => steps * tenths_cut / 10))
+    expect goal.is_met_by(model.pitches(found))
+  }
+}
+
+test "whole millimeters can tune a bar, though rounding each depth alone doesn't" {
+  model = model_of(Bar { ..padauk, step: 1 })
+  levels = Objective { model, goal: c3, weights: [0.1, 0.1, 0.1] }.smooth_shape(padauk.uncut())
+  plain = levels.map(level => (22.0 - level.exp()).round().to_int() else panic("it's a number"))
+  expect not c3.is_met_by(model.pitches(plain))
+  expect c3.is_met_by(model.pitches(best_arch(model, c3, padauk.uncut())))
+}
+
+test "a bar with no wood to spare stays as it is" {
+  model = model_of(Bar { ..padauk, minimum: 22 })
+  expect best_arch(model, c3, padauk.uncut()) == padauk.uncut()
+}
