@@ -1,0 +1,119 @@
+// Decides whether a bar can be tuned, and splits the carving into cautious stages.
+import ./bar { Arch, can_follow }
+import ./goal { Goal }
+import ./model { Model }
+import ./pitch { cents }
+import ./search
+
+// The last stage may move each pitch by this many tolerances. The model could then be wrong by half
+// about that stage, and the pitch would still be no more than a tolerance from where it was aimed.
+const last_stage_tolerances = 2.0
+
+pub type Verdict = in_tune | tunable | untunable
+
+// If the bar is untunable, `finished` is the nearest miss, and there are no stages toward it.
+pub data Plan { verdict: Verdict, finished: Arch, stages: List<Arch> }
+
+pub fn Plan.new(model: Model, goal: Goal, removed: [Int]) -> Plan {
+  require model.bar.allows(removed)
+
+  // The verdict is about the very depths that the maker is given.
+  claim (result.verdict is not :untunable) == goal.is_met_by(model.pitches(result.finished))
+  claim (result.verdict is :in_tune) == goal.is_met_by(model.pitches(removed))
+
+  // Wood is only cut on the way to a bar that's in tune.
+  claim if result.verdict is :tunable {
+    result.stages.last() == result.finished
+  } else {
+    result.stages.is_empty()
+  }
+
+  // No wood is put back.
+  claim can_follow(removed, result.finished)
+  claim every stage in result.stages {
+    can_follow(removed, stage) and can_follow(stage, result.finished)
+  }
+
+  claim every at in 1..result.stages.size { can_follow(result.stages[at - 1], result.stages[at]) }
+
+  // The bar is never too thin.
+  claim model.bar.allows(result.finished) and result.stages.all(stage => model.bar.allows(stage))
+  claim every stage in result.stages {
+    every steps in stage {
+      model.bar.thickness.units - steps * model.bar.step.units >= model.bar.minimum.units
+    }
+  }
+
+  claim is_cautious(removed, result.stages, result.finished)
+
+  if goal.is_met_by(model.pitches(removed)) {
+    return Plan { verdict: :in_tune, finished: removed, stages: [] }
+  }
+
+  finished = search.best_arch(model, goal, removed)
+  if not goal.is_met_by(model.pitches(finished)) {
+    return Plan { verdict: :untunable, finished, stages: [] }
+  }
+
+  Plan { verdict: :tunable, finished, stages: stages_toward(model, goal, removed, finished) }
+}
+
+// Each stage but the last takes at most half of the steps that were left before it.
+spec fn is_cautious(removed: [Int], stages: [Arch], finished: [Int]) -> Bool {
+  every at in 0..stages.size - 1 {
+    before = if at == 0 { removed.sum() } else { stages[at - 1].sum() }
+    2 * (stages[at].sum() - before) <= finished.sum() - before
+  }
+}
+
+fn stages_toward(model: Model, goal: Goal, removed: [Int], finished: [Int]) -> List<Arch> {
+  require can_follow(removed, finished)
+  claim result.last() == finished
+  claim every stage in result { can_follow(removed, stage) and can_follow(stage, finished) }
+  claim every at in 1..result.size { can_follow(result[at - 1], result[at]) }
+  claim is_cautious(removed, result, finished)
+
+  var stages = List<Arch>(), current = copy removed
+  while not is_small_cut(model, goal, current, finished) {
+    invariant can_follow(removed, current) and can_follow(current, finished)
+    invariant current == if stages.is_empty() { removed } else { stages[stages.size - 1] }
+    invariant every stage in stages { can_follow(removed, stage) and can_follow(stage, finished) }
+    invariant every at in 1..stages.size { can_follow(stages[at - 1], stages[at]) }
+    invariant is_cautious(removed, stages + [finished], finished)
+
+    current = halfway(current, finished)
+    stages.push(current)
+  }
+
+  stages.push(finished)
+  stages
+}
+
+fn is_small_cut(model: Model, goal: Goal, from: [Int], to: [Int]) -> Bool {
+  if to.sum() - from.sum() <= 1 { return true }
+  (before, after) = (model.pitches(from), model.pitches(to))
+  every mode in 0..3 {
+    cents(before[mode], after[mode]).abs() <= last_stage_tolerances * goal.tolerances[mode]
+  }
+}
+
+// Takes half of the steps that are left. An odd step is carried to the next station, so that when
+// only one is left at each, they aren't all saved up for the last stage.
+fn halfway(from: [Int], to: [Int]) -> Arch {
+  require can_follow(from, to)
+  claim can_follow(from, result) and can_follow(result, to)
+  claim result.sum() - from.sum() == (to.sum() - from.sum()) / 2
+
+  var arch = Arch(), carried = 0
+  for at, depth in from {
+    invariant 0 <= carried <= 1 and can_follow(from[..at], arch) and can_follow(arch, to[..at])
+    invariant 2 * (arch.sum() - from[..at].sum()) + carried == to[..at].sum() - from[..at].sum()
+    invariant arch.sum() >= from[..at].sum()
+
+    left = to[at] - depth + carried
+    arch.push(depth + left / 2)
+    carried = left % 2
+  }
+
+  arch
+}

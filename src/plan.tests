@@ -1,0 +1,48 @@
+import ./bar { Bar, Step }
+import ./model { Tap }
+import ./samples { padauk }
+
+const c3 = Goal { fundamental: 130.81, ratios: [4.0, 10.0], tolerances: [10.0, 10.0, 10.0] }
+
+fn model_of(bar: Bar) -> Model {
+  Model.fit(bar, [Tap { arch: bar.uncut(), fundamental: 440.0 }])
+}
+
+expect halfway([0, 0, 0], [10, 5, 3]) == [5, 2, 2]
+expect halfway([4, 4, 4, 4], [5, 5, 5, 5]) == [4, 5, 4, 5]
+
+// An overtone may rise a little, if a stage only lightens a place where that mode doesn't bend.
+test "every stage lowers the fundamental, and none takes a pitch flat" {
+  step: Step = each(0.1, 0.5)
+  model = model_of(Bar { ..padauk, step })
+  plan = Plan(model, c3, padauk.uncut())
+  expect plan.verdict is :tunable and 4 <= plan.stages.size <= 10
+
+  var before = model.pitches(padauk.uncut())
+  for stage in plan.stages {
+    after = model.pitches(stage)
+    expect after[0] < before[0] and c3.errors(after).all(error => error >= -10.0)
+    before = after
+  }
+}
+
+test "a finished bar is left alone" {
+  model = model_of(padauk)
+  finished = Plan(model, c3, padauk.uncut()).finished
+  expect Plan(model, c3, finished) == Plan { verdict: :in_tune, finished, stages: [] }
+}
+
+test "a note that's out of reach gets no cuts" {
+  plan = Plan(model_of(padauk), Goal { ..c3, fundamental: each(65.41, 523.25) }, padauk.uncut())
+  expect plan.verdict is :untunable and plan.stages.is_empty()
+}
+
+test "a bar that's been cut too deep can't be tuned" {
+  model = model_of(padauk)
+  too_deep = Plan(model, c3, padauk.uncut()).finished.map(steps => steps + 5)
+  expect Plan(model, c3, too_deep).verdict is :untunable
+}
+
+test "a tool that's too coarse makes a tunable bar untunable" {
+  expect Plan(model_of(Bar { ..padauk, step: 8 }), c3, padauk.uncut()).verdict is :untunable
+}
