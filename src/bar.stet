@@ -33,6 +33,8 @@ pub data Mark { offset: Int, depth: Millimeters }
 const slices_per_spacing = 4
 const slices_past_arch = 32
 
+pub fn size_text(size: Millimeters) -> Text { size.text().without_trailing_zeros() }
+
 // Returns the distance between stations, in whole millimeters so that it's easy to mark out.
 pub fn Bar.spacing(self) -> Int {
   claim result >= 1

@@ -1,0 +1,211 @@
+// Reads the maker's notebook for one bar: its settings, and then each cut and tap in order.
+import ./bar {
+  Arch, Bar, Breadth, Grams, Length, Millimeters, Step, can_follow, min_slenderness, size_text,
+}
+import ./goal { Goal, Ratio, Tolerance }
+import ./model { Tap }
+import ./pitch { Hertz }
+
+pub type Notebook {
+  pub readonly bar: Bar,
+  pub readonly goal: Goal,
+  pub readonly a4: Hertz,
+  pub readonly removed: Arch,
+  pub readonly taps: List<Tap> = [],
+}
+  claim @bar.allows(@removed)
+
+pub data Mistake { line: Int?, message: Text }
+
+// The word that begins a line, and what has to follow it.
+table Key   | takes: Str {
+  length    | "a size from 50 to 3000 mm"
+  width     | "a size from 1 to 300 mm"
+  thickness | "a size from 1 to 300 mm"
+  weight    | "a weight from 1 to 100000 g"
+  note      | "a pitch, such as C3, F#2+5 or 130.8"
+  ratios    | "two rising numbers above 1 and up to 100, such as 4 10"
+  tolerance | "one number of cents from 0.1 to 1200, or one for each of the three pitches"
+  step      | "a size from 0.01 to 10 mm"
+  minimum   | "a size from 1 to 300 mm"
+  a4        | "a frequency from 220 to 880 Hz"
+  tapped    | "one to three rising pitches, such as 131.5 C5+20 1330, with - for a missed overtone"
+  cut       | "depths in mm, from the center outward"
+}
+
+data Line { number: Int, key: Key, values: List<Text> }
+
+pub fn parse(text: Str) -> Notebook {
+  lines = split_lines(text)
+  bar = read_bar(lines)
+  a4: Hertz = if setting(lines, :a4) is some(line) { line.a4() } else { 440.0 }
+  var notebook = Notebook { bar, goal: read_goal(lines, a4), a4, removed: bar.uncut() }
+  for line in lines {
+    if line.key is :cut { notebook.add_cut(line) }
+    if line.key is :tapped { notebook.add_tap(line) }
+  }
+
+  if notebook.taps.is_empty() { fail missing(:tapped) }
+  notebook
+}
+
+// A comment begins with a word that starts with #, so the one in C#3 doesn't count.
+fn split_lines(text: Str) -> List<Line> {
+  var lines = List<Line>()
+  for index, line in text.trim_prefix("\u{feff}").lines() {
+    var words = line.words().map(word => Text(word))
+    if words.find_where(word => word.starts_with("#")) is some(at) { words.truncate(at) }
+    first = words.first() else continue
+    key = Key.from_name(first.lower_ascii()) else fail Mistake {
+      line: index + 1,
+      message: "a line has to begin with one of {Key.all.map(key => key.name).join(", ")}",
+    }
+
+    lines.push(Line { number: index + 1, key, values: words[1..] })
+  }
+
+  lines
+}
+
+fn setting(lines: [Line], key: Key) -> Line? {
+  found = lines.filter(line => line.key == key)
+  if found.size > 1 {
+    fail found[1].mistake("{key.name} was already given on line {found[0].number}")
+  }
+
+  found.first()
+}
+
+fn required(lines: [Line], key: Key) -> Line { setting(lines, key) else fail missing(key) }
+
+fn missing(key: Key) -> Mistake {
+  Mistake { line: none, message: "there's no {key.name} line, which takes {key.takes}" }
+}
+
+fn read_bar(lines: [Line]) -> Bar {
+  length = required(lines, :length).length()
+  width = required(lines, :width).breadth()
+  thickness_line = required(lines, :thickness)
+  thickness = thickness_line.breadth()
+  weight = required(lines, :weight).grams()
+  step: Step = if setting(lines, :step) is some(line) { line.step() } else { 0.1 }
+  minimum: Breadth = if setting(lines, :minimum) is some(line) { line.breadth() } else { 5 }
+  if minimum > thickness {
+    fail thickness_line.mistake("the blank is thinner than the minimum of {size_text(minimum)} mm")
+  }
+
+  if thickness * min_slenderness > length {
+    fail thickness_line.mistake(
+      "a blank has to be at least {min_slenderness} times as long as it's thick"
+    )
+  }
+
+  Bar { length, width, thickness, weight, step, minimum }
+}
+
+fn read_goal(lines: [Line], a4: Hertz) -> Goal {
+  note = required(lines, :note)
+  Goal {
+    fundamental: pitch.parse(note.value(), a4) else fail note.malformed(),
+    ratios: if setting(lines, :ratios) is some(line) { line.ratios() } else { [4.0, 10.0] },
+    tolerances: if setting(lines, :tolerance) is some(line) {
+      line.tolerances()
+    } else {
+      [10.0; 3]
+    },
+  }
+}
+
+fn Notebook.add_cut(edit self, line: Line) {
+  // No later line can make the plan forget wood that's gone.
+  claim can_follow(old @removed, @removed)
+
+  if @taps.is_empty() {
+    fail line.mistake("the blank's tapped line has to come before any cut")
+  }
+
+  if line.values.size != @removed.size {
+    fail line.mistake("cut takes {@removed.size} {line.key.takes}, {@bar.spacing()} mm apart")
+  }
+
+  var arch = Arch()
+  for station, word in line.values {
+    invariant can_follow(@removed[..station], arch) and arch.all(steps => steps <= @bar.deepest())
+
+    depth = Millimeters.read(word) else fail line.malformed()
+    steps = depth.units / @bar.step.units
+    place = "{word} mm, at {station * @bar.spacing()} mm from the center,"
+    if depth.units % @bar.step.units != 0 {
+      fail line.mistake("{place} isn't a whole number of {size_text(@bar.step)} mm steps")
+    }
+
+    if steps < @removed[station] {
+      fail line.mistake("{place} is shallower than before, and wood can't be put back")
+    }
+
+    if steps > @bar.deepest() {
+      fail line.mistake("{place} leaves less than the minimum of {size_text(@bar.minimum)} mm")
+    }
+
+    arch.push(steps)
+  }
+
+  @removed = arch
+}
+
+fn Notebook.add_tap(edit self, line: Line) {
+  claim @removed == old @removed
+
+  if not (1 <= line.values.size <= 3) { fail line.malformed() }
+  fundamental = pitch.parse(line.values[0], @a4) else fail line.malformed()
+  var tap = Tap { arch: @removed, fundamental }, highest = fundamental
+  for at, word in line.values[1..] {
+    if word == "-" { continue }
+    overtone = pitch.parse(word, @a4) else fail line.malformed()
+    if overtone <= highest { fail line.malformed() }
+    tap.overtones[at] = overtone
+    highest = overtone
+  }
+
+  @taps.push(tap)
+}
+
+fn Line.mistake(self, message: Str) -> Mistake { Mistake { line: @number, message } }
+fn Line.malformed(self) -> Mistake { @mistake("{@key.name} takes {@key.takes}") }
+
+fn Line.value(self) -> Str {
+  if @values.size != 1 { fail @malformed() }
+  @values[0]
+}
+
+fn Line.size(self) -> Millimeters { Millimeters.read(@value()) else fail @malformed() }
+fn Line.length(self) -> Length { Length.of(@size()) else fail @malformed() }
+fn Line.breadth(self) -> Breadth { Breadth.of(@size()) else fail @malformed() }
+fn Line.step(self) -> Step { Step.of(@size()) else fail @malformed() }
+
+fn Line.float(self, word: Str) -> F64 { word.to_float() else fail @malformed() }
+fn Line.grams(self) -> Grams { Grams.of(@float(@value())) else fail @malformed() }
+fn Line.ratio(self, at: Int) -> Ratio { Ratio.of(@float(@values[at])) else fail @malformed() }
+
+fn Line.a4(self) -> Hertz {
+  frequency = @float(@value())
+  if not (220.0 <= frequency <= 880.0) { fail @malformed() }
+  frequency
+}
+
+fn Line.ratios(self) -> [Ratio; 2] {
+  if @values.size != 2 or @ratio(0) >= @ratio(1) { fail @malformed() }
+  [@ratio(0), @ratio(1)]
+}
+
+fn Line.tolerance(self, at: Int) -> Tolerance {
+  Tolerance.of(@float(@values[at])) else fail @malformed()
+}
+
+fn Line.tolerances(self) -> [Tolerance; 3] {
+  match @values.size {
+    1 => [@tolerance(0); 3]
+    3 => [@tolerance(0), @tolerance(1), @tolerance(2)]
+    else => fail @malformed()
+  }
+}

@@ -1,0 +1,89 @@
+import ./samples { blank_notes, padauk }
+
+const first_cut = "cut 7 7 7 7 7 6.5 6 6 5 4 3 2 0.1"
+
+fn complaint(text: Str) -> Text {
+  _ = parse(text) catch e { return "{e.line else 0}: {e.message}" }
+  "accepted"
+}
+
+test "a blank needs six lines, and the rest have defaults" {
+  notebook = parse(blank_notes)
+  expect notebook.bar == padauk and notebook.removed == padauk.uncut()
+  expect notebook.goal.fundamental.to_fixed(2) == "130.81"
+  expect notebook.goal.ratios == [4.0, 10.0] and notebook.goal.tolerances == [10.0, 10.0, 10.0]
+  expect notebook.taps == [Tap { arch: padauk.uncut(), fundamental: 440.0 }]
+}
+
+test "each setting is read, among comments and Windows line endings" {
+  notebook = parse(
+    "\u{feff}# Low A\r\n\r\nRatios 3 6.5 # or C#\r\ntolerance 5 10 20\r\n  step\t0.25\r\n"
+      + "minimum 6.5\r\na4 442\r\n{blank_notes.replace("C3", "A2")}"
+  )
+
+  expect notebook.bar == Bar { ..padauk, step: 0.25, minimum: 6.5 }
+  expect notebook.goal
+    == Goal { fundamental: 110.5, ratios: [3.0, 6.5], tolerances: [5.0, 10.0, 20.0] }
+  expect parse(blank_notes.replace("C3", "C#3")).goal.fundamental.to_fixed(2) == "138.59"
+}
+
+test "a tap belongs to the cut above it" {
+  notebook = parse("{blank_notes}{first_cut}\ntapped 300 - A6\n{first_cut.replace("0.1", "1")}")
+  tapped: Arch = [70, 70, 70, 70, 70, 65, 60, 60, 50, 40, 30, 20, 1]
+  expect notebook.taps[1] == Tap { arch: tapped, fundamental: 300.0, overtones: [none, 1760.0] }
+  expect notebook.removed == tapped[..12] + [10]
+}
+
+test "a cut that breaks a rule is refused" {
+  expect complaint("{blank_notes}{first_cut}\n{first_cut.replace("6.5", "6.4")}")
+    == "8: 6.4 mm, at 55 mm from the center, is shallower than before, and wood can't be put back"
+  expect complaint(blank_notes + first_cut.replace("6.5", "17.1"))
+    == "7: 17.1 mm, at 55 mm from the center, leaves less than the minimum of 5 mm"
+  expect complaint(blank_notes + first_cut.replace("6.5", "17")) == "accepted"
+  expect complaint(blank_notes + first_cut.replace("6.5", "6.55"))
+    == "7: 6.55 mm, at 55 mm from the center, isn't a whole number of 0.1 mm steps"
+  expect complaint(blank_notes + first_cut.replace("6.5", "-1")).contains("can't be put back")
+  expect complaint(blank_notes + "cut 7 7")
+    == "7: cut takes 13 depths in mm, from the center outward, 11 mm apart"
+  expect complaint("{first_cut}\n{blank_notes}")
+    == "1: the blank's tapped line has to come before any cut"
+}
+
+test "a malformed line is told what it takes" {
+  line = each(
+    "ratios 10 4",
+    "ratios 1 4",
+    "ratios 4",
+    "tolerance 0",
+    "tolerance 5 5",
+    "tolerance nan",
+    "step 0",
+    "step 0.1 mm",
+    "step 0.1234",
+    "minimum 0",
+    "a4 44",
+    "tapped",
+    "tapped - 400",
+    "tapped 400 300",
+    "tapped 400 1200 1100",
+    "tapped 1 2 3 4",
+    "tapped H4",
+  )
+
+  expect complaint(blank_notes + line).starts_with("7: {line.cut(' ').0} takes ")
+}
+
+test "a missing, repeated, unknown or impossible setting is refused" {
+  for key in ["length", "width", "thickness", "weight", "note", "tapped"] {
+    expect complaint(blank_notes.replace(key, "#")).starts_with("0: there's no {key} line")
+  }
+
+  expect complaint(blank_notes + "width 50") == "7: width was already given on line 2"
+  expect complaint(blank_notes + "height 5")
+    .starts_with("7: a line has to begin with one of length, ")
+  expect complaint(blank_notes.replace("450", "18")) == "1: length takes a size from 50 to 3000 mm"
+  expect complaint(blank_notes + "minimum 23")
+    == "3: the blank is thinner than the minimum of 23 mm"
+  expect complaint(blank_notes.replace("450", "109"))
+    == "3: a blank has to be at least 5 times as long as it's thick"
+}
