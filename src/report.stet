@@ -1,0 +1,123 @@
+// Words a plan for the maker.
+import unicode { Align }
+import ./bar { Bar, Millimeters, size_text }
+import ./model { Model }
+import ./notebook { Notebook }
+import ./pitch { PerMode }
+import ./plan { Plan }
+
+const mode_names: List<Text> = ["fundamental", "second mode", "third mode"]
+
+pub data Report { notebook: Notebook, model: Model, plan: Plan }
+
+pub fn Report.new(take notebook: Notebook) -> Report {
+  // The plan starts from the wood that the notebook says is left, and is judged by its goal.
+  claim identical(result.notebook, old notebook)
+    and identical(result.model.bar, result.notebook.bar)
+  claim result.plan.stages.all(stage => {
+    result.notebook.bar.allows(stage) and bar.can_follow(result.notebook.removed, stage)
+  })
+
+  claim (result.plan.verdict is not :untunable)
+    == result.notebook.goal.is_met_by(result.model.pitches(result.plan.finished))
+
+  model = Model.fit(notebook.bar, notebook.taps)
+  plan = Plan(model, notebook.goal, notebook.removed)
+  Report { notebook, model, plan }
+}
+
+pub fn Report.text(self) -> Text {
+  var sections: List<Text> = [@heading(), @verdict(), @pitch_table()]
+  if @plan.verdict is not :untunable { sections.append([@template(), @cord_holes()]) }
+  sections.join("\n")
+}
+
+fn Report.heading(self) -> Text {
+  (bar, goal) = (@notebook.bar, @notebook.goal)
+  """
+    Bar:  {@note(goal.fundamental)}, with overtones at 1 : {goal.ratios[0]} : {goal.ratios[1]}
+    Size: {size_text(bar.length)} x {size_text(bar.width)} x {size_text(bar.thickness)} mm, cut in steps of {size_text(bar.step)} mm, to no thinner than {size_text(bar.minimum)} mm
+    Wood: {bar.density().to_fixed(0)} kg/m3, with a stiffness of {@model.stiffness().to_fixed(1)} GPa
+
+    """
+}
+
+fn Report.verdict(self) -> Text {
+  match @plan.verdict {
+    :tunable => "TUNABLE. The template below brings all three pitches within tolerance.\n"
+    :in_tune => "IN TUNE. All three pitches are within tolerance, so stop cutting.\n"
+    :untunable => "NOT TUNABLE. No arch was found with all three pitches within tolerance.\n"
+  }
+}
+
+fn Report.pitch_table(self) -> Text {
+  goal = @notebook.goal
+  (now, finished) = (@model.pitches(@notebook.removed), @model.pitches(@plan.finished))
+  outcome = if @plan.verdict is :untunable { "nearest" } else { "finished" }
+  var rows: List<List<Text>> = [
+    ["", "target Hz", "now Hz", "cents", "{outcome} Hz", "cents", "tolerance"],
+  ]
+  for mode, name in mode_names {
+    rows.push([
+      name,
+      goal.targets()[mode].to_fixed(1),
+      now[mode].to_fixed(1),
+      signed(goal.errors(now)[mode]),
+      finished[mode].to_fixed(1),
+      signed(goal.errors(finished)[mode]),
+      "{goal.tolerances[mode]}",
+    ])
+  }
+
+  table_text(rows, first: :left)
+}
+
+fn Report.template(self) -> Text {
+  bar = @notebook.bar
+  var rows: List<List<Text>> = [["from left end", "from center", "depth", "wood left"]]
+  for mark in bar.template(@plan.finished) {
+    rows.push([
+      (F64(bar.length) / 2.0 + F64(mark.offset)).to_fixed(1),
+      "{mark.offset.abs()}",
+      aligned_size(bar, mark.depth),
+      aligned_size(bar, bar.thickness - mark.depth),
+    ])
+  }
+
+  "DEPTH TEMPLATE, in mm. Cut across the full width, and join the marks with straight lines.\n"
+    + table_text(rows)
+}
+
+fn Report.cord_holes(self) -> Text {
+  bar = @notebook.bar
+  thicknesses = bar.thicknesses(@plan.finished)
+  distance = bar.beam(thicknesses).still_point()
+  """
+    CORD HOLES go at the finished bar's still points, which move as you cut, so drill them last.
+    They are {(F64(bar.length) / 2.0 - distance).to_fixed(1)} mm from each end and {(2.0 * distance).to_fixed(1)} mm apart, where the wood is {bar.thickness_at(thicknesses, distance).to_fixed(1)} mm thick.
+
+    """
+}
+
+fn Report.note(self, frequency: F64) -> Text { pitch.name(frequency, @notebook.a4) }
+
+fn signed(cents: F64) -> Text {
+  size = cents.abs().to_fixed(1)
+  if size == "0.0" { size } else if cents < 0.0 { "-{size}" } else { "+{size}" }
+}
+
+// Writes a depth or a thickness exactly, with as many places as any of this bar's could need.
+fn aligned_size(bar: Bar, size: Millimeters) -> Text {
+  grain = bar.step.units.gcd(bar.thickness.units)
+  unneeded = if grain % 100 == 0 { 2 } else if grain % 10 == 0 { 1 } else { 0 }
+  text = size.text()
+  text[..text.size - unneeded]
+}
+
+fn table_text(rows: [List<Text>], first: Align = :right) -> Text {
+  unicode.format_table(rows, List.filled_by(rows[0].size, at => if at == 0 {
+    first
+  } else {
+    :right
+  }))
+}
