@@ -28,7 +28,12 @@ pub fn Report.new(take notebook: Notebook) -> Report {
 
 pub fn Report.text(self) -> Text {
   var sections: List<Text> = [@heading(), @verdict(), @pitch_table()]
-  if @plan.verdict is not :untunable { sections.append([@template(), @cord_holes()]) }
+  sections.append(match @plan.verdict {
+    :tunable => [@template(), @cord_holes(), @stages(), @next_cut()]
+    :in_tune => [@template(), @cord_holes()]
+    :untunable => []
+  })
+
   sections.join("\n")
 }
 
@@ -98,6 +103,40 @@ fn Report.cord_holes(self) -> Text {
 
     """
 }
+
+fn Report.stages(self) -> Text {
+  bar = @notebook.bar
+  arches = [@notebook.removed] + @plan.stages
+  titles = List.filled_by(arches.size, at => if at == 0 { "now" } else { "stage {at}" })
+  var rows: List<List<Text>> = [row("from center", titles)]
+  for station in 0..bar.station_count() {
+    depths = arches.map(arch => aligned_size(bar, bar.depth(arch[station])))
+    rows.push(row("{station * bar.spacing()}", depths))
+  }
+
+  pitches = arches.map(arch => @model.pitches(arch))
+  for mode, name in mode_names {
+    rows.push(row("{name} Hz", pitches.map(each => each[mode].to_fixed(1))))
+  }
+
+  rows.push(row("weight g", arches.map(arch => bar.weight_with(arch).to_fixed(0))))
+  "STAGED CUTS, as total depths in mm. Cut both sides of the center alike.\n" + table_text(rows)
+}
+
+fn Report.next_cut(self) -> Text {
+  bar = @notebook.bar
+  depths = @plan.stages[0].map(steps => aligned_size(bar, bar.depth(steps)))
+  pitches = @model.pitches(@plan.stages[0]).map(frequency => @note(frequency))
+  """
+    NEXT, cut stage 1 only, and tap the bar. Expect about {pitches.join(", ")}.
+    Add what you really cut and heard to the notebook, and run this again:
+      cut {depths.join(" ")}
+      tapped FUNDAMENTAL SECOND THIRD
+
+    """
+}
+
+fn row(title: Str, cells: [Text]) -> List<Text> { [Text(title)] + cells }
 
 fn Report.note(self, frequency: F64) -> Text { pitch.name(frequency, @notebook.a4) }
 
