@@ -5,6 +5,8 @@ pub type Hertz = F64 where 1.0 <= it <= 100_000.0
 // One number for each of the three modes, starting with the fundamental.
 pub type PerMode = [F64; 3]
 
+pub const mode_names: List<Text> = ["fundamental", "second mode", "third mode"]
+
 const note_names: List<Text> = ["C", "C#", "D", "Eb", "E", "F", "F#", "G", "Ab", "A", "Bb", "B"]
 
 // Semitones are counted from C0.

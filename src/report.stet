@@ -1,12 +1,11 @@
 // Words a plan for the maker.
 import unicode { Align }
+import ./advice
 import ./bar { Bar, Millimeters, size_text }
 import ./model { Model }
 import ./notebook { Notebook }
-import ./pitch { PerMode }
+import ./pitch { mode_names }
 import ./plan { Plan }
-
-const mode_names: List<Text> = ["fundamental", "second mode", "third mode"]
 
 pub data Report { notebook: Notebook, model: Model, plan: Plan }
 
@@ -27,11 +26,14 @@ pub fn Report.new(take notebook: Notebook) -> Report {
 }
 
 pub fn Report.text(self) -> Text {
-  var sections: List<Text> = [@heading(), @verdict(), @pitch_table()]
+  var sections: List<Text> = [@heading()]
+  cautions = advice.cautions(@notebook, @model).map(caution => "CAUTION: {caution}\n")
+  if not cautions.is_empty() { sections.push(cautions.join("")) }
+  sections.append([@verdict(), @pitch_table()])
   sections.append(match @plan.verdict {
     :tunable => [@template(), @cord_holes(), @stages(), @next_cut()]
     :in_tune => [@template(), @cord_holes()]
-    :untunable => []
+    :untunable => ["{advice.remedy(@notebook, @model, @plan)}\n"]
   })
 
   sections.join("\n")

@@ -1,0 +1,70 @@
+// What the maker should know beside the plan: doubtful measurements, and why a bar can't be tuned.
+import ./model { Model, Tap }
+import ./notebook { Notebook }
+import ./pitch { cents, mode_names }
+import ./plan { Plan }
+
+// Uneven wood moves a pitch by less than this many cents. A wrong mode or octave moves it by more.
+const surprising_cents = 200.0
+
+pub fn cautions(notebook: Notebook, model: Model) -> List<Text> {
+  var cautions = surprises(notebook)
+
+  // These ranges run from spruce to the densest ebony, with room to spare.
+  if not (300.0 <= notebook.bar.density() <= 1400.0) {
+    cautions.push("That density is unusual for wood. Check the size, in mm, and the weight, in g.")
+  } else if not (5.0 <= model.stiffness() <= 35.0) {
+    cautions.push("That stiffness is unusual for wood. Check the size, and the pitch's octave.")
+  }
+
+  latest = notebook.taps[notebook.taps.size - 1]
+  if latest.arch != notebook.removed {
+    cautions.push("The last cut hasn't been tapped. Tap it before you cut any more.")
+  } else if latest.overtones.has(none) {
+    cautions.push("An overtone is missing from the last tap, so its pitch is only an estimate.")
+  }
+
+  cautions
+}
+
+// Compares the last tap with what the earlier ones predicted. The first tap has only its own
+// fundamental to go by.
+fn surprises(notebook: Notebook) -> List<Text> {
+  (earlier, latest) =
+    (notebook.taps[..notebook.taps.size - 1], notebook.taps[notebook.taps.size - 1])
+  known: List<Tap> = if earlier.is_empty() {
+    [Tap { ..latest, overtones: [none, none] }]
+  } else {
+    copy earlier
+  }
+
+  expected = Model.fit(notebook.bar, known).pitches(latest.arch)
+  heard: [F64?; 3] = [latest.fundamental, latest.overtones[0], latest.overtones[1]]
+  var surprises = List<Text>()
+  for mode, name in mode_names {
+    if heard[mode] is some(frequency)
+        and cents(frequency, expected[mode]).abs() > surprising_cents {
+      surprises.push(
+        "The {name} was expected near {expected[mode].to_fixed(0)} Hz, not {frequency.to_fixed(0)}. Tap it again before you cut."
+      )
+    }
+  }
+
+  surprises
+}
+
+// Suggests what to change when the plan's verdict is untunable.
+pub fn remedy(notebook: Notebook, model: Model, plan: Plan) -> Str {
+  goal = notebook.goal
+  now = goal.errors(model.pitches(notebook.removed))
+  nearest = goal.errors(model.pitches(plan.finished))
+  if now[0] < -goal.tolerances[0] {
+    return "The bar is already flat of the note. Use it for a lower note, or use a shorter blank."
+  }
+
+  if plan.finished.has(notebook.bar.deepest()) and nearest[0] > goal.tolerances[0] {
+    return "It's still sharp at the minimum thickness. Use a longer blank, or a lower minimum."
+  }
+
+  "Try other ratios, a finer step or another blank, or widen the tolerance to take in the nearest."
+}
