@@ -2,6 +2,7 @@
 import unicode { Align }
 import ./advice
 import ./bar { Bar, Millimeters, size_text }
+import ./drawing
 import ./model { Model }
 import ./notebook { Notebook }
 import ./pitch { mode_names }
@@ -31,8 +32,8 @@ pub fn Report.text(self) -> Text {
   if not cautions.is_empty() { sections.push(cautions.join("")) }
   sections.append([@verdict(), @pitch_table()])
   sections.append(match @plan.verdict {
-    :tunable => [@template(), @cord_holes(), @stages(), @next_cut()]
-    :in_tune => [@template(), @cord_holes()]
+    :tunable => [@side_view(), @template(), @cord_holes(), @stages(), @next_cut()]
+    :in_tune => [@side_view(), @template(), @cord_holes()]
     :untunable => ["{advice.remedy(@notebook, @model, @plan)}\n"]
   })
 
@@ -79,6 +80,11 @@ fn Report.pitch_table(self) -> Text {
   table_text(rows, first: :left)
 }
 
+fn Report.side_view(self) -> Text {
+  "SIDE VIEW: {drawing.legend}\n"
+    + drawing.side_view(@notebook.bar, @notebook.removed, @plan.finished, @still_point())
+}
+
 fn Report.template(self) -> Text {
   bar = @notebook.bar
   var rows: List<List<Text>> = [["from left end", "from center", "depth", "wood left"]]
@@ -98,7 +104,7 @@ fn Report.template(self) -> Text {
 fn Report.cord_holes(self) -> Text {
   bar = @notebook.bar
   thicknesses = bar.thicknesses(@plan.finished)
-  distance = bar.beam(thicknesses).still_point()
+  distance = @still_point()
   """
     CORD HOLES go at the finished bar's still points, which move as you cut, so drill them last.
     They are {(F64(bar.length) / 2.0 - distance).to_fixed(1)} mm from each end and {(2.0 * distance).to_fixed(1)} mm apart, where the wood is {bar.thickness_at(thicknesses, distance).to_fixed(1)} mm thick.
@@ -136,6 +142,10 @@ fn Report.next_cut(self) -> Text {
       tapped FUNDAMENTAL SECOND THIRD
 
     """
+}
+
+fn Report.still_point(self) -> F64 {
+  @notebook.bar.beam(@notebook.bar.thicknesses(@plan.finished)).still_point()
 }
 
 fn row(title: Str, cells: [Text]) -> List<Text> { [Text(title)] + cells }
