@@ -54,12 +54,14 @@ fn surprises(notebook: Notebook) -> List<Text> {
 }
 
 // Suggests what to change when the plan's verdict is untunable.
-pub fn remedy(notebook: Notebook, model: Model, plan: Plan) -> Str {
+pub fn remedy(notebook: Notebook, model: Model, plan: Plan) -> Text {
   goal = notebook.goal
   now = goal.errors(model.pitches(notebook.removed))
   nearest = goal.errors(model.pitches(plan.finished))
-  if now[0] < -goal.tolerances[0] {
-    return "The bar is already flat of the note. Use it for a lower note, or use a shorter blank."
+  for mode, name in mode_names {
+    if now[mode] < -goal.tolerances[mode] {
+      return "The {name} is already flat. Aim lower, or use a shorter or thicker blank."
+    }
   }
 
   if plan.finished.has(notebook.bar.deepest()) and nearest[0] > goal.tolerances[0] {

@@ -34,11 +34,12 @@ test "what hasn't been heard is pointed out" {
 }
 
 test "an untunable bar gets the remedy that fits" {
-  (note, remedy) = each(
-    ("C5", "The bar is already flat"),
+  (lines, remedy) = each(
+    ("C5", "The fundamental is already flat"),
+    ("C4", "The third mode is already flat"),
     ("C2", "It's still sharp at the minimum"),
-    ("G4", "Try other ratios"),
+    ("C3\nstep 8", "Try other ratios"),
   )
 
-  expect Report(notebook.parse(blank_notes.replace("C3", note))).text().contains(remedy)
+  expect Report(notebook.parse(blank_notes.replace("C3", lines))).text().contains(remedy)
 }
