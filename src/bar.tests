@@ -1,3 +1,4 @@
+import ./pitch { cents }
 import ./samples { padauk, parabola }
 
 expect padauk.spacing() == 11 and padauk.station_count() == 13
@@ -43,5 +44,18 @@ test "a station's rate is what thickening that station really does" {
   for number, mode in beam.modes() {
     measured = (thicker[number].frequency / mode.frequency).ln() / 1e-4
     expect (padauk.rates_by_station(beam.sensitivities(mode))[station] - measured).abs() < 1e-5
+  }
+}
+
+test "slicing the beam far finer moves no pitch by 3 cents" {
+  steep: Arch = [150, 150, 150, 150, 150, 140, 110, 60, 10, 0, 0, 0, 0]
+  thicknesses = padauk.thicknesses(each(padauk.uncut(), parabola, steep))
+  fine = Beam(List.filled_by(900, at => Slice {
+    length: 0.25,
+    thickness: padauk.thickness_at(thicknesses, (F64(at) + 0.5) * 0.25),
+  }))
+
+  for at, mode in padauk.beam(thicknesses).modes() {
+    expect cents(mode.frequency, fine.modes()[at].frequency).abs() < 3.0
   }
 }

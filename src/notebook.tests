@@ -87,3 +87,15 @@ test "a missing, repeated, unknown or impossible setting is refused" {
   expect complaint(blank_notes.replace("450", "109"))
     == "3: a blank has to be at least 5 times as long as it's thick"
 }
+
+test "a damaged notebook is refused, or still gives a bar that keeps its minimum" (
+  position: u16,
+  new_byte: u8?,
+) {
+  var text = copy "{blank_notes}ratios 4 10\ntolerance 9\n{first_cut}\ntapped C#4+8 - 1800".bytes
+  at = Int(position) % text.size
+  if new_byte is some(byte) { text[at] = byte } else { text.truncate(at) }
+  notebook = parse(text.utf8_lossy()) catch _ { return }
+  expect notebook.bar.thicknesses(notebook.removed).all(thickness => thickness >= 5.0)
+  expect not notebook.taps.is_empty()
+}

@@ -1,3 +1,6 @@
+import ./bar { Breadth, Grams, Length, Step }
+import ./goal { Goal }
+import ./pitch { Hertz }
 import ./samples { blank_notes }
 
 fn report_on(notes: Str) -> Report { Report(notebook.parse(notes)) }
@@ -41,4 +44,37 @@ test "the line that it offers for the notebook records stage 1" {
   line = report.text().lines().first_where(line => line.starts_with("  cut ")) else panic("no cut")
   notes = "{blank_notes}step {report.notebook.bar.step}\n{line}"
   expect notebook.parse(notes).removed == report.plan.stages[0]
+}
+
+// Each of `gouges` is a share of the deepest cut, in 255ths.
+test "any bar that can be entered gets a report whose numbers are finite" (
+  length: Length,
+  sizes: [Breadth; 3],
+  weight: Grams,
+  step: Step,
+  goal: Goal,
+  tapped: Hertz,
+  gouges: [u8; 25],
+) {
+  thickness: Breadth = min(sizes[1], length.div(5, :down))
+  bar = Bar { length, width: sizes[0], thickness, weight, step, minimum: min(sizes[2], thickness) }
+  cut = gouges[..bar.station_count()].map(share => bar.depth(bar.deepest() * share / 255).text())
+  ratios = goal.ratios.sorted()
+  if ratios[0] == ratios[1] { return }
+  text = report_on("""
+    length {length}
+    width {bar.width}
+    thickness {thickness}
+    weight {weight}
+    step {step}
+    minimum {bar.minimum}
+    note {goal.fundamental}
+    ratios {ratios[0]} {ratios[1]}
+    tolerance {goal.tolerances[0]} {goal.tolerances[1]} {goal.tolerances[2]}
+    tapped {tapped}
+    cut {cut.join(" ")}
+    """)
+    .text()
+
+  expect not text.lower_ascii().contains("nan") and not text.lower_ascii().contains("inf")
 }

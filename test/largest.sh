@@ -1,0 +1,33 @@
+#!/bin/sh
+# Runs the built program, $PROGRAM, on the hardest inputs. It runs in an empty folder.
+set -eu
+
+# The largest blank, with the finest step and the tightest tolerance.
+cat > large.txt <<END
+length 3000
+width 300
+thickness 300
+weight 100000
+minimum 1
+step 0.01
+tolerance 0.1
+note 20
+tapped 130
+END
+"$PROGRAM" large.txt > out
+grep -q '^TUNABLE' out
+
+# The length with the most stations, and far more cuts than any bar would get.
+{
+  printf 'length 79.999\nwidth 10\nthickness 4\nweight 2.4\nminimum 1\nstep 0.01\n'
+  printf 'note 900\ntapped 2560\n'
+  awk 'BEGIN {
+    for (cut = 0; cut < 10000; cut++) {
+      printf "cut"
+      for (station = 0; station < 25; station++) printf " 0.01"
+      print "\ntapped 2553"
+    }
+  }'
+} > long.txt
+"$PROGRAM" long.txt > out
+grep -q '^TUNABLE' out
