@@ -15,3 +15,21 @@
    that I'm given.
 6. Cuts are cautious: each stage but the last takes at most half of the steps that are left, and no
    stage goes deeper than the finished shape.
+
+## Other rules
+- The marks are a fortieth of the length apart, rounded down to whole millimeters, and the arch stays
+  within the middle 64% of the bar. A `cut` line doesn't say where its marks are, so changing this
+  rule would change the meaning of notebooks that are in use.
+- The last stage moves each pitch by at most twice its tolerance, or else is a single step at one
+  mark on each side.
+- A bar that's already within tolerance gets no more cuts, even if they would bring it nearer.
+- An untunable bar gets the nearest pitches that were found and a suggestion, but no template or cuts.
+- A tap replaces what earlier taps said about each mode that it has. An overtone that it lacks keeps
+  its last correction, relative to the fundamental's.
+- A caution never stops a plan. There's one if the last tap is over 200 cents from what was expected
+  or lacks an overtone, if the last cut wasn't tapped, and if the density or stiffness isn't like wood's.
+- A notebook is refused if a setting is missing or repeated, if a cut comes before the first tap, or
+  if a cut isn't whole steps or is shallower than the one before.
+- Sizes have at most three decimal places. A blank is 50 to 3000 mm long, 1 to 300 mm wide and thick,
+  and at least five times as long as it's thick, since a shorter block doesn't vibrate as a beam.
+  The other ranges are as generous, and each is given in the message that refuses a value.

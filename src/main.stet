@@ -5,6 +5,23 @@ import ./notebook
 import ./report { Report }
 
 // Plans the arch that tunes a marimba bar's first three modes together.
+//
+// A notebook is a text file with a line for each of these, in millimeters and grams:
+//   length 450
+//   width 60
+//   thickness 22
+//   weight 445.5
+//   note C3
+//   tapped 440
+//
+// These lines are optional, and show the defaults:
+//   ratios 4 10
+//   tolerance 10
+//   step 0.1
+//   minimum 5
+//   a4 440
+//
+// The plan says which lines to add after each cut.
 data Options {
   file: cli.File?,  // the bar's notebook, or standard input if there's none
 }

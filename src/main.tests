@@ -36,3 +36,20 @@ test "bad input exits with 2" with scenarios {
     expect run_command("--depth 3").exit_code == 2
   })
 }
+
+const example: [u8] = embed "../examples/c3.txt"
+const example_plan: Str = embed "../examples/c3.plan.txt"
+
+test "the example prints the plan that's kept beside it" with scenarios {
+  with_tool(() => {
+    expect run_command("", input: example) == CommandResult { stdout: example_plan }
+  })
+}
+
+test "the help's sample lines make a notebook, and its defaults are the real ones" with scenarios {
+  with_tool(() => {
+    help = run_command("--help").stdout
+    notes = help.lines().filter(line => line.bytes.any(byte => byte.is_digit())).join("\n")
+    expect notes.contains("minimum") and run_command("", input: notes) == run_command("c3.txt")
+  })
+}
