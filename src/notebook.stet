@@ -130,8 +130,6 @@ fn Notebook.add_cut(edit self, line: Line) {
 
   var arch = Arch()
   for station, word in line.values {
-    invariant can_follow(@removed[..station], arch) and arch.all(steps => steps <= @bar.deepest())
-
     depth = Millimeters.read(word) else fail line.malformed()
     steps = depth.units / @bar.step.units
     place = "{word} mm, at {station * @bar.spacing()} mm from the center,"

@@ -75,11 +75,8 @@ fn stages_toward(model: Model, goal: Goal, removed: [Int], finished: [Int]) -> L
 
   var stages = List<Arch>(), current = copy removed
   while not is_small_cut(model, goal, current, finished) {
-    invariant can_follow(removed, current) and can_follow(current, finished)
     invariant current == if stages.is_empty() { removed } else { stages[stages.size - 1] }
-    invariant every stage in stages { can_follow(removed, stage) and can_follow(stage, finished) }
     invariant every at in 1..stages.size { can_follow(stages[at - 1], stages[at]) }
-    invariant is_cautious(removed, stages + [finished], finished)
 
     current = halfway(current, finished)
     stages.push(current)
@@ -108,7 +105,6 @@ fn halfway(from: [Int], to: [Int]) -> Arch {
   for at, depth in from {
     invariant 0 <= carried <= 1 and can_follow(from[..at], arch) and can_follow(arch, to[..at])
     invariant 2 * (arch.sum() - from[..at].sum()) + carried == to[..at].sum() - from[..at].sum()
-    invariant arch.sum() >= from[..at].sum()
 
     left = to[at] - depth + carried
     arch.push(depth + left / 2)

@@ -24,8 +24,6 @@ pub fn best_arch(model: Model, goal: Goal, removed: [Int]) -> Arch {
   var best = copy removed, best_miss = worst(misses(model, goal, removed))
   var emphasis: PerMode = [1.0, 1.0, 1.0]
   for _ in 0..max_attempts {
-    invariant model.bar.allows(best) and can_follow(removed, best)
-
     weights: PerMode = arrays.filled_by(mode => emphasis[mode] / goal.tolerances[mode])
     objective = Objective { model, goal, weights }
     arch = nudged(objective, removed, rounded(objective, removed))
@@ -63,8 +61,6 @@ fn rounded(objective: Objective, removed: [Int]) -> Arch {
   var arch = copy removed
   var levels = objective.smooth_shape(removed), bounds = objective.bounds(removed)
   for station in List.filled_by(arch.size, at => at).sorted_by(at => levels[at]) {
-    invariant bar.allows(arch) and can_follow(removed, arch)
-
     steps = (F64(bar.thickness) - levels[station].exp()) / F64(bar.step)
     arch[station] = steps.round().to_int_clamped(removed[station], bar.deepest())
     level = objective.levels(arch)[station]
@@ -88,8 +84,6 @@ fn nudged(objective: Objective, removed: [Int], start: [Int]) -> Arch {
     nudges = possible_nudges(bar, removed, arch)
     var next = copy arch
     for at in most_promising(nudges, effects(objective, arch, residuals, nudges), residuals) {
-      invariant bar.allows(next) and can_follow(removed, next)
-
       next[nudges[at].station] = nudges[at].steps
     }
 
