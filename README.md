@@ -70,4 +70,5 @@ only if the model puts all three pitches within tolerance at the rounded depths.
   plans always ended in tune.
 - That the search finds an arch when there is one. It can miss, most likely with a coarse step, so
   NOT TUNABLE means that none was found.
+- That the last stage is a small one.
 - Reading the notebook's numbers, working out cents, the cautions, and printing the plan.

@@ -46,3 +46,13 @@ test "a bar that's been cut too deep can't be tuned" {
 test "a tool that's too coarse makes a tunable bar untunable" {
   expect Plan(model_of(Bar { ..padauk, step: 8 }), c3, padauk.uncut()).verdict is :untunable
 }
+
+test "the last stage moves no pitch by more than twice its tolerance" {
+  tolerance = each(5.0, 10.0, 25.0)
+  model = model_of(padauk)
+  stages = Plan(model, Goal { ..c3, tolerances: [tolerance; 3] }, padauk.uncut()).stages
+  before = model.pitches(stages[stages.size - 2])
+  for mode, pitch in model.pitches(stages[stages.size - 1]) {
+    expect cents(before[mode], pitch).abs() <= 2.0 * tolerance
+  }
+}
