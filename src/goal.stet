@@ -1,6 +1,5 @@
 // The pitches that the maker wants, and how near is near enough.
-import arrays
-import ./pitch { Hertz, PerMode, cents }
+import ./pitch { Hertz, PerMode, cents, per_mode }
 
 pub type Ratio = F64 where 1.0 < it <= 100.0
 pub type Tolerance = F64 where 0.1 <= it <= 1200.0
@@ -14,7 +13,7 @@ pub fn Goal.targets(self) -> PerMode {
 
 // Returns how many cents sharp each pitch is.
 pub fn Goal.errors(self, pitches: PerMode) -> PerMode {
-  arrays.filled_by(at => cents(pitches[at], @targets()[at]))
+  per_mode(at => cents(pitches[at], @targets()[at]))
 }
 
 pub fn Goal.is_met_by(self, pitches: PerMode) -> Bool {

@@ -1,7 +1,6 @@
 // Predicts a real bar's pitches, by fitting the beam to what the maker has heard.
-import arrays
 import ./bar { Arch, Bar }
-import ./pitch { Hertz, PerMode }
+import ./pitch { Hertz, PerMode, per_mode }
 
 // What was heard with this arch cut. The overtones are harder to catch, so they may be missing.
 pub data Tap { arch: Arch, fundamental: Hertz, overtones: [Hertz?; 2] = [none, none] }
@@ -39,18 +38,17 @@ pub fn Model.fit(bar: Bar, taps: [Tap]) -> Model {
 
 pub fn Model.pitches(self, arch: [Int]) -> PerMode {
   modes = @bar.beam(@bar.thicknesses(arch)).modes()
-  arrays.filled_by(at => modes[at].frequency * @scales[at])
+  per_mode(at => modes[at].frequency * @scales[at])
 }
 
 pub fn Model.response(self, thicknesses: [F64]) -> Response {
   beam = @bar.beam(thicknesses)
   modes = beam.modes()
   Response {
-    pitches: arrays.filled_by(at => modes[at].frequency * @scales[at]),
-    rates: arrays.map(
-      modes,
-      mode => @bar.rates_by_station(beam.sensitivities(mode)).map(rate => rate * cents_per_log),
-    ),
+    pitches: per_mode(at => modes[at].frequency * @scales[at]),
+    rates: per_mode(at => {
+      @bar.rates_by_station(beam.sensitivities(modes[at])).map(rate => rate * cents_per_log)
+    }),
   }
 }
 

@@ -12,6 +12,8 @@ const note_names: List<Text> = ["C", "C#", "D", "Eb", "E", "F", "F#", "G", "Ab",
 // Semitones are counted from C0.
 const a4_semitone = 57
 
+pub fn per_mode<T>(value: fn(Int) -> T) -> [T; 3] { [value(0), value(1), value(2)] }
+
 // Returns how sharp `pitch` is of `reference`, in hundredths of a semitone.
 pub fn cents(pitch: F64, reference: F64) -> F64 { 1200.0 * (pitch / reference).log2() }
 

@@ -2,12 +2,11 @@
 //
 // Rounding each depth by itself would spoil the tuning, since one step can be worth many cents. So
 // the stations are rounded one at a time, with the rest making up for each, and then nudged.
-import arrays
 import ./bar { Arch, Bar, can_follow }
 import ./goal { Goal }
 import ./least_squares { Bounds, Residual, dot }
 import ./model { Model }
-import ./pitch { PerMode }
+import ./pitch { PerMode, per_mode }
 import ./shaping { Objective }
 
 const max_attempts = 8
@@ -24,7 +23,7 @@ pub fn best_arch(model: Model, goal: Goal, removed: [Int]) -> Arch {
   var best = copy removed, best_miss = worst(misses(model, goal, removed))
   var emphasis: PerMode = [1.0, 1.0, 1.0]
   for _ in 0..max_attempts {
-    weights: PerMode = arrays.filled_by(mode => emphasis[mode] / goal.tolerances[mode])
+    weights: PerMode = per_mode(mode => emphasis[mode] / goal.tolerances[mode])
     objective = Objective { model, goal, weights }
     arch = nudged(objective, removed, rounded(objective, removed))
     missed = misses(model, goal, arch)
@@ -47,7 +46,7 @@ pub fn best_arch(model: Model, goal: Goal, removed: [Int]) -> Arch {
 // Returns how many tolerances each pitch is from its target.
 fn misses(model: Model, goal: Goal, arch: [Int]) -> PerMode {
   errors = goal.errors(model.pitches(arch))
-  arrays.filled_by(mode => errors[mode].abs() / goal.tolerances[mode])
+  per_mode(mode => errors[mode].abs() / goal.tolerances[mode])
 }
 
 fn worst(missed: PerMode) -> F64 { max(missed[0], max(missed[1], missed[2])) }

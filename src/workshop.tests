@@ -1,9 +1,8 @@
 // Carves whole bars by following the plans, in wood that doesn't match the model.
-import arrays
 import random
 import ./bar { Bar, size_text }
 import ./notebook
-import ./pitch { PerMode }
+import ./pitch { PerMode, per_mode }
 import ./report { Report }
 
 // Three blanks of about the same wood, for the bottom of a five-octave marimba and upward.
@@ -24,7 +23,7 @@ fn Wood.pitches(self, arch: [Int]) -> PerMode {
   effective = List.filled_by(arch.size, at => thicknesses[at] * (1.0 - @softness[at]))
   modes = @bar.beam(effective).modes()
   carved = 1.0 - thicknesses[0] / F64(@bar.thickness)
-  arrays.filled_by(at => modes[at].frequency * 4.1e6 * (1.0 + @drift[at] * carved))
+  per_mode(at => modes[at].frequency * 4.1e6 * (1.0 + @drift[at] * carved))
 }
 
 const tuner_error = 1.0  // in cents
