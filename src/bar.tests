@@ -1,4 +1,5 @@
 import ./pitch { cents }
+import ./reference
 import ./samples { padauk, parabola }
 
 expect padauk.spacing() == 11 and padauk.station_count() == 13
@@ -57,5 +58,13 @@ test "slicing the beam far finer moves no pitch by 3 cents" {
 
   for at, mode in padauk.beam(thicknesses).modes() {
     expect cents(mode.frequency, fine.modes()[at].frequency).abs() < 3.0
+  }
+}
+
+test "a smooth arch's pitches are within 3 cents of a direct solution" {
+  arch = each(padauk.uncut(), parabola)
+  exact = reference.frequencies(reference.outline(padauk, arch))
+  for at, mode in padauk.beam(padauk.thicknesses(arch)).modes() {
+    expect cents(mode.frequency, exact[at]).abs() < 3.0
   }
 }
