@@ -1,5 +1,5 @@
 // A bar's measurements, and the arches that may be cut under it.
-import ./beam { Beam, Slice }
+import ./beam { Beam, Corner }
 
 // Sizes are exact, so that no rounding can take a cut past the minimum thickness.
 pub type Millimeters = Decimal(3)
@@ -29,9 +29,6 @@ pub type Arch = List<Int>
 
 // A line of the template. Its offset is from the center, and is negative on the left.
 pub data Mark { offset: Int, depth: Millimeters }
-
-const slices_per_spacing = 4
-const slices_past_arch = 32
 
 pub fn size_text(size: Millimeters) -> Text { size.text().without_trailing_zeros() }
 
@@ -118,30 +115,16 @@ pub fn Bar.thickness_at(self, thicknesses: [F64], distance: F64) -> F64 {
   thicknesses[inner] + (outer - thicknesses[inner]) * (stations_out - F64(inner))
 }
 
+// The beam's first corners are the stations, and its last two are the arch's edge and the bar's
+// end.
 pub fn Bar.beam(self, thicknesses: [F64]) -> Beam {
-  in_arch = F64(@spacing()) / F64(slices_per_spacing)
-  var slices = List.filled_by(thicknesses.size * slices_per_spacing, at => Slice {
-    length: in_arch,
-    thickness: @thickness_at(thicknesses, (F64(at) + 0.5) * in_arch),
+  var corners = List.filled_by(thicknesses.size + 1, at => Corner {
+    position: F64(at * @spacing()),
+    thickness: if at < thicknesses.size { thicknesses[at] } else { F64(@thickness) },
   })
 
-  past_arch = F64(@length) / 2.0 - F64(thicknesses.size * @spacing())
-  solid = Slice { length: past_arch / F64(slices_past_arch), thickness: F64(@thickness) }
-  slices.grow_by(slices_past_arch, solid)
-  Beam(slices)
-}
-
-// Turns a rate for each slice of the beam's thickness into a rate for each station's.
-pub fn Bar.rates_by_station(self, by_slice: [F64]) -> List<F64> {
-  var rates = List.filled(@station_count(), 0.0)
-  for at in 0..rates.size * slices_per_spacing {
-    inner = at / slices_per_spacing
-    outer_share = (F64(at % slices_per_spacing) + 0.5) / F64(slices_per_spacing)
-    rates[inner] += by_slice[at] * (1.0 - outer_share)
-    if inner + 1 < rates.size { rates[inner + 1] += by_slice[at] * outer_share }
-  }
-
-  rates
+  corners.push(Corner { position: F64(@length) / 2.0, thickness: F64(@thickness) })
+  Beam(corners)
 }
 
 // Returns the wood's density in kilograms per cubic meter.

@@ -1,3 +1,4 @@
+import random
 import ./pitch { cents }
 import ./reference
 import ./samples { padauk, parabola }
@@ -44,27 +45,85 @@ test "a station's rate is what thickening that station really does" {
   thicker = padauk.beam(thicknesses).modes()
   for number, mode in beam.modes() {
     measured = (thicker[number].frequency / mode.frequency).ln() / 1e-4
-    expect (padauk.rates_by_station(beam.sensitivities(mode))[station] - measured).abs() < 1e-5
+    expect (beam.sensitivities(mode)[station] - measured).abs() < 1e-5
   }
 }
 
-test "slicing the beam far finer moves no pitch by 3 cents" {
+test "slicing the beam far finer moves no pitch by a hundredth of a cent" {
   steep: Arch = [150, 150, 150, 150, 150, 140, 110, 60, 10, 0, 0, 0, 0]
   thicknesses = padauk.thicknesses(each(padauk.uncut(), parabola, steep))
-  fine = Beam(List.filled_by(900, at => Slice {
-    length: 0.25,
-    thickness: padauk.thickness_at(thicknesses, (F64(at) + 0.5) * 0.25),
+  fine = Beam(List.filled_by(901, at => Corner {
+    position: F64(at) * 0.25,
+    thickness: padauk.thickness_at(thicknesses, F64(at) * 0.25),
   }))
 
   for at, mode in padauk.beam(thicknesses).modes() {
-    expect cents(mode.frequency, fine.modes()[at].frequency).abs() < 3.0
+    expect cents(mode.frequency, fine.modes()[at].frequency).abs() < 0.01
   }
 }
 
-test "a smooth arch's pitches are within 3 cents of a direct solution" {
-  arch = each(padauk.uncut(), parabola)
-  exact = reference.frequencies(reference.outline(padauk, arch))
-  for at, mode in padauk.beam(padauk.thicknesses(arch)).modes() {
-    expect cents(mode.frequency, exact[at]).abs() < 3.0
+// The pitches are within a hundredth of a cent, and the still point a ten-thousandth of the length.
+fn expect_direct_solution(bar: Bar, arch: [Int], stride: F64 = 1.1) {
+  (beam, outline) = (bar.beam(bar.thicknesses(arch)), reference.outline(bar, arch))
+  exact = reference.frequencies(outline, stride)
+  for at, mode in beam.modes() { expect cents(mode.frequency, exact[at]).abs() < 0.01 }
+  expect (beam.still_point() - reference.still_point(outline)).abs() < 1e-4 * F64(bar.length)
+}
+
+test "a smooth arch matches a direct solution" {
+  expect_direct_solution(padauk, each(padauk.uncut(), parabola))
+}
+
+test "a jagged arch that the search once returned matches a direct solution" {
+  bar = Bar { ..padauk, length: 608, thickness: 19.05, step: 0.397, minimum: 4 }
+  expect_direct_solution(bar, [37, 37, 37, 37, 37, 37, 21, 1, 10, 30, 36, 32])
+}
+
+// Cuts these stations down to 1 mm, and leaves the rest.
+fn expect_direct_solution_with_notch(length: Length, thickness: Breadth, stations: [Int]) {
+  bar = Bar { ..padauk, length, thickness, minimum: 1 }
+  var arch = bar.uncut()
+  for station in stations { arch[station] = bar.deepest() }
+  expect_direct_solution(bar, arch, stride: 1.01)
+}
+
+test "the third mode is the third lowest, even if a notch makes its halves move oppositely" {
+  expect_direct_solution_with_notch(404, 58, [1])
+  expect_direct_solution_with_notch(295, 58, [1, 2, 4])
+}
+
+test "a mode that's very near the next is still found" {
+  expect_direct_solution_with_notch(1214, 112, [0, 1])
+}
+
+test "the short waves in a thin stretch of a thick bar are followed" {
+  expect_direct_solution_with_notch(1157, 76, [1, 2])
+}
+
+// A station is cut to any depth, or else is either left alone or cut to the minimum.
+type Roughness = any_depth | saw_teeth | notches | ridges
+
+test "any arch in any bar matches a direct solution" {
+  (roughness, seed) = (each(Roughness.all), each(1..=10))
+  var rng = random.new(u64(seed))
+  length = 50 + rng.below(2951)
+  thickness = 1 + rng.below(min(length / 5, 300))
+  bar = Bar {
+    ..padauk,
+    length: Millimeters(length),
+    thickness: Millimeters(thickness),
+    minimum: Millimeters(if seed % 2 == 0 { 1 } else { 1 + rng.below(thickness) }),
   }
+
+  var arch = bar.uncut()
+  for edit steps in arch {
+    steps = match roughness {
+      :any_depth => rng.below(bar.deepest() + 1)
+      :saw_teeth => rng.below(2) * bar.deepest()
+      :notches => if rng.below(6) == 0 { bar.deepest() } else { 0 }
+      :ridges => if rng.below(6) == 0 { 0 } else { bar.deepest() }
+    }
+  }
+
+  expect_direct_solution(bar, arch)
 }

@@ -2,19 +2,21 @@ import math { pi }
 import ./pitch { cents }
 
 // Makes a beam of length 1, given its thickness at each distance from the center.
-fn beam_of(thickness: fn(F64) -> F64) -> Beam {
-  Beam(List.filled_by(100, at => Slice {
-    length: 0.005,
-    thickness: thickness((F64(at) + 0.5) * 0.005),
-  }))
+fn beam_of(thickness: fn(F64) -> F64) -> Beam { Beam(corners_of(thickness)) }
+
+fn corners_of(thickness: fn(F64) -> F64) -> List<Corner> {
+  List.filled_by(101, at => Corner {
+    position: F64(at) * 0.005,
+    thickness: thickness(F64(at) * 0.005),
+  })
 }
 
 fn arch(x: F64) -> F64 { min(0.015 + 0.4 * x * x, 0.05) }
 
 test "a slender, uniform beam has the textbook's pitches and still points" {
   beam = beam_of(_ => 0.0005)
-  for at, root in [4.730041, 7.853205, 10.995608] {
-    exact = root * root * 0.0005 / 12.0.sqrt() / tau
+  for at, wave in [4.730041, 7.853205, 10.995608] {
+    exact = wave * wave * 0.0005 / 12.0.sqrt() / tau
     expect cents(beam.modes()[at].frequency, exact).abs() < 1.0
   }
 
@@ -85,12 +87,12 @@ test "the modes are the three lowest solutions of Timoshenko's equations, within
 
 fn Example.thickness(self, x: F64) -> F64 { min(@center + @curve * x * x, @blank) }
 
-test "a sensitivity is what thickening that slice really does" {
-  at = each(0, 20, 45, 70, 99)
+test "a sensitivity is what thickening that corner really does" {
+  at = each(0, 20, 45, 70, 99, 100)
   beam = beam_of(arch)
-  var slices = copy beam.slices
-  slices[at].thickness += 1e-6
-  thicker = Beam(slices).modes()
+  var corners = corners_of(arch)
+  corners[at].thickness += 1e-6
+  thicker = Beam(corners).modes()
   for number, mode in beam.modes() {
     measured = (thicker[number].frequency / mode.frequency).ln() / 1e-6
     expect (beam.sensitivities(mode)[at] - measured).abs() < 0.002

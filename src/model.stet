@@ -47,7 +47,7 @@ pub fn Model.response(self, thicknesses: [F64]) -> Response {
   Response {
     pitches: per_mode(at => modes[at].frequency * @scales[at]),
     rates: per_mode(at => {
-      @bar.rates_by_station(beam.sensitivities(modes[at])).map(rate => rate * cents_per_log)
+      beam.sensitivities(modes[at])[..thicknesses.size].map(rate => rate * cents_per_log)
     }),
   }
 }

@@ -43,15 +43,16 @@ fn stepped(state: State, from: Corner, to: Corner, omega: F64) -> State {
   advanced(advanced(advanced(advanced(state, a, dx / 6.0), b, dx / 3.0), c, dx / 3.0), d, dx / 6.0)
 }
 
-// Lists the places to step to, from the end inward. No step is over a hundredth of the way, or
-// changes the thickness by more than 4%.
+// Lists the places to step to, from the end inward. No step changes the thickness by more than 4%,
+// or is over a hundredth of the way. They're shorter in thin wood, as its waves are.
 fn path(corners: [Corner]) -> List<Corner> {
   end = corners[corners.size - 1]
   var places: List<Corner> = [end], here = end
   for corner in reverse corners {
     while here.distance > corner.distance {
       (run, rise) = (corner.distance - here.distance, corner.thickness - here.thickness)
-      share = min(0.01 * end.distance / run.abs(), 0.04 * here.thickness / rise.abs())
+      longest = 0.01 * end.distance * (here.thickness / end.thickness).sqrt()
+      share = min(longest / run.abs(), 0.04 * here.thickness / rise.abs())
       here = if share >= 1.0 {
         corner
       } else {
@@ -65,20 +66,23 @@ fn path(corners: [Corner]) -> List<Corner> {
   places
 }
 
+fn carried(start: State, places: [Corner], omega: F64) -> State {
+  var state = start
+  for at in 1..places.size { state = stepped(state, places[at - 1], places[at], omega) }
+  state
+}
+
 // Carries a free end's two motions to the center. The first answer flips at each mode whose halves
 // move together, and the second at each mode whose halves move oppositely.
 fn signs(places: [Corner], frequency: F64) -> [Bool; 2] {
-  var a: State = [1.0, 0.0, 0.0, 0.0], b: State = [0.0, 1.0, 0.0, 0.0]
-  for at in 1..places.size {
-    a = stepped(a, places[at - 1], places[at], tau * frequency)
-    b = stepped(b, places[at - 1], places[at], tau * frequency)
-  }
-
+  a = carried([1.0, 0.0, 0.0, 0.0], places, tau * frequency)
+  b = carried([0.0, 1.0, 0.0, 0.0], places, tau * frequency)
   [a[1] * b[3] > a[3] * b[1], a[0] * b[2] > a[2] * b[0]]
 }
 
-// Returns the three lowest frequencies of either kind, where the speed of sound is 1.
-pub fn frequencies(corners: [Corner]) -> [F64; 3] {
+// Returns the three lowest frequencies of either kind, where the speed of sound is 1. It looks at
+// frequencies that are `stride` times apart, and may miss two modes of a kind that are any closer.
+pub fn frequencies(corners: [Corner], stride: F64 = 1.1) -> [F64; 3] {
   places = path(corners)
 
   // Start below a uniform beam that's as limp as the thinnest part, and as heavy as the thickest.
@@ -87,7 +91,7 @@ pub fn frequencies(corners: [Corner]) -> [F64; 3] {
   var low = 0.1 * thinnest * (thinnest / end.thickness).sqrt() / (end.distance * end.distance)
   var below = signs(places, low), found = List<F64>()
   while found.size < 3 {
-    high = low * 1.1
+    high = low * stride
     above = signs(places, high)
     for kind in 0..2 {
       if above[kind] != below[kind] { found.push(flip_between(places, kind, low, high)) }
@@ -99,6 +103,27 @@ pub fn frequencies(corners: [Corner]) -> [F64; 3] {
 
   found.sort_by(frequency => frequency)
   [found[0], found[1], found[2]]
+}
+
+// Returns the distance from the center to where the fundamental doesn't move.
+pub fn still_point(corners: [Corner]) -> F64 {
+  (places, omega) = (path(corners), tau * frequencies(corners)[0])
+  a = carried([1.0, 0.0, 0.0, 0.0], places, omega)
+  b = carried([0.0, 1.0, 0.0, 0.0], places, omega)
+
+  // This mix of the end's two motions leaves the center level.
+  var state: State = [b[1], -a[1], 0.0, 0.0]
+  for at in 1..places.size {
+    next = stepped(state, places[at - 1], places[at], omega)
+    if (next[0] < 0.0) != (state[0] < 0.0) {
+      (from, to) = (places[at - 1].distance, places[at].distance)
+      return from + (to - from) * state[0] / (state[0] - next[0])
+    }
+
+    state = next
+  }
+
+  panic("the fundamental has a still point")
 }
 
 fn flip_between(places: [Corner], kind: Int, from: F64, to: F64) -> F64 {
