@@ -1,5 +1,6 @@
 // A bar's measurements, and the arches that may be cut under it.
 import ./beam { Beam, Corner }
+import ./pitch { PerMode, per_mode }
 
 // Sizes are exact, so that no rounding can take a cut past the minimum thickness.
 pub type Millimeters = Decimal(3)
@@ -125,6 +126,12 @@ pub fn Bar.beam(self, thicknesses: [F64]) -> Beam {
 
   corners.push(Corner { position: F64(@length) / 2.0, thickness: F64(@thickness) })
   Beam(corners)
+}
+
+// Returns the three modes' frequencies with this arch cut, if the speed of sound were 1 mm/s.
+pub fn Bar.frequencies(self, arch: [Int]) -> PerMode {
+  modes = @beam(@thicknesses(arch)).modes()
+  per_mode(at => modes[at].frequency)
 }
 
 // Returns the wood's density in kilograms per cubic meter.

@@ -64,10 +64,11 @@ test "slicing the beam far finer moves no pitch by a hundredth of a cent" {
 
 // The pitches are within a hundredth of a cent, and the still point a ten-thousandth of the length.
 fn expect_direct_solution(bar: Bar, arch: [Int], stride: F64 = 1.1) {
-  (beam, outline) = (bar.beam(bar.thicknesses(arch)), reference.outline(bar, arch))
+  outline = reference.outline(bar, arch)
   exact = reference.frequencies(outline, stride)
-  for at, mode in beam.modes() { expect cents(mode.frequency, exact[at]).abs() < 0.01 }
-  expect (beam.still_point() - reference.still_point(outline)).abs() < 1e-4 * F64(bar.length)
+  for at, frequency in bar.frequencies(arch) { expect cents(frequency, exact[at]).abs() < 0.01 }
+  still_point = bar.beam(bar.thicknesses(arch)).still_point()
+  expect (still_point - reference.still_point(outline)).abs() < 1e-4 * F64(bar.length)
 }
 
 test "a smooth arch matches a direct solution" {

@@ -19,13 +19,22 @@ pub fn Model.fit(bar: Bar, taps: [Tap]) -> Model {
   require not taps.is_empty()
   claim identical(result.bar, bar)
 
+  // Each mode that's in the last tap is scaled to what was heard, with that tap's arch cut.
+  spec last = taps[taps.size - 1]
+  claim identical(result.scales[0], last.fundamental / bar.frequencies(last.arch)[0])
+  claim every at in 0..2 {
+    if last.overtones[at] is some(heard) {
+      identical(result.scales[at + 1], heard / bar.frequencies(last.arch)[at + 1])
+    }
+  }
+
   var scales: PerMode = [1.0, 1.0, 1.0]
   for tap in taps {
-    modes = bar.beam(bar.thicknesses(tap.arch)).modes()
-    scale = tap.fundamental / modes[0].frequency
+    frequencies = bar.frequencies(tap.arch)
+    scale = tap.fundamental / frequencies[0]
     for at, heard in tap.overtones {
       scales[at + 1] = match heard {
-        some(overtone) => overtone / modes[at + 1].frequency
+        some(overtone) => overtone / frequencies[at + 1]
         none => scales[at + 1] * scale / scales[0]  // It keeps its last ratio to the fundamental.
       }
     }
@@ -37,8 +46,12 @@ pub fn Model.fit(bar: Bar, taps: [Tap]) -> Model {
 }
 
 pub fn Model.pitches(self, arch: [Int]) -> PerMode {
-  modes = @bar.beam(@bar.thicknesses(arch)).modes()
-  per_mode(at => modes[at].frequency * @scales[at])
+  claim every at in 0..3 {
+    identical(result[at], @bar.frequencies(arch)[at] * @scales[at])
+  }
+
+  frequencies = @bar.frequencies(arch)
+  per_mode(at => frequencies[at] * @scales[at])
 }
 
 pub fn Model.response(self, thicknesses: [F64]) -> Response {

@@ -14,6 +14,7 @@ pub fn Report.new(take notebook: Notebook) -> Report {
   // The plan starts from the wood that the notebook says is left, and is judged by its goal.
   claim identical(result.notebook, old notebook)
     and identical(result.model.bar, result.notebook.bar)
+  claim identical(result.model, Model.fit(result.notebook.bar, result.notebook.taps))
   claim result.plan.stages.all(stage => {
     result.notebook.bar.allows(stage) and bar.can_follow(result.notebook.removed, stage)
   })
