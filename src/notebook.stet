@@ -1,4 +1,6 @@
 // Reads the maker's notebook for one bar: its settings, and then each cut and tap in order.
+part notebook_meaning
+
 import ./bar {
   Arch, Bar, Breadth, Grams, Length, Millimeters, Step, can_follow, min_slenderness, size_text,
 }
@@ -36,11 +38,26 @@ table Key   | takes: Str {
 data Line { number: Int, key: Key, values: List<Text> }
 
 pub fn parse(text: Str) -> Notebook {
-  lines = split_lines(text)
+  claim if succeeds { result.is_written_in(text) }
+
+  read_lines(split_lines(text))
+}
+
+fn read_lines(lines: [Line]) -> Notebook {
+  claim if succeeds { result.records(lines) }
+
   bar = read_bar(lines)
   a4: Hertz = if setting(lines, :a4) is some(line) { line.a4() } else { 440.0 }
-  var notebook = Notebook { bar, goal: read_goal(lines, a4), a4, removed: bar.uncut() }
-  for line in lines {
+  goal = read_goal(lines, a4)
+  var notebook = Notebook { bar, goal, a4, removed: bar.uncut() }
+  for at, line in lines {
+    invariant identical(notebook.bar, bar)
+      and identical(notebook.a4, a4)
+      and identical(notebook.goal, goal)
+    invariant is_last_cut(bar, notebook.removed, lines[..at])
+    invariant are_taps(bar, a4, notebook.taps, lines[..at])
+    invariant covers_every_cut(bar, notebook.removed, lines[..at])
+
     if line.key is :cut { notebook.add_cut(line) }
     if line.key is :tapped { notebook.add_tap(line) }
   }
@@ -49,12 +66,15 @@ pub fn parse(text: Str) -> Notebook {
   notebook
 }
 
-// A comment begins with a word that starts with #, so the one in C#3 doesn't count.
 fn split_lines(text: Str) -> List<Line> {
+  claim if succeeds { are_lines(result, text.lines()) }
+
   var lines = List<Line>()
-  for index, line in text.trim_prefix("\u{feff}").lines() {
-    var words = line.words().map(word => Text(word))
-    if words.find_where(word => word.starts_with("#")) is some(at) { words.truncate(at) }
+  rows = text.lines()
+  for index, row in rows {
+    invariant are_lines(lines, rows[..index])
+
+    words = words_of(row)
     first = words.first() else continue
     key = Key.from_name(first.lower_ascii()) else fail Mistake {
       line: index + 1,
@@ -65,6 +85,15 @@ fn split_lines(text: Str) -> List<Line> {
   }
 
   lines
+}
+
+// A comment begins with a word that starts with #, so the one in C#3 doesn't count.
+fn words_of(row: Str) -> List<Text> {
+  claim result == uncommented_words(row)
+
+  var words = row.words().map(word => Text(word))
+  if words.find_where(word => word.starts_with("#")) is some(at) { words.truncate(at) }
+  words
 }
 
 fn setting(lines: [Line], key: Key) -> Line? {
@@ -119,6 +148,10 @@ fn read_goal(lines: [Line], a4: Hertz) -> Goal {
 fn Notebook.add_cut(edit self, line: Line) {
   // No later line can make the plan forget wood that's gone.
   claim can_follow(old @removed, @removed)
+  claim if succeeds { is_written_cut(@bar, @removed, line) }
+
+  // Once the blank has been tapped, a cut that keeps the rules is never refused.
+  claim if not @taps.is_empty() and is_fair_cut(@bar, old @removed, line) { succeeds }
 
   if @taps.is_empty() {
     fail line.mistake("the blank's tapped line has to come before any cut")
@@ -153,6 +186,12 @@ fn Notebook.add_cut(edit self, line: Line) {
 
 fn Notebook.add_tap(edit self, line: Line) {
   claim @removed == old @removed
+  claim if succeeds {
+    @taps.last() is some(tap)
+      and identical(@taps, old @taps + [tap])
+      and tap.arch == @removed
+      and is_written_tap(@a4, tap, line)
+  }
 
   if not (1 <= line.values.size <= 3) { fail line.malformed() }
   fundamental = pitch.parse(line.values[0], @a4) else fail line.malformed()

@@ -1,0 +1,93 @@
+// What a notebook's lines mean, for the claims on reading one. It follows README.md, and has to
+// stay apart from the code that reads them.
+part of notebook
+
+// Says whether this is the notebook that the maker wrote.
+pub spec fn Notebook.is_written_in(self, text: Str) -> Bool {
+  split_lines(text) returns lines and are_lines(lines, text.lines()) and @records(lines)
+}
+
+// There's one line for each row that has words, in order.
+spec fn are_lines(lines: [Line], rows: [Str]) -> Bool {
+  row = rows.last() else return lines.is_empty()
+  words = uncommented_words(row)
+  if words.is_empty() { return are_lines(lines, rows[..rows.size - 1]) }
+  line = lines.last() else return false
+  line.number == rows.size
+    and line.key.name == words[0].lower_ascii()
+    and line.values == words[1..]
+    and are_lines(lines[..lines.size - 1], rows[..rows.size - 1])
+}
+
+spec fn uncommented_words(row: [u8]) -> [[u8]] {
+  words = row.word_list()
+  words[..words.find_where(word => word.starts_with("#")) else words.size]
+}
+
+spec fn Notebook.records(self, lines: [Line]) -> Bool {
+  is_last_cut(@bar, @removed, lines)
+    and covers_every_cut(@bar, @removed, lines)
+    and are_taps(@bar, @a4, @taps, lines)
+}
+
+// The arch has the depths in the last `cut` line, or is uncut if there's none.
+spec fn is_last_cut(bar: Bar, arch: [Int], lines: [Line]) -> Bool {
+  line = lines.last() else return arch.all(steps => steps == 0)
+  if line.key is :cut { return is_written_cut(bar, arch, line) }
+  is_last_cut(bar, arch, lines[..lines.size - 1])
+}
+
+spec fn is_written_cut(bar: Bar, arch: [Int], line: Line) -> Bool {
+  line.values.size == arch.size and every at in 0..arch.size {
+    Millimeters.read(line.values[at]) is some(depth) and depth.units == arch[at] * bar.step.units
+  }
+}
+
+// No `cut` line, wherever it stands, is deeper at any mark than the arch.
+spec fn covers_every_cut(bar: Bar, arch: [Int], lines: [Line]) -> Bool {
+  every line in lines {
+    if line.key is :cut { covers_cut(bar, arch, line) }
+  }
+}
+
+spec fn covers_cut(bar: Bar, arch: [Int], line: Line) -> Bool {
+  line.values.size == arch.size and every at in 0..arch.size {
+    Millimeters.read(line.values[at]) is some(depth) and depth.units <= arch[at] * bar.step.units
+  }
+}
+
+// Each depth is whole steps, is no shallower than before, and leaves the minimum.
+spec fn is_fair_cut(bar: Bar, before: [Int], line: Line) -> Bool {
+  line.values.size == before.size and every at in 0..before.size {
+    Millimeters.read(line.values[at]) is some(depth)
+      and depth.units % bar.step.units == 0
+      and before[at] * bar.step.units <= depth.units <= bar.thickness.units - bar.minimum.units
+  }
+}
+
+// There's one tap for each `tapped` line, in order, with its pitches and the last cut above it.
+spec fn are_taps(bar: Bar, a4: Hertz, taps: [Tap], lines: [Line]) -> Bool {
+  line = lines.last() else return taps.is_empty()
+  above = lines[..lines.size - 1]
+  if line.key is not :tapped { return are_taps(bar, a4, taps, above) }
+  tap = taps.last() else return false
+  is_written_tap(a4, tap, line)
+    and is_last_cut(bar, tap.arch, above)
+    and are_taps(bar, a4, taps[..taps.size - 1], above)
+}
+
+spec fn is_written_tap(a4: Hertz, tap: Tap, line: Line) -> Bool {
+  1 <= line.values.size <= 3
+    and is_written_pitch(a4, tap.fundamental, line.values[0])
+    and every at in 0..2 {
+      is_given = at + 1 < line.values.size and line.values[at + 1] != "-"
+      match tap.overtones[at] {
+        some(overtone) => is_given and is_written_pitch(a4, overtone, line.values[at + 1])
+        none => not is_given
+      }
+    }
+}
+
+spec fn is_written_pitch(a4: Hertz, frequency: Hertz, word: Str) -> Bool {
+  pitch.parse(word, a4) is some(written) and identical(frequency, written)
+}
