@@ -97,6 +97,14 @@ fn words_of(row: Str) -> List<Text> {
 }
 
 fn setting(lines: [Line], key: Key) -> Line? {
+  claim fails == (lines.count(line => line.key == key) > 1)
+  claim if succeeds { (result is not none) == has_line(lines, key) }
+  claim if succeeds {
+    every line in lines {
+      if line.key == key { result == line }
+    }
+  }
+
   found = lines.filter(line => line.key == key)
   if found.size > 1 {
     fail found[1].mistake("{key.name} was already given on line {found[0].number}")
@@ -112,6 +120,8 @@ fn missing(key: Key) -> Mistake {
 }
 
 fn read_bar(lines: [Line]) -> Bar {
+  claim if succeeds { is_written_bar(result, lines) }
+
   length = required(lines, :length).length()
   width = required(lines, :width).breadth()
   thickness_line = required(lines, :thickness)
@@ -133,6 +143,8 @@ fn read_bar(lines: [Line]) -> Bar {
 }
 
 fn read_goal(lines: [Line], a4: Hertz) -> Goal {
+  claim if succeeds { is_written_goal(result, a4, lines) }
+
   note = required(lines, :note)
   Goal {
     fundamental: pitch.parse(note.value(), a4) else fail note.malformed(),

@@ -25,9 +25,78 @@ spec fn uncommented_words(row: [u8]) -> [[u8]] {
 }
 
 spec fn Notebook.records(self, lines: [Line]) -> Bool {
-  is_last_cut(@bar, @removed, lines)
+  is_written_bar(@bar, lines)
+    and is_written_a4(@a4, lines)
+    and is_written_goal(@goal, @a4, lines)
+    and is_last_cut(@bar, @removed, lines)
     and covers_every_cut(@bar, @removed, lines)
     and are_taps(@bar, @a4, @taps, lines)
+}
+
+spec fn has_line(lines: [Line], key: Key) -> Bool { lines.any(line => line.key == key) }
+
+spec fn is_written_bar(bar: Bar, lines: [Line]) -> Bool {
+  is_written_size(bar.length, lines, :length)
+    and is_written_size(bar.width, lines, :width)
+    and is_written_size(bar.thickness, lines, :thickness)
+    and (if has_line(lines, :step) {
+      is_written_size(bar.step, lines, :step)
+    } else {
+      bar.step == 0.1
+    })
+    and (if has_line(lines, :minimum) {
+      is_written_size(bar.minimum, lines, :minimum)
+    } else {
+      bar.minimum == 5
+    })
+    and is_written_numbers([bar.weight], lines, :weight)
+}
+
+spec fn is_written_a4(a4: Hertz, lines: [Line]) -> Bool {
+  if has_line(lines, :a4) { is_written_numbers([a4], lines, :a4) } else { a4 == 440.0 }
+}
+
+spec fn is_written_goal(goal: Goal, a4: Hertz, lines: [Line]) -> Bool {
+  is_written_note(goal.fundamental, a4, lines)
+    and is_written_ratios(goal.ratios, lines)
+    and is_written_tolerances(goal.tolerances, lines)
+}
+
+spec fn is_written_size(size: Millimeters, lines: [Line], key: Key) -> Bool {
+  has_line(lines, key) and every line in lines {
+    if line.key == key { line.values is [word] and Millimeters.read(word) == size }
+  }
+}
+
+spec fn is_written_numbers(numbers: [F64], lines: [Line], key: Key) -> Bool {
+  has_line(lines, key) and every line in lines {
+    if line.key == key {
+      line.values.size == numbers.size
+        and every at in 0..numbers.size { line.values[at].to_float() == numbers[at] }
+    }
+  }
+}
+
+spec fn is_written_note(fundamental: Hertz, a4: Hertz, lines: [Line]) -> Bool {
+  has_line(lines, :note) and every line in lines {
+    if line.key is :note {
+      line.values is [word] and is_written_pitch(a4, fundamental, word)
+    }
+  }
+}
+
+spec fn is_written_ratios(ratios: [Ratio; 2], lines: [Line]) -> Bool {
+  if not has_line(lines, :ratios) { return ratios[0] == 4.0 and ratios[1] == 10.0 }
+  is_written_numbers([ratios[0], ratios[1]], lines, :ratios)
+}
+
+// One number serves for all three pitches.
+spec fn is_written_tolerances(tolerances: [Tolerance; 3], lines: [Line]) -> Bool {
+  (first, second, third) = (tolerances[0], tolerances[1], tolerances[2])
+  are_alike = first == second and second == third
+  if not has_line(lines, :tolerance) { return are_alike and first == 10.0 }
+  is_written_numbers([first, second, third], lines, :tolerance)
+    or (are_alike and is_written_numbers([first], lines, :tolerance))
 }
 
 // The arch has the depths in the last `cut` line, or is uncut if there's none.
