@@ -12,7 +12,7 @@
 3. Every depth is a whole number of my tool's steps.
 4. The template is exactly the same on both sides of the center.
 5. A bar is called tunable only if all three pitches are within my tolerance at the rounded depths
-   that I'm given.
+   that I'm given. It's called in tune only if I've heard all three within tolerance since my last cut.
 6. Cuts are cautious: each stage but the last takes at most half of the steps that are left, and no
    stage goes deeper than the finished shape.
 
@@ -22,7 +22,8 @@
   rule would change the meaning of notebooks that are in use.
 - The last stage moves each pitch by at most twice its tolerance, or else is a single step at one
   mark on each side.
-- A bar that's already within tolerance gets no more cuts, even if they would bring it nearer.
+- A bar that's already within tolerance gets no more cuts, even if they would bring it nearer. An
+  unconfirmed one gets none either, but still gets its template and cord holes.
 - An untunable bar gets the nearest pitches that were found and a suggestion, but no template or cuts.
 - A tap replaces what earlier taps said about each mode that it has. An overtone that it lacks keeps
   its last correction, relative to the fundamental's.

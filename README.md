@@ -20,7 +20,9 @@ foam 22% of the way in from each end, tap its center, and write:
     tapped 440
 
 Run the command on that file, and cut **stage 1 only**. Tap the bar, add what you really cut and
-heard, and run it again. Repeat until it says IN TUNE, which takes about nine cuts.
+heard, and run it again. Repeat until it says IN TUNE, which takes about nine cuts. It only says that
+once a tap after the last cut has all three pitches, and until then a bar that should be in tune is
+UNCONFIRMED.
 
     cut 7.4 7.4 7.4 7.4 7.3 7.0 6.6 6.2 5.4 4.6 3.5 2.4 1.2
     tapped D4-34 890 1825
@@ -42,8 +44,8 @@ A pitch is in hertz, or is a note with cents as a tuner shows it, such as `F#2` 
 that starts with `#` begins a comment. If one side came out deeper, match the other side to it, and
 round each depth up to a whole step. Don't trim the bar or change its size lines once you've begun.
 
-The exit code is 0 if the bar is tunable or in tune, 1 if it isn't, 2 for a mistake in the input,
-and 3 if the output was lost.
+The exit code is 0 if the bar is tunable, unconfirmed or in tune, 1 if it's not tunable, 2 for a
+mistake in the input, and 3 if the output was lost.
 
 ## How it works
 The bar is a Timoshenko beam, scaled to match the latest taps. Many arches have the same three

@@ -2,6 +2,8 @@
 import server/scenarios { CommandResult, run_command }
 import ./samples { blank_notes }
 
+const finished_cut = "cut 14.8 14.8 14.8 14.8 14.6 14.0 13.3 12.3 10.9 9.1 7.1 4.8 2.3"
+
 fn with_tool(scene: fn()) {
   scenarios.run(main, autostart: false, files: [("c3.txt", blank_notes)], scene)
 }
@@ -20,6 +22,26 @@ test "an untunable blank exits with 1, and gets nothing to cut" with scenarios {
     run = run_command("", input: blank_notes.replace("C3", "C2"))
     expect run.exit_code == 1 and run.stdout.contains("NOT TUNABLE")
     expect not run.stdout.contains("DEPTH TEMPLATE")
+  })
+}
+
+test "a bar is only called in tune once all three pitches are heard after its last cut"
+    with scenarios {
+  (taps, verdict) = each(
+    ("tapped 130.8 523 1308", "IN TUNE."),
+    ("tapped 130.8\ntapped 130.8 523 1308", "IN TUNE."),
+    ("", "UNCONFIRMED."),
+    ("tapped 130.8", "UNCONFIRMED."),
+    ("tapped 130.8 523", "UNCONFIRMED."),
+    ("tapped 130.8 - 1308", "UNCONFIRMED."),
+    ("tapped 130.8 523 1308\n{finished_cut.replace("2.3", "2.4")}", "UNCONFIRMED."),
+  )
+
+  with_tool(() => {
+    run = run_command("", input: "{blank_notes}{finished_cut}\n{taps}")
+    expect run.exit_code == 0 and run.stdout.contains("\n{verdict}")
+    expect run.stdout.contains("IN TUNE") == (verdict == "IN TUNE.")
+    expect run.stdout.contains("CORD HOLES") and not run.stdout.contains("STAGED CUTS")
   })
 }
 

@@ -6,7 +6,7 @@ import ./bar {
 }
 import ./goal { Goal, Ratio, Tolerance }
 import ./model { Tap }
-import ./pitch { Hertz }
+import ./pitch { Hertz, PerMode }
 
 pub type Notebook {
   pub readonly bar: Bar,
@@ -41,6 +41,13 @@ pub fn parse(text: Str) -> Notebook {
   claim if succeeds { result.is_written_in(text) }
 
   read_lines(split_lines(text))
+}
+
+// Returns the last tap's pitches, if it has all three and nothing has been cut since.
+pub fn Notebook.heard(self) -> PerMode? {
+  tap = try @taps.last()
+  if tap.arch != @removed { return none }
+  [tap.fundamental, try tap.overtones[0], try tap.overtones[1]]
 }
 
 fn read_lines(lines: [Line]) -> Notebook {

@@ -2,24 +2,30 @@
 import ./bar { Arch, can_follow }
 import ./goal { Goal }
 import ./model { Model }
-import ./pitch { cents }
+import ./pitch { PerMode, cents }
 import ./search
 
 // The last stage may move each pitch by this many tolerances. The model could then be wrong by half
 // about that stage, and the pitch would still be no more than a tolerance from where it was aimed.
 const last_stage_tolerances = 2.0
 
-pub type Verdict = in_tune | tunable | untunable
+// A bar is unconfirmed if the model puts it in tune as it is, but the maker hasn't heard that.
+pub type Verdict = in_tune | unconfirmed | tunable | untunable
 
 // If the bar is untunable, `finished` is the nearest miss, and there are no stages toward it.
 pub data Plan { verdict: Verdict, finished: Arch, stages: List<Arch> }
 
-pub fn Plan.new(model: Model, goal: Goal, removed: [Int]) -> Plan {
+// `heard` has the three pitches, if they've all been tapped with `removed` cut.
+pub fn Plan.new(model: Model, goal: Goal, removed: [Int], heard: PerMode? = none) -> Plan {
   require model.bar.allows(removed)
 
   // The verdict is about the very depths that the maker is given.
   claim (result.verdict is not :untunable) == goal.is_met_by(model.pitches(result.finished))
-  claim (result.verdict is :in_tune) == goal.is_met_by(model.pitches(removed))
+  claim (result.verdict is :in_tune | :unconfirmed) == goal.is_met_by(model.pitches(removed))
+  claim if result.verdict is :in_tune | :unconfirmed {
+    result.finished == removed
+      and (result.verdict is :in_tune) == (heard is some(pitches) and goal.is_met_by(pitches))
+  }
 
   // Wood is only cut on the way to a bar that's in tune.
   claim if result.verdict is :tunable {
@@ -47,7 +53,9 @@ pub fn Plan.new(model: Model, goal: Goal, removed: [Int]) -> Plan {
   claim is_cautious(removed, result.stages, result.finished)
 
   if goal.is_met_by(model.pitches(removed)) {
-    return Plan { verdict: :in_tune, finished: removed, stages: [] }
+    is_confirmed = heard is some(pitches) and goal.is_met_by(pitches)
+    verdict: Verdict = if is_confirmed { :in_tune } else { :unconfirmed }
+    return Plan { verdict, finished: removed, stages: [] }
   }
 
   finished = search.best_arch(model, goal, removed)

@@ -29,7 +29,9 @@ test "every stage lowers the fundamental, and none takes a pitch flat" {
 test "a finished bar is left alone" {
   model = model_of(padauk)
   finished = Plan(model, c3, padauk.uncut()).finished
-  expect Plan(model, c3, finished) == Plan { verdict: :in_tune, finished, stages: [] }
+  heard = model.pitches(finished)
+  expect Plan(model, c3, finished, heard) == Plan { verdict: :in_tune, finished, stages: [] }
+  expect Plan(model, c3, finished) == Plan { verdict: :unconfirmed, finished, stages: [] }
 }
 
 test "a note that's out of reach gets no cuts" {

@@ -22,8 +22,17 @@ pub fn Report.new(take notebook: Notebook) -> Report {
   claim (result.plan.verdict is not :untunable)
     == result.notebook.goal.is_met_by(result.model.pitches(result.plan.finished))
 
+  // Whatever the model says, a bar isn't called in tune until the maker has heard that it is.
+  claim if result.plan.verdict is :in_tune {
+    result.notebook.taps.last() is some(tap)
+      and tap.arch == result.notebook.removed
+      and tap.overtones[0] is some(second)
+      and tap.overtones[1] is some(third)
+      and result.notebook.goal.is_met_by([tap.fundamental, second, third])
+  }
+
   model = Model.fit(notebook.bar, notebook.taps)
-  plan = Plan(model, notebook.goal, notebook.removed)
+  plan = Plan(model, notebook.goal, notebook.removed, notebook.heard())
   Report { notebook, model, plan }
 }
 
@@ -34,7 +43,7 @@ pub fn Report.text(self) -> Text {
   sections.append([@verdict(), @pitch_table()])
   sections.append(match @plan.verdict {
     :tunable => [@side_view(), @template(), @cord_holes(), @stages(), @next_cut()]
-    :in_tune => [@side_view(), @template(), @cord_holes()]
+    :in_tune | :unconfirmed => [@side_view(), @template(), @cord_holes()]
     :untunable => ["{advice.remedy(@notebook, @model, @plan)}\n"]
   })
 
@@ -55,6 +64,9 @@ fn Report.verdict(self) -> Text {
   match @plan.verdict {
     :tunable => "TUNABLE. The template below brings all three pitches within tolerance.\n"
     :in_tune => "IN TUNE. All three pitches are within tolerance, so stop cutting.\n"
+    :unconfirmed =>
+      "UNCONFIRMED. The pitches should be within tolerance, but that's only an estimate.\n"
+        + "Stop cutting, tap the bar, and add a tapped line with all three pitches.\n"
     :untunable => "NOT TUNABLE. No arch was found with all three pitches within tolerance.\n"
   }
 }
