@@ -1,8 +1,9 @@
 // Words a plan for the maker.
 import unicode { Align }
 import ./advice
-import ./bar { Bar, Millimeters, size_text }
+import ./bar { size_text }
 import ./drawing
+import ./figures
 import ./model { Model }
 import ./notebook { Notebook }
 import ./pitch { mode_names }
@@ -99,17 +100,8 @@ fn Report.side_view(self) -> Text {
 }
 
 fn Report.template(self) -> Text {
-  bar = @notebook.bar
   var rows: List<List<Text>> = [["from left end", "from center", "depth", "wood left"]]
-  for mark in bar.template(@plan.finished) {
-    rows.push([
-      (F64(bar.length) / 2.0 + F64(mark.offset)).to_fixed(1),
-      "{mark.offset.abs()}",
-      aligned_size(bar, mark.depth),
-      aligned_size(bar, bar.thickness - mark.depth),
-    ])
-  }
-
+  rows.append(figures.template_rows(@notebook.bar, @plan.finished))
   "DEPTH TEMPLATE, in mm. Cut across the full width, and join the marks with straight lines.\n"
     + table_text(rows)
 }
@@ -130,10 +122,7 @@ fn Report.stages(self) -> Text {
   arches = [@notebook.removed] + @plan.stages
   titles = List.filled_by(arches.size, at => if at == 0 { "now" } else { "stage {at}" })
   var rows: List<List<Text>> = [row("from center", titles)]
-  for station in 0..bar.station_count() {
-    depths = arches.map(arch => aligned_size(bar, bar.depth(arch[station])))
-    rows.push(row("{station * bar.spacing()}", depths))
-  }
+  rows.append(figures.stage_rows(bar, arches))
 
   pitches = arches.map(arch => @model.pitches(arch))
   for mode, name in mode_names {
@@ -145,8 +134,7 @@ fn Report.stages(self) -> Text {
 }
 
 fn Report.next_cut(self) -> Text {
-  bar = @notebook.bar
-  depths = @plan.stages[0].map(steps => aligned_size(bar, bar.depth(steps)))
+  depths = figures.depths(@notebook.bar, @plan.stages[0])
   pitches = @model.pitches(@plan.stages[0]).map(frequency => @note(frequency))
   """
     NEXT, cut stage 1 only, and tap the bar. Expect about {pitches.join(", ")}.
@@ -168,14 +156,6 @@ fn Report.note(self, frequency: F64) -> Text { pitch.name(frequency, @notebook.a
 fn signed(cents: F64) -> Text {
   size = cents.abs().to_fixed(1)
   if size == "0.0" { size } else if cents < 0.0 { "-{size}" } else { "+{size}" }
-}
-
-// Writes a depth or a thickness exactly, with as many places as any of this bar's could need.
-fn aligned_size(bar: Bar, size: Millimeters) -> Text {
-  grain = bar.step.units.gcd(bar.thickness.units)
-  unneeded = if grain % 100 == 0 { 2 } else if grain % 10 == 0 { 1 } else { 0 }
-  text = size.text()
-  text[..text.size - unneeded]
 }
 
 fn table_text(rows: [List<Text>], first: Align = :right) -> Text {

@@ -1,4 +1,4 @@
-import ./bar { Breadth, Grams, Length, Step }
+import ./bar { Bar, Breadth, Grams, Length, Millimeters, Step }
 import ./goal { Goal }
 import ./pitch { Hertz }
 import ./samples { blank_notes }
