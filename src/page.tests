@@ -1,0 +1,155 @@
+// Checks the rules in NOTES.md on the printed page alone, as the maker would read it.
+import random
+import ./bar { Arch, Bar, Millimeters }
+import ./figures { Distance }
+import ./goal { Goal }
+import ./notebook
+import ./pitch { PerMode, cents, per_mode }
+import ./reference { Corner }
+import ./report { Report }
+
+// The blank was tapped, and then `removed` was cut.
+data Job { bar: Bar, goal: Goal, tapped: List<F64>, removed: Arch }
+
+fn Job.notes(self) -> Text {
+  (ratios, tolerances) = (@goal.ratios, @goal.tolerances)
+  """
+    length {@bar.length}
+    width {@bar.width}
+    thickness {@bar.thickness}
+    weight {@bar.weight}
+    step {@bar.step}
+    minimum {@bar.minimum}
+    note {@goal.fundamental}
+    ratios {ratios[0]} {ratios[1]}
+    tolerance {tolerances[0]} {tolerances[1]} {tolerances[2]}
+    tapped {@tapped.map(pitch => "{pitch}").join(" ")}
+    cut {@removed.map(steps => "{@bar.step * steps}").join(" ")}
+    """
+}
+
+fn words_under(page: Str, title: Str) -> List<List<Text>> {
+  section =
+    page.split_text("\n\n").first_where(part => part.starts_with(title)) else panic("no {title}")
+  section.lines()[1..].map(line => line.words().map(word => Text(word)))
+}
+
+fn distance(word: Str) -> Distance { Distance.read(word) else panic("not a distance") }
+fn size(word: Str) -> Millimeters { Millimeters.read(word) else panic("not a size") }
+fn number(word: Str) -> F64 { word.to_float() else panic("not a number") }
+
+// Rules 2, 3 and 4.
+fn Job.expect_fair_template(self, rows: [List<Text>]) {
+  length = distance(@bar.length.text())
+  expect rows.size == 2 * @removed.size + 1 and size(rows[0][2]) == 0
+  for at, row in rows {
+    mirror = rows[rows.size - 1 - at]
+    expect row[1..] == mirror[1..] and distance(row[0]) + distance(mirror[0]) == length
+    expect (distance(row[0]) * 2 - length).abs() == distance(row[1]) * 2
+    expect at == 0 or distance(row[0]) > distance(rows[at - 1][0])
+    expect size(row[2]) % @bar.step == 0
+    expect size(row[2]) + size(row[3]) == @bar.thickness and size(row[3]) >= @bar.minimum
+  }
+}
+
+// Rules 1, 2, 3 and 6. `half` is the template from its center to its right edge.
+fn Job.expect_fair_stages(self, page: Str, half: [List<Text>]) {
+  rows = words_under(page, "STAGED CUTS")[1..=@removed.size]
+  for station, row in rows {
+    depths = row[1..].map(size)
+    expect row[0] == half[station][1]
+    expect depths[0] == @bar.step * @removed[station] and depths.last() == size(half[station][2])
+    expect depths.is_sorted() and depths.all(depth => depth % @bar.step == 0)
+  }
+
+  totals = List.filled_by(rows[0].size - 1, stage => rows.sum(row => size(row[stage + 1]).units))
+  for stage in 1..totals.size {
+    (taken, left) = (totals[stage] - totals[stage - 1], totals[totals.size - 1] - totals[stage - 1])
+    expect taken > 0 and (2 * taken <= left or stage == totals.size - 1)
+  }
+
+  expect words_under(page, "NEXT")[1] == ["cut"] + rows.map(row => row[2])
+}
+
+// Rule 5, and the cord holes, by solving the printed template directly.
+fn Job.expect_true_pitches(self, page: Str, half: [List<Text>]) {
+  var corners = half.map(row => Corner { distance: number(row[1]), thickness: number(row[3]) })
+  corners.push(Corner { distance: F64(@bar.length) / 2.0, thickness: F64(@bar.thickness) })
+  blank = reference.frequencies(reference.outline(@bar, @bar.uncut()))
+  finished = reference.frequencies(corners)
+  for mode, row in words_under(page, "             target Hz") {
+    fitted = if mode < @tapped.size { mode } else { 0 }
+    pitch = finished[mode] * @tapped[fitted] / blank[fitted]
+    error = cents(pitch, @goal.fundamental * if mode == 0 { 1.0 } else { @goal.ratios[mode - 1] })
+    expect error.abs() <= @goal.tolerances[mode] + 0.01
+
+    // The page rounds these to a tenth.
+    expect (number(row[row.size - 3]) - pitch).abs() <= 0.05 + 1e-5 * pitch
+    expect (number(row[row.size - 2]) - error).abs() <= 0.06
+  }
+
+  holes = words_under(page, "CORD HOLES")[0]
+  still_point = reference.still_point(corners)
+  expect (number(holes[2]) - (F64(@bar.length) / 2.0 - still_point)).abs() <= 0.1
+  expect (number(holes[8]) - 2.0 * still_point).abs() <= 0.1
+}
+
+fn Job.expect_fair_page(self) {
+  page = Report(notebook.parse(@notes())).text()
+  expect page.contains("\nTUNABLE")
+  template = words_under(page, "DEPTH TEMPLATE")[1..]
+  @expect_fair_template(template)
+  @expect_fair_stages(page, template[@removed.size..])
+  @expect_true_pitches(page, template[@removed.size..])
+}
+
+test "a jagged template that's called tunable really is" {
+  bar = Bar { length: 608, width: 84, thickness: 19.05, weight: 639.0, step: 0.397, minimum: 4 }
+  goal = Goal { fundamental: 45.38, ratios: [4.0, 10.0], tolerances: [5.0, 5.0, 5.0] }
+  Job { bar, goal, tapped: [246.1, 657.2], removed: bar.uncut() }.expect_fair_page()
+}
+
+// Returns a size in whole millimeters, or with up to three places.
+fn random_size(edit rng: random.Rng, low: Int, high: Int) -> Millimeters {
+  grain = 10.pow(rng.below(4))
+  Millimeters.units(1000 * low + rng.below(1000 * (high - low)) / grain * grain)
+}
+
+const tool_steps: List<Millimeters> = [0.01, 0.05, 0.1, 0.25, 0.397, 0.5]
+
+// The goal is what some arch sounds like, and part of that arch may be cut already.
+fn random_job(edit rng: random.Rng, is_jagged: Bool) -> Job {
+  bar = Bar {
+    length: random_size(edit rng, 200, 700),
+    width: 60,
+    thickness: random_size(edit rng, 15, 30),
+    weight: 500.0,
+    step: tool_steps[rng.below(tool_steps.size)],
+    minimum: random_size(edit rng, 3, 8),
+  }
+
+  var known = bar.uncut()
+  for station, edit depth in known {
+    smooth = bar.deepest() - bar.deepest() * station.pow(3) / bar.station_count().pow(3)
+    depth = if is_jagged { rng.below(bar.deepest() + 1) } else { smooth }
+  }
+
+  (blank, carved) = (bar.frequencies(bar.uncut()), bar.frequencies(known))
+  tolerances: PerMode = [2.0, 5.0, 10.0]
+  tenths_cut = rng.below(10)
+  Job {
+    bar,
+    goal: Goal {
+      fundamental: carved[0] * 4.1e6,
+      ratios: [carved[1] / carved[0], carved[2] / carved[0]],
+      tolerances: per_mode(mode => tolerances[mode]),
+    },
+    tapped: blank[..=rng.below(3)].map(frequency => frequency * 4.1e6),
+    removed: known.map(depth => depth * tenths_cut / 10),
+  }
+}
+
+test "the page keeps every rule, whatever the blank, the tool and the cuts so far" {
+  var rng = random.new(u64(each(1..=40)))
+  random_job(edit rng, is_jagged: each(false, true)).expect_fair_page()
+}
