@@ -37,11 +37,19 @@ pub fn size_text(size: Millimeters) -> Text { size.text().without_trailing_zeros
 pub fn Bar.spacing(self) -> Int {
   claim result >= 1
 
+  // A `cut` line doesn't say where its marks are, so notebooks that are in use depend on this.
+  claim 40 * result * 1000 <= @length.units < 40 * (result + 1) * 1000
+
   @length.units / 40_000
 }
 
 // The arch takes at most 64% of the length, which leaves solid wood near the cord holes.
-pub fn Bar.station_count(self) -> Size { @length.units * 32 / 100_000 / @spacing() }
+pub fn Bar.station_count(self) -> Size {
+  spec limit = 64 * @length.units
+  claim 100 * 2 * result * @spacing() * 1000 <= limit < 100 * 2 * (result + 1) * @spacing() * 1000
+
+  @length.units * 32 / 100_000 / @spacing()
+}
 
 pub fn Bar.uncut(self) -> Arch {
   claim @allows(result) and result.all(steps => steps == 0)

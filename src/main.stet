@@ -33,6 +33,13 @@ fn complain(exit_code: u8, message: Str) -> u8 {
 }
 
 fn main() -> u8 {
+  // All that it writes is the report on the whole of what it read.
+  claim before io.write_stdout(page) {
+    last io.Reader.read_all returned contents
+      and notebook.parse(contents.utf8_lossy()) returns notes
+      and page == Report(notes).text()
+  }
+
   options = cli.read<Options>("marimba") catch e { return cli.report(e) }
   contents = io.reader_or_stdin(options.file?.path()).read_all() catch e {
     return complain(2, "{e}")

@@ -51,6 +51,10 @@ pub fn Plan.new(model: Model, goal: Goal, removed: [Int], heard: PerMode? = none
   }
 
   claim is_cautious(removed, result.stages, result.finished)
+  claim if result.verdict is :tunable { ends_gently(model, goal, removed, result.stages) }
+
+  // Every stage cuts something, so following stage 1 again and again can't go on for ever.
+  claim every at, stage in result.stages { stage != arch_before(removed, result.stages, at) }
 
   if goal.is_met_by(model.pitches(removed)) {
     is_confirmed = heard is some(pitches) and goal.is_met_by(pitches)
@@ -74,17 +78,39 @@ spec fn is_cautious(removed: [Int], stages: [Arch], finished: [Int]) -> Bool {
   }
 }
 
+spec fn arch_before(removed: [Int], stages: [Arch], at: Int) -> [Int] {
+  if at == 0 { removed } else { stages[at - 1] }
+}
+
+// The last stage is a single step, or moves each pitch by at most twice its tolerance.
+spec fn ends_gently(model: Model, goal: Goal, removed: [Int], stages: [Arch]) -> Bool {
+  last = stages.last() else return false
+  if stages.size == 1 { return is_gentle(model, goal, removed, last) }
+  is_gentle(model, goal, stages[stages.size - 2], last)
+}
+
+spec fn is_gentle(model: Model, goal: Goal, from: [Int], to: [Int]) -> Bool {
+  to.sum() - from.sum() <= 1 or every mode in 0..3 {
+    cents(model.pitches(from)[mode], model.pitches(to)[mode]).abs() <= 2.0 * goal.tolerances[mode]
+  }
+}
+
 fn stages_toward(model: Model, goal: Goal, removed: [Int], finished: [Int]) -> List<Arch> {
   require can_follow(removed, finished)
   claim result.last() == finished
   claim every stage in result { can_follow(removed, stage) and can_follow(stage, finished) }
   claim every at in 1..result.size { can_follow(result[at - 1], result[at]) }
-  claim is_cautious(removed, result, finished)
+  claim is_cautious(removed, result, finished) and ends_gently(model, goal, removed, result)
+  claim if removed != finished {
+    every at, stage in result { stage != arch_before(removed, result, at) }
+  }
 
   var stages = List<Arch>(), current = copy removed
   while not is_small_cut(model, goal, current, finished) {
     invariant current == if stages.is_empty() { removed } else { stages[stages.size - 1] }
     invariant every at in 1..stages.size { can_follow(stages[at - 1], stages[at]) }
+    invariant if removed != finished { current != finished }
+    invariant every at, stage in stages { stage != arch_before(removed, stages, at) }
 
     current = halfway(current, finished)
     stages.push(current)
@@ -95,6 +121,8 @@ fn stages_toward(model: Model, goal: Goal, removed: [Int], finished: [Int]) -> L
 }
 
 fn is_small_cut(model: Model, goal: Goal, from: [Int], to: [Int]) -> Bool {
+  claim if result { is_gentle(model, goal, from, to) }
+
   if to.sum() - from.sum() <= 1 { return true }
   (before, after) = (model.pitches(from), model.pitches(to))
   every mode in 0..3 {

@@ -20,6 +20,10 @@ pub fn Report.new(take notebook: Notebook) -> Report {
     result.notebook.bar.allows(stage) and bar.can_follow(result.notebook.removed, stage)
   })
 
+  // The same in plain terms, with none of the helpers that the search uses.
+  claim is_safe(result.notebook, result.plan.finished)
+  claim every stage in result.plan.stages { is_safe(result.notebook, stage) }
+
   claim (result.plan.verdict is not :untunable)
     == result.notebook.goal.is_met_by(result.model.pitches(result.plan.finished))
 
@@ -35,6 +39,15 @@ pub fn Report.new(take notebook: Notebook) -> Report {
   model = Model.fit(notebook.bar, notebook.taps)
   plan = Plan(model, notebook.goal, notebook.removed, notebook.heard())
   Report { notebook, model, plan }
+}
+
+// At every mark, the arch needs no wood that's gone, and leaves at least the minimum.
+spec fn is_safe(notebook: Notebook, arch: [Int]) -> Bool {
+  bar = notebook.bar
+  arch.size == notebook.removed.size and every at, steps in arch {
+    steps >= notebook.removed[at]
+      and bar.thickness.units - steps * bar.step.units >= bar.minimum.units
+  }
 }
 
 pub fn Report.text(self) -> Text {
