@@ -18,9 +18,10 @@ data Wood { bar: Bar, softness: List<F64>, drift: PerMode }
 
 fn spread(edit rng: random.Rng, limit: F64) -> F64 { limit * (2.0 * rng.float() - 1.0) }
 
-fn Wood.pitches(self, arch: [Int]) -> PerMode {
-  thicknesses = @bar.thicknesses(arch)
-  effective = List.filled_by(arch.size, at => thicknesses[at] * (1.0 - @softness[at]))
+// The depths are in millimeters, and needn't be whole steps.
+fn Wood.pitches(self, depths: [F64]) -> PerMode {
+  thicknesses = depths.map(depth => F64(@bar.thickness) - depth)
+  effective = List.filled_by(depths.size, at => thicknesses[at] * (1.0 - @softness[at]))
   modes = @bar.beam(effective).modes()
   carved = 1.0 - thicknesses[0] / F64(@bar.thickness)
   per_mode(at => modes[at].frequency * 4.1e6 * (1.0 + @drift[at] * carved))
@@ -28,9 +29,9 @@ fn Wood.pitches(self, arch: [Int]) -> PerMode {
 
 const tuner_error = 1.0  // in cents
 
-fn Wood.tap(self, arch: [Int], edit rng: random.Rng) -> Text {
+fn Wood.tap(self, depths: [F64], modes_heard: Int, edit rng: random.Rng) -> Text {
   var line = "tapped"
-  for pitch in @pitches(arch) {
+  for pitch in @pitches(depths)[..modes_heard] {
     line.add(" {pitch * (spread(edit rng, tuner_error) / 1200.0).exp2()}")
   }
 
@@ -41,27 +42,52 @@ fn Blank.notes(self) -> Text {
   "length {@length}\nwidth {@width}\nthickness {@thickness}\nweight {@weight}\nnote {@note}\n"
 }
 
+// Each depth that this maker cuts may be `too_shallow` or `too_deep` by up to that many mm. A tap
+// has the lowest `modes_heard` pitches, unless the plan is unconfirmed and asks for all three.
+data Maker { too_shallow: F64 = 0.0, too_deep: F64 = 0.0, modes_heard: Int = 3 }
+
+fn Maker.slip(self, edit rng: random.Rng) -> F64 {
+  range = @too_shallow + @too_deep
+  if range == 0.0 { 0.0 } else { range * rng.float() - @too_shallow }
+}
+
 // The pitches that the wood really ends with, and those that the first template would have given.
 data Outcome { report: Report, cuts: Int, pitches: PerMode, unrevised: PerMode }
 
-fn carve(settings: Str, edit rng: random.Rng) -> Outcome {
+fn Maker.carve(self, settings: Str, edit rng: random.Rng) -> Outcome {
   bar = notebook.parse("{settings}tapped 100").bar
   var wood = Wood { bar, softness: [], drift: [0.0; 3] }
   for _ in 0..bar.station_count() { wood.softness.push(spread(edit rng, 0.04)) }
   for edit drift in wood.drift { drift = spread(edit rng, 0.03) }
 
-  var arch = bar.uncut(), cuts = 0, notes = "{settings}{wood.tap(arch, edit rng)}"
+  var depths = List.filled(bar.station_count(), 0.0), cuts = 0
+  var notes = "{settings}{wood.tap(depths, @modes_heard, edit rng)}"
   var report = Report(notebook.parse(notes))
-  unrevised = wood.pitches(report.plan.finished)
-  while report.plan.verdict is :tunable {
-    arch = report.plan.stages[0]
-    cuts += 1
-    notes.add("cut {arch.map(steps => size_text(bar.depth(steps))).join(" ")}\n")
-    notes.add(wood.tap(arch, edit rng))
+  unrevised = wood.pitches(report.plan.finished.map(steps => F64(bar.depth(steps))))
+  while report.plan.verdict is :tunable | :unconfirmed {
+    if report.plan.stages.first() is some(stage) {
+      cuts += 1
+      for station, edit depth in depths {
+        if stage[station] == report.notebook.removed[station] { continue }
+        depth = max(depth, F64(bar.depth(stage[station])) + @slip(edit rng))
+      }
+
+      notes.add("cut {depths.map(depth => rounded_up(bar, depth)).join(" ")}\n")
+      notes.add(wood.tap(depths, @modes_heard, edit rng))
+    } else {
+      notes.add(wood.tap(depths, 3, edit rng))
+    }
+
     report = Report(notebook.parse(notes))
   }
 
-  Outcome { report, cuts, pitches: wood.pitches(arch), unrevised }
+  Outcome { report, cuts, pitches: wood.pitches(depths), unrevised }
+}
+
+// README.md has the maker round each depth up to a whole step.
+fn rounded_up(bar: Bar, depth: F64) -> Text {
+  steps = (depth / F64(bar.step) - 1e-9).ceil().to_int() else panic("a depth is a number")
+  size_text(bar.step * steps)
 }
 
 test "following the revised plans tunes uneven wood, which the first template seldom would" {
@@ -69,7 +95,7 @@ test "following the revised plans tunes uneven wood, which the first template se
   var saved_by_revising = 0
   for seed in 1..=10 {
     var rng = random.new(u64(seed))
-    outcome = carve(settings, edit rng)
+    outcome = Maker {}.carve(settings, edit rng)
     goal = outcome.report.notebook.goal
     expect outcome.report.plan.verdict is :in_tune and outcome.cuts <= 12
     expect goal.errors(outcome.pitches).all(error => error.abs() <= 10.0 + tuner_error)
@@ -77,4 +103,36 @@ test "following the revised plans tunes uneven wood, which the first template se
   }
 
   expect saved_by_revising >= 8
+}
+
+// README.md gives these counts.
+test "a maker who slips or misses overtones may spoil a bar, but is told the truth about it" {
+  set_time_limit(120s)
+  (maker, least_in_tune) = each(
+    (Maker { too_shallow: 0.15 }, 60),
+    (Maker { too_shallow: 0.15, too_deep: 0.15 }, 50),
+    (Maker { modes_heard: 2 }, 39),
+    (Maker { modes_heard: 1 }, 26),
+  )
+
+  var in_tune = 0
+  for blank in Blank.all {
+    for seed in 1..=20 {
+      var rng = random.new(u64(seed))
+      outcome = maker.carve(blank.notes(), edit rng)
+      errors = outcome.report.notebook.goal.errors(outcome.pitches)
+      if outcome.report.plan.verdict is :in_tune {
+        expect errors.all(error => error.abs() <= 10.0 + tuner_error)
+        in_tune += 1
+      } else {
+        // It only gives up on a bar that really has been cut flat, or whose second mode went
+        // unheard and is still sharp, with no room left in the fundamental.
+        is_flat = errors.any(error => error < -10.0 + tuner_error)
+        is_stranded = maker.modes_heard == 1 and errors[0] <= 10.0 and errors[1] > 40.0
+        expect is_flat or is_stranded
+      }
+    }
+  }
+
+  expect in_tune >= least_in_tune
 }
