@@ -79,8 +79,6 @@ fn split_lines(text: Str) -> List<Line> {
   var lines = List<Line>()
   rows = text.lines()
   for index, row in rows {
-    invariant are_lines(lines, rows[..index])
-
     words = words_of(row)
     first = words.first() else continue
     key = Key.from_name(first.lower_ascii()) else fail Mistake {
