@@ -5,6 +5,10 @@
   the defaults are 10 cents, 0.1 mm, 5 mm and 1 : 4 : 10. Do those suit the shop?
 - What if the maker has already cut below the minimum thickness? No plan could then keep both rule 1
   and rule 2, so the command refuses to plan until the maker lowers the minimum.
+- The plan aims at the exact pitch and allows nothing for a slip, so cuts that run 0.15 mm too deep can
+  leave a bar flat. Should it aim a little sharp? It doesn't now, and README.md says to err shallow.
+- Should the plan withhold its last stages until all three pitches have been heard? Now it only
+  cautions, so that a maker who can't catch an overtone can still finish.
 
 ## Rules that must always hold
 1. A plan never asks me to put back wood that I've removed, and nor does one stage after another.

@@ -27,6 +27,9 @@ UNCONFIRMED.
     cut 7.4 7.4 7.4 7.4 7.3 7.0 6.6 6.2 5.4 4.6 3.5 2.4 1.2
     tapped D4-34 890 1825
 
+Never cut deeper than a stage says, and catch all three pitches each time. Otherwise the bar may end
+flat and NOT TUNABLE, as [the simulations](#simulated-carvings) show.
+
 | Line | What follows it | Default |
 |-|-|-|
 | `length`, `width`, `thickness` | The blank's size, in mm | |
@@ -54,23 +57,52 @@ modes, resonators and the cord holes aren't modeled. The weight gives the wood's
 stiffness, which catch a mistyped measurement, but doesn't change the arch.
 
 ## What's proved, and what isn't
-**Proved,** for every plan that's made:
-- No stage is shallower anywhere than the last recorded cut or the stage before it, and a `cut` line
-  can't make that record shallower.
+**Proved,** for every notebook that's accepted:
+- The sizes, the minimum and the goal are the ones that are written, or else the defaults.
+- The plan starts from the last `cut` line. No stage is shallower anywhere than any `cut` line, or
+  than the stage before it.
+- Every `tapped` line is kept, with the cut above it, and the model is scaled to each pitch in the
+  last one.
 - No stage, and no depth in the template, leaves less than the minimum thickness.
-- The template's depths are whole tool steps, and are the same on both sides of the center.
-- Each stage but the last takes at most half of the steps that are left, and the last ends exactly
-  at the finished shape.
+- The template's depths are whole tool steps, and its marks and depths are the same on both sides of
+  the center.
+- Every stage cuts something, and each but the last takes at most half of the steps that are left.
+  The last ends exactly at the finished shape. It's a single step, or by the model it moves no pitch
+  by more than twice its tolerance.
+- The rows that are made for the template and the staged cuts spell each distance and depth exactly,
+  with no rounding. Laying those rows out on the page is only tested.
 
-**Checked on every run,** and proved never to be skipped: a bar is called tunable, and is given cuts,
-only if the model puts all three pitches within tolerance at the rounded depths.
+It's also proved that once the blank is tapped, a `cut` line that keeps the rules isn't refused. The
+proofs are about runs that finish. That the command doesn't crash or hang is only tested.
+
+**Checked on every run,** and proved never to be skipped:
+- A bar is called tunable, and is given cuts, only if the model puts all three pitches within
+  tolerance at the rounded depths. That's a prediction, and is only as good as the model.
+- A bar is called in tune only if the last tap was made with the last cut's depths, and has all three
+  pitches within tolerance. That doesn't rest on the model.
 
 **Only tested:**
-- That the model's pitches are right. They're compared with the textbook's and with a separate
-  solution of the beam's equations, and its still points with the textbook's for an uncut bar. It
-  hasn't been tried on real wood. In 90 simulated carvings of uneven wood, following the revised
-  plans always ended in tune.
+- That the model solves its equations. Its pitches are within 0.01 cent of a separate, direct
+  solution, and its still points within a ten-thousandth of the length, for smooth, jagged and deeply
+  notched arches. An uncut bar is also compared with the textbook. It hasn't been tried on real wood,
+  and beam theory itself is least trustworthy where the underside is steep.
+- That the printed page keeps all the rules. For 81 notebooks, a test reads the page back, and solves
+  its template directly.
 - That the search finds an arch when there is one. It can miss, most likely with a coarse step, so
   NOT TUNABLE means that none was found.
-- That the last stage is a small one.
-- Reading the notebook's numbers, working out cents, the cautions, and printing the plan.
+- How an overtone that's missing from the last tap is estimated.
+- Turning a note's name into hertz, working out cents, the cautions and the drawing.
+
+### Simulated carvings
+The tests carve bars of uneven wood by following the revised plans, with a tuner that's right to
+1 cent. The simulated wood is the same kind of beam as the model, with its stiffness and modes
+disturbed. Every bar that was called IN TUNE was in tune, to within that cent, and the rest ended
+NOT TUNABLE.
+
+| The maker | Tool step, in mm | Ended IN TUNE |
+|-|-|-|
+| Cuts exactly, and hears all three pitches | 0.1, 0.25 and 0.5 | 90 of 90 |
+| Cuts each depth up to 0.15 mm too shallow | 0.1 | 60 of 60 |
+| Cuts each depth up to 0.15 mm off, either way | 0.1 | 50 of 60 |
+| Misses the third mode until the plan is UNCONFIRMED | 0.1 | 39 of 60 |
+| Hears only the fundamental until then | 0.1 | 26 of 60 |
