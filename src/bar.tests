@@ -49,7 +49,7 @@ test "a station's rate is what thickening that station really does" {
   }
 }
 
-test "slicing the beam far finer moves no pitch by a hundredth of a cent" {
+test "cutting the beam into far shorter pieces moves no pitch by a hundredth of a cent" {
   steep: Arch = [150, 150, 150, 150, 150, 140, 110, 60, 10, 0, 0, 0, 0]
   thicknesses = padauk.thicknesses(each(padauk.uncut(), parabola, steep))
   fine = Beam(List.filled_by(901, at => Corner {

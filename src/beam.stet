@@ -52,7 +52,7 @@ data Point { position: F64, length: F64, thickness: F64, corner: Int, outer_shar
 data Motion { linear: F64, angular: F64 }
 
 pub type Mode {
-  // Multiply this by the wood's speed of sound, in the slices' unit of length, to get hertz.
+  // Multiply this by the wood's speed of sound, in the corners' unit of length, to get hertz.
   pub readonly frequency: F64,
   // This is scaled so that its product with itself, weighted by inertia, is 1.
   shape: List<Motion>,
