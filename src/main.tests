@@ -45,6 +45,27 @@ test "a bar is only called in tune once all three pitches are heard after its la
   })
 }
 
+test "a half-carved bar isn't given up while its last template would still tune it" with scenarios {
+  notes = """
+    length 590
+    width 60
+    thickness 19
+    weight 525
+    note C#2
+    step 1
+    tapped 255.8
+    cut 13 13 13 12 13 13 11 9 10 11 9 7 5
+    tapped 73.5 292.2 706.5
+
+    """
+
+  with_tool(() => {
+    last_template = "cut 14 13 13 12 13 14 11 10 10 11 9 7 5"
+    expect run_command("", input: notes + last_template).stdout.contains("\nUNCONFIRMED")
+    expect run_command("", input: notes).stdout.contains("\nTUNABLE")
+  })
+}
+
 test "bad input exits with 2" with scenarios {
   with_tool(() => {
     expect run_command("x")
