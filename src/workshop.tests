@@ -136,3 +136,28 @@ test "a maker who slips or misses overtones may spoil a bar, but is told the tru
 
   expect in_tune >= least_in_tune
 }
+
+// The wood is just what the model says, so only the search could lose this bar.
+test "a blank that's called tunable stays so, for as long as it's cut as planned" {
+  set_time_limit(120s)
+  (blank, step) = (each(Blank.all), each("0.5", "0.794", "1", "1.588"))
+  var finished = 0
+  for tolerance in ["10", "5", "3", "2 5 10"] {
+    for speed in [3.9e6, 4.0e6, 4.1e6, 4.2e6, 4.3e6] {
+      var notes = "{blank.notes()}step {step}\ntolerance {tolerance}\n"
+      bar = notebook.parse("{notes}tapped 100").bar
+      notes.add("tapped {bar.frequencies(bar.uncut())[0] * speed}\n")
+      var plan = Report(notebook.parse(notes)).plan
+      while plan.stages.first() is some(stage) {
+        notes.add("cut {stage.map(steps => size_text(bar.depth(steps))).join(" ")}\n")
+        plan = Report(notebook.parse(notes)).plan
+        expect plan.verdict is not :untunable
+      }
+
+      if plan.verdict is :unconfirmed { finished += 1 }
+    }
+  }
+
+  // A search that turned down every blank would never lose one.
+  expect finished >= 10
+}
