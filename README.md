@@ -52,9 +52,10 @@ mistake in the input, and 3 if the output was lost.
 
 ## How it works
 The bar is a Timoshenko beam, scaled to match the latest taps. Many arches have the same three
-pitches, so the search takes the smoothest, and rounds it to tool steps one mark at a time. Twisting
-modes, resonators and the cord holes aren't modeled. The weight gives the wood's density and
-stiffness, which catch a mistyped measurement, but doesn't change the arch.
+pitches, so the search takes the smoothest, and rounds it to tool steps one mark at a time. If that
+misses, it tries up to 5,000 arches nearby, smooth or not. Twisting modes, resonators and the cord
+holes aren't modeled. The weight gives the wood's density and stiffness, which catch a mistyped
+measurement, but doesn't change the arch.
 
 ## What's proved, and what isn't
 **Proved,** for every notebook that's accepted:
@@ -89,7 +90,8 @@ proofs are about runs that finish. That the command doesn't crash or hang is onl
 - That the printed page keeps all the rules. For 81 notebooks, a test reads the page back, and solves
   its template directly.
 - That the search finds an arch when there is one. It can miss, most likely with a coarse step, so
-  NOT TUNABLE means that none was found.
+  NOT TUNABLE means that none was found. Each run searches afresh, so that can even happen to a bar
+  that was cut just as planned. It happens to none of the tests' 240 blanks.
 - How an overtone that's missing from the last tap is estimated.
 - Turning a note's name into hertz, working out cents, the cautions and the drawing.
 

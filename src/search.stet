@@ -1,7 +1,10 @@
 // Finds an arch of whole tool steps whose pitches are as near to the goal as it can get them.
 //
 // Rounding each depth by itself would spoil the tuning, since one step can be worth many cents. So
-// the stations are rounded one at a time, with the rest making up for each, and then nudged.
+// the stations are rounded one at a time, with the rest making up for each, and then nudged. If
+// that doesn't tune the bar, the search roams among the arches nearby.
+part search_roaming
+
 import ./bar { Arch, Bar, can_follow }
 import ./goal { Goal }
 import ./least_squares { Bounds, Residual, dot }
@@ -32,7 +35,7 @@ pub fn best_arch(model: Model, goal: Goal, removed: [Int]) -> Arch {
       best_miss = worst(missed)
     }
 
-    if best_miss <= 1.0 { break }
+    if best_miss <= 1.0 { return best }
 
     // Least squares can leave one mode out of tolerance while the others have room to spare. So the
     // next attempt gives more weight to the modes that missed by most.
@@ -40,7 +43,7 @@ pub fn best_arch(model: Model, goal: Goal, removed: [Int]) -> Arch {
     for mode, edit weight in emphasis { weight *= (0.25 + missed[mode] / average).sqrt() }
   }
 
-  best
+  roamed(model, goal, removed, best)
 }
 
 // Returns how many tolerances each pitch is from its target.
@@ -49,7 +52,7 @@ fn misses(model: Model, goal: Goal, arch: [Int]) -> PerMode {
   per_mode(mode => errors[mode].abs() / goal.tolerances[mode])
 }
 
-fn worst(missed: PerMode) -> F64 { max(missed[0], max(missed[1], missed[2])) }
+fn worst(errors: PerMode) -> F64 { max(errors[0].abs(), max(errors[1].abs(), errors[2].abs())) }
 
 // The thinnest stations go first, since a step matters most there.
 fn rounded(objective: Objective, removed: [Int]) -> Arch {
@@ -81,11 +84,8 @@ fn nudged(objective: Objective, removed: [Int], start: [Int]) -> Arch {
     invariant bar.allows(arch) and can_follow(removed, arch)
 
     nudges = possible_nudges(bar, removed, arch)
-    var next = copy arch
-    for at in most_promising(nudges, effects(objective, arch, residuals, nudges), residuals) {
-      next[nudges[at].station] = nudges[at].steps
-    }
-
+    chosen = most_promising(nudges, effects(objective, arch, residuals, nudges), residuals)
+    next = with_nudges(arch, nudges, chosen)
     next_residuals = objective.residuals(objective.levels(next))
     if not (least_squares.cost(next_residuals) < least_squares.cost(residuals)) { break }
     arch = next
@@ -108,6 +108,18 @@ fn possible_nudges(bar: Bar, removed: [Int], arch: [Int]) -> List<Nudge> {
   }
 
   nudges
+}
+
+// Makes the nudges that are at these positions.
+fn with_nudges(arch: [Int], nudges: [Nudge], positions: [Int]) -> Arch {
+  claim result.size == arch.size
+  claim every station, steps in result {
+    steps == arch[station] or nudges.has(Nudge { station, steps })
+  }
+
+  var next = copy arch
+  for at in positions { next[nudges[at].station] = nudges[at].steps }
+  next
 }
 
 // Returns what each nudge would add to each residual, if they were linear.

@@ -24,18 +24,21 @@ pub fn Objective.bounds(self, removed: [Int]) -> List<Bounds> {
 
 // Returns the three pitches' errors, and then the underside's bend at each station.
 pub fn Objective.residuals(self, levels: [F64]) -> List<Residual> {
+  @tuning(levels) + List.filled_by(levels.size, at => @bend(levels, at))
+}
+
+// Returns the three pitches' errors alone.
+pub fn Objective.tuning(self, levels: [F64]) -> List<Residual> {
   thicknesses = levels.map(level => level.exp())
   response = @model.response(thicknesses)
   errors = @goal.errors(response.pitches)
-  tuning = List.filled_by(3, mode => Residual {
+  List.filled_by(3, mode => Residual {
     value: @weights[mode] * errors[mode],
     slopes: List.filled_by(
       levels.size,
       at => @weights[mode] * response.rates[mode][at] * thicknesses[at],
     ),
   })
-
-  tuning + List.filled_by(levels.size, at => @bend(levels, at))
 }
 
 fn Objective.bend(self, levels: [F64], at: Int) -> Residual {

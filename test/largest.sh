@@ -31,3 +31,9 @@ grep -q '^TUNABLE' out
 } > long.txt
 "$PROGRAM" long.txt > out
 grep -q '^TUNABLE' out
+
+# The longest search: the most stations, and a step too coarse for the tolerance.
+printf 'length 79.999\nwidth 10\nthickness 4\nweight 2.4\nminimum 1\nstep 1\ntolerance 0.1\n' > coarse.txt
+printf 'note 900\ntapped 2560\n' >> coarse.txt
+"$PROGRAM" coarse.txt > out || test $? = 1
+grep -q '^NOT TUNABLE' out
