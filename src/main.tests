@@ -45,6 +45,16 @@ test "a bar is only called in tune once all three pitches are heard after its la
   })
 }
 
+test "a bar that the tuner shows at the very edge of its tolerance is in tune" with scenarios {
+  with_tool(() => {
+    run = run_command(
+      "",
+      input: "{blank_notes}{finished_cut}\ntapped C3{each("-10", "+10")} C5 E6-14",
+    )
+    expect run.exit_code == 0 and run.stdout.contains("\nIN TUNE")
+  })
+}
+
 test "a half-carved bar isn't given up while its last template would still tune it" with scenarios {
   notes = """
     length 590
