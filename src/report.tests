@@ -78,3 +78,32 @@ test "any bar that can be entered gets a report whose numbers are finite" (
 
   expect not text.lower_ascii().contains("nan") and not text.lower_ascii().contains("inf")
 }
+
+// The ratios are whole octaves, so that each error is just what the tuner shows.
+fn octaves_report(name: Str, a4: Int, tolerance: F64, errors: [F64; 3]) -> Report {
+  taps = List.filled_by(3, mode => {
+    "{name}{[2, 4, 5][mode]}{if errors[mode] < 0.0 { "" } else { "+" }}{errors[mode]}"
+  })
+
+  settings = "ratios 4 8\ntolerance {tolerance}\na4 {a4}\nminimum 22\n"
+  report_on("{blank_notes.replace("C3", "{name}2")}{settings}tapped {taps.join(" ")}")
+}
+
+test "the verdict and the advice go by the cents that the tuner shows" {
+  (name, mode) = (each("C", "C#", "Eb", "E", "G", "A", "Bb", "B"), each(0..3))
+  for a4 in [440, 442] {
+    for tolerance in [0.5, 1.0, 3.0, 10.0, 25.0] {
+      for error in [-tolerance - 0.01, -tolerance, tolerance, tolerance + 0.01] {
+        var errors = [0.0; 3]
+        errors[mode] = error
+        report = octaves_report(name, a4, tolerance, errors)
+        expect report.plan.verdict == if error.abs() <= tolerance { :in_tune } else { :untunable }
+
+        // With another pitch far too sharp, the advice is given even if this one is in tune.
+        errors[(mode + 1) % 3] = 50.0
+        page = octaves_report(name, a4, tolerance, errors).text()
+        expect page.contains("already flat") == (error < -tolerance)
+      }
+    }
+  }
+}
