@@ -24,6 +24,7 @@
 - The marks are a fortieth of the length apart, rounded down to whole millimeters, and the arch stays
   within the middle 64% of the bar. A `cut` line doesn't say where its marks are, so changing this
   rule would change the meaning of notebooks that are in use.
+- A pitch that's exactly at its tolerance is within it. A millionth of a cent is allowed for rounding.
 - The last stage moves each pitch by at most twice its tolerance, or else is a single step at one
   mark on each side.
 - A bar that's already within tolerance gets no more cuts, even if they would bring it nearer. An

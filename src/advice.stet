@@ -59,12 +59,12 @@ pub fn remedy(notebook: Notebook, model: Model, plan: Plan) -> Text {
   now = goal.errors(model.pitches(notebook.removed))
   nearest = goal.errors(model.pitches(plan.finished))
   for mode, name in mode_names {
-    if now[mode] < -goal.tolerances[mode] {
+    if now[mode] < -goal.limits()[mode] {
       return "The {name} is already flat. Aim lower, or use a shorter or thicker blank."
     }
   }
 
-  if plan.finished.has(notebook.bar.deepest()) and nearest[0] > goal.tolerances[0] {
+  if plan.finished.has(notebook.bar.deepest()) and nearest[0] > goal.limits()[0] {
     return "It's still sharp at the minimum thickness. Use a longer blank, or a lower minimum."
   }
 

@@ -4,6 +4,11 @@ import ./pitch { Hertz, PerMode, cents, per_mode }
 pub type Ratio = F64 where 1.0 < it <= 100.0
 pub type Tolerance = F64 where 0.1 <= it <= 1200.0
 
+// A tuner's cents come back from hertz with a rounding error, which mustn't take a pitch that's at
+// the edge of its tolerance over it. This many cents is far more than that, and far too few to
+// hear.
+const rounding_allowance = 1e-6
+
 // The ratios are the two overtones' to the fundamental, and the tolerances are in cents.
 pub data Goal { fundamental: Hertz, ratios: [Ratio; 2], tolerances: [Tolerance; 3] }
 
@@ -16,12 +21,15 @@ pub fn Goal.errors(self, pitches: PerMode) -> PerMode {
   per_mode(at => cents(pitches[at], @targets()[at]))
 }
 
+// Returns how many cents each pitch may be out.
+pub fn Goal.limits(self) -> PerMode { per_mode(at => @tolerances[at] + rounding_allowance) }
+
 pub fn Goal.is_met_by(self, pitches: PerMode) -> Bool {
   claim result
-    == (cents(pitches[0], @fundamental).abs() <= @tolerances[0]
-      and cents(pitches[1], @fundamental * @ratios[0]).abs() <= @tolerances[1]
-      and cents(pitches[2], @fundamental * @ratios[1]).abs() <= @tolerances[2])
+    == (cents(pitches[0], @fundamental).abs() <= @tolerances[0] + 1e-6
+      and cents(pitches[1], @fundamental * @ratios[0]).abs() <= @tolerances[1] + 1e-6
+      and cents(pitches[2], @fundamental * @ratios[1]).abs() <= @tolerances[2] + 1e-6)
 
-  errors = @errors(pitches)
-  every at in 0..3 { errors[at].abs() <= @tolerances[at] }
+  (errors, limits) = (@errors(pitches), @limits())
+  every at in 0..3 { errors[at].abs() <= limits[at] }
 }
