@@ -43,3 +43,10 @@ test "an untunable bar gets the remedy that fits" {
 
   expect Report(notebook.parse(blank_notes.replace("C3", lines))).text().contains(remedy)
 }
+
+// A tap at the center doesn't sound the second mode, so the next pitch that's heard is the third.
+test "the third mode is still noticed in the second's place after another tap" {
+  notes = "{blank_notes.replace("440", "440 2120")}tapped {each("440 2120", "440")}"
+  expect cautions_on(notes)
+    .has("The second mode was expected near 1155 Hz, not 2120. Tap it again before you cut.")
+}
