@@ -50,3 +50,33 @@ test "the third mode is still noticed in the second's place after another tap" {
   expect cautions_on(notes)
     .has("The second mode was expected near 1155 Hz, not 2120. Tap it again before you cut.")
 }
+
+// The maker mishears the blank's second or third mode, and then goes on in any of these ways.
+table Sequel   | cut: Str  | taps: Int | modes_heard: Int {
+  repeats      | ""        | 2         | 3
+  hears_less   | ""        | 2         | 1
+  cuts         | first_cut | 0         | 3
+  cuts_repeats | first_cut | 2         | 3
+  cuts_less    | first_cut | 2         | 1
+}
+
+fn tapped(pitches: [F64]) -> Text { "tapped {pitches.map(pitch => "{pitch}").join(" ")}\n" }
+
+test "no plan rests on an overtone that's far from the wood's own without a caution that names it" {
+  (mode, sequel) = (each(1, 2), each(Sequel.all))
+  error = each(-700.0, -250.0, -150.0, 150.0, 250.0, 700.0)
+  wood = notebook.parse(blank_notes)
+  real = Model.fit(wood.bar, wood.taps)
+  var misheard = copy real
+  misheard.scales[mode] *= (error / 1200.0).exp2()
+
+  var notes = blank_notes + tapped(misheard.pitches(wood.removed)) + sequel.cut
+  removed = notebook.parse(notes).removed
+  notes.add(tapped(misheard.pitches(removed)[..sequel.modes_heard]).repeat(sequel.taps))
+
+  warning = "The {mode_names[mode]} was expected near"
+  expect cautions_on(notes).any(caution => caution.starts_with(warning)) == (error.abs() > 200.0)
+
+  // Hearing it right, twice, puts an end to the caution.
+  expect cautions_on(notes + tapped(real.pitches(removed)).repeat(2)).is_empty()
+}
