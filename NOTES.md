@@ -32,8 +32,10 @@
 - An untunable bar gets the nearest pitches that were found and a suggestion, but no template or cuts.
 - A tap replaces what earlier taps said about each mode that it has. An overtone that it lacks keeps
   its last correction, relative to the fundamental's.
-- A caution never stops a plan. There's one if the last tap is over 200 cents from what was expected
-  or lacks an overtone, if the last cut wasn't tapped, and if the density or stiffness isn't like wood's.
+- A caution never stops a plan. There's one if the last tap is over 200 cents from what the earlier
+  ones predicted, or else if an overtone in use is that far from what the fundamental alone predicts.
+  There's also one if the last tap lacks an overtone, if the last cut wasn't tapped, and if the density
+  or stiffness isn't like wood's.
 - A notebook is refused if a setting is missing or repeated, if a cut comes before the first tap, or
   if a cut isn't whole steps or is shallower than the one before.
 - Sizes have at most three decimal places. A blank is 50 to 3000 mm long, 1 to 300 mm wide and thick,

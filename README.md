@@ -10,7 +10,8 @@ That prints [this plan](examples/c3.plan.txt).
 
 ## Carving a bar
 Keep a text file, a *notebook*, for each bar. The command only reads it. Weigh the blank, rest it on
-foam 22% of the way in from each end, tap its center, and write:
+foam 22% of the way in from each end, and tap it at one end, where all three modes move. A tap at the
+center doesn't sound the second mode. Then write:
 
     length 450
     width 60

@@ -1,14 +1,16 @@
 // What the maker should know beside the plan: doubtful measurements, and why a bar can't be tuned.
 import ./model { Model, Tap }
 import ./notebook { Notebook }
-import ./pitch { cents, mode_names }
+import ./pitch { PerMode, cents, mode_names }
 import ./plan { Plan }
 
 // Uneven wood moves a pitch by less than this many cents. A wrong mode or octave moves it by more.
 const surprising_cents = 200.0
 
 pub fn cautions(notebook: Notebook, model: Model) -> List<Text> {
-  var cautions = surprises(notebook)
+  // A fundamental that has just jumped would make misfits of both overtones.
+  var cautions = changes(notebook)
+  if cautions.is_empty() { cautions = misfits(notebook, model) }
 
   // These ranges run from spruce to the densest ebony, with room to spare.
   if not (300.0 <= notebook.bar.density() <= 1400.0) {
@@ -27,22 +29,30 @@ pub fn cautions(notebook: Notebook, model: Model) -> List<Text> {
   cautions
 }
 
-// Compares the last tap with what the earlier ones predicted. The first tap has only its own
-// fundamental to go by.
-fn surprises(notebook: Notebook) -> List<Text> {
+// Compares the last tap with what the earlier ones predicted.
+fn changes(notebook: Notebook) -> List<Text> {
   (earlier, latest) =
     (notebook.taps[..notebook.taps.size - 1], notebook.taps[notebook.taps.size - 1])
-  known: List<Tap> = if earlier.is_empty() {
-    [Tap { ..latest, overtones: [none, none] }]
-  } else {
-    copy earlier
-  }
+  if earlier.is_empty() { return [] }
+  surprises(
+    [latest.fundamental, latest.overtones[0], latest.overtones[1]],
+    expected: Model.fit(notebook.bar, earlier).pitches(latest.arch),
+  )
+}
 
-  expected = Model.fit(notebook.bar, known).pitches(latest.arch)
-  heard: [F64?; 3] = [latest.fundamental, latest.overtones[0], latest.overtones[1]]
+// Compares the overtones that the plan rests on with what the last fundamental alone predicts. That
+// catches a mistake that was made twice, or that's carried over from an earlier tap.
+fn misfits(notebook: Notebook, model: Model) -> List<Text> {
+  latest = notebook.taps[notebook.taps.size - 1]
+  plain = Model.fit(notebook.bar, [Tap { ..latest, overtones: [none, none] }])
+  pitches = model.pitches(latest.arch)
+  surprises([none, pitches[1], pitches[2]], expected: plain.pitches(latest.arch))
+}
+
+fn surprises(pitches: [F64?; 3], expected: PerMode) -> List<Text> {
   var surprises = List<Text>()
   for mode, name in mode_names {
-    if heard[mode] is some(frequency)
+    if pitches[mode] is some(frequency)
         and cents(frequency, expected[mode]).abs() > surprising_cents {
       surprises.push(
         "The {name} was expected near {expected[mode].to_fixed(0)} Hz, not {frequency.to_fixed(0)}. Tap it again before you cut."
