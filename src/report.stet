@@ -16,6 +16,10 @@ pub fn Report.new(take notebook: Notebook) -> Report {
   claim identical(result.notebook, old notebook)
     and identical(result.model.bar, result.notebook.bar)
   claim identical(result.model, Model.fit(result.notebook.bar, result.notebook.taps))
+
+  // The plan is handed on whole, so all that's proved of a plan holds for the one that's printed.
+  claim result.plan
+    == Plan(result.model, result.notebook.goal, result.notebook.removed, result.notebook.heard())
   claim result.plan.stages.all(stage => {
     result.notebook.bar.allows(stage) and bar.can_follow(result.notebook.removed, stage)
   })
