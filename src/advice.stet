@@ -78,5 +78,6 @@ pub fn remedy(notebook: Notebook, model: Model, plan: Plan) -> Text {
     return "It's still sharp at the minimum thickness. Use a longer blank, or a lower minimum."
   }
 
-  "Try other ratios, a finer step or another blank, or widen the tolerance to take in the nearest."
+  // Another tolerance starts another search, which may not find the same arch again.
+  "Try other ratios, a finer step or another blank, or a tolerance well above the nearest's errors."
 }
