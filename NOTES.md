@@ -8,7 +8,16 @@
 - The plan aims at the exact pitch and allows nothing for a slip, so cuts that run 0.15 mm too deep can
   leave a bar flat. Should it aim a little sharp? It doesn't now, and README.md says to err shallow.
 - Should the plan withhold its last stages until all three pitches have been heard? Now it only
-  cautions, so that a maker who can't catch an overtone can still finish.
+  cautions, so that a maker who can't catch an overtone can still finish. But in README.md's
+  simulations, a maker who hears only the fundamental loses over half of the bars.
+- Should a doubtful tap withhold the cuts? Now it only cautions. A maker who writes the third mode in
+  the second's place, and cuts stage 1 despite the caution, cuts deeper than the right template.
+- Should there be a limit on how steep or wavy an arch may be? There's none now, and no caution. A
+  460 x 60 x 24 mm blank that's tapped at 505.5 Hz is called tunable to E2, with ratios 4 and 9.8, by
+  three hollows whose walls drop 16 mm in 11. Beam theory is weakest there. A limit would turn down
+  such blanks, and the shop would have to choose it.
+- Should a blank be called tunable if its only arches are barely within tolerance? It is now. With a
+  step of 0.8 mm or more, or a tolerance of 2 or 3 cents, a tuner's error can then lose the bar.
 
 ## Rules that must always hold
 1. A plan never asks me to put back wood that I've removed, and nor does one stage after another.

@@ -47,6 +47,7 @@ flat and NOT TUNABLE, as [the simulations](#simulated-carvings) show.
 A pitch is in hertz, or is a note with cents as a tuner shows it, such as `F#2` or `Bb3-15`. A word
 that starts with `#` begins a comment. If one side came out deeper, match the other side to it, and
 round each depth up to a whole step. Don't trim the bar or change its size lines once you've begun.
+You can move to a finer `step` that divides the old one, such as 0.05 after 0.25.
 
 The exit code is 0 if the bar is tunable, unconfirmed or in tune, 1 if it's not tunable, 2 for a
 mistake in the input, and 3 if the output was lost.
@@ -83,11 +84,14 @@ proofs are about runs that finish. That the command doesn't crash or hang is onl
 - A bar is called in tune only if the last tap was made with the last cut's depths, and has all three
   pitches within tolerance. That doesn't rest on the model.
 
+Putting the verdict into words and an exit code is only tested.
+
 **Only tested:**
 - That the model solves its equations. Its pitches are within 0.01 cent of a separate, direct
   solution, and its still points within a ten-thousandth of the length, for smooth, jagged and deeply
   notched arches. An uncut bar is also compared with the textbook. It hasn't been tried on real wood,
-  and beam theory itself is least trustworthy where the underside is steep.
+  and beam theory itself is least trustworthy where the underside is steep. Distrust a template with
+  a second hollow on each side, which a blank that's too short or thick for its note can get.
 - That the printed page keeps all the rules. For 81 notebooks, a test reads the page back, and solves
   its template directly.
 - That the search finds an arch when there is one. It can miss, most likely with a coarse step, so
