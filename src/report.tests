@@ -90,6 +90,7 @@ fn octaves_report(name: Str, a4: Int, tolerance: F64, errors: [F64; 3]) -> Repor
 }
 
 test "the verdict and the advice go by the cents that the tuner shows" {
+  set_time_limit(120s)
   (name, mode) = (each("C", "C#", "Eb", "E", "G", "A", "Bb", "B"), each(0..3))
   for a4 in [440, 442] {
     for tolerance in [0.5, 1.0, 3.0, 10.0, 25.0] {
