@@ -1,8 +1,5 @@
 import ./report { Report }
-import ./samples { blank_notes }
-
-const fully_tapped = blank_notes.replace("440", "440 1155 2120")
-const first_cut = "cut 7.4 7.4 7.4 7.4 7.3 7 6.6 6.2 5.4 4.6 3.5 2.4 1.2\n"
+import ./samples { blank_notes, first_cut, fully_tapped }
 
 fn cautions_on(notes: Str) -> List<Text> {
   Report(notebook.parse(notes))

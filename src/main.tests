@@ -1,6 +1,6 @@
 // These tests run the real main on a simulated machine.
 import server/scenarios { CommandResult, run_command }
-import ./samples { blank_notes }
+import ./samples { blank_notes, first_cut, fully_tapped }
 
 const finished_cut = "cut 14.8 14.8 14.8 14.8 14.6 14.0 13.3 12.3 10.9 9.1 7.1 4.8 2.3"
 
@@ -74,6 +74,26 @@ test "a half-carved bar isn't given up while its last template would still tune 
     expect run_command("", input: notes + last_template).stdout.contains("\nUNCONFIRMED")
     expect run_command("", input: notes).stdout.contains("\nTUNABLE")
   })
+}
+
+const wait_for_tap = """
+
+  NEXT, don't cut yet. Read the cautions above, and tap the bar for all three pitches.
+  Add what you heard to the notebook, and run this again:
+    tapped FUNDAMENTAL SECOND THIRD
+
+  """
+
+// Expects a whole plan, with these last lines.
+fn expect_plan(notes: Str, ending: Str) {
+  run = run_command("", input: notes)
+  expect run.exit_code == 0 and run.stdout.ends_with(ending)
+  expect ["\nTUNABLE", "DEPTH TEMPLATE", "STAGED CUTS"].all(part => run.stdout.contains(part))
+}
+
+test "a page waits for a tap after a doubtful pitch, or a cut that wasn't tapped" with scenarios {
+  notes = each(blank_notes.replace("440", "440 2120"), fully_tapped + first_cut)
+  with_tool(() => expect_plan(notes, ending: wait_for_tap))
 }
 
 test "bad input exits with 2" with scenarios {

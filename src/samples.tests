@@ -16,3 +16,9 @@ pub const parabola: List<Int> = [150, 149, 146, 142, 136, 128, 118, 106, 93, 78,
 
 // A notebook for that blank, with only the lines that are required.
 pub const blank_notes = "length 450\nwidth 60\nthickness 22\nweight 445.5\nnote C3\ntapped 440\n"
+
+// The same, once all three pitches have been heard.
+pub const fully_tapped = blank_notes.replace("440", "440 1155 2120")
+
+// About the first stage for that blank.
+pub const first_cut = "cut 7.4 7.4 7.4 7.4 7.3 7 6.6 6.2 5.4 4.6 3.5 2.4 1.2\n"
