@@ -7,30 +7,48 @@ import ./plan { Plan }
 // Uneven wood moves a pitch by less than this many cents. A wrong mode or octave moves it by more.
 const surprising_cents = 200.0
 
-pub fn cautions(notebook: Notebook, model: Model) -> List<Text> {
+pub type Caution =
+  | surprise(mode: Int, expected: F64, found: F64)
+  | odd_density
+  | odd_stiffness
+  | untapped_cut
+  | missing_overtone
+
+pub fn Caution.message(self) -> Text {
+  match self {
+    :surprise(mode, expected, found) => "The {mode_names[mode]} was expected near {expected.to_fixed(0)} Hz, not {found.to_fixed(0)}. Tap it again before you cut."
+    :odd_density => "That density is unusual for wood. Check the size, in mm, and the weight, in g."
+    :odd_stiffness => "That stiffness is unusual for wood. Check the size, and the pitch's octave."
+    :untapped_cut => "The last cut hasn't been tapped. Tap it before you cut any more."
+    :missing_overtone =>
+      "An overtone is missing from the last tap, so its pitch is only an estimate."
+  }
+}
+
+pub fn cautions(notebook: Notebook, model: Model) -> List<Caution> {
   // A fundamental that has just jumped would make misfits of both overtones.
   var cautions = changes(notebook)
   if cautions.is_empty() { cautions = misfits(notebook, model) }
 
   // These ranges run from spruce to the densest ebony, with room to spare.
   if not (300.0 <= notebook.bar.density() <= 1400.0) {
-    cautions.push("That density is unusual for wood. Check the size, in mm, and the weight, in g.")
+    cautions.push(:odd_density)
   } else if not (5.0 <= model.stiffness() <= 35.0) {
-    cautions.push("That stiffness is unusual for wood. Check the size, and the pitch's octave.")
+    cautions.push(:odd_stiffness)
   }
 
   latest = notebook.taps[notebook.taps.size - 1]
   if latest.arch != notebook.removed {
-    cautions.push("The last cut hasn't been tapped. Tap it before you cut any more.")
+    cautions.push(:untapped_cut)
   } else if latest.overtones.has(none) {
-    cautions.push("An overtone is missing from the last tap, so its pitch is only an estimate.")
+    cautions.push(:missing_overtone)
   }
 
   cautions
 }
 
 // Compares the last tap with what the earlier ones predicted.
-fn changes(notebook: Notebook) -> List<Text> {
+fn changes(notebook: Notebook) -> List<Caution> {
   (earlier, latest) =
     (notebook.taps[..notebook.taps.size - 1], notebook.taps[notebook.taps.size - 1])
   if earlier.is_empty() { return [] }
@@ -42,21 +60,18 @@ fn changes(notebook: Notebook) -> List<Text> {
 
 // Compares the overtones that the plan rests on with what the last fundamental alone predicts. That
 // catches a mistake that was made twice, or that's carried over from an earlier tap.
-fn misfits(notebook: Notebook, model: Model) -> List<Text> {
+fn misfits(notebook: Notebook, model: Model) -> List<Caution> {
   latest = notebook.taps[notebook.taps.size - 1]
   plain = Model.fit(notebook.bar, [Tap { ..latest, overtones: [none, none] }])
   pitches = model.pitches(latest.arch)
   surprises([none, pitches[1], pitches[2]], expected: plain.pitches(latest.arch))
 }
 
-fn surprises(pitches: [F64?; 3], expected: PerMode) -> List<Text> {
-  var surprises = List<Text>()
-  for mode, name in mode_names {
-    if pitches[mode] is some(frequency)
-        and cents(frequency, expected[mode]).abs() > surprising_cents {
-      surprises.push(
-        "The {name} was expected near {expected[mode].to_fixed(0)} Hz, not {frequency.to_fixed(0)}. Tap it again before you cut."
-      )
+fn surprises(pitches: [F64?; 3], expected: PerMode) -> List<Caution> {
+  var surprises = List<Caution>()
+  for mode, pitch in pitches {
+    if pitch is some(found) and cents(found, expected[mode]).abs() > surprising_cents {
+      surprises.push(:surprise(mode, expected[mode], found))
     }
   }
 

@@ -56,7 +56,7 @@ spec fn is_safe(notebook: Notebook, arch: [Int]) -> Bool {
 
 pub fn Report.text(self) -> Text {
   var sections: List<Text> = [@heading()]
-  cautions = advice.cautions(@notebook, @model).map(caution => "CAUTION: {caution}\n")
+  cautions = advice.cautions(@notebook, @model).map(caution => "CAUTION: {caution.message()}\n")
   if not cautions.is_empty() { sections.push(cautions.join("")) }
   sections.append([@verdict(), @pitch_table()])
   sections.append(match @plan.verdict {
