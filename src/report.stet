@@ -151,6 +151,11 @@ fn Report.stages(self) -> Text {
 }
 
 fn Report.next_cut(self) -> Text {
+  // A cut is never offered while a caution says to tap first.
+  proved require every caution in advice.cautions(@notebook, @model) {
+    caution is not :surprise(_, _, _) | :untapped_cut
+  }
+
   depths = figures.depths(@notebook.bar, @plan.stages[0])
   pitches = @model.pitches(@plan.stages[0]).map(frequency => @note(frequency))
   """

@@ -1,0 +1,59 @@
+// Checks what the page says to do next, after any run of good, partial and mistaken entries.
+import ./bar { Arch, size_text }
+import ./model { Model }
+import ./notebook
+import ./pitch { PerMode }
+import ./report { Report }
+import ./samples { fully_tapped, padauk }
+
+// What the maker can add to the notebook.
+type Entry = cuts | hears_all | misses_second | misses_third | hears_one | mishears_one | skips_mode
+
+// The arch that tunes the blank.
+const finished: Arch = [148, 148, 148, 148, 146, 140, 133, 123, 109, 91, 71, 48, 24]
+
+fn Entry.line(self, arch: [Int], pitches: PerMode) -> Text {
+  (first, second, third) = (pitches[0], pitches[1], pitches[2])
+  match self {
+    :cuts => "cut {arch.map(steps => size_text(padauk.depth(steps))).join(" ")}\n"
+    :hears_all => "tapped {first} {second} {third}\n"
+    :misses_second => "tapped {first} - {third}\n"
+    :misses_third => "tapped {first} {second}\n"
+    :hears_one => "tapped {first}\n"
+    :mishears_one => "tapped {first * 1.13} {second} {third}\n"
+    :skips_mode => "tapped {first} {third}\n"
+  }
+}
+
+// The first cut takes this much of the finished arch, and each later one takes 1% more.
+fn page_after(entries: [Entry], first_percent: Int) -> Text {
+  blank = notebook.parse(fully_tapped)
+  wood = Model.fit(blank.bar, blank.taps)
+  var notes = Text(fully_tapped), arch = padauk.uncut(), percent = first_percent
+  for entry in entries {
+    if entry is :cuts {
+      arch = finished.map(steps => steps * percent / 100)
+      percent += 1
+    }
+
+    notes.add(entry.line(arch, wood.pitches(arch)))
+  }
+
+  Report(notebook.parse(notes)).text()
+}
+
+fn offers_cut(page: Str) -> Bool { page.contains("\n  cut ") or page.contains("NEXT, cut") }
+
+fn says_to_tap(page: Str) -> Bool {
+  page.lines().any(line => line.starts_with("CAUTION") and line.contains("Tap it"))
+}
+
+test "a page never offers a cut while one of its cautions says to tap first" {
+  page = page_after([:cuts, each(Entry.all), each(Entry.all)], first_percent: each(20, 60))
+  if page.contains("\nTUNABLE") {
+    expect offers_cut(page) == not says_to_tap(page)
+    expect page.contains("NEXT, don't cut yet") == says_to_tap(page)
+  } else {
+    expect not offers_cut(page)
+  }
+}
