@@ -12,6 +12,7 @@ None.
    that I'm given. It's called in tune only if I've heard all three within tolerance since my last cut.
 6. Cuts are cautious: each stage but the last takes at most half of the steps that are left, and no
    stage goes deeper than the finished shape.
+7. A page never offers me a `cut` line while one of its cautions tells me to tap first.
 
 ## Other rules
 - The marks are a fortieth of the length apart, rounded down to whole millimeters, and the arch stays
@@ -27,10 +28,10 @@ None.
 - An untunable bar gets the nearest pitches that were found and a suggestion, but no template or cuts.
 - A tap replaces what earlier taps said about each mode that it has. An overtone that it lacks keeps
   its last correction, relative to the fundamental's.
-- A caution never stops a plan. There's one if the last tap is over 200 cents from what the earlier
-  ones predicted, or else if an overtone in use is that far from what the fundamental alone predicts.
-  There's also one if the last tap lacks an overtone, if the last cut wasn't tapped, and if the density
-  or stiffness isn't like wood's.
+- There's a caution if the last tap is over 200 cents from what the earlier ones predicted, or else if
+  an overtone in use is that far from what the fundamental alone predicts. There's also one if the last
+  tap lacks an overtone, if the last cut wasn't tapped, and if the density or stiffness isn't like
+  wood's. No caution changes the verdict, the template, the stages or the exit code.
 - No arch is ruled out for its shape, but a TUNABLE page's last caution says if the finished template
   is steep or wavy. It's steep if two neighboring marks, counting the uncut one at each end, differ in
   depth by more than the distance between them. It's wavy if a mark is more than 2 mm shallower than

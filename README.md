@@ -28,6 +28,13 @@ UNCONFIRMED.
     cut 7.4 7.4 7.4 7.4 7.3 7.0 6.6 6.2 5.4 4.6 3.5 2.4 1.2
     tapped D4-34 890 1825
 
+Go by the page's last lines. They say **don't cut yet**, and give no `cut` line, if:
+- a caution says that a pitch was expected elsewhere, or that the last cut hasn't been tapped.
+
+Tap the bar for all three pitches, add that line, and run it again. No other caution makes a page wait.
+The template and the table of stages are still printed, so if your wood really is odd and the caution
+stays, you can go on knowingly from stage 1 in the table.
+
 Never cut deeper than a stage says, and catch all three pitches each time. Otherwise the bar may end
 flat and NOT TUNABLE, as [the simulations](#simulated-carvings) show.
 

@@ -25,6 +25,13 @@ pub fn Caution.message(self) -> Text {
   }
 }
 
+pub fn Caution.says_to_tap(self) -> Bool {
+  match self {
+    :surprise(_, _, _) | :untapped_cut => true
+    :odd_density | :odd_stiffness | :missing_overtone => false
+  }
+}
+
 pub fn cautions(notebook: Notebook, model: Model) -> List<Caution> {
   // A fundamental that has just jumped would make misfits of both overtones.
   var cautions = changes(notebook)

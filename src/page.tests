@@ -67,7 +67,13 @@ fn Job.expect_fair_stages(self, page: Str, half: [List<Text>]) {
     (taken, left) = (totals[stage] - totals[stage - 1], totals[totals.size - 1] - totals[stage - 1])
     expect taken > 0 and (2 * taken <= left or stage == totals.size - 1)
   }
+}
 
+// The page may wait for a tap, and once it has had one, it offers stage 1 of its table.
+fn Job.expect_cut_after_tap(self, pitches: PerMode) {
+  notes = "{@notes()}\ntapped {pitches[0]} {pitches[1]} {pitches[2]}"
+  page = Report(notebook.parse(notes)).text()
+  rows = words_under(page, "STAGED CUTS")[1..=@removed.size]
   expect words_under(page, "NEXT")[1] == ["cut"] + rows.map(row => row[2])
 }
 
@@ -95,12 +101,14 @@ fn Job.expect_true_pitches(self, page: Str, half: [List<Text>]) {
 }
 
 fn Job.expect_fair_page(self) {
-  page = Report(notebook.parse(@notes())).text()
+  report = Report(notebook.parse(@notes()))
+  page = report.text()
   expect page.contains("\nTUNABLE")
   template = words_under(page, "DEPTH TEMPLATE")[1..]
   @expect_fair_template(template)
   @expect_fair_stages(page, template[@removed.size..])
   @expect_true_pitches(page, template[@removed.size..])
+  @expect_cut_after_tap(report.model.pitches(@removed))
 }
 
 test "a jagged template that's called tunable really is" {

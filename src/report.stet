@@ -56,11 +56,18 @@ spec fn is_safe(notebook: Notebook, arch: [Int]) -> Bool {
 
 pub fn Report.text(self) -> Text {
   var sections: List<Text> = [@heading()]
-  cautions = advice.cautions(@notebook, @model).map(caution => "CAUTION: {caution.message()}\n")
-  if not cautions.is_empty() { sections.push(cautions.join("")) }
+  cautions = advice.cautions(@notebook, @model)
+  if not cautions.is_empty() {
+    sections.push(cautions.map(caution => "CAUTION: {caution.message()}\n").join(""))
+  }
+
   sections.append([@verdict(), @pitch_table()])
   sections.append(match @plan.verdict {
-    :tunable => [@side_view(), @template(), @cord_holes(), @stages(), @next_cut()]
+    :tunable => {
+      must_wait = cautions.any(caution => caution.says_to_tap())
+      next_step = if must_wait { next_tap } else { @next_cut() }
+      [@side_view(), @template(), @cord_holes(), @stages(), next_step]
+    }
     :in_tune | :unconfirmed => [@side_view(), @template(), @cord_holes()]
     :untunable => ["{advice.remedy(@notebook, @model, @plan)}\n"]
   })
@@ -149,6 +156,13 @@ fn Report.stages(self) -> Text {
   rows.push(row("weight g", arches.map(arch => bar.weight_with(arch).to_fixed(0))))
   "STAGED CUTS, as total depths in mm. Cut both sides of the center alike.\n" + table_text(rows)
 }
+
+const next_tap = """
+  NEXT, don't cut yet. Read the cautions above, and tap the bar for all three pitches.
+  Add what you heard to the notebook, and run this again:
+    tapped FUNDAMENTAL SECOND THIRD
+
+  """
 
 fn Report.next_cut(self) -> Text {
   // A cut is never offered while a caution says to tap first.
