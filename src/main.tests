@@ -96,6 +96,45 @@ test "a page waits for a tap after a doubtful pitch, or a cut that wasn't tapped
   with_tool(() => expect_plan(notes, ending: wait_for_tap))
 }
 
+const late_cut = "cut 14.0 14.1 14.0 13.9 13.6 13.0 12.3 11.5 10.3 8.8 7.0 4.8 2.5\n"
+
+test "a page waits for all three pitches before it cuts near a target" with scenarios {
+  notes = each(
+    "{blank_notes}cut 15 15 15 14.8 14.5 13.9 13.1 12.2 11 9.4 7.5 5.2 2.7\ntapped 130.8",
+    "{fully_tapped}{late_cut}tapped 149 578",
+  )
+
+  with_tool(() => expect_plan(notes, ending: wait_for_tap))
+}
+
+fn offer(pitches: Str, depths: Str) -> Text {
+  """
+
+    NEXT, cut stage 1 only, and tap the bar. Expect about {pitches}.
+    Add what you really cut and heard to the notebook, and run this again:
+      cut {depths}
+      tapped FUNDAMENTAL SECOND THIRD
+
+    """
+}
+
+test "a cut is offered if it stays far sharp, or all three pitches were heard" with scenarios {
+  with_tool(() => {
+    expect_plan(
+      "{fully_tapped}cut 11.2 11.2 11.2 11.1 10.9 10.4 9.9 9.2 8.2 7.0 5.5 3.8 1.9\ntapped 207",
+      offer("E3+42, Eb5+21, F#6-26", "13.0 13.0 13.0 12.9 12.8 12.2 11.6 10.7 9.6 8.0 6.4 4.4 2.3"),
+    )
+
+    expect_plan(
+      "{fully_tapped}{late_cut}tapped 149 578 1384",
+      offer(
+        "C#3+17, C#5-11, E6+37",
+        "14.4 14.5 14.4 14.4 14.0 13.5 12.8 11.9 10.6 9.1 7.1 4.9 2.5",
+      ),
+    )
+  })
+}
+
 test "bad input exits with 2" with scenarios {
   with_tool(() => {
     expect run_command("x")
