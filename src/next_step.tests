@@ -26,7 +26,7 @@ fn Entry.line(self, arch: [Int], pitches: PerMode) -> Text {
 }
 
 // The first cut takes this much of the finished arch, and each later one takes 1% more.
-fn page_after(entries: [Entry], first_percent: Int) -> Text {
+fn report_after(entries: [Entry], first_percent: Int) -> Report {
   blank = notebook.parse(fully_tapped)
   wood = Model.fit(blank.bar, blank.taps)
   var notes = Text(fully_tapped), arch = padauk.uncut(), percent = first_percent
@@ -39,7 +39,7 @@ fn page_after(entries: [Entry], first_percent: Int) -> Text {
     notes.add(entry.line(arch, wood.pitches(arch)))
   }
 
-  Report(notebook.parse(notes)).text()
+  Report(notebook.parse(notes))
 }
 
 fn offers_cut(page: Str) -> Bool { page.contains("\n  cut ") or page.contains("NEXT, cut") }
@@ -49,11 +49,29 @@ fn says_to_tap(page: Str) -> Bool {
 }
 
 test "a page never offers a cut while one of its cautions says to tap first" {
-  page = page_after([:cuts, each(Entry.all), each(Entry.all)], first_percent: each(20, 60))
+  page = report_after([:cuts, each(Entry.all), each(Entry.all)], each(20, 60)).text()
   if page.contains("\nTUNABLE") {
     expect offers_cut(page) == not says_to_tap(page)
     expect page.contains("NEXT, don't cut yet") == says_to_tap(page)
   } else {
     expect not offers_cut(page)
   }
+}
+
+// The third mode is the nearest to its target, and stage 1 takes it within a semitone from about
+// 87%.
+test "a cut to within a semitone of a target is offered only after all three pitches are heard" {
+  (earlier, latest) = (each(Entry.hears_all, :hears_one), each(Entry.all[..5]))
+  var pages_near = 0, pages_far = 0
+  for percent in [70, 84, 85, 86, 87, 88, 89, 90, 97] {
+    report = report_after([:cuts, earlier, latest], percent)
+    pitches = report.model.pitches(report.plan.stages[0])
+    targets = [130.8128, 523.2511, 1308.128]
+    is_near = any mode in 0..3 { pitches[mode] < targets[mode] * 1.059463 }
+    if is_near { pages_near += 1 } else { pages_far += 1 }
+    expect offers_cut(report.text())
+      == (latest is :hears_all or (latest is not :cuts and not is_near))
+  }
+
+  expect pages_near >= 3 and pages_far >= 3
 }

@@ -4,9 +4,10 @@ import ./advice
 import ./bar { size_text }
 import ./drawing
 import ./figures
+import ./goal { Goal }
 import ./model { Model }
 import ./notebook { Notebook }
-import ./pitch { mode_names }
+import ./pitch { PerMode, cents, mode_names }
 import ./plan { Plan }
 
 pub data Report { notebook: Notebook, model: Model, plan: Plan }
@@ -170,6 +171,10 @@ fn Report.next_cut(self) -> Text {
     caution is not :surprise(_, _, _) | :untapped_cut
   }
 
+  // Nor is one that comes within 100 cents of a target, until all three pitches have been heard.
+  proved require has_heard_all(@notebook)
+    or (@plan.stages.first() is some(stage) and stays_sharp(@notebook.goal, @model.pitches(stage)))
+
   depths = figures.depths(@notebook.bar, @plan.stages[0])
   pitches = @model.pitches(@plan.stages[0]).map(frequency => @note(frequency))
   """
@@ -179,6 +184,19 @@ fn Report.next_cut(self) -> Text {
       tapped FUNDAMENTAL SECOND THIRD
 
     """
+}
+
+spec fn has_heard_all(notebook: Notebook) -> Bool {
+  notebook.taps.last() is some(tap)
+    and tap.arch == notebook.removed
+    and tap.overtones[0] is not none
+    and tap.overtones[1] is not none
+}
+
+spec fn stays_sharp(goal: Goal, pitches: PerMode) -> Bool {
+  cents(pitches[0], goal.fundamental) >= 100.0
+    and cents(pitches[1], goal.fundamental * goal.ratios[0]) >= 100.0
+    and cents(pitches[2], goal.fundamental * goal.ratios[1]) >= 100.0
 }
 
 fn Report.still_point(self) -> F64 {
