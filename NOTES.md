@@ -13,6 +13,8 @@ None.
 6. Cuts are cautious: each stage but the last takes at most half of the steps that are left, and no
    stage goes deeper than the finished shape.
 7. A page never offers me a `cut` line while one of its cautions tells me to tap first.
+8. I'm never offered a `cut` line that leaves any pitch less than 100 cents above its target, unless
+   I've heard all three since my last cut.
 
 ## Other rules
 - The marks are a fortieth of the length apart, rounded down to whole millimeters, and the arch stays
@@ -32,6 +34,8 @@ None.
   an overtone in use is that far from what the fundamental alone predicts. There's also one if the last
   tap lacks an overtone, if the last cut wasn't tapped, and if the density or stiffness isn't like
   wood's. No caution changes the verdict, the template, the stages or the exit code.
+- Only the last tap counts as having heard all three, so a partial tap after a full one can make a page
+  wait. A `cut` line that repeats the last depths removes no wood, so it needs no new tap.
 - No arch is ruled out for its shape, but a TUNABLE page's last caution says if the finished template
   is steep or wavy. It's steep if two neighboring marks, counting the uncut one at each end, differ in
   depth by more than the distance between them. It's wavy if a mark is more than 2 mm shallower than

@@ -29,7 +29,8 @@ UNCONFIRMED.
     tapped D4-34 890 1825
 
 Go by the page's last lines. They say **don't cut yet**, and give no `cut` line, if:
-- a caution says that a pitch was expected elsewhere, or that the last cut hasn't been tapped.
+- a caution says that a pitch was expected elsewhere, or that the last cut hasn't been tapped, or
+- the last tap lacks an overtone, and stage 1 would leave any pitch less than 100 cents above its target.
 
 Tap the bar for all three pitches, add that line, and run it again. No other caution makes a page wait.
 The template and the table of stages are still printed, so if your wood really is odd and the caution

@@ -7,6 +7,9 @@ import ./plan { Plan }
 // Uneven wood moves a pitch by less than this many cents. A wrong mode or octave moves it by more.
 const surprising_cents = 200.0
 
+// A cut that's planned by an estimated overtone has to leave every pitch this many cents sharp.
+const unheard_margin_cents = 100.0
+
 pub type Caution =
   | surprise(mode: Int, expected: F64, found: F64)
   | odd_density
@@ -25,7 +28,7 @@ pub fn Caution.message(self) -> Text {
   }
 }
 
-pub fn Caution.says_to_tap(self) -> Bool {
+fn Caution.says_to_tap(self) -> Bool {
   match self {
     :surprise(_, _, _) | :untapped_cut => true
     :odd_density | :odd_stiffness | :missing_overtone => false
@@ -52,6 +55,13 @@ pub fn cautions(notebook: Notebook, model: Model) -> List<Caution> {
   }
 
   cautions
+}
+
+// Says whether the maker has to tap the bar before cutting `stage`.
+pub fn must_tap_first(notebook: Notebook, model: Model, stage: [Int], cautions: [Caution]) -> Bool {
+  if cautions.any(caution => caution.says_to_tap()) { return true }
+  errors = notebook.goal.errors(model.pitches(stage))
+  notebook.heard() is none and not errors.all(error => error >= unheard_margin_cents)
 }
 
 // Compares the last tap with what the earlier ones predicted.

@@ -65,7 +65,7 @@ pub fn Report.text(self) -> Text {
   sections.append([@verdict(), @pitch_table()])
   sections.append(match @plan.verdict {
     :tunable => {
-      must_wait = cautions.any(caution => caution.says_to_tap())
+      must_wait = advice.must_tap_first(@notebook, @model, @plan.stages[0], cautions)
       next_step = if must_wait { next_tap } else { @next_cut() }
       [@side_view(), @template(), @cord_holes(), @stages(), next_step]
     }
