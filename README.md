@@ -119,5 +119,7 @@ NOT TUNABLE.
 | Cuts exactly, and hears all three pitches | 0.1, 0.25 and 0.5 | 90 of 90 |
 | Cuts each depth up to 0.15 mm too shallow | 0.1 | 60 of 60 |
 | Cuts each depth up to 0.15 mm off, either way | 0.1 | 50 of 60 |
-| Misses the third mode until the plan is UNCONFIRMED | 0.1 | 39 of 60 |
-| Hears only the fundamental until then | 0.1 | 26 of 60 |
+| Misses the third mode until the page asks for all three | 0.1 | 60 of 60 |
+| Hears only the fundamental until then | 0.1 | 60 of 60 |
+| Misses the third mode, and cuts when told not to yet | 0.1 | 39 of 60 |
+| Hears only the fundamental, and cuts when told not to yet | 0.1 | 26 of 60 |

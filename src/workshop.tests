@@ -43,8 +43,14 @@ fn Blank.notes(self) -> Text {
 }
 
 // Each depth that this maker cuts may be `too_shallow` or `too_deep` by up to that many mm. A tap
-// has the lowest `modes_heard` pitches, unless the plan is unconfirmed and asks for all three.
-data Maker { too_shallow: F64 = 0.0, too_deep: F64 = 0.0, modes_heard: Int = 3 }
+// has the lowest `modes_heard` pitches, unless the page asks for all three. A maker who `hurries`
+// cuts from the table of stages even if the page says not to cut yet.
+data Maker {
+  too_shallow: F64 = 0.0,
+  too_deep: F64 = 0.0,
+  modes_heard: Int = 3,
+  hurries: Bool = false,
+}
 
 fn Maker.slip(self, edit rng: random.Rng) -> F64 {
   range = @too_shallow + @too_deep
@@ -65,7 +71,8 @@ fn Maker.carve(self, settings: Str, edit rng: random.Rng) -> Outcome {
   var report = Report(notebook.parse(notes))
   unrevised = wood.pitches(report.plan.finished.map(steps => F64(bar.depth(steps))))
   while report.plan.verdict is :tunable | :unconfirmed {
-    if report.plan.stages.first() is some(stage) {
+    is_waiting = not @hurries and report.text().contains("NEXT, don't cut yet")
+    if report.plan.stages.first() is some(stage) and not is_waiting {
       cuts += 1
       for station, edit depth in depths {
         if stage[station] == report.notebook.removed[station] { continue }
@@ -111,8 +118,10 @@ test "a maker who slips or misses overtones may spoil a bar, but is told the tru
   (maker, least_in_tune) = each(
     (Maker { too_shallow: 0.15 }, 60),
     (Maker { too_shallow: 0.15, too_deep: 0.15 }, 50),
-    (Maker { modes_heard: 2 }, 39),
-    (Maker { modes_heard: 1 }, 26),
+    (Maker { modes_heard: 2 }, 60),
+    (Maker { modes_heard: 1 }, 60),
+    (Maker { modes_heard: 2, hurries: true }, 39),
+    (Maker { modes_heard: 1, hurries: true }, 26),
   )
 
   var in_tune = 0
