@@ -149,6 +149,15 @@ test "bad input exits with 2" with scenarios {
   })
 }
 
+test "a step of 1/32 inch is refused for its decimal places, and not its range" with scenarios {
+  with_tool(() => {
+    expect run_command("", input: blank_notes + "step 0.79375") == CommandResult {
+      exit_code: 2,
+      stderr: "marimba: line 7: sizes have at most three decimal places, but 0.79375 has more\n",
+    }
+  })
+}
+
 const example: [u8] = embed "../examples/c3.txt"
 const example_plan: Str = embed "../examples/c3.plan.txt"
 
