@@ -73,6 +73,40 @@ test "a malformed line is told what it takes" {
   expect complaint(blank_notes + line).starts_with("7: {line.cut(' ').0} takes ")
 }
 
+// Each way to give a size or a depth, with @ in place of its decimals.
+const sized_notes: List<Text> = [
+  blank_notes.replace("450", "450@"),
+  blank_notes.replace("60", "60@"),
+  blank_notes.replace("22", "22@"),
+  "{blank_notes}minimum 5@",
+  "{blank_notes}step 1@",
+  blank_notes + first_cut.replace("cut 7", "cut 7@"),
+  blank_notes + first_cut.replace("0.1", "1@"),
+]
+
+test "any size or depth is refused for its places just when it has a digit past the third" (
+  decimals: [u8; 6],
+  count: u8,
+) {
+  digits = decimals[..Int(count) % 7].map(digit => "{digit % 10}").join("")
+  has_too_many = any at in 3..digits.size { digits[at] != '0' }
+  for notes in sized_notes {
+    message = complaint(notes.replace("@", ".{digits}"))
+    expect message.contains("sizes have at most three decimal places") == has_too_many
+    expect not message.contains(" takes ")
+  }
+}
+
+test "places are counted in the number, however it's written" {
+  expect complaint("{blank_notes}step {each(".79375", "79375e-5", "7.9375E-1", "0.0001", "1e-4")}")
+    .contains("three decimal places")
+  expect complaint("{blank_notes}step {each("0.7940000", "7.9400e-1", "0.0794e1")}") == "accepted"
+
+  // These have some other fault.
+  word = each("0.001", "11.00000", "1e30", "1.2345e30", "9".repeat(30), "nan", "inf", "0.1250mm")
+  expect complaint("{blank_notes}step {word}") == "7: step takes a size from 0.01 to 10 mm"
+}
+
 test "a missing, repeated, unknown or impossible setting is refused" {
   for key in ["length", "width", "thickness", "weight", "note", "tapped"] {
     expect complaint(blank_notes.replace(key, "#")).starts_with("0: there's no {key} line")
