@@ -42,6 +42,8 @@ None.
   both some mark nearer the center and some mark farther out on the same side.
 - A notebook is refused if a setting is missing or repeated, if a cut comes before the first tap, or
   if a cut isn't whole steps, is shallower than the one before or leaves less than the minimum.
-- Sizes have at most three decimal places. A blank is 50 to 3000 mm long, 1 to 300 mm wide and thick,
-  and at least five times as long as it's thick, since a shorter block doesn't vibrate as a beam.
-  The other ranges are as generous, and each is given in the message that refuses a value.
+- Sizes and depths have at most three decimal places, not counting zeros at the end. One that has more
+  is refused with a message that says so, whether or not it's in range.
+- A blank is 50 to 3000 mm long, 1 to 300 mm wide and thick, and at least five times as long as it's
+  thick, since a shorter block doesn't vibrate as a beam. The other ranges are as generous, and each
+  is given in the message that refuses a value.

@@ -180,7 +180,7 @@ fn Notebook.add_cut(edit self, line: Line) {
 
   var arch = Arch()
   for station, word in line.values {
-    depth = Millimeters.read(word) else fail line.malformed()
+    depth = line.size(word)
     steps = depth.units / @bar.step.units
     place = "{word} mm, at {station * @bar.spacing()} mm from the center,"
     if depth.units % @bar.step.units != 0 {
@@ -232,10 +232,24 @@ fn Line.value(self) -> Str {
   @values[0]
 }
 
-fn Line.size(self) -> Millimeters { Millimeters.read(@value()) else fail @malformed() }
-fn Line.length(self) -> Length { Length.of(@size()) else fail @malformed() }
-fn Line.breadth(self) -> Breadth { Breadth.of(@size()) else fail @malformed() }
-fn Line.step(self) -> Step { Step.of(@size()) else fail @malformed() }
+fn Line.size(self, word: Str) -> Millimeters {
+  if Millimeters.read(word) is some(size) { return size }
+  if not has_too_many_places(word) { fail @malformed() }
+  fail @mistake("sizes have at most three decimal places, but {word} has more")
+}
+
+// An exponent moves the point, as in 79375e-5.
+fn has_too_many_places(word: Str) -> Bool {
+  if word.to_float() is none { return false }
+  number = word.lower_ascii()
+  (digits, exponent) = number.cut('e')
+  places = (digits.cut('.').1 else "").trim_end_chars("0").size
+  (exponent else "0").to_int() is some(shift) and shift < places - Millimeters.places
+}
+
+fn Line.length(self) -> Length { Length.of(@size(@value())) else fail @malformed() }
+fn Line.breadth(self) -> Breadth { Breadth.of(@size(@value())) else fail @malformed() }
+fn Line.step(self) -> Step { Step.of(@size(@value())) else fail @malformed() }
 
 fn Line.float(self, word: Str) -> F64 { word.to_float() else fail @malformed() }
 fn Line.grams(self) -> Grams { Grams.of(@float(@value())) else fail @malformed() }

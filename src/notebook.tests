@@ -59,7 +59,6 @@ test "a malformed line is told what it takes" {
     "tolerance nan",
     "step 0",
     "step 0.1 mm",
-    "step 0.1234",
     "minimum 0",
     "a4 44",
     "tapped",
@@ -103,7 +102,8 @@ test "places are counted in the number, however it's written" {
   expect complaint("{blank_notes}step {each("0.7940000", "7.9400e-1", "0.0794e1")}") == "accepted"
 
   // These have some other fault.
-  word = each("0.001", "11.00000", "1e30", "1.2345e30", "9".repeat(30), "nan", "inf", "0.1250mm")
+  huge = "9".repeat(30)
+  word = each("0.001", "11.00000", "1.2345e30", huge, "{huge}.00000", "nan", "inf", "0.1234mm")
   expect complaint("{blank_notes}step {word}") == "7: step takes a size from 0.01 to 10 mm"
 }
 
