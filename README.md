@@ -98,8 +98,8 @@ Putting the verdict into words and an exit code is only tested.
 - That the model solves its equations. Its pitches are within 0.01 cent of a separate, direct
   solution, and its still points within a ten-thousandth of the length, for smooth, jagged and deeply
   notched arches. An uncut bar is also compared with the textbook. It hasn't been tried on real wood,
-  and beam theory itself is least trustworthy where the underside is steep. Distrust a template with
-  a second hollow on each side, which a blank that's too short or thick for its note can get.
+  and beam theory itself is least trustworthy where the underside is steep. A steep or wavy
+  template, which a blank that's too short or thick for its note can get, comes with a caution.
 - That the printed page keeps all the rules. For 81 notebooks, a test reads the page back, and solves
   its template directly.
 - That the search finds an arch when there is one. It can miss, most likely with a coarse step, so

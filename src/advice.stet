@@ -16,6 +16,7 @@ pub type Caution =
   | odd_stiffness
   | untapped_cut
   | missing_overtone
+  | strange_arch
 
 pub fn Caution.message(self) -> Text {
   match self {
@@ -25,17 +26,18 @@ pub fn Caution.message(self) -> Text {
     :untapped_cut => "The last cut hasn't been tapped. Tap it before you cut any more."
     :missing_overtone =>
       "An overtone is missing from the last tap, so its pitch is only an estimate."
+    :strange_arch => "This arch is steep or wavy, so its pitches are less certain. Another length of blank may avoid it."
   }
 }
 
 fn Caution.says_to_tap(self) -> Bool {
   match self {
     :surprise(_, _, _) | :untapped_cut => true
-    :odd_density | :odd_stiffness | :missing_overtone => false
+    :odd_density | :odd_stiffness | :missing_overtone | :strange_arch => false
   }
 }
 
-pub fn cautions(notebook: Notebook, model: Model) -> List<Caution> {
+pub fn cautions(notebook: Notebook, model: Model, plan: Plan) -> List<Caution> {
   // A fundamental that has just jumped would make misfits of both overtones.
   var cautions = changes(notebook)
   if cautions.is_empty() { cautions = misfits(notebook, model) }
@@ -52,6 +54,11 @@ pub fn cautions(notebook: Notebook, model: Model) -> List<Caution> {
     cautions.push(:untapped_cut)
   } else if latest.overtones.has(none) {
     cautions.push(:missing_overtone)
+  }
+
+  bar = notebook.bar
+  if plan.verdict is :tunable and (bar.is_steep(plan.finished) or bar.is_wavy(plan.finished)) {
+    cautions.push(:strange_arch)
   }
 
   cautions

@@ -77,3 +77,30 @@ test "no plan rests on an overtone that's far from the wood's own without a caut
   // Hearing it right, twice, puts an end to the caution.
   expect cautions_on(notes + tapped(real.pitches(removed)).repeat(2)).is_empty()
 }
+
+const strange_arch = "This arch is steep or wavy, so its pitches are less certain. Another length of blank may avoid it."
+
+const three_hollows =
+  "length 460\nwidth 60\nthickness 24\nweight 497\nnote E2\nratios 4 9.8\ntapped 505.5\n"
+
+test "a strange arch gets the last caution, and is still offered" {
+  expect cautions_on(three_hollows) is [_, last] and last == strange_arch
+  expect Report(notebook.parse(three_hollows))
+    .text()
+    .contains("\n  cut 9.5 9.5 9.5 9.5 9.5 9.5 7.6 0.0 0.0 3.2 8.0 9.5 8.0\n")
+
+  cautions = cautions_on(blank_notes.replace("440", "440 2120"))
+  expect cautions is [_, _, third] and third == strange_arch
+}
+
+test "only a tunable page cautions about its arch" {
+  (lines, verdict) = each(
+    ("", plan.Verdict.unconfirmed),
+    ("tapped 82.4 329.6 807.6", :in_tune),
+    ("tapped 80 329.6 807.6", :untunable),
+  )
+
+  notes = "{three_hollows}cut 19 19 19 19 19 19 15.2 0 0 6.5 16 18.9 16.1\n{lines}"
+  expect Report(notebook.parse(notes)).plan.verdict == verdict
+  expect not cautions_on(notes).has(strange_arch)
+}

@@ -23,6 +23,9 @@ pub data Bar {
   minimum: Breadth,
 } where minimum <= thickness and thickness * min_slenderness <= length
 
+// A ridge between two hollows may stand this high before the arch counts as wavy.
+const max_ridge: Millimeters = 2
+
 // The depth of the cut at each station, in tool steps, from the center outward. One list serves for
 // both halves. The underside runs straight between stations, and is uncut one spacing past the
 // last.
@@ -108,6 +111,23 @@ pub fn Bar.template(self, arch: [Int]) -> List<Mark> {
       depth: @depth(if station < arch.size { arch[station] } else { 0 }),
     }
   })
+}
+
+// Says whether two neighboring marks differ in depth by more than the distance between them.
+pub fn Bar.is_steep(self, arch: [Int]) -> Bool {
+  marks = @template(arch)
+  any at in 1..marks.size {
+    (marks[at].depth - marks[at - 1].depth).abs() > Millimeters(@spacing())
+  }
+}
+
+// Says whether a mark is much shallower than one nearer the center and one farther out on its side.
+pub fn Bar.is_wavy(self, arch: [Int]) -> Bool {
+  depths = arch.map(steps => @depth(steps))
+  any at, ridge in depths {
+    depths[..at].any(inner => inner - ridge > max_ridge)
+      and depths[at + 1..].any(outer => outer - ridge > max_ridge)
+  }
 }
 
 // Returns the thickness at each station, in millimeters.

@@ -128,3 +128,33 @@ test "any arch in any bar matches a direct solution" {
 
   expect_direct_solution(bar, arch)
 }
+
+// The marks are 11 mm apart, and these depths are in tenths of a millimeter.
+fn padded(depths: [Int]) -> Arch { List.filled_by(13, at => depths.get(at) else 0) }
+
+test "an arch is steep if it drops by more than the distance between two marks" {
+  expect not padauk.is_steep(padded([150, 40])) and padauk.is_steep(padded([151, 40]))
+  expect not padauk.is_steep(padded([0, 110, 50])) and padauk.is_steep(padded([0, 111, 50]))
+
+  // Only the uncut mark at each end makes a wall of these.
+  expect not padauk.is_steep([110; 13]) and padauk.is_steep([111; 13])
+
+  // These marks are 15 mm apart, and the steps are quarters.
+  long = Bar { ..padauk, length: 610, step: 0.25 }
+  expect not long.is_steep([60; 13]) and long.is_steep([61; 13])
+}
+
+test "an arch is wavy if a ridge stands over 2 mm above a hollow on each side of it" {
+  expect padauk.is_wavy(padded([51, 30, 51]))
+  expect not padauk.is_wavy(padded([50, 30, 90])) and not padauk.is_wavy(padded([90, 30, 50]))
+
+  // The hollows needn't be next to the ridge.
+  expect padauk.is_wavy(padded([51, 44, 37, 30, 37, 44, 51]))
+  expect padauk.is_wavy([21, 0, 0, 0, 0, 0, 0, 0, 0, 0, 0, 0, 21])
+
+  // No mark is nearer the center than a ridge that's at the center.
+  expect not padauk.is_wavy(padded([0, 0, 60, 90, 60]))
+
+  quarters = Bar { ..padauk, step: 0.25 }
+  expect not quarters.is_wavy(padded([8, 0, 8])) and quarters.is_wavy(padded([9, 0, 9]))
+}

@@ -100,6 +100,19 @@ fn Job.expect_true_pitches(self, page: Str, half: [List<Text>]) {
   expect (number(holes[8]) - 2.0 * still_point).abs() <= 0.1
 }
 
+// The caution about a steep or wavy arch, by the printed template's own figures.
+fn expect_fair_warning(page: Str, half: [List<Text>]) {
+  depths = half.map(row => size(row[2]))
+  var is_strange = false
+  for at in 1..half.size {
+    run = size(half[at][1]) - size(half[at - 1][1])
+    rim = min(depths[..at].max() else 0, depths[at + 1..].max() else 0)
+    if (depths[at] - depths[at - 1]).abs() > run or rim - depths[at] > 2 { is_strange = true }
+  }
+
+  expect page.contains("CAUTION: This arch is steep or wavy") == is_strange
+}
+
 fn Job.expect_fair_page(self) {
   report = Report(notebook.parse(@notes()))
   page = report.text()
@@ -108,6 +121,7 @@ fn Job.expect_fair_page(self) {
   @expect_fair_template(template)
   @expect_fair_stages(page, template[@removed.size..])
   @expect_true_pitches(page, template[@removed.size..])
+  expect_fair_warning(page, template[@removed.size..])
   @expect_cut_after_tap(report.model.pitches(@removed))
 }
 

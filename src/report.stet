@@ -57,7 +57,7 @@ spec fn is_safe(notebook: Notebook, arch: [Int]) -> Bool {
 
 pub fn Report.text(self) -> Text {
   var sections: List<Text> = [@heading()]
-  cautions = advice.cautions(@notebook, @model)
+  cautions = advice.cautions(@notebook, @model, @plan)
   if not cautions.is_empty() {
     sections.push(cautions.map(caution => "CAUTION: {caution.message()}\n").join(""))
   }
@@ -167,7 +167,7 @@ const next_tap = """
 
 fn Report.next_cut(self) -> Text {
   // A cut is never offered while a caution says to tap first.
-  proved require every caution in advice.cautions(@notebook, @model) {
+  proved require every caution in advice.cautions(@notebook, @model, @plan) {
     caution is not :surprise(_, _, _) | :untapped_cut
   }
 
