@@ -32,11 +32,12 @@ Go by the page's last lines. They say **don't cut yet**, and give no `cut` line,
 - a caution says that a pitch was expected elsewhere, or that the last cut hasn't been tapped, or
 - the last tap lacks an overtone, and stage 1 would leave any pitch less than 100 cents above its target.
 
-Tap the bar for all three pitches, add that line, and run it again. No other caution makes a page wait.
-The template and the table of stages are still printed, so if your wood really is odd and the caution
-stays, you can go on knowingly from stage 1 in the table.
+Tap the bar for all three pitches, add that line, and run it again. A tap that corrects a mistaken one
+is a surprise too, so it may take two. No other caution makes a page wait. The template and the table
+of stages are still printed, so if your wood really is odd and the caution stays, you can go on
+knowingly from stage 1 in the table.
 
-Never cut deeper than a stage says, and catch all three pitches each time. Otherwise the bar may end
+Never cut deeper than a stage says, and tap whenever the page asks you to. Otherwise the bar may end
 flat and NOT TUNABLE, as [the simulations](#simulated-carvings) show.
 
 | Line | What follows it | Default |
@@ -91,8 +92,13 @@ proofs are about runs that finish. That the command doesn't crash or hang is onl
   tolerance at the rounded depths. That's a prediction, and is only as good as the model.
 - A bar is called in tune only if the last tap was made with the last cut's depths, and has all three
   pitches within tolerance. That doesn't rest on the model.
+- Stage 1 isn't offered as a `cut` line while there's a caution that a pitch was expected elsewhere, or
+  that the last cut hasn't been tapped. Finding those cautions is only tested.
+- Nor is it offered if the model says that it leaves any pitch less than 100 cents above its target,
+  unless the last tap was made with the last cut's depths, and has all three pitches.
 
-Putting the verdict into words and an exit code is only tested.
+Putting the verdict into words and an exit code is only tested, and so is that a page waits for a tap
+in no other case.
 
 **Only tested:**
 - That the model solves its equations. Its pitches are within 0.01 cent of a separate, direct
