@@ -4,30 +4,47 @@
 None.
 
 ## Rules that must always hold
+A trim counts as a cut wherever a rule or a caution speaks of my last cut.
+
 1. A plan never asks me to put back wood that I've removed, and nor does one stage after another.
 2. No cut leaves the bar thinner than my minimum thickness.
 3. Every depth is a whole number of my tool's steps.
 4. The template is exactly the same on both sides of the center.
 5. A bar is called tunable only if all three pitches are within my tolerance at the rounded depths
    that I'm given. It's called in tune only if I've heard all three within tolerance since my last cut.
-6. Cuts are cautious: each stage but the last takes at most half of the steps that are left, and no
-   stage goes deeper than the finished shape.
+6. Stages are cautious: each trim but the last takes at most half of the trim steps that are left, each
+   cut but the last takes at most half of the arch's, and no stage goes past the finished shape.
 7. A page never offers me a `cut` line while one of its cautions tells me to tap first.
 8. I'm never offered a `cut` line that leaves any pitch less than 100 cents above its target, unless
    I've heard all three since my last cut.
+9. No plan makes my bar longer again, or shorter than my shortest or than five times its thickness, and
+   both ends always lose the same whole steps.
+10. I'm never offered a `trim` line unless I've heard all three pitches since my last cut or trim, nor
+    while a caution tells me to tap first.
+11. A bar that's in tolerance, or for which an arch is found as it is, gets no more trimming. If it
+    has never been trimmed, its page says nothing of trimming.
 
 ## Other rules
-- The marks are a fortieth of the length apart, rounded down to whole millimeters, and the arch stays
-  within the middle 64% of the bar. A `cut` line doesn't say where its marks are, so changing this
-  rule would change the meaning of notebooks that are in use.
+- The marks are a fortieth of the blank's length apart, rounded down to whole millimeters, and the arch
+  stays within the middle 64% of the blank. A trim doesn't move them. A `cut` line doesn't say where its
+  marks are, so changing this rule would change the meaning of notebooks that are in use.
 - The plan aims at the exact pitch, and allows nothing for a slip.
 - A blank is tunable even if its only arches are barely within tolerance.
 - A pitch that's exactly at its tolerance is within it. A millionth of a cent is allowed for rounding.
-- The last stage moves each pitch by at most twice its tolerance, or else is a single step at one
+- The last cut moves each pitch by at most twice its tolerance, or else is a single step at one
   mark on each side.
+- Trimming alone takes the allowed trim whose worst pitch, measured in its own tolerance, is nearest its
+  target. A tie goes to the smaller.
+- Trims come first, in stages of their own. Each takes half of the trim steps that are left, rounded
+  down, until what's left is one step or moves no pitch by more than twice its tolerance. The next takes
+  the rest.
+- A bar that has or gets a trim above 0 has a `Trim:` line in its heading and a `trim each end` row in
+  its stages. The side view, "from left end" and the cord holes go by its finished length, while the
+  size and the density are the blank's.
 - A bar that's already within tolerance gets no more cuts, even if they would bring it nearer. An
   unconfirmed one gets none either, but still gets its template and cord holes.
-- An untunable bar gets the nearest pitches that were found and a suggestion, but no template or cuts.
+- An untunable bar gets the nearest pitches that were found and a suggestion, both for no more trimming,
+  but no template or cuts.
 - A tap replaces what earlier taps said about each mode that it has. An overtone that it lacks keeps
   its last correction, relative to the fundamental's.
 - There's a caution if the last tap is over 200 cents from what the earlier ones predicted, or else if
@@ -35,13 +52,15 @@ None.
   tap lacks an overtone, if the last cut wasn't tapped, and if the density or stiffness isn't like
   wood's. No caution changes the verdict, the template, the stages or the exit code.
 - Only the last tap counts as having heard all three, so a partial tap after a full one can make a page
-  wait. A `cut` line that repeats the last depths removes no wood, so it needs no new tap.
+  wait. A `cut` or `trim` line that repeats the last removes no wood, so it needs no new tap.
 - No arch is ruled out for its shape, but a TUNABLE page's last caution says if the finished template
   is steep or wavy. It's steep if two neighboring marks, counting the uncut one at each end, differ in
   depth by more than the distance between them. It's wavy if a mark is more than 2 mm shallower than
   both some mark nearer the center and some mark farther out on the same side.
 - A notebook is refused if a setting is missing or repeated, if a cut comes before the first tap, or
   if a cut isn't whole steps, is shallower than the one before or leaves less than the minimum.
+- It's also refused if a trim comes before the first tap, isn't whole steps, is negative or less than the
+  one before, or leaves less than the shortest or than five times the thickness.
 - Sizes and depths have at most three decimal places, not counting zeros at the end. One that has more
   is refused with a message that says so, whether or not it's in range.
 - A blank is 50 to 3000 mm long, 1 to 300 mm wide and thick, and at least five times as long as it's
