@@ -1,4 +1,5 @@
 // What the maker should know beside the plan: doubtful measurements, and why a bar can't be tuned.
+import ./bar { Shape }
 import ./model { Model, Tap }
 import ./notebook { Notebook }
 import ./pitch { PerMode, cents, mode_names }
@@ -50,14 +51,15 @@ pub fn cautions(notebook: Notebook, model: Model, plan: Plan) -> List<Caution> {
   }
 
   latest = notebook.taps[notebook.taps.size - 1]
-  if latest.arch != notebook.removed {
+  if latest.shape != notebook.removed {
     cautions.push(:untapped_cut)
   } else if latest.overtones.has(none) {
     cautions.push(:missing_overtone)
   }
 
   bar = notebook.bar
-  if plan.verdict is :tunable and (bar.is_steep(plan.finished) or bar.is_wavy(plan.finished)) {
+  if plan.verdict is :tunable
+      and (bar.is_steep(plan.finished.arch) or bar.is_wavy(plan.finished.arch)) {
     cautions.push(:strange_arch)
   }
 
@@ -65,7 +67,7 @@ pub fn cautions(notebook: Notebook, model: Model, plan: Plan) -> List<Caution> {
 }
 
 // Says whether the maker has to tap the bar before cutting `stage`.
-pub fn must_tap_first(notebook: Notebook, model: Model, stage: [Int], cautions: [Caution]) -> Bool {
+pub fn must_tap_first(notebook: Notebook, model: Model, stage: Shape, cautions: [Caution]) -> Bool {
   if cautions.any(caution => caution.says_to_tap()) { return true }
   errors = notebook.goal.errors(model.pitches(stage))
   notebook.heard() is none and not errors.all(error => error >= unheard_margin_cents)
@@ -78,7 +80,7 @@ fn changes(notebook: Notebook) -> List<Caution> {
   if earlier.is_empty() { return [] }
   surprises(
     [latest.fundamental, latest.overtones[0], latest.overtones[1]],
-    expected: Model.fit(notebook.bar, earlier).pitches(latest.arch),
+    expected: Model.fit(notebook.bar, earlier).pitches(latest.shape),
   )
 }
 
@@ -87,8 +89,8 @@ fn changes(notebook: Notebook) -> List<Caution> {
 fn misfits(notebook: Notebook, model: Model) -> List<Caution> {
   latest = notebook.taps[notebook.taps.size - 1]
   plain = Model.fit(notebook.bar, [Tap { ..latest, overtones: [none, none] }])
-  pitches = model.pitches(latest.arch)
-  surprises([none, pitches[1], pitches[2]], expected: plain.pitches(latest.arch))
+  pitches = model.pitches(latest.shape)
+  surprises([none, pitches[1], pitches[2]], expected: plain.pitches(latest.shape))
 }
 
 fn surprises(pitches: [F64?; 3], expected: PerMode) -> List<Caution> {
@@ -113,7 +115,7 @@ pub fn remedy(notebook: Notebook, model: Model, plan: Plan) -> Text {
     }
   }
 
-  if plan.finished.has(notebook.bar.deepest()) and nearest[0] > goal.limits()[0] {
+  if plan.finished.arch.has(notebook.bar.deepest()) and nearest[0] > goal.limits()[0] {
     return "It's still sharp at the minimum thickness. Use a longer blank, or a lower minimum."
   }
 

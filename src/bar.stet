@@ -31,6 +31,10 @@ const max_ridge: Millimeters = 2
 // last.
 pub type Arch = List<Int>
 
+// All the wood that's gone from a blank: the arch, and the tool steps that each end has lost. One
+// number serves for both ends.
+pub data Shape { arch: Arch, trim: Int = 0 }
+
 // A line of the template. Its offset is from the center, and is negative on the left.
 pub data Mark { offset: Int, depth: Millimeters }
 
@@ -60,6 +64,8 @@ pub fn Bar.uncut(self) -> Arch {
   List.filled(@station_count(), 0)
 }
 
+pub fn Bar.blank(self) -> Shape { Shape { arch: @uncut() } }
+
 // Returns the most steps that may be cut at any station.
 pub fn Bar.deepest(self) -> Int {
   claim result >= 0
@@ -78,12 +84,23 @@ pub fn can_follow(earlier: [Int], later: [Int]) -> Bool {
   earlier.size == later.size and every at in 0..earlier.size { earlier[at] <= later[at] }
 }
 
+pub fn Shape.can_become(self, later: Shape) -> Bool {
+  can_follow(@arch, later.arch) and @trim <= later.trim
+}
+
 pub fn Bar.depth(self, steps: Int) -> Millimeters {
   require 0 <= steps <= @deepest()
   claim result.units == steps * @step.units
   claim result >= 0 and @thickness - result >= @minimum
 
   @step * steps
+}
+
+// Returns the length that's left once each end has lost this many steps.
+pub fn Bar.length_with(self, trim: Int) -> Millimeters {
+  claim result.units == @length.units - 2 * trim * @step.units
+
+  @length - @step * trim * 2
 }
 
 // Lists the depths from the left edge of the arch to the right edge.
@@ -146,19 +163,19 @@ pub fn Bar.thickness_at(self, thicknesses: [F64], distance: F64) -> F64 {
 
 // The beam's first corners are the stations, and its last two are the arch's edge and the bar's
 // end.
-pub fn Bar.beam(self, thicknesses: [F64]) -> Beam {
+pub fn Bar.beam(self, thicknesses: [F64], trim: Int) -> Beam {
   var corners = List.filled_by(thicknesses.size + 1, at => Corner {
     position: F64(at * @spacing()),
     thickness: if at < thicknesses.size { thicknesses[at] } else { F64(@thickness) },
   })
 
-  corners.push(Corner { position: F64(@length) / 2.0, thickness: F64(@thickness) })
+  corners.push(Corner { position: F64(@length_with(trim)) / 2.0, thickness: F64(@thickness) })
   Beam(corners)
 }
 
-// Returns the three modes' frequencies with this arch cut, if the speed of sound were 1 mm/s.
-pub fn Bar.frequencies(self, arch: [Int]) -> PerMode {
-  modes = @beam(@thicknesses(arch)).modes()
+// Returns the three modes' frequencies in this shape, if the speed of sound were 1 mm/s.
+pub fn Bar.frequencies(self, shape: Shape) -> PerMode {
+  modes = @beam(@thicknesses(shape.arch), shape.trim).modes()
   per_mode(at => modes[at].frequency)
 }
 
@@ -167,8 +184,9 @@ pub fn Bar.density(self) -> F64 {
   @weight / (F64(@length) * F64(@width) * F64(@thickness)) * 1e6
 }
 
-// Returns the bar's weight in grams once this arch has been cut.
-pub fn Bar.weight_with(self, arch: [Int]) -> F64 {
-  removed_area = @template(arch).sum(mark => F64(mark.depth)) * F64(@spacing())
-  @weight * (1.0 - removed_area / (F64(@length) * F64(@thickness)))
+// Returns the bar's weight in grams once it has this shape.
+pub fn Bar.weight_with(self, shape: Shape) -> F64 {
+  arch_area = @template(shape.arch).sum(mark => F64(mark.depth)) * F64(@spacing())
+  ends_area = F64(@length - @length_with(shape.trim)) * F64(@thickness)
+  @weight * (1.0 - (arch_area + ends_area) / (F64(@length) * F64(@thickness)))
 }

@@ -29,20 +29,23 @@ test "the underside runs straight between stations" {
 }
 
 test "the weight falls by the wood that's removed" {
-  expect padauk.weight_with(padauk.uncut()) == 445.5
+  expect padauk.weight_with(padauk.blank()) == 445.5
 
   // A notch 10 mm deep and 22 mm across is 110 mm² by 60 mm, or 4.95 g.
-  var notch = padauk.uncut()
-  notch[0] = 100
+  var notch = padauk.blank()
+  notch.arch[0] = 100
   expect (padauk.weight_with(notch) - 440.55).abs() < 1e-9
+
+  // Each millimeter of length is 0.99 g.
+  expect (padauk.weight_with(Shape { ..notch, trim: 50 }) - 430.65).abs() < 1e-9
 }
 
 test "a station's rate is what thickening that station really does" {
   station = each(0, 5, 12)
   var thicknesses = padauk.thicknesses(parabola)
-  beam = padauk.beam(thicknesses)
+  beam = padauk.beam(thicknesses, trim: 0)
   thicknesses[station] += 1e-4
-  thicker = padauk.beam(thicknesses).modes()
+  thicker = padauk.beam(thicknesses, trim: 0).modes()
   for number, mode in beam.modes() {
     measured = (thicker[number].frequency / mode.frequency).ln() / 1e-4
     expect (beam.sensitivities(mode)[station] - measured).abs() < 1e-5
@@ -57,22 +60,29 @@ test "cutting the beam into far shorter pieces moves no pitch by a hundredth of 
     thickness: padauk.thickness_at(thicknesses, F64(at) * 0.25),
   }))
 
-  for at, mode in padauk.beam(thicknesses).modes() {
+  for at, mode in padauk.beam(thicknesses, trim: 0).modes() {
     expect cents(mode.frequency, fine.modes()[at].frequency).abs() < 0.01
   }
 }
 
 // The pitches are within a hundredth of a cent, and the still point a ten-thousandth of the length.
-fn expect_direct_solution(bar: Bar, arch: [Int], stride: F64 = 1.1) {
-  outline = reference.outline(bar, arch)
+fn expect_direct_solution(bar: Bar, arch: [Int], stride: F64 = 1.1, trim: Int = 0) {
+  outline = reference.outline(bar, arch, trim)
   exact = reference.frequencies(outline, stride)
-  for at, frequency in bar.frequencies(arch) { expect cents(frequency, exact[at]).abs() < 0.01 }
-  still_point = bar.beam(bar.thicknesses(arch)).still_point()
+  for at, frequency in bar.frequencies(Shape { arch, trim }) {
+    expect cents(frequency, exact[at]).abs() < 0.01
+  }
+
+  still_point = bar.beam(bar.thicknesses(arch), trim).still_point()
   expect (still_point - reference.still_point(outline)).abs() < 1e-4 * F64(bar.length)
 }
 
 test "a smooth arch matches a direct solution" {
   expect_direct_solution(padauk, each(padauk.uncut(), parabola))
+}
+
+test "a trimmed bar matches a direct solution" {
+  expect_direct_solution(padauk, each(padauk.uncut(), parabola), trim: each(1, 37, 450))
 }
 
 test "a jagged arch that the search once returned matches a direct solution" {

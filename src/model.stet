@@ -1,9 +1,10 @@
 // Predicts a real bar's pitches, by fitting the beam to what the maker has heard.
-import ./bar { Arch, Bar }
+import ./bar { Bar, Shape }
 import ./pitch { Hertz, PerMode, per_mode }
 
-// What was heard with this arch cut. The overtones are harder to catch, so they may be missing.
-pub data Tap { arch: Arch, fundamental: Hertz, overtones: [Hertz?; 2] = [none, none] }
+// What was heard with the bar in this shape. The overtones are harder to catch, so they may be
+// missing.
+pub data Tap { shape: Shape, fundamental: Hertz, overtones: [Hertz?; 2] = [none, none] }
 
 // Each scale turns one of the beam's frequencies into hertz.
 pub data Model { bar: Bar, scales: PerMode }
@@ -19,18 +20,19 @@ pub fn Model.fit(bar: Bar, taps: [Tap]) -> Model {
   require not taps.is_empty()
   claim identical(result.bar, bar)
 
-  // Each mode that's in the last tap is scaled to what was heard, with that tap's arch cut.
+  // Each mode that's in the last tap is scaled to what was heard, in the shape that the bar then
+  // had.
   spec last = taps[taps.size - 1]
-  claim identical(result.scales[0], last.fundamental / bar.frequencies(last.arch)[0])
+  claim identical(result.scales[0], last.fundamental / bar.frequencies(last.shape)[0])
   claim every at in 0..2 {
     if last.overtones[at] is some(heard) {
-      identical(result.scales[at + 1], heard / bar.frequencies(last.arch)[at + 1])
+      identical(result.scales[at + 1], heard / bar.frequencies(last.shape)[at + 1])
     }
   }
 
   var scales: PerMode = [1.0, 1.0, 1.0]
   for tap in taps {
-    frequencies = bar.frequencies(tap.arch)
+    frequencies = bar.frequencies(tap.shape)
     scale = tap.fundamental / frequencies[0]
     for at, heard in tap.overtones {
       scales[at + 1] = match heard {
@@ -45,17 +47,17 @@ pub fn Model.fit(bar: Bar, taps: [Tap]) -> Model {
   Model { bar, scales }
 }
 
-pub fn Model.pitches(self, arch: [Int]) -> PerMode {
+pub fn Model.pitches(self, shape: Shape) -> PerMode {
   claim every at in 0..3 {
-    identical(result[at], @bar.frequencies(arch)[at] * @scales[at])
+    identical(result[at], @bar.frequencies(shape)[at] * @scales[at])
   }
 
-  frequencies = @bar.frequencies(arch)
+  frequencies = @bar.frequencies(shape)
   per_mode(at => frequencies[at] * @scales[at])
 }
 
-pub fn Model.response(self, thicknesses: [F64]) -> Response {
-  beam = @bar.beam(thicknesses)
+pub fn Model.response(self, thicknesses: [F64], trim: Int) -> Response {
+  beam = @bar.beam(thicknesses, trim)
   modes = beam.modes()
   Response {
     pitches: per_mode(at => modes[at].frequency * @scales[at]),

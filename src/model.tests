@@ -1,13 +1,13 @@
 import ./pitch { cents }
-import ./samples { padauk, parabola }
+import ./samples { carved, padauk, parabola }
 
-const blank_tap = Tap { arch: padauk.uncut(), fundamental: 440.0 }
+const blank_tap = Tap { shape: padauk.blank(), fundamental: 440.0 }
 
 fn is_near(a: F64, b: F64) -> Bool { cents(a, b).abs() < 1e-6 }
 
 test "one tap on the blank gives its overtones and its stiffness" {
   model = Model.fit(padauk, [blank_tap])
-  pitches = model.pitches(padauk.uncut())
+  pitches = model.pitches(padauk.blank())
   expect is_near(pitches[0], 440.0)
 
   // A slender beam's ratios are 2.757 and 5.404, and shear lowers them.
@@ -18,23 +18,34 @@ test "one tap on the blank gives its overtones and its stiffness" {
 }
 
 test "the model gives back what was last heard" {
-  tap = Tap { arch: parabola, fundamental: 150.0, overtones: [590.0, 1400.0] }
-  pitches = Model.fit(padauk, [blank_tap, tap]).pitches(parabola)
+  tap = Tap { shape: carved, fundamental: 150.0, overtones: [590.0, 1400.0] }
+  pitches = Model.fit(padauk, [blank_tap, tap]).pitches(carved)
   expect is_near(pitches[0], 150.0) and is_near(pitches[1], 590.0) and is_near(pitches[2], 1400.0)
 }
 
+test "a tap is of the bar as long as it then was" {
+  trimmed = Shape { ..carved, trim: 100 }
+  before = Model.fit(padauk, [blank_tap])
+  heard = before.pitches(trimmed)
+  tap = Tap { shape: trimmed, fundamental: heard[0], overtones: [heard[1], heard[2]] }
+  after = Model.fit(padauk, [blank_tap, tap])
+  for mode, pitch in before.pitches(carved) {
+    expect cents(heard[mode], pitch) > 50.0 and is_near(after.pitches(carved)[mode], pitch)
+  }
+}
+
 test "an overtone that wasn't heard follows the fundamental" {
-  full = Tap { arch: parabola, fundamental: 150.0, overtones: [590.0, 1400.0] }
-  partial = Tap { arch: parabola, fundamental: 153.0, overtones: [none, 1410.0] }
-  pitches = Model.fit(padauk, [blank_tap, full, partial]).pitches(parabola)
+  full = Tap { shape: carved, fundamental: 150.0, overtones: [590.0, 1400.0] }
+  partial = Tap { shape: carved, fundamental: 153.0, overtones: [none, 1410.0] }
+  pitches = Model.fit(padauk, [blank_tap, full, partial]).pitches(carved)
   expect is_near(pitches[1], 590.0 * 1.02) and is_near(pitches[2], 1410.0)
 }
 
 test "the rates predict one more step" {
   model = Model.fit(padauk, [blank_tap])
-  response = model.response(padauk.thicknesses(parabola))
-  var deeper = copy parabola
-  deeper[3] += 1
+  response = model.response(padauk.thicknesses(parabola), trim: 0)
+  var deeper = copy carved
+  deeper.arch[3] += 1
   for at, pitch in model.pitches(deeper) {
     expect (cents(pitch, response.pitches[at]) + 0.1 * response.rates[at][3]).abs() < 0.1
   }

@@ -1,5 +1,5 @@
 // Checks what the page says to do next, after any run of good, partial and mistaken entries.
-import ./bar { Arch, size_text }
+import ./bar { Arch, Shape, size_text }
 import ./model { Model }
 import ./notebook
 import ./pitch { PerMode }
@@ -36,7 +36,7 @@ fn report_after(entries: [Entry], first_percent: Int) -> Report {
       percent += 1
     }
 
-    notes.add(entry.line(arch, wood.pitches(arch)))
+    notes.add(entry.line(arch, wood.pitches(Shape { arch })))
   }
 
   Report(notebook.parse(notes))

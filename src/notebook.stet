@@ -2,7 +2,7 @@
 part notebook_meaning
 
 import ./bar {
-  Arch, Bar, Breadth, Grams, Length, Millimeters, Step, can_follow, min_slenderness, size_text,
+  Arch, Bar, Breadth, Grams, Length, Millimeters, Shape, Step, min_slenderness, size_text,
 }
 import ./goal { Goal, Ratio, Tolerance }
 import ./model { Tap }
@@ -12,10 +12,10 @@ pub type Notebook {
   pub readonly bar: Bar,
   pub readonly goal: Goal,
   pub readonly a4: Hertz,
-  pub readonly removed: Arch,
+  pub readonly removed: Shape,
   pub readonly taps: List<Tap> = [],
 }
-  claim @bar.allows(@removed)
+  claim @bar.allows(@removed.arch)
 
 pub data Mistake { line: Int?, message: Text }
 
@@ -46,7 +46,7 @@ pub fn parse(text: Str) -> Notebook {
 // Returns the last tap's pitches, if it has all three and nothing has been cut since.
 pub fn Notebook.heard(self) -> PerMode? {
   tap = try @taps.last()
-  if tap.arch != @removed { return none }
+  if tap.shape != @removed { return none }
   [tap.fundamental, try tap.overtones[0], try tap.overtones[1]]
 }
 
@@ -56,14 +56,14 @@ fn read_lines(lines: [Line]) -> Notebook {
   bar = read_bar(lines)
   a4: Hertz = if setting(lines, :a4) is some(line) { line.a4() } else { 440.0 }
   goal = read_goal(lines, a4)
-  var notebook = Notebook { bar, goal, a4, removed: bar.uncut() }
+  var notebook = Notebook { bar, goal, a4, removed: bar.blank() }
   for at, line in lines {
     invariant identical(notebook.bar, bar)
       and identical(notebook.a4, a4)
       and identical(notebook.goal, goal)
-    invariant is_last_cut(bar, notebook.removed, lines[..at])
+    invariant is_last_cut(bar, notebook.removed.arch, lines[..at])
     invariant are_taps(bar, a4, notebook.taps, lines[..at])
-    invariant covers_every_cut(bar, notebook.removed, lines[..at])
+    invariant covers_every_cut(bar, notebook.removed.arch, lines[..at])
 
     if line.key is :cut { notebook.add_cut(line) }
     if line.key is :tapped { notebook.add_tap(line) }
@@ -164,18 +164,18 @@ fn read_goal(lines: [Line], a4: Hertz) -> Goal {
 
 fn Notebook.add_cut(edit self, line: Line) {
   // No later line can make the plan forget wood that's gone.
-  claim can_follow(old @removed, @removed)
-  claim if succeeds { is_written_cut(@bar, @removed, line) }
+  claim (old @removed).can_become(@removed)
+  claim if succeeds { is_written_cut(@bar, @removed.arch, line) }
 
   // Once the blank has been tapped, a cut that keeps the rules is never refused.
-  claim if not @taps.is_empty() and is_fair_cut(@bar, old @removed, line) { succeeds }
+  claim if not @taps.is_empty() and is_fair_cut(@bar, (old @removed).arch, line) { succeeds }
 
   if @taps.is_empty() {
     fail line.mistake("the blank's tapped line has to come before any cut")
   }
 
-  if line.values.size != @removed.size {
-    fail line.mistake("cut takes {@removed.size} {line.key.takes}, {@bar.spacing()} mm apart")
+  if line.values.size != @removed.arch.size {
+    fail line.mistake("cut takes {@removed.arch.size} {line.key.takes}, {@bar.spacing()} mm apart")
   }
 
   var arch = Arch()
@@ -187,7 +187,7 @@ fn Notebook.add_cut(edit self, line: Line) {
       fail line.mistake("{place} isn't a whole number of {size_text(@bar.step)} mm steps")
     }
 
-    if steps < @removed[station] {
+    if steps < @removed.arch[station] {
       fail line.mistake("{place} is shallower than before, and wood can't be put back")
     }
 
@@ -198,7 +198,7 @@ fn Notebook.add_cut(edit self, line: Line) {
     arch.push(steps)
   }
 
-  @removed = arch
+  @removed.arch = arch
 }
 
 fn Notebook.add_tap(edit self, line: Line) {
@@ -206,13 +206,13 @@ fn Notebook.add_tap(edit self, line: Line) {
   claim if succeeds {
     @taps.last() is some(tap)
       and identical(@taps, old @taps + [tap])
-      and tap.arch == @removed
+      and tap.shape == @removed
       and is_written_tap(@a4, tap, line)
   }
 
   if not (1 <= line.values.size <= 3) { fail line.malformed() }
   fundamental = pitch.parse(line.values[0], @a4) else fail line.malformed()
-  var tap = Tap { arch: @removed, fundamental }, highest = fundamental
+  var tap = Tap { shape: @removed, fundamental }, highest = fundamental
   for at, word in line.values[1..] {
     if word == "-" { continue }
     overtone = pitch.parse(word, @a4) else fail line.malformed()

@@ -9,10 +9,10 @@ fn complaint(text: Str) -> Text {
 
 test "a blank needs six lines, and the rest have defaults" {
   notebook = parse(blank_notes)
-  expect notebook.bar == padauk and notebook.removed == padauk.uncut()
+  expect notebook.bar == padauk and notebook.removed == padauk.blank()
   expect notebook.goal.fundamental.to_fixed(2) == "130.81"
   expect notebook.goal.ratios == [4.0, 10.0] and notebook.goal.tolerances == [10.0, 10.0, 10.0]
-  expect notebook.taps == [Tap { arch: padauk.uncut(), fundamental: 440.0 }]
+  expect notebook.taps == [Tap { shape: padauk.blank(), fundamental: 440.0 }]
 }
 
 test "each setting is read, among comments and Windows line endings" {
@@ -30,8 +30,9 @@ test "each setting is read, among comments and Windows line endings" {
 test "a tap belongs to the cut above it" {
   notebook = parse("{blank_notes}{first_cut}\ntapped 300 - A6\n{first_cut.replace("0.1", "1")}")
   tapped: Arch = [70, 70, 70, 70, 70, 65, 60, 60, 50, 40, 30, 20, 1]
-  expect notebook.taps[1] == Tap { arch: tapped, fundamental: 300.0, overtones: [none, 1760.0] }
-  expect notebook.removed == tapped[..12] + [10]
+  expect notebook.taps[1]
+    == Tap { shape: Shape { arch: tapped }, fundamental: 300.0, overtones: [none, 1760.0] }
+  expect notebook.removed == Shape { arch: tapped[..12] + [10] }
 }
 
 test "a cut that breaks a rule is refused" {
@@ -130,6 +131,6 @@ test "a damaged notebook is refused, or still gives a bar that keeps its minimum
   at = Int(position) % text.size
   if new_byte is some(byte) { text[at] = byte } else { text.truncate(at) }
   notebook = parse(text.utf8_lossy()) catch _ { return }
-  expect notebook.bar.thicknesses(notebook.removed).all(thickness => thickness >= 5.0)
+  expect notebook.bar.thicknesses(notebook.removed.arch).all(thickness => thickness >= 5.0)
   expect not notebook.taps.is_empty()
 }

@@ -28,8 +28,8 @@ spec fn Notebook.records(self, lines: [Line]) -> Bool {
   is_written_bar(@bar, lines)
     and is_written_a4(@a4, lines)
     and is_written_goal(@goal, @a4, lines)
-    and is_last_cut(@bar, @removed, lines)
-    and covers_every_cut(@bar, @removed, lines)
+    and is_last_cut(@bar, @removed.arch, lines)
+    and covers_every_cut(@bar, @removed.arch, lines)
     and are_taps(@bar, @a4, @taps, lines)
 }
 
@@ -141,7 +141,7 @@ spec fn are_taps(bar: Bar, a4: Hertz, taps: [Tap], lines: [Line]) -> Bool {
   if line.key is not :tapped { return are_taps(bar, a4, taps, above) }
   tap = taps.last() else return false
   is_written_tap(a4, tap, line)
-    and is_last_cut(bar, tap.arch, above)
+    and is_last_cut(bar, tap.shape.arch, above)
     and are_taps(bar, a4, taps[..taps.size - 1], above)
 }
 

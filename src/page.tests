@@ -1,6 +1,6 @@
 // Checks the rules in NOTES.md on the printed page alone, as the maker would read it.
 import random
-import ./bar { Arch, Bar, Millimeters }
+import ./bar { Arch, Bar, Millimeters, Shape }
 import ./figures { Distance }
 import ./goal { Goal }
 import ./notebook
@@ -122,7 +122,7 @@ fn Job.expect_fair_page(self) {
   @expect_fair_stages(page, template[@removed.size..])
   @expect_true_pitches(page, template[@removed.size..])
   expect_fair_warning(page, template[@removed.size..])
-  @expect_cut_after_tap(report.model.pitches(@removed))
+  @expect_cut_after_tap(report.model.pitches(Shape { arch: @removed }))
 }
 
 test "a jagged template that's called tunable really is" {
@@ -156,7 +156,7 @@ fn random_job(edit rng: random.Rng, is_jagged: Bool) -> Job {
     depth = if is_jagged { rng.below(bar.deepest() + 1) } else { smooth }
   }
 
-  (blank, carved) = (bar.frequencies(bar.uncut()), bar.frequencies(known))
+  (blank, carved) = (bar.frequencies(bar.blank()), bar.frequencies(Shape { arch: known }))
   tolerances: PerMode = [2.0, 5.0, 10.0]
   tenths_cut = rng.below(10)
   Job {

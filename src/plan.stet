@@ -1,5 +1,5 @@
 // Decides whether a bar can be tuned, and splits the carving into cautious stages.
-import ./bar { Arch, can_follow }
+import ./bar { Arch, Shape, can_follow }
 import ./goal { Goal }
 import ./model { Model }
 import ./pitch { PerMode, cents }
@@ -13,11 +13,11 @@ const last_stage_tolerances = 2.0
 pub type Verdict = in_tune | unconfirmed | tunable | untunable
 
 // If the bar is untunable, `finished` is the nearest miss, and there are no stages toward it.
-pub data Plan { verdict: Verdict, finished: Arch, stages: List<Arch> }
+pub data Plan { verdict: Verdict, finished: Shape, stages: List<Shape> }
 
 // `heard` has the three pitches, if they've all been tapped with `removed` cut.
-pub fn Plan.new(model: Model, goal: Goal, removed: [Int], heard: PerMode? = none) -> Plan {
-  require model.bar.allows(removed)
+pub fn Plan.new(model: Model, goal: Goal, removed: Shape, heard: PerMode? = none) -> Plan {
+  require model.bar.allows(removed.arch)
 
   // The verdict is about the very depths that the maker is given.
   claim (result.verdict is not :untunable) == goal.is_met_by(model.pitches(result.finished))
@@ -35,17 +35,18 @@ pub fn Plan.new(model: Model, goal: Goal, removed: [Int], heard: PerMode? = none
   }
 
   // No wood is put back.
-  claim can_follow(removed, result.finished)
+  claim removed.can_become(result.finished)
   claim every stage in result.stages {
-    can_follow(removed, stage) and can_follow(stage, result.finished)
+    removed.can_become(stage) and stage.can_become(result.finished)
   }
 
-  claim every at in 1..result.stages.size { can_follow(result.stages[at - 1], result.stages[at]) }
+  claim every at in 1..result.stages.size { result.stages[at - 1].can_become(result.stages[at]) }
 
   // The bar is never too thin.
-  claim model.bar.allows(result.finished) and result.stages.all(stage => model.bar.allows(stage))
+  claim model.bar.allows(result.finished.arch)
+    and result.stages.all(stage => model.bar.allows(stage.arch))
   claim every stage in result.stages {
-    every steps in stage {
+    every steps in stage.arch {
       model.bar.thickness.units - steps * model.bar.step.units >= model.bar.minimum.units
     }
   }
@@ -54,7 +55,7 @@ pub fn Plan.new(model: Model, goal: Goal, removed: [Int], heard: PerMode? = none
   claim if result.verdict is :tunable { ends_gently(model, goal, removed, result.stages) }
 
   // Every stage cuts something, so following stage 1 again and again can't go on for ever.
-  claim every at, stage in result.stages { stage != arch_before(removed, result.stages, at) }
+  claim every at, stage in result.stages { stage != shape_before(removed, result.stages, at) }
 
   if goal.is_met_by(model.pitches(removed)) {
     is_confirmed = heard is some(pitches) and goal.is_met_by(pitches)
@@ -62,7 +63,7 @@ pub fn Plan.new(model: Model, goal: Goal, removed: [Int], heard: PerMode? = none
     return Plan { verdict, finished: removed, stages: [] }
   }
 
-  finished = search.best_arch(model, goal, removed)
+  finished = Shape { ..removed, arch: search.best_arch(model, goal, removed) }
   if not goal.is_met_by(model.pitches(finished)) {
     return Plan { verdict: :untunable, finished, stages: [] }
   }
@@ -71,48 +72,48 @@ pub fn Plan.new(model: Model, goal: Goal, removed: [Int], heard: PerMode? = none
 }
 
 // Each stage but the last takes at most half of the steps that were left before it.
-spec fn is_cautious(removed: [Int], stages: [Arch], finished: [Int]) -> Bool {
+spec fn is_cautious(removed: Shape, stages: [Shape], finished: Shape) -> Bool {
   every at in 0..stages.size - 1 {
-    before = if at == 0 { removed.sum() } else { stages[at - 1].sum() }
-    2 * (stages[at].sum() - before) <= finished.sum() - before
+    before = if at == 0 { removed.arch.sum() } else { stages[at - 1].arch.sum() }
+    2 * (stages[at].arch.sum() - before) <= finished.arch.sum() - before
   }
 }
 
-spec fn arch_before(removed: [Int], stages: [Arch], at: Int) -> [Int] {
+spec fn shape_before(removed: Shape, stages: [Shape], at: Int) -> Shape {
   if at == 0 { removed } else { stages[at - 1] }
 }
 
 // The last stage is a single step, or moves each pitch by at most twice its tolerance.
-spec fn ends_gently(model: Model, goal: Goal, removed: [Int], stages: [Arch]) -> Bool {
+spec fn ends_gently(model: Model, goal: Goal, removed: Shape, stages: [Shape]) -> Bool {
   last = stages.last() else return false
   if stages.size == 1 { return is_gentle(model, goal, removed, last) }
   is_gentle(model, goal, stages[stages.size - 2], last)
 }
 
-spec fn is_gentle(model: Model, goal: Goal, from: [Int], to: [Int]) -> Bool {
-  to.sum() - from.sum() <= 1 or every mode in 0..3 {
+spec fn is_gentle(model: Model, goal: Goal, from: Shape, to: Shape) -> Bool {
+  to.arch.sum() - from.arch.sum() <= 1 or every mode in 0..3 {
     cents(model.pitches(from)[mode], model.pitches(to)[mode]).abs() <= 2.0 * goal.tolerances[mode]
   }
 }
 
-fn stages_toward(model: Model, goal: Goal, removed: [Int], finished: [Int]) -> List<Arch> {
-  require can_follow(removed, finished)
+fn stages_toward(model: Model, goal: Goal, removed: Shape, finished: Shape) -> List<Shape> {
+  require removed.can_become(finished)
   claim result.last() == finished
-  claim every stage in result { can_follow(removed, stage) and can_follow(stage, finished) }
-  claim every at in 1..result.size { can_follow(result[at - 1], result[at]) }
+  claim every stage in result { removed.can_become(stage) and stage.can_become(finished) }
+  claim every at in 1..result.size { result[at - 1].can_become(result[at]) }
   claim is_cautious(removed, result, finished) and ends_gently(model, goal, removed, result)
   claim if removed != finished {
-    every at, stage in result { stage != arch_before(removed, result, at) }
+    every at, stage in result { stage != shape_before(removed, result, at) }
   }
 
-  var stages = List<Arch>(), current = copy removed
+  var stages = List<Shape>(), current = copy removed
   while not is_small_cut(model, goal, current, finished) {
     invariant current == if stages.is_empty() { removed } else { stages[stages.size - 1] }
-    invariant every at in 1..stages.size { can_follow(stages[at - 1], stages[at]) }
+    invariant every at in 1..stages.size { stages[at - 1].can_become(stages[at]) }
     invariant if removed != finished { current != finished }
-    invariant every at, stage in stages { stage != arch_before(removed, stages, at) }
+    invariant every at, stage in stages { stage != shape_before(removed, stages, at) }
 
-    current = halfway(current, finished)
+    current.arch = halfway(current.arch, finished.arch)
     stages.push(current)
   }
 
@@ -120,10 +121,10 @@ fn stages_toward(model: Model, goal: Goal, removed: [Int], finished: [Int]) -> L
   stages
 }
 
-fn is_small_cut(model: Model, goal: Goal, from: [Int], to: [Int]) -> Bool {
+fn is_small_cut(model: Model, goal: Goal, from: Shape, to: Shape) -> Bool {
   claim if result { is_gentle(model, goal, from, to) }
 
-  if to.sum() - from.sum() <= 1 { return true }
+  if to.arch.sum() - from.arch.sum() <= 1 { return true }
   (before, after) = (model.pitches(from), model.pitches(to))
   every mode in 0..3 {
     cents(before[mode], after[mode]).abs() <= last_stage_tolerances * goal.tolerances[mode]

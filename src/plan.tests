@@ -5,7 +5,7 @@ import ./samples { padauk }
 const c3 = Goal { fundamental: 130.81, ratios: [4.0, 10.0], tolerances: [10.0, 10.0, 10.0] }
 
 fn model_of(bar: Bar) -> Model {
-  Model.fit(bar, [Tap { arch: bar.uncut(), fundamental: 440.0 }])
+  Model.fit(bar, [Tap { shape: bar.blank(), fundamental: 440.0 }])
 }
 
 expect halfway([0, 0, 0], [10, 5, 3]) == [5, 2, 2]
@@ -15,10 +15,10 @@ expect halfway([4, 4, 4, 4], [5, 5, 5, 5]) == [4, 5, 4, 5]
 test "every stage lowers the fundamental, and none takes a pitch flat" {
   step: Step = each(0.1, 0.5)
   model = model_of(Bar { ..padauk, step })
-  plan = Plan(model, c3, padauk.uncut())
+  plan = Plan(model, c3, padauk.blank())
   expect plan.verdict is :tunable and 4 <= plan.stages.size <= 10
 
-  var before = model.pitches(padauk.uncut())
+  var before = model.pitches(padauk.blank())
   for stage in plan.stages {
     after = model.pitches(stage)
     expect after[0] < before[0] and c3.errors(after).all(error => error >= -10.0)
@@ -28,31 +28,31 @@ test "every stage lowers the fundamental, and none takes a pitch flat" {
 
 test "a finished bar is left alone" {
   model = model_of(padauk)
-  finished = Plan(model, c3, padauk.uncut()).finished
+  finished = Plan(model, c3, padauk.blank()).finished
   heard = model.pitches(finished)
   expect Plan(model, c3, finished, heard) == Plan { verdict: :in_tune, finished, stages: [] }
   expect Plan(model, c3, finished) == Plan { verdict: :unconfirmed, finished, stages: [] }
 }
 
 test "a note that's out of reach gets no cuts" {
-  plan = Plan(model_of(padauk), Goal { ..c3, fundamental: each(65.41, 523.25) }, padauk.uncut())
+  plan = Plan(model_of(padauk), Goal { ..c3, fundamental: each(65.41, 523.25) }, padauk.blank())
   expect plan.verdict is :untunable and plan.stages.is_empty()
 }
 
 test "a bar that's been cut too deep can't be tuned" {
   model = model_of(padauk)
-  too_deep = Plan(model, c3, padauk.uncut()).finished.map(steps => steps + 5)
-  expect Plan(model, c3, too_deep).verdict is :untunable
+  too_deep = Plan(model, c3, padauk.blank()).finished.arch.map(steps => steps + 5)
+  expect Plan(model, c3, Shape { arch: too_deep }).verdict is :untunable
 }
 
 test "a tool that's too coarse makes a tunable bar untunable" {
-  expect Plan(model_of(Bar { ..padauk, step: 8 }), c3, padauk.uncut()).verdict is :untunable
+  expect Plan(model_of(Bar { ..padauk, step: 8 }), c3, padauk.blank()).verdict is :untunable
 }
 
 test "the last stage moves no pitch by more than twice its tolerance" {
   tolerance = each(5.0, 10.0, 25.0)
   model = model_of(padauk)
-  stages = Plan(model, Goal { ..c3, tolerances: [tolerance; 3] }, padauk.uncut()).stages
+  stages = Plan(model, Goal { ..c3, tolerances: [tolerance; 3] }, padauk.blank()).stages
   before = model.pitches(stages[stages.size - 2])
   for mode, pitch in model.pitches(stages[stages.size - 1]) {
     expect cents(before[mode], pitch).abs() <= 2.0 * tolerance

@@ -6,13 +6,14 @@ import ./bar { Bar }
 // The underside runs straight from one corner to the next, from the center to one end.
 pub data Corner { distance: F64, thickness: F64 }
 
-pub fn outline(bar: Bar, arch: [Int]) -> List<Corner> {
+pub fn outline(bar: Bar, arch: [Int], trim: Int = 0) -> List<Corner> {
   var corners = List.filled_by(arch.size + 1, at => Corner {
     distance: F64(at * bar.spacing()),
     thickness: F64(bar.thickness - bar.step * (arch.get(at) else 0)),
   })
 
-  corners.push(Corner { distance: F64(bar.length) / 2.0, thickness: F64(bar.thickness) })
+  end = F64(bar.length) / 2.0 - F64(trim) * F64(bar.step)
+  corners.push(Corner { distance: end, thickness: F64(bar.thickness) })
   corners
 }
 

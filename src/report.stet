@@ -1,7 +1,7 @@
 // Words a plan for the maker.
 import unicode { Align }
 import ./advice
-import ./bar { size_text }
+import ./bar { Shape, size_text }
 import ./drawing
 import ./figures
 import ./goal { Goal }
@@ -22,7 +22,7 @@ pub fn Report.new(take notebook: Notebook) -> Report {
   claim result.plan
     == Plan(result.model, result.notebook.goal, result.notebook.removed, result.notebook.heard())
   claim result.plan.stages.all(stage => {
-    result.notebook.bar.allows(stage) and bar.can_follow(result.notebook.removed, stage)
+    result.notebook.bar.allows(stage.arch) and result.notebook.removed.can_become(stage)
   })
 
   // The same in plain terms, with none of the helpers that the search uses.
@@ -35,7 +35,7 @@ pub fn Report.new(take notebook: Notebook) -> Report {
   // Whatever the model says, a bar isn't called in tune until the maker has heard that it is.
   claim if result.plan.verdict is :in_tune {
     result.notebook.taps.last() is some(tap)
-      and tap.arch == result.notebook.removed
+      and tap.shape == result.notebook.removed
       and tap.overtones[0] is some(second)
       and tap.overtones[1] is some(third)
       and result.notebook.goal.is_met_by([tap.fundamental, second, third])
@@ -47,10 +47,10 @@ pub fn Report.new(take notebook: Notebook) -> Report {
 }
 
 // At every mark, the arch needs no wood that's gone, and leaves at least the minimum.
-spec fn is_safe(notebook: Notebook, arch: [Int]) -> Bool {
+spec fn is_safe(notebook: Notebook, shape: Shape) -> Bool {
   bar = notebook.bar
-  arch.size == notebook.removed.size and every at, steps in arch {
-    steps >= notebook.removed[at]
+  shape.arch.size == notebook.removed.arch.size and every at, steps in shape.arch {
+    steps >= notebook.removed.arch[at]
       and bar.thickness.units - steps * bar.step.units >= bar.minimum.units
   }
 }
@@ -121,19 +121,19 @@ fn Report.pitch_table(self) -> Text {
 
 fn Report.side_view(self) -> Text {
   "SIDE VIEW: {drawing.legend}\n"
-    + drawing.side_view(@notebook.bar, @notebook.removed, @plan.finished, @still_point())
+    + drawing.side_view(@notebook.bar, @notebook.removed.arch, @plan.finished.arch, @still_point())
 }
 
 fn Report.template(self) -> Text {
   var rows: List<List<Text>> = [["from left end", "from center", "depth", "wood left"]]
-  rows.append(figures.template_rows(@notebook.bar, @plan.finished))
+  rows.append(figures.template_rows(@notebook.bar, @plan.finished.arch))
   "DEPTH TEMPLATE, in mm. Cut across the full width, and join the marks with straight lines.\n"
     + table_text(rows)
 }
 
 fn Report.cord_holes(self) -> Text {
   bar = @notebook.bar
-  thicknesses = bar.thicknesses(@plan.finished)
+  thicknesses = bar.thicknesses(@plan.finished.arch)
   distance = @still_point()
   """
     CORD HOLES go at the finished bar's still points, which move as you cut, so drill them last.
@@ -144,17 +144,17 @@ fn Report.cord_holes(self) -> Text {
 
 fn Report.stages(self) -> Text {
   bar = @notebook.bar
-  arches = [@notebook.removed] + @plan.stages
-  titles = List.filled_by(arches.size, at => if at == 0 { "now" } else { "stage {at}" })
+  shapes = [@notebook.removed] + @plan.stages
+  titles = List.filled_by(shapes.size, at => if at == 0 { "now" } else { "stage {at}" })
   var rows: List<List<Text>> = [row("from center", titles)]
-  rows.append(figures.stage_rows(bar, arches))
+  rows.append(figures.stage_rows(bar, shapes.map(shape => shape.arch)))
 
-  pitches = arches.map(arch => @model.pitches(arch))
+  pitches = shapes.map(shape => @model.pitches(shape))
   for mode, name in mode_names {
     rows.push(row("{name} Hz", pitches.map(each => each[mode].to_fixed(1))))
   }
 
-  rows.push(row("weight g", arches.map(arch => bar.weight_with(arch).to_fixed(0))))
+  rows.push(row("weight g", shapes.map(shape => bar.weight_with(shape).to_fixed(0))))
   "STAGED CUTS, as total depths in mm. Cut both sides of the center alike.\n" + table_text(rows)
 }
 
@@ -175,7 +175,7 @@ fn Report.next_cut(self) -> Text {
   proved require has_heard_all(@notebook)
     or (@plan.stages.first() is some(stage) and stays_sharp(@notebook.goal, @model.pitches(stage)))
 
-  depths = figures.depths(@notebook.bar, @plan.stages[0])
+  depths = figures.depths(@notebook.bar, @plan.stages[0].arch)
   pitches = @model.pitches(@plan.stages[0]).map(frequency => @note(frequency))
   """
     NEXT, cut stage 1 only, and tap the bar. Expect about {pitches.join(", ")}.
@@ -188,7 +188,7 @@ fn Report.next_cut(self) -> Text {
 
 spec fn has_heard_all(notebook: Notebook) -> Bool {
   notebook.taps.last() is some(tap)
-    and tap.arch == notebook.removed
+    and tap.shape == notebook.removed
     and tap.overtones[0] is not none
     and tap.overtones[1] is not none
 }
@@ -200,7 +200,8 @@ spec fn stays_sharp(goal: Goal, pitches: PerMode) -> Bool {
 }
 
 fn Report.still_point(self) -> F64 {
-  @notebook.bar.beam(@notebook.bar.thicknesses(@plan.finished)).still_point()
+  @notebook.bar.beam(@notebook.bar.thicknesses(@plan.finished.arch), @plan.finished.trim)
+    .still_point()
 }
 
 fn row(title: Str, cells: [Text]) -> List<Text> { [Text(title)] + cells }

@@ -5,7 +5,7 @@
 // that doesn't tune the bar, the search roams among the arches nearby.
 part search_roaming
 
-import ./bar { Arch, Bar, can_follow }
+import ./bar { Arch, Bar, Shape, can_follow }
 import ./goal { Goal }
 import ./least_squares { Bounds, Residual, dot }
 import ./model { Model }
@@ -19,17 +19,17 @@ const max_nudges = 100
 data Nudge { station: Int, steps: Int }
 
 // The search is local, so it may miss an arch that's in tune. Its caller has to judge the result.
-pub fn best_arch(model: Model, goal: Goal, removed: [Int]) -> Arch {
-  require model.bar.allows(removed)
-  claim model.bar.allows(result) and can_follow(removed, result)
+pub fn best_arch(model: Model, goal: Goal, from: Shape) -> Arch {
+  require model.bar.allows(from.arch)
+  claim model.bar.allows(result) and can_follow(from.arch, result)
 
-  var best = copy removed, best_miss = worst(misses(model, goal, removed))
+  var best = copy from.arch, best_miss = worst(misses(model, goal, from))
   var emphasis: PerMode = [1.0, 1.0, 1.0]
   for _ in 0..max_attempts {
     weights: PerMode = per_mode(mode => emphasis[mode] / goal.tolerances[mode])
-    objective = Objective { model, goal, weights }
-    arch = nudged(objective, removed, rounded(objective, removed))
-    missed = misses(model, goal, arch)
+    objective = Objective { model, goal, trim: from.trim, weights }
+    arch = nudged(objective, from.arch, rounded(objective, from.arch))
+    missed = misses(model, goal, Shape { ..from, arch })
     if worst(missed) < best_miss {
       best = arch
       best_miss = worst(missed)
@@ -43,12 +43,12 @@ pub fn best_arch(model: Model, goal: Goal, removed: [Int]) -> Arch {
     for mode, edit weight in emphasis { weight *= (0.25 + missed[mode] / average).sqrt() }
   }
 
-  roamed(model, goal, removed, best)
+  roamed(model, goal, from, best)
 }
 
 // Returns how many tolerances each pitch is from its target.
-fn misses(model: Model, goal: Goal, arch: [Int]) -> PerMode {
-  errors = goal.errors(model.pitches(arch))
+fn misses(model: Model, goal: Goal, shape: Shape) -> PerMode {
+  errors = goal.errors(model.pitches(shape))
   per_mode(mode => errors[mode].abs() / goal.tolerances[mode])
 }
 

@@ -4,7 +4,7 @@ import ./model { Tap }
 import ./samples { padauk }
 
 fn model_of(bar: Bar) -> Model {
-  Model.fit(bar, [Tap { arch: bar.uncut(), fundamental: 440.0 }])
+  Model.fit(bar, [Tap { shape: bar.blank(), fundamental: 440.0 }])
 }
 
 const c3 = Goal { fundamental: 130.81, ratios: [4.0, 10.0], tolerances: [10.0, 10.0, 10.0] }
@@ -26,27 +26,28 @@ test "if some arch has the pitches, one is found, even with most of that arch al
   for _ in 0..25 {
     model = model_of(Bar { ..padauk, step, length: Millimeters(200 + rng.below(400)) })
     known = random_arch(edit rng, model.bar)
-    pitches = model.pitches(known)
+    pitches = model.pitches(Shape { arch: known })
     goal = Goal {
       fundamental: pitches[0],
       ratios: [pitches[1] / pitches[0], pitches[2] / pitches[0]],
       tolerances: [3.0, 3.0, 3.0],
     }
 
-    found = best_arch(model, goal, known.map(steps => steps * tenths_cut / 10))
-    expect goal.is_met_by(model.pitches(found))
+    found = best_arch(model, goal, Shape { arch: known.map(steps => steps * tenths_cut / 10) })
+    expect goal.is_met_by(model.pitches(Shape { arch: found }))
   }
 }
 
 test "whole millimeters can tune a bar, though rounding each depth alone doesn't" {
   model = model_of(Bar { ..padauk, step: 1 })
-  levels = Objective { model, goal: c3, weights: [0.1, 0.1, 0.1] }.smooth_shape(padauk.uncut())
+  levels =
+    Objective { model, goal: c3, trim: 0, weights: [0.1, 0.1, 0.1] }.smooth_shape(padauk.uncut())
   plain = levels.map(level => (22.0 - level.exp()).round().to_int() else panic("it's a number"))
-  expect not c3.is_met_by(model.pitches(plain))
-  expect c3.is_met_by(model.pitches(best_arch(model, c3, padauk.uncut())))
+  expect not c3.is_met_by(model.pitches(Shape { arch: plain }))
+  expect c3.is_met_by(model.pitches(Shape { arch: best_arch(model, c3, padauk.blank()) }))
 }
 
 test "a bar with no wood to spare stays as it is" {
   model = model_of(Bar { ..padauk, minimum: 22 })
-  expect best_arch(model, c3, padauk.uncut()) == padauk.uncut()
+  expect best_arch(model, c3, padauk.blank()) == padauk.uncut()
 }

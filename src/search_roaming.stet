@@ -9,12 +9,14 @@ const max_doubtful_moves = 200
 
 // Keeps moving to the most promising arch nearby that it hasn't tried, even if that one is worse,
 // and returns the best that it met.
-fn roamed(model: Model, goal: Goal, removed: [Int], start: [Int]) -> Arch {
-  require model.bar.allows(start) and can_follow(removed, start)
-  claim model.bar.allows(result) and can_follow(removed, result)
+fn roamed(model: Model, goal: Goal, from: Shape, start: [Int]) -> Arch {
+  require model.bar.allows(start) and can_follow(from.arch, start)
+  claim model.bar.allows(result) and can_follow(from.arch, result)
 
   // With these weights, each error is measured in tolerances.
-  objective = Objective { model, goal, weights: per_mode(mode => 1.0 / goal.tolerances[mode]) }
+  weights = per_mode(mode => 1.0 / goal.tolerances[mode])
+  objective = Objective { model, goal, trim: from.trim, weights }
+  removed = from.arch
   moves = if seems_out_of_reach(objective, removed, start) { max_doubtful_moves } else { max_moves }
   var arch = copy start, best = copy start, best_miss = F64.infinity(), tried = Set<Arch>()
   for _ in 0..moves {

@@ -8,8 +8,9 @@ import ./least_squares { Bounds, Residual }
 import ./model { Model }
 import ./pitch { PerMode }
 
-// `weights` is what a cent of error costs in each mode, and `smoothness` is what a bend costs.
-pub data Objective { model: Model, goal: Goal, weights: PerMode, smoothness: F64 = 1.5 }
+// `weights` is what a cent of error costs in each mode, and `smoothness` is what a bend costs. The
+// ends stay as `trim` has them.
+pub data Objective { model: Model, goal: Goal, trim: Int, weights: PerMode, smoothness: F64 = 1.5 }
 
 // Returns the logarithm of each thickness.
 pub fn Objective.levels(self, arch: [Int]) -> List<F64> {
@@ -30,7 +31,7 @@ pub fn Objective.residuals(self, levels: [F64]) -> List<Residual> {
 // Returns the three pitches' errors alone.
 pub fn Objective.tuning(self, levels: [F64]) -> List<Residual> {
   thicknesses = levels.map(level => level.exp())
-  response = @model.response(thicknesses)
+  response = @model.response(thicknesses, @trim)
   errors = @goal.errors(response.pitches)
   List.filled_by(3, mode => Residual {
     value: @weights[mode] * errors[mode],

@@ -3,8 +3,9 @@ import ./samples { padauk }
 
 fn objective_for(fundamental: F64, ratios: [F64; 2]) -> Objective {
   Objective {
-    model: Model.fit(padauk, [Tap { arch: padauk.uncut(), fundamental: 440.0 }]),
+    model: Model.fit(padauk, [Tap { shape: padauk.blank(), fundamental: 440.0 }]),
     goal: Goal { fundamental, ratios: [ratios[0], ratios[1]], tolerances: [10.0, 10.0, 10.0] },
+    trim: 0,
     weights: [0.1, 0.1, 0.1],
   }
 }
@@ -13,7 +14,7 @@ test "a smooth shape tunes a marimba's ratios, or a xylophone's" {
   (fundamental, ratios) = each((130.81, [4.0, 10.0]), (130.81, [4.0, 9.2]), (261.63, [3.0, 6.0]))
   objective = objective_for(fundamental, ratios)
   thicknesses = objective.smooth_shape(padauk.uncut()).map(level => level.exp())
-  errors = objective.goal.errors(objective.model.response(thicknesses).pitches)
+  errors = objective.goal.errors(objective.model.response(thicknesses, trim: 0).pitches)
   expect errors.all(error => error.abs() < 1.0)
   expect thicknesses.all(thickness => 4.999 < thickness < 22.001)
 }
@@ -24,5 +25,5 @@ test "it works around a gouge" {
   removed[9] = 120
   thicknesses = objective.smooth_shape(removed).map(level => level.exp())
   expect thicknesses[9] < 10.001
-  expect objective.goal.is_met_by(objective.model.response(thicknesses).pitches)
+  expect objective.goal.is_met_by(objective.model.response(thicknesses, trim: 0).pitches)
 }

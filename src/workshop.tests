@@ -22,7 +22,7 @@ fn spread(edit rng: random.Rng, limit: F64) -> F64 { limit * (2.0 * rng.float() 
 fn Wood.pitches(self, depths: [F64]) -> PerMode {
   thicknesses = depths.map(depth => F64(@bar.thickness) - depth)
   effective = List.filled_by(depths.size, at => thicknesses[at] * (1.0 - @softness[at]))
-  modes = @bar.beam(effective).modes()
+  modes = @bar.beam(effective, trim: 0).modes()
   carved = 1.0 - thicknesses[0] / F64(@bar.thickness)
   per_mode(at => modes[at].frequency * 4.1e6 * (1.0 + @drift[at] * carved))
 }
@@ -69,14 +69,14 @@ fn Maker.carve(self, settings: Str, edit rng: random.Rng) -> Outcome {
   var depths = List.filled(bar.station_count(), 0.0), cuts = 0
   var notes = "{settings}{wood.tap(depths, @modes_heard, edit rng)}"
   var report = Report(notebook.parse(notes))
-  unrevised = wood.pitches(report.plan.finished.map(steps => F64(bar.depth(steps))))
+  unrevised = wood.pitches(report.plan.finished.arch.map(steps => F64(bar.depth(steps))))
   while report.plan.verdict is :tunable | :unconfirmed {
     is_waiting = not @hurries and report.text().contains("NEXT, don't cut yet")
     if report.plan.stages.first() is some(stage) and not is_waiting {
       cuts += 1
       for station, edit depth in depths {
-        if stage[station] == report.notebook.removed[station] { continue }
-        depth = max(depth, F64(bar.depth(stage[station])) + @slip(edit rng))
+        if stage.arch[station] == report.notebook.removed.arch[station] { continue }
+        depth = max(depth, F64(bar.depth(stage.arch[station])) + @slip(edit rng))
       }
 
       notes.add("cut {depths.map(depth => rounded_up(bar, depth)).join(" ")}\n")
@@ -155,10 +155,10 @@ test "a blank that's called tunable stays so, for as long as it's cut as planned
     for speed in [3.9e6, 4.0e6, 4.1e6, 4.2e6, 4.3e6] {
       var notes = "{blank.notes()}step {step}\ntolerance {tolerance}\n"
       bar = notebook.parse("{notes}tapped 100").bar
-      notes.add("tapped {bar.frequencies(bar.uncut())[0] * speed}\n")
+      notes.add("tapped {bar.frequencies(bar.blank())[0] * speed}\n")
       var plan = Report(notebook.parse(notes)).plan
       while plan.stages.first() is some(stage) {
-        notes.add("cut {stage.map(steps => size_text(bar.depth(steps))).join(" ")}\n")
+        notes.add("cut {stage.arch.map(steps => size_text(bar.depth(steps))).join(" ")}\n")
         plan = Report(notebook.parse(notes)).plan
         expect plan.verdict is not :untunable
       }
