@@ -14,6 +14,7 @@ pub type Grams = F64 where 1.0 <= it <= 100_000.0
 // A shorter block doesn't vibrate as a beam does.
 pub const min_slenderness = 5
 
+// `length` is the blank's, and `shortest` is none unless the maker gave one.
 pub data Bar {
   length: Length,
   width: Breadth,
@@ -21,7 +22,18 @@ pub data Bar {
   weight: Grams,
   step: Step,
   minimum: Breadth,
-} where minimum <= thickness and thickness * min_slenderness <= length
+  shortest: Millimeters? = none,
+}
+  where minimum <= thickness
+    and thickness * min_slenderness <= length
+    and (if shortest is some(least) { suits_as_shortest(length, least) } else { true })
+
+// The arch and the still points need the middle 80% of the blank.
+pub fn suits_as_shortest(length: Length, shortest: Millimeters) -> Bool {
+  claim result == (80 * length.units <= 100 * shortest.units <= 100 * length.units)
+
+  0 <= shortest <= length and length * 4 <= shortest * 5
+}
 
 // A ridge between two hollows may stand this high before the arch counts as wavy.
 const max_ridge: Millimeters = 2
@@ -77,6 +89,28 @@ pub fn Bar.deepest(self) -> Int {
 
 pub fn Bar.allows(self, arch: [Int]) -> Bool {
   arch.size == @station_count() and arch.all(steps => 0 <= steps <= @deepest())
+}
+
+// Returns the least length that the maker's frame takes, which by default is 90% of the blank's.
+pub fn Bar.frame_length(self) -> Millimeters { @shortest else (@length - @length.div(10, :down)) }
+
+// Returns the most steps that may be trimmed off each end.
+pub fn Bar.most_trim(self) -> Int {
+  claim result >= 0
+  claim @is_long_enough(result) and not @is_long_enough(result + 1)
+
+  (@length - max(@frame_length(), @thickness * min_slenderness)).units / (2 * @step.units)
+}
+
+// The trim leaves the maker's shortest, and five times the thickness.
+pub spec fn Bar.is_long_enough(self, trim: Int) -> Bool {
+  left = @length.units - 2 * trim * @step.units
+  left >= 5 * @thickness.units
+    and (if @shortest is some(least) {
+      left >= least.units
+    } else {
+      10 * left >= 9 * @length.units
+    })
 }
 
 // Says whether carving can turn `earlier` into `later`, which it can't if wood has to be put back.

@@ -14,6 +14,15 @@ test "the arch covers about three fifths of any bar" (length: Length) {
   expect 0.58 <= F64(2 * bar.station_count() * bar.spacing()) / F64(length) <= 0.64
 }
 
+test "a trim has to leave the shortest, or else 90% of the blank, and five times its thickness" {
+  expect padauk.most_trim() == 225
+  expect Bar { ..padauk, step: 0.01, length: 449.999 }.most_trim() == 2249
+  expect Bar { ..padauk, shortest: 449.8 }.most_trim() == 1
+  expect Bar { ..padauk, shortest: 449.801 }.most_trim() == 0
+  expect Bar { ..padauk, shortest: 360 }.most_trim() == 450
+  expect Bar { ..padauk, shortest: 360, thickness: 88 }.most_trim() == 50
+}
+
 test "the template runs from edge to edge" {
   marks = padauk.template(parabola)
   expect marks[0] == Mark { offset: -143, depth: 0 }

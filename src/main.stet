@@ -19,6 +19,7 @@ import ./report { Report }
 //   tolerance 10
 //   step 0.1
 //   minimum 5
+//   shortest 405  # 90% of the length
 //   a4 440
 //
 // The plan says which lines to add after each cut.

@@ -3,6 +3,7 @@ part notebook_meaning
 
 import ./bar {
   Arch, Bar, Breadth, Grams, Length, Millimeters, Shape, Step, min_slenderness, size_text,
+  suits_as_shortest,
 }
 import ./goal { Goal, Ratio, Tolerance }
 import ./model { Tap }
@@ -30,6 +31,7 @@ table Key   | takes: Str {
   tolerance | "one number of cents from 0.1 to 1200, or one for each of the three pitches"
   step      | "a size from 0.01 to 10 mm"
   minimum   | "a size from 1 to 300 mm"
+  shortest  | "a size from 80% to 100% of the length"
   a4        | "a frequency from 220 to 880 Hz"
   tapped    | "one to three rising pitches, such as 131.5 C5+20 1330, with - for a missed overtone"
   cut       | "depths in mm, from the center outward"
@@ -144,7 +146,13 @@ fn read_bar(lines: [Line]) -> Bar {
     )
   }
 
-  Bar { length, width, thickness, weight, step, minimum }
+  shortest: Millimeters? = if setting(lines, :shortest) is some(line) {
+    line.shortest(length)
+  } else {
+    none
+  }
+
+  Bar { length, width, thickness, weight, step, minimum, shortest }
 }
 
 fn read_goal(lines: [Line], a4: Hertz) -> Goal {
@@ -250,6 +258,12 @@ fn has_too_many_places(word: Str) -> Bool {
 fn Line.length(self) -> Length { Length.of(@size(@value())) else fail @malformed() }
 fn Line.breadth(self) -> Breadth { Breadth.of(@size(@value())) else fail @malformed() }
 fn Line.step(self) -> Step { Step.of(@size(@value())) else fail @malformed() }
+
+fn Line.shortest(self, length: Length) -> Millimeters {
+  shortest = @size(@value())
+  if not suits_as_shortest(length, shortest) { fail @malformed() }
+  shortest
+}
 
 fn Line.float(self, word: Str) -> F64 { word.to_float() else fail @malformed() }
 fn Line.grams(self) -> Grams { Grams.of(@float(@value())) else fail @malformed() }

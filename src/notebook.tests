@@ -50,6 +50,16 @@ test "a cut that breaks a rule is refused" {
     == "1: the blank's tapped line has to come before any cut"
 }
 
+test "the shortest is from 80% to 100% of the length" {
+  shortest: Millimeters = each(360, 440.5, 450)
+  expect parse("{blank_notes}shortest {shortest}").bar == Bar { ..padauk, shortest }
+  expect complaint(
+    "{blank_notes}shortest {each("359.999", "450.001", "-400", "9e15", "", "400 400")}"
+  ) == "7: shortest takes a size from 80% to 100% of the length"
+  expect complaint("shortest 400\n{blank_notes}shortest 400")
+    == "8: shortest was already given on line 1"
+}
+
 test "a malformed line is told what it takes" {
   line = each(
     "ratios 10 4",
@@ -79,6 +89,7 @@ const sized_notes: List<Text> = [
   blank_notes.replace("60", "60@"),
   blank_notes.replace("22", "22@"),
   "{blank_notes}minimum 5@",
+  "{blank_notes}shortest 440@",
   "{blank_notes}step 1@",
   blank_notes + first_cut.replace("cut 7", "cut 7@"),
   blank_notes + first_cut.replace("0.1", "1@"),

@@ -49,6 +49,11 @@ spec fn is_written_bar(bar: Bar, lines: [Line]) -> Bool {
     } else {
       bar.minimum == 5
     })
+    and (if bar.shortest is some(shortest) {
+      is_written_size(shortest, lines, :shortest)
+    } else {
+      not has_line(lines, :shortest)
+    })
     and is_written_numbers([bar.weight], lines, :weight)
 }
 
