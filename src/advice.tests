@@ -28,6 +28,20 @@ test "a wrong unit, octave or mode is noticed" {
 test "what hasn't been heard is pointed out" {
   expect is_only_caution(blank_notes, "An overtone is missing")
   expect is_only_caution(fully_tapped + first_cut, "The last cut hasn't been tapped")
+  expect is_only_caution(fully_tapped + "trim 1", "The last cut hasn't been tapped")
+}
+
+test "a trim that repeats the last needs no new tap" {
+  expect cautions_on(fully_tapped + each("trim 0", "trim 1\ntapped 444 1165 2137\ntrim 1.0"))
+    .is_empty()
+}
+
+// This trim raises the fundamental by over 300 cents.
+test "a tap after a trim is compared with what the shorter bar should give" {
+  notes = "{fully_tapped}shortest 400\ntrim 25\n"
+  expect not cautions_on(notes + "tapped 553 1435 2600")
+    .any(caution => caution.contains("expected"))
+  expect cautions_on(notes + "tapped 440 1155 2120")[0].starts_with("The fundamental was expected")
 }
 
 test "an untunable bar gets the remedy that fits" {

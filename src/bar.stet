@@ -113,6 +113,10 @@ pub spec fn Bar.is_long_enough(self, trim: Int) -> Bool {
     })
 }
 
+pub fn Bar.allows_shape(self, shape: Shape) -> Bool {
+  @allows(shape.arch) and 0 <= shape.trim <= @most_trim()
+}
+
 // Says whether carving can turn `earlier` into `later`, which it can't if wood has to be put back.
 pub fn can_follow(earlier: [Int], later: [Int]) -> Bool {
   earlier.size == later.size and every at in 0..earlier.size { earlier[at] <= later[at] }

@@ -1,5 +1,5 @@
 // Draws a bar from the side, in characters.
-import ./bar { Bar }
+import ./bar { Bar, Shape }
 
 // The width is odd, so that one column lies on the center.
 const columns = 75
@@ -7,10 +7,10 @@ const rows = 10
 
 pub const legend = "# stays, : is still to cut, O is a cord hole. The thickness isn't to scale."
 
-// `still_point` is the cord holes' distance from the center.
-pub fn side_view(bar: Bar, removed: [Int], finished: [Int], still_point: F64) -> Text {
-  (now, later) = (bar.thicknesses(removed), bar.thicknesses(finished))
-  column_width = F64(bar.length) / F64(columns)
+// The picture spans the finished length. `still_point` is the cord holes' distance from the center.
+pub fn side_view(bar: Bar, removed: Shape, finished: Shape, still_point: F64) -> Text {
+  (now, later) = (bar.thicknesses(removed.arch), bar.thicknesses(finished.arch))
+  column_width = F64(bar.length_with(finished.trim)) / F64(columns)
   var picture = ""
   for row in 0..rows {
     var line = ""

@@ -1,5 +1,5 @@
 // The figures that the maker cuts to, as they're printed. None of them is rounded.
-import ./bar { Arch, Bar, Millimeters }
+import ./bar { Arch, Bar, Millimeters, Shape }
 
 // Half of a length can need one more place than Millimeters has.
 pub type Distance = Decimal(4)
@@ -9,14 +9,15 @@ type Hundredths = Decimal(2)
 
 // Returns a row for each mark from left to right, with its distance from the left end and from the
 // center, its depth, and the wood that's left.
-pub fn template_rows(bar: Bar, arch: [Int]) -> List<List<Text>> {
-  require bar.allows(arch)
+pub fn template_rows(bar: Bar, shape: Shape) -> List<List<Text>> {
+  require bar.allows_shape(shape)
+  spec arch = shape.arch
   claim result.size == 2 * arch.size + 1
   claim every at, row in result {
     offset = (at - arch.size) * bar.spacing()
     depth = (arch.get((at - arch.size).abs()) else 0) * bar.step.units
     row.size == 4
-      and spells(row[0], bar.length.units * 5 + offset * 10_000)
+      and spells(row[0], bar.length.units * 5 - shape.trim * bar.step.units * 10 + offset * 10_000)
       and row[1] == signed_decimal(offset.abs())
       and spells(row[2], depth * 10)
       and spells(row[3], (bar.thickness.units - depth) * 10)
@@ -25,8 +26,8 @@ pub fn template_rows(bar: Bar, arch: [Int]) -> List<List<Text>> {
   // Apart from the distance from the left end, the two sides are printed alike.
   claim every at, row in result { row[1..] == result[result.size - 1 - at][1..] }
 
-  center = Distance.units(bar.length.units * 5)
-  bar.template(arch).map(mark => [
+  center = Distance.units(bar.length_with(shape.trim).units * 5)
+  bar.template(shape.arch).map(mark => [
     exact_text(center + Distance(mark.offset), like: center),
     "{mark.offset.abs()}",
     aligned_size(bar, mark.depth),
@@ -58,7 +59,15 @@ pub fn depths(bar: Bar, arch: [Int]) -> List<Text> {
   arch.map(steps => aligned_size(bar, bar.depth(steps)))
 }
 
-// Writes a depth or a thickness, with as many places as any of this bar's could need.
+// Returns what each end has lost, written as a depth is.
+pub fn trim_size(bar: Bar, trim: Int) -> Text {
+  require 0 <= trim <= bar.most_trim()
+  claim spells(result, trim * bar.step.units * 10)
+
+  aligned_size(bar, bar.step * trim)
+}
+
+// Writes a depth, a trim or a thickness, with as many places as any of this bar's could need.
 fn aligned_size(bar: Bar, size: Millimeters) -> Text {
   claim spells(result, size.units * 10)
 

@@ -1,5 +1,5 @@
 import ./bar { Length }
-import ./samples { padauk, parabola }
+import ./samples { carved, padauk, parabola }
 
 test "the outer marks are mirror images, however many places that takes" {
   (length, left, right): (Length, Str, Str) = each(
@@ -10,8 +10,14 @@ test "the outer marks are mirror images, however many places that takes" {
     (450.001, "82.0005", "368.0005"),
   )
 
-  rows = template_rows(Bar { ..padauk, length }, parabola)
+  rows = template_rows(Bar { ..padauk, length }, carved)
   expect rows[0] == [left, "143", "0.0", "22.0"] and rows[26] == [right, "143", "0.0", "22.0"]
+}
+
+test "the left end is the trimmed one, and a trim is written as a depth is" {
+  bar = Bar { ..padauk, step: 0.025 }
+  expect template_rows(bar, Shape { ..carved, trim: 41 })[0][..2] == ["80.975", "143"]
+  expect trim_size(bar, 40) == "1.000" and trim_size(padauk, 0) == "0.0"
 }
 
 test "every depth has as many places as the step or the thickness needs" {

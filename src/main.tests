@@ -1,6 +1,6 @@
 // These tests run the real main on a simulated machine.
 import server/scenarios { CommandResult, run_command }
-import ./samples { blank_notes, first_cut, fully_tapped }
+import ./samples { blank_notes, cut_flat, first_cut, fully_tapped }
 
 const finished_cut = "cut 14.8 14.8 14.8 14.8 14.6 14.0 13.3 12.3 10.9 9.1 7.1 4.8 2.3"
 
@@ -155,6 +155,47 @@ test "a step of 1/32 inch is refused for its decimal places, and not its range" 
       exit_code: 2,
       stderr: "marimba: line 7: sizes have at most three decimal places, but 0.79375 has more\n",
     }
+  })
+}
+
+const flat_g2 = """
+  length 520
+  width 68
+  thickness 22
+  weight 583
+  note G2
+  tapped 330 875 1625
+  cut 15.2 15.2 15.1 14.9 14.6 14.3 13.7 12.4 10.9 9 6.6 3.7
+  tapped G2-78 G4-67 B5-64
+
+  """
+
+const pages = embed "pages/"
+
+fn expect_page(notes: Str, name: Str, exit_code: u8 = 0) {
+  (_, page) = pages.first_where(file => file.0 == "{name}.txt") else panic("no such page")
+  expect run_command("", input: notes) == CommandResult { exit_code, stdout: page.utf8_lossy() }
+}
+
+test "a trimmed bar's page goes by its new length" with scenarios {
+  later = """
+    trim 3
+    tapped G2-37 G4-32 B5-33
+    trim 7
+    cut 15.2 15.2 15.1 14.9 14.6 14.3 13.7 12.4 10.9 9 6.6 3.8
+    tapped G2+2 G4+3 B5-5
+    """
+
+  with_tool(() => {
+    expect_page(flat_g2 + later, "trimmed_in_tune")
+    expect_page(cut_flat + "trim 1.2", "trimmed_unconfirmed")
+  })
+}
+
+test "a trim that puts wood back, or takes too much, is refused by its line" with scenarios {
+  with_tool(() => {
+    run = run_command("", input: cut_flat + each("trim 1.2\ntrim 1.1", "trim 22.5\ntrim 22.6"))
+    expect run.exit_code == 2 and run.stdout == "" and run.stderr.starts_with("marimba: line 10: ")
   })
 }
 

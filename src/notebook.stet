@@ -1,4 +1,4 @@
-// Reads the maker's notebook for one bar: its settings, and then each cut and tap in order.
+// Reads the maker's notebook for one bar: its settings, and then each cut, trim and tap in order.
 part notebook_meaning
 
 import ./bar {
@@ -16,7 +16,7 @@ pub type Notebook {
   pub readonly removed: Shape,
   pub readonly taps: List<Tap> = [],
 }
-  claim @bar.allows(@removed.arch)
+  claim @bar.allows_shape(@removed)
 
 pub data Mistake { line: Int?, message: Text }
 
@@ -35,6 +35,7 @@ table Key   | takes: Str {
   a4        | "a frequency from 220 to 880 Hz"
   tapped    | "one to three rising pitches, such as 131.5 C5+20 1330, with - for a missed overtone"
   cut       | "depths in mm, from the center outward"
+  trim      | "the total that's been taken off each end, in mm"
 }
 
 data Line { number: Int, key: Key, values: List<Text> }
@@ -45,7 +46,7 @@ pub fn parse(text: Str) -> Notebook {
   read_lines(split_lines(text))
 }
 
-// Returns the last tap's pitches, if it has all three and nothing has been cut since.
+// Returns the last tap's pitches, if it has all three and nothing has been cut or trimmed since.
 pub fn Notebook.heard(self) -> PerMode? {
   tap = try @taps.last()
   if tap.shape != @removed { return none }
@@ -66,8 +67,11 @@ fn read_lines(lines: [Line]) -> Notebook {
     invariant is_last_cut(bar, notebook.removed.arch, lines[..at])
     invariant are_taps(bar, a4, notebook.taps, lines[..at])
     invariant covers_every_cut(bar, notebook.removed.arch, lines[..at])
+    invariant is_last_trim(bar, notebook.removed.trim, lines[..at])
+    invariant covers_every_trim(bar, notebook.removed.trim, lines[..at])
 
     if line.key is :cut { notebook.add_cut(line) }
+    if line.key is :trim { notebook.add_trim(line) }
     if line.key is :tapped { notebook.add_tap(line) }
   }
 
@@ -172,7 +176,7 @@ fn read_goal(lines: [Line], a4: Hertz) -> Goal {
 
 fn Notebook.add_cut(edit self, line: Line) {
   // No later line can make the plan forget wood that's gone.
-  claim (old @removed).can_become(@removed)
+  claim (old @removed).can_become(@removed) and @removed.trim == (old @removed).trim
   claim if succeeds { is_written_cut(@bar, @removed.arch, line) }
 
   // Once the blank has been tapped, a cut that keeps the rules is never refused.
@@ -207,6 +211,43 @@ fn Notebook.add_cut(edit self, line: Line) {
   }
 
   @removed.arch = arch
+}
+
+fn Notebook.add_trim(edit self, line: Line) {
+  claim @removed.trim >= (old @removed).trim and @removed.arch == (old @removed).arch
+  claim if succeeds { is_written_trim(@bar, @removed.trim, line) }
+
+  // Once the blank has been tapped, a trim is refused just when it breaks a rule.
+  claim succeeds == (not @taps.is_empty() and is_fair_trim(@bar, (old @removed).trim, line))
+
+  if @taps.is_empty() {
+    fail line.mistake("the blank's tapped line has to come before any trim")
+  }
+
+  word = line.value()
+  trim = line.size(word)
+  steps = trim.units / @bar.step.units
+  place = "{word} mm off each end"
+  if trim < 0 { fail line.mistake("a trim can't be negative") }
+  if trim.units % @bar.step.units != 0 {
+    fail line.mistake("{place} isn't a whole number of {size_text(@bar.step)} mm steps")
+  }
+
+  if steps < @removed.trim {
+    fail line.mistake("{place} is less than before, and wood can't be put back")
+  }
+
+  if steps > @bar.most_trim() {
+    fail line.mistake(
+      if @bar.frame_length() >= @bar.thickness * min_slenderness {
+        "{place} leaves less than the shortest length of {size_text(@bar.frame_length())} mm"
+      } else {
+        "{place} leaves the bar less than {min_slenderness} times as long as it's thick"
+      }
+    )
+  }
+
+  @removed.trim = steps
 }
 
 fn Notebook.add_tap(edit self, line: Line) {

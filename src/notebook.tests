@@ -50,6 +50,43 @@ test "a cut that breaks a rule is refused" {
     == "1: the blank's tapped line has to come before any cut"
 }
 
+test "a tap belongs to the trim above it" {
+  notebook = parse("{blank_notes}trim 1.2\ntapped 445\n{first_cut}\ntrim 1.2\ntapped 300\nTrim 3")
+  expect notebook.taps.map(tap => tap.shape.trim) == [0, 12, 12]
+  expect notebook.removed == Shape { arch: notebook.taps[2].shape.arch, trim: 30 }
+}
+
+test "a trim that breaks a rule is refused" {
+  (lines, message) = each(
+    ("trim 0", "accepted"),
+    ("trim 22.5", "accepted"),
+    ("trim 22.6", "7: 22.6 mm off each end leaves less than the shortest length of 405 mm"),
+    ("trim 9e15", "7: 9e15 mm off each end leaves less than the shortest length of 405 mm"),
+    ("trim 5\nshortest 440", "accepted"),
+    (
+      "trim 5.1\nshortest 440",
+      "7: 5.1 mm off each end leaves less than the shortest length of 440 mm",
+    ),
+    ("trim 1.25", "7: 1.25 mm off each end isn't a whole number of 0.1 mm steps"),
+    ("trim -0.1", "7: a trim can't be negative"),
+    (
+      "trim 1.2\ntrim 1.1",
+      "8: 1.1 mm off each end is less than before, and wood can't be put back",
+    ),
+  )
+
+  expect complaint(blank_notes + lines) == message
+}
+
+test "a trim needs a tapped blank, and has to leave a beam" {
+  expect complaint("trim 0\n{blank_notes}")
+    == "1: the blank's tapped line has to come before any trim"
+  stubby = blank_notes.replace("22", "88")
+  expect complaint(stubby + "trim 5") == "accepted"
+  expect complaint(stubby + "trim 5.1")
+    == "7: 5.1 mm off each end leaves the bar less than 5 times as long as it's thick"
+}
+
 test "the shortest is from 80% to 100% of the length" {
   shortest: Millimeters = each(360, 440.5, 450)
   expect parse("{blank_notes}shortest {shortest}").bar == Bar { ..padauk, shortest }
@@ -78,6 +115,9 @@ test "a malformed line is told what it takes" {
     "tapped 400 1200 1100",
     "tapped 1 2 3 4",
     "tapped H4",
+    "trim",
+    "trim 1 1",
+    "trim 1mm",
   )
 
   expect complaint(blank_notes + line).starts_with("7: {line.cut(' ').0} takes ")
@@ -91,6 +131,7 @@ const sized_notes: List<Text> = [
   "{blank_notes}minimum 5@",
   "{blank_notes}shortest 440@",
   "{blank_notes}step 1@",
+  "{blank_notes}trim 1@",
   blank_notes + first_cut.replace("cut 7", "cut 7@"),
   blank_notes + first_cut.replace("0.1", "1@"),
 ]
@@ -138,7 +179,8 @@ test "a damaged notebook is refused, or still gives a bar that keeps its minimum
   position: u16,
   new_byte: u8?,
 ) {
-  var text = copy "{blank_notes}ratios 4 10\ntolerance 9\n{first_cut}\ntapped C#4+8 - 1800".bytes
+  var text =
+    copy "{blank_notes}ratios 4 10\ntolerance 9\n{first_cut}\ntrim 2\ntapped C#4+8 - 1800".bytes
   at = Int(position) % text.size
   if new_byte is some(byte) { text[at] = byte } else { text.truncate(at) }
   notebook = parse(text.utf8_lossy()) catch _ { return }

@@ -30,6 +30,8 @@ spec fn Notebook.records(self, lines: [Line]) -> Bool {
     and is_written_goal(@goal, @a4, lines)
     and is_last_cut(@bar, @removed.arch, lines)
     and covers_every_cut(@bar, @removed.arch, lines)
+    and is_last_trim(@bar, @removed.trim, lines)
+    and covers_every_trim(@bar, @removed.trim, lines)
     and are_taps(@bar, @a4, @taps, lines)
 }
 
@@ -139,7 +141,40 @@ spec fn is_fair_cut(bar: Bar, before: [Int], line: Line) -> Bool {
   }
 }
 
-// There's one tap for each `tapped` line, in order, with its pitches and the last cut above it.
+// The trim is the one in the last `trim` line, or is 0 if there's none.
+spec fn is_last_trim(bar: Bar, trim: Int, lines: [Line]) -> Bool {
+  line = lines.last() else return trim == 0
+  if line.key is :trim { return is_written_trim(bar, trim, line) }
+  is_last_trim(bar, trim, lines[..lines.size - 1])
+}
+
+spec fn written_trim(line: Line) -> Millimeters? {
+  if line.values is [word] { Millimeters.read(word) } else { none }
+}
+
+spec fn is_written_trim(bar: Bar, trim: Int, line: Line) -> Bool {
+  written_trim(line) is some(size) and size.units == trim * bar.step.units
+}
+
+// No `trim` line, wherever it stands, takes off more than the trim.
+spec fn covers_every_trim(bar: Bar, trim: Int, lines: [Line]) -> Bool {
+  every line in lines {
+    if line.key is :trim {
+      written_trim(line) is some(size) and size.units <= trim * bar.step.units
+    }
+  }
+}
+
+// It's whole steps, is no less than before, and leaves the bar long enough.
+spec fn is_fair_trim(bar: Bar, before: Int, line: Line) -> Bool {
+  written_trim(line) is some(size)
+    and size.units % bar.step.units == 0
+    and size.units >= before * bar.step.units
+    and bar.is_long_enough(size.units / bar.step.units)
+}
+
+// There's one tap for each `tapped` line, in order, with its pitches and the last cut and trim
+// above it.
 spec fn are_taps(bar: Bar, a4: Hertz, taps: [Tap], lines: [Line]) -> Bool {
   line = lines.last() else return taps.is_empty()
   above = lines[..lines.size - 1]
@@ -147,6 +182,7 @@ spec fn are_taps(bar: Bar, a4: Hertz, taps: [Tap], lines: [Line]) -> Bool {
   tap = taps.last() else return false
   is_written_tap(a4, tap, line)
     and is_last_cut(bar, tap.shape.arch, above)
+    and is_last_trim(bar, tap.shape.trim, above)
     and are_taps(bar, a4, taps[..taps.size - 1], above)
 }
 

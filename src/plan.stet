@@ -17,7 +17,7 @@ pub data Plan { verdict: Verdict, finished: Shape, stages: List<Shape> }
 
 // `heard` has the three pitches, if they've all been tapped with `removed` cut.
 pub fn Plan.new(model: Model, goal: Goal, removed: Shape, heard: PerMode? = none) -> Plan {
-  require model.bar.allows(removed.arch)
+  require model.bar.allows_shape(removed)
 
   // The verdict is about the very depths that the maker is given.
   claim (result.verdict is not :untunable) == goal.is_met_by(model.pitches(result.finished))
@@ -42,9 +42,9 @@ pub fn Plan.new(model: Model, goal: Goal, removed: Shape, heard: PerMode? = none
 
   claim every at in 1..result.stages.size { result.stages[at - 1].can_become(result.stages[at]) }
 
-  // The bar is never too thin.
-  claim model.bar.allows(result.finished.arch)
-    and result.stages.all(stage => model.bar.allows(stage.arch))
+  // The bar is never too thin or too short.
+  claim model.bar.allows_shape(result.finished)
+    and result.stages.all(stage => model.bar.allows_shape(stage))
   claim every stage in result.stages {
     every steps in stage.arch {
       model.bar.thickness.units - steps * model.bar.step.units >= model.bar.minimum.units

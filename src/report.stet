@@ -22,7 +22,7 @@ pub fn Report.new(take notebook: Notebook) -> Report {
   claim result.plan
     == Plan(result.model, result.notebook.goal, result.notebook.removed, result.notebook.heard())
   claim result.plan.stages.all(stage => {
-    result.notebook.bar.allows(stage.arch) and result.notebook.removed.can_become(stage)
+    result.notebook.bar.allows_shape(stage) and result.notebook.removed.can_become(stage)
   })
 
   // The same in plain terms, with none of the helpers that the search uses.
@@ -46,17 +46,21 @@ pub fn Report.new(take notebook: Notebook) -> Report {
   Report { notebook, model, plan }
 }
 
-// At every mark, the arch needs no wood that's gone, and leaves at least the minimum.
+// The shape needs no wood that's gone, is long enough, and leaves at least the minimum at every
+// mark.
 spec fn is_safe(notebook: Notebook, shape: Shape) -> Bool {
   bar = notebook.bar
-  shape.arch.size == notebook.removed.arch.size and every at, steps in shape.arch {
-    steps >= notebook.removed.arch[at]
-      and bar.thickness.units - steps * bar.step.units >= bar.minimum.units
-  }
+  shape.trim >= notebook.removed.trim
+    and bar.is_long_enough(shape.trim)
+    and shape.arch.size == notebook.removed.arch.size
+    and every at, steps in shape.arch {
+      steps >= notebook.removed.arch[at]
+        and bar.thickness.units - steps * bar.step.units >= bar.minimum.units
+    }
 }
 
 pub fn Report.text(self) -> Text {
-  var sections: List<Text> = [@heading()]
+  var sections: List<Text> = [@heading() + @trim_line()]
   cautions = advice.cautions(@notebook, @model, @plan)
   if not cautions.is_empty() {
     sections.push(cautions.map(caution => "CAUTION: {caution.message()}\n").join(""))
@@ -84,6 +88,12 @@ fn Report.heading(self) -> Text {
     Wood: {bar.density().to_fixed(0)} kg/m3, with a stiffness of {@model.stiffness().to_fixed(1)} GPa
 
     """
+}
+
+fn Report.trim_line(self) -> Text {
+  (bar, trim) = (@notebook.bar, @plan.finished.trim)
+  if trim == 0 { return "" }
+  "Trim: {size_text(bar.step * trim)} mm off each end in all, for a length of {size_text(bar.length_with(trim))} mm\n"
 }
 
 fn Report.verdict(self) -> Text {
@@ -121,12 +131,12 @@ fn Report.pitch_table(self) -> Text {
 
 fn Report.side_view(self) -> Text {
   "SIDE VIEW: {drawing.legend}\n"
-    + drawing.side_view(@notebook.bar, @notebook.removed.arch, @plan.finished.arch, @still_point())
+    + drawing.side_view(@notebook.bar, @notebook.removed, @plan.finished, @still_point())
 }
 
 fn Report.template(self) -> Text {
   var rows: List<List<Text>> = [["from left end", "from center", "depth", "wood left"]]
-  rows.append(figures.template_rows(@notebook.bar, @plan.finished.arch))
+  rows.append(figures.template_rows(@notebook.bar, @plan.finished))
   "DEPTH TEMPLATE, in mm. Cut across the full width, and join the marks with straight lines.\n"
     + table_text(rows)
 }
@@ -137,7 +147,7 @@ fn Report.cord_holes(self) -> Text {
   distance = @still_point()
   """
     CORD HOLES go at the finished bar's still points, which move as you cut, so drill them last.
-    They are {(F64(bar.length) / 2.0 - distance).to_fixed(1)} mm from each end and {(2.0 * distance).to_fixed(1)} mm apart, where the wood is {bar.thickness_at(thicknesses, distance).to_fixed(1)} mm thick.
+    They are {(F64(bar.length_with(@plan.finished.trim)) / 2.0 - distance).to_fixed(1)} mm from each end and {(2.0 * distance).to_fixed(1)} mm apart, where the wood is {bar.thickness_at(thicknesses, distance).to_fixed(1)} mm thick.
 
     """
 }
@@ -148,6 +158,9 @@ fn Report.stages(self) -> Text {
   titles = List.filled_by(shapes.size, at => if at == 0 { "now" } else { "stage {at}" })
   var rows: List<List<Text>> = [row("from center", titles)]
   rows.append(figures.stage_rows(bar, shapes.map(shape => shape.arch)))
+  if @plan.finished.trim > 0 {
+    rows.push(row("trim each end", shapes.map(shape => figures.trim_size(bar, shape.trim))))
+  }
 
   pitches = shapes.map(shape => @model.pitches(shape))
   for mode, name in mode_names {

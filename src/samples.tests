@@ -24,3 +24,7 @@ pub const fully_tapped = blank_notes.replace("440", "440 1155 2120")
 
 // About the first stage for that blank.
 pub const first_cut = "cut 7.4 7.4 7.4 7.4 7.3 7 6.6 6.2 5.4 4.6 3.5 2.4 1.2\n"
+
+// The same blank, cut a little too deep.
+pub const cut_flat = fully_tapped
+  + "cut 15 15 15 14.8 14.5 13.9 13.1 12.2 11 9.4 7.5 5.2 2.7\ntapped C3-18 C5-12 E6-21\n"
