@@ -66,9 +66,10 @@ pub fn cautions(notebook: Notebook, model: Model, plan: Plan) -> List<Caution> {
   cautions
 }
 
-// Says whether the maker has to tap the bar before cutting `stage`.
+// Says whether the maker has to tap the bar before cutting or trimming to `stage`.
 pub fn must_tap_first(notebook: Notebook, model: Model, stage: Shape, cautions: [Caution]) -> Bool {
   if cautions.any(caution => caution.says_to_tap()) { return true }
+  if stage.trim > notebook.removed.trim { return notebook.heard() is none }
   errors = notebook.goal.errors(model.pitches(stage))
   notebook.heard() is none and not errors.all(error => error >= unheard_margin_cents)
 }

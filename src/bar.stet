@@ -122,6 +122,8 @@ pub fn can_follow(earlier: [Int], later: [Int]) -> Bool {
   earlier.size == later.size and every at in 0..earlier.size { earlier[at] <= later[at] }
 }
 
+pub fn Shape.trimmed_to(self, trim: Int) -> Shape { Shape { arch: copy @arch, trim } }
+
 pub fn Shape.can_become(self, later: Shape) -> Bool {
   can_follow(@arch, later.arch) and @trim <= later.trim
 }

@@ -192,6 +192,15 @@ test "a trimmed bar's page goes by its new length" with scenarios {
   })
 }
 
+test "a flat bar is saved by trimming, if its frame allows" with scenarios {
+  with_tool(() => {
+    expect_page(cut_flat, "one_trim")
+    expect_page(flat_g2 + "trim 0.7\ntapped G2-67 G4-59 B5-57", "three_trims")
+    expect_page(cut_flat.replace("C3-18 C5-12 E6-21", "C3-17 C5-13"), "trim_waits")
+    expect_page(cut_flat + "shortest 449.5", "no_room_to_trim", exit_code: 1)
+  })
+}
+
 test "a trim that puts wood back, or takes too much, is refused by its line" with scenarios {
   with_tool(() => {
     run = run_command("", input: cut_flat + each("trim 1.2\ntrim 1.1", "trim 22.5\ntrim 22.6"))

@@ -4,7 +4,7 @@ import ./model { Model }
 import ./notebook
 import ./pitch { PerMode }
 import ./report { Report }
-import ./samples { fully_tapped, padauk }
+import ./samples { cut_flat, fully_tapped, padauk }
 
 // What the maker can add to the notebook.
 type Entry = cuts | hears_all | misses_second | misses_third | hears_one | mishears_one | skips_mode
@@ -74,4 +74,33 @@ test "a cut to within a semitone of a target is offered only after all three pit
   }
 
   expect pages_near >= 3 and pages_far >= 3
+}
+
+// The bar starts far flat. Here `:cuts` trims 0.1 mm more off each end.
+test "a trim is offered just when all three pitches have been heard since, and none is in doubt" {
+  var notes = cut_flat.replace("C3-18 C5-12 E6-21", "C3-78 C5-62 E6-61")
+  flat = notebook.parse(notes)
+  wood = Model.fit(flat.bar, flat.taps)
+  var shape = copy flat.removed
+  entries = [each(Entry.all[..5]), each(Entry.all)]
+  for entry in entries {
+    if entry is :cuts {
+      shape.trim += 1
+      notes.add("trim {padauk.step * shape.trim}\n")
+    } else {
+      notes.add(entry.line(shape.arch, wood.pitches(shape)))
+    }
+  }
+
+  page = Report(notebook.parse(notes)).text()
+  is_offered = entries[1] is :hears_all
+  expect page.contains("\n  trim ") == is_offered and not offers_cut(page)
+  expect page.contains("NEXT, don't cut yet") == (page.contains("\nTUNABLE") and not is_offered)
+}
+
+test "a tap with all three pitches doesn't get a trim if it's a surprise" {
+  notes = cut_flat.replace("tapped C3-18", "tapped E3 E5 G6\ntapped C3-18")
+  page = Report(notebook.parse(notes)).text()
+  expect page.contains("\nTrim: 1.2 mm") and says_to_tap(page)
+  expect page.contains("NEXT, don't cut yet") and not page.contains("\n  trim ")
 }

@@ -5,17 +5,19 @@ import ./model { Model }
 import ./pitch { PerMode, cents }
 import ./search
 
-// The last stage may move each pitch by this many tolerances. The model could then be wrong by half
-// about that stage, and the pitch would still be no more than a tolerance from where it was aimed.
+// The last trim or cut may move each pitch by this many tolerances. The model could then be wrong
+// by half about that stage, and the pitch would still be no more than a tolerance from where it was
+// aimed.
 const last_stage_tolerances = 2.0
 
 // A bar is unconfirmed if the model puts it in tune as it is, but the maker hasn't heard that.
 pub type Verdict = in_tune | unconfirmed | tunable | untunable
 
-// If the bar is untunable, `finished` is the nearest miss, and there are no stages toward it.
+// If the bar is untunable, `finished` is the nearest miss with no more trimming, and there are no
+// stages toward it.
 pub data Plan { verdict: Verdict, finished: Shape, stages: List<Shape> }
 
-// `heard` has the three pitches, if they've all been tapped with `removed` cut.
+// `heard` has the three pitches, if they've all been tapped with the bar in the shape `removed`.
 pub fn Plan.new(model: Model, goal: Goal, removed: Shape, heard: PerMode? = none) -> Plan {
   require model.bar.allows_shape(removed)
 
@@ -51,8 +53,18 @@ pub fn Plan.new(model: Model, goal: Goal, removed: Shape, heard: PerMode? = none
     }
   }
 
-  claim is_cautious(removed, result.stages, result.finished)
-  claim if result.verdict is :tunable { ends_gently(model, goal, removed, result.stages) }
+  claim model.bar.is_long_enough(result.finished.trim)
+    and result.stages.all(stage => model.bar.is_long_enough(stage.trim))
+
+  // The ends are trimmed only to save a bar for which no arch is found as it is.
+  claim if result.finished.trim != removed.trim {
+    result.verdict is :tunable
+      and not goal.is_met_by(model.pitches(search.best_arch(model, goal, removed)))
+  }
+
+  claim every at, stage in result.stages {
+    is_cautious(model, goal, shape_before(removed, result.stages, at), stage, result.finished)
+  }
 
   // Every stage cuts something, so following stage 1 again and again can't go on for ever.
   claim every at, stage in result.stages { stage != shape_before(removed, result.stages, at) }
@@ -63,68 +75,88 @@ pub fn Plan.new(model: Model, goal: Goal, removed: Shape, heard: PerMode? = none
     return Plan { verdict, finished: removed, stages: [] }
   }
 
-  finished = Shape { ..removed, arch: search.best_arch(model, goal, removed) }
+  nearest = search.best_arch(model, goal, removed)
+  var finished = copy nearest
   if not goal.is_met_by(model.pitches(finished)) {
-    return Plan { verdict: :untunable, finished, stages: [] }
+    finished = search.best_trim(model, goal, removed)
+  }
+
+  if not goal.is_met_by(model.pitches(finished)) {
+    return Plan { verdict: :untunable, finished: nearest, stages: [] }
   }
 
   Plan { verdict: :tunable, finished, stages: stages_toward(model, goal, removed, finished) }
-}
-
-// Each stage but the last takes at most half of the steps that were left before it.
-spec fn is_cautious(removed: Shape, stages: [Shape], finished: Shape) -> Bool {
-  every at in 0..stages.size - 1 {
-    before = if at == 0 { removed.arch.sum() } else { stages[at - 1].arch.sum() }
-    2 * (stages[at].arch.sum() - before) <= finished.arch.sum() - before
-  }
 }
 
 spec fn shape_before(removed: Shape, stages: [Shape], at: Int) -> Shape {
   if at == 0 { removed } else { stages[at - 1] }
 }
 
-// The last stage is a single step, or moves each pitch by at most twice its tolerance.
-spec fn ends_gently(model: Model, goal: Goal, removed: Shape, stages: [Shape]) -> Bool {
-  last = stages.last() else return false
-  if stages.size == 1 { return is_gentle(model, goal, removed, last) }
-  is_gentle(model, goal, stages[stages.size - 2], last)
+// Trims come first, in stages of their own. A stage takes all that's left of the trim or of the
+// arch if that's gentle, and otherwise half of those steps, rounded down.
+spec fn is_cautious(
+  model: Model,
+  goal: Goal,
+  before: Shape,
+  stage: Shape,
+  finished: Shape,
+) -> Bool {
+  if before.trim < finished.trim {
+    left = finished.trim - before.trim
+    is_last = is_gentle(model, goal, before, Shape { ..before, trim: finished.trim })
+    return stage.arch == before.arch
+      and stage.trim - before.trim == if is_last { left } else { left / 2 }
+  }
+
+  if is_gentle(model, goal, before, finished) { return stage == finished }
+  stage.trim == before.trim
+    and stage.arch.sum() - before.arch.sum() == (finished.arch.sum() - before.arch.sum()) / 2
 }
 
+// It's a single step, or moves each pitch by at most twice its tolerance.
 spec fn is_gentle(model: Model, goal: Goal, from: Shape, to: Shape) -> Bool {
-  to.arch.sum() - from.arch.sum() <= 1 or every mode in 0..3 {
+  to.arch.sum() - from.arch.sum() + to.trim - from.trim <= 1 or every mode in 0..3 {
     cents(model.pitches(from)[mode], model.pitches(to)[mode]).abs() <= 2.0 * goal.tolerances[mode]
   }
 }
 
 fn stages_toward(model: Model, goal: Goal, removed: Shape, finished: Shape) -> List<Shape> {
   require removed.can_become(finished)
-  claim result.last() == finished
+  claim if removed != finished { result.last() == finished }
   claim every stage in result { removed.can_become(stage) and stage.can_become(finished) }
   claim every at in 1..result.size { result[at - 1].can_become(result[at]) }
-  claim is_cautious(removed, result, finished) and ends_gently(model, goal, removed, result)
-  claim if removed != finished {
-    every at, stage in result { stage != shape_before(removed, result, at) }
+  claim every at, stage in result {
+    is_cautious(model, goal, shape_before(removed, result, at), stage, finished)
   }
 
-  var stages = List<Shape>(), current = copy removed
-  while not is_small_cut(model, goal, current, finished) {
-    invariant current == if stages.is_empty() { removed } else { stages[stages.size - 1] }
-    invariant every at in 1..stages.size { stages[at - 1].can_become(stages[at]) }
-    invariant if removed != finished { current != finished }
-    invariant every at, stage in stages { stage != shape_before(removed, stages, at) }
+  claim every at, stage in result { stage != shape_before(removed, result, at) }
 
-    current.arch = halfway(current.arch, finished.arch)
+  var stages = List<Shape>(), current = copy removed
+  while current != finished {
+    invariant current == shape_before(removed, stages, stages.size)
+
+    current = next_stage(model, goal, current, finished)
     stages.push(current)
   }
 
-  stages.push(finished)
   stages
 }
 
-fn is_small_cut(model: Model, goal: Goal, from: Shape, to: Shape) -> Bool {
-  claim if result { is_gentle(model, goal, from, to) }
+fn next_stage(model: Model, goal: Goal, from: Shape, finished: Shape) -> Shape {
+  require from.can_become(finished)
+  claim from.can_become(result) and result.can_become(finished)
+  claim is_cautious(model, goal, from, result, finished)
+  claim if from != finished { result != from }
 
-  if to.arch.sum() - from.arch.sum() <= 1 { return true }
+  to = if from.trim < finished.trim { from.trimmed_to(finished.trim) } else { finished }
+  if is_small_cut(model, goal, from, to) { return to }
+  Shape { arch: halfway(from.arch, to.arch), trim: from.trim + (to.trim - from.trim) / 2 }
+}
+
+fn is_small_cut(model: Model, goal: Goal, from: Shape, to: Shape) -> Bool {
+  claim result == is_gentle(model, goal, from, to)
+
+  if to.arch.sum() - from.arch.sum() + to.trim - from.trim <= 1 { return true }
   (before, after) = (model.pitches(from), model.pitches(to))
   every mode in 0..3 {
     cents(before[mode], after[mode]).abs() <= last_stage_tolerances * goal.tolerances[mode]

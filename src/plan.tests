@@ -1,6 +1,6 @@
 import ./bar { Bar, Step }
 import ./model { Tap }
-import ./samples { padauk }
+import ./samples { carved, padauk }
 
 const c3 = Goal { fundamental: 130.81, ratios: [4.0, 10.0], tolerances: [10.0, 10.0, 10.0] }
 
@@ -39,8 +39,8 @@ test "a note that's out of reach gets no cuts" {
   expect plan.verdict is :untunable and plan.stages.is_empty()
 }
 
-test "a bar that's been cut too deep can't be tuned" {
-  model = model_of(padauk)
+test "a bar that's been cut too deep can't be tuned without trimming" {
+  model = model_of(Bar { ..padauk, shortest: 450 })
   too_deep = Plan(model, c3, padauk.blank()).finished.arch.map(steps => steps + 5)
   expect Plan(model, c3, Shape { arch: too_deep }).verdict is :untunable
 }
@@ -57,4 +57,13 @@ test "the last stage moves no pitch by more than twice its tolerance" {
   for mode, pitch in model.pitches(stages[stages.size - 1]) {
     expect cents(before[mode], pitch).abs() <= 2.0 * tolerance
   }
+}
+
+test "each trim takes half of what's left, until the rest is gentle or a single step" {
+  (tolerance, trims): (F64, List<Int>) =
+    each((50.0, [41]), (10.0, [20, 30, 41]), (0.1, [20, 30, 35, 38, 39, 40, 41]))
+
+  goal = Goal { ..c3, tolerances: [tolerance; 3] }
+  expect stages_toward(model_of(padauk), goal, carved, Shape { ..carved, trim: 41 })
+    == trims.map(trim => Shape { ..carved, trim })
 }

@@ -70,7 +70,14 @@ pub fn Report.text(self) -> Text {
   sections.append(match @plan.verdict {
     :tunable => {
       must_wait = advice.must_tap_first(@notebook, @model, @plan.stages[0], cautions)
-      next_step = if must_wait { next_tap } else { @next_cut() }
+      next_step = if must_wait {
+        next_tap
+      } else if @plan.stages[0].trim > @notebook.removed.trim {
+        @next_trim()
+      } else {
+        @next_cut()
+      }
+
       [@side_view(), @template(), @cord_holes(), @stages(), next_step]
     }
     :in_tune | :unconfirmed => [@side_view(), @template(), @cord_holes()]
@@ -180,23 +187,37 @@ const next_tap = """
 
 fn Report.next_cut(self) -> Text {
   // A cut is never offered while a caution says to tap first.
-  proved require every caution in advice.cautions(@notebook, @model, @plan) {
-    caution is not :surprise(_, _, _) | :untapped_cut
-  }
+  proved require needs_no_tap(advice.cautions(@notebook, @model, @plan))
 
   // Nor is one that comes within 100 cents of a target, until all three pitches have been heard.
   proved require has_heard_all(@notebook)
     or (@plan.stages.first() is some(stage) and stays_sharp(@notebook.goal, @model.pitches(stage)))
 
-  depths = figures.depths(@notebook.bar, @plan.stages[0].arch)
+  @offer("cut", done: "cut", sizes: figures.depths(@notebook.bar, @plan.stages[0].arch))
+}
+
+fn Report.next_trim(self) -> Text {
+  // A trim is never offered until all three pitches have been heard, and no caution doubts them.
+  proved require has_heard_all(@notebook)
+  proved require needs_no_tap(advice.cautions(@notebook, @model, @plan))
+
+  @offer("trim", done: "trimmed", sizes: [figures.trim_size(@notebook.bar, @plan.stages[0].trim)])
+}
+
+// Offers stage 1 as a line for the notebook, which begins with `key`.
+fn Report.offer(self, key: Str, done: Str, sizes: [Text]) -> Text {
   pitches = @model.pitches(@plan.stages[0]).map(frequency => @note(frequency))
   """
-    NEXT, cut stage 1 only, and tap the bar. Expect about {pitches.join(", ")}.
-    Add what you really cut and heard to the notebook, and run this again:
-      cut {depths.join(" ")}
+    NEXT, {key} stage 1 only, and tap the bar. Expect about {pitches.join(", ")}.
+    Add what you really {done} and heard to the notebook, and run this again:
+      {key} {sizes.join(" ")}
       tapped FUNDAMENTAL SECOND THIRD
 
     """
+}
+
+spec fn needs_no_tap(cautions: [advice.Caution]) -> Bool {
+  every caution in cautions { caution is not :surprise(_, _, _) | :untapped_cut }
 }
 
 spec fn has_heard_all(notebook: Notebook) -> Bool {

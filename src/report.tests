@@ -79,13 +79,14 @@ test "any bar that can be entered gets a report whose numbers are finite" (
   expect not text.lower_ascii().contains("nan") and not text.lower_ascii().contains("inf")
 }
 
-// The ratios are whole octaves, so that each error is just what the tuner shows.
+// The ratios are whole octaves, so that each error is just what the tuner shows. The bar has no
+// wood to spare, in thickness or in length.
 fn octaves_report(name: Str, a4: Int, tolerance: F64, errors: [F64; 3]) -> Report {
   taps = List.filled_by(3, mode => {
     "{name}{[2, 4, 5][mode]}{if errors[mode] < 0.0 { "" } else { "+" }}{errors[mode]}"
   })
 
-  settings = "ratios 4 8\ntolerance {tolerance}\na4 {a4}\nminimum 22\n"
+  settings = "ratios 4 8\ntolerance {tolerance}\na4 {a4}\nminimum 22\nshortest 450\n"
   report_on("{blank_notes.replace("C3", "{name}2")}{settings}tapped {taps.join(" ")}")
 }
 

@@ -3,7 +3,7 @@
 // Rounding each depth by itself would spoil the tuning, since one step can be worth many cents. So
 // the stations are rounded one at a time, with the rest making up for each, and then nudged. If
 // that doesn't tune the bar, the search roams among the arches nearby.
-part search_roaming
+part search_roaming, search_trimming
 
 import ./bar { Arch, Bar, Shape, can_follow }
 import ./goal { Goal }
@@ -19,9 +19,9 @@ const max_nudges = 100
 data Nudge { station: Int, steps: Int }
 
 // The search is local, so it may miss an arch that's in tune. Its caller has to judge the result.
-pub fn best_arch(model: Model, goal: Goal, from: Shape) -> Arch {
+pub fn best_arch(model: Model, goal: Goal, from: Shape) -> Shape {
   require model.bar.allows(from.arch)
-  claim model.bar.allows(result) and can_follow(from.arch, result)
+  claim model.bar.allows(result.arch) and from.can_become(result) and result.trim == from.trim
 
   var best = copy from.arch, best_miss = worst(misses(model, goal, from))
   var emphasis: PerMode = [1.0, 1.0, 1.0]
@@ -29,13 +29,13 @@ pub fn best_arch(model: Model, goal: Goal, from: Shape) -> Arch {
     weights: PerMode = per_mode(mode => emphasis[mode] / goal.tolerances[mode])
     objective = Objective { model, goal, trim: from.trim, weights }
     arch = nudged(objective, from.arch, rounded(objective, from.arch))
-    missed = misses(model, goal, Shape { ..from, arch })
+    missed = misses(model, goal, Shape { ..from, arch }).map(miss => miss.abs())
     if worst(missed) < best_miss {
       best = arch
       best_miss = worst(missed)
     }
 
-    if best_miss <= 1.0 { return best }
+    if best_miss <= 1.0 { return Shape { ..from, arch: best } }
 
     // Least squares can leave one mode out of tolerance while the others have room to spare. So the
     // next attempt gives more weight to the modes that missed by most.
@@ -43,16 +43,16 @@ pub fn best_arch(model: Model, goal: Goal, from: Shape) -> Arch {
     for mode, edit weight in emphasis { weight *= (0.25 + missed[mode] / average).sqrt() }
   }
 
-  roamed(model, goal, from, best)
+  Shape { ..from, arch: roamed(model, goal, from, best) }
 }
 
-// Returns how many tolerances each pitch is from its target.
+// Returns how many tolerances sharp each pitch is.
 fn misses(model: Model, goal: Goal, shape: Shape) -> PerMode {
   errors = goal.errors(model.pitches(shape))
-  per_mode(mode => errors[mode].abs() / goal.tolerances[mode])
+  per_mode(mode => errors[mode] / goal.tolerances[mode])
 }
 
-fn worst(errors: PerMode) -> F64 { max(errors[0].abs(), max(errors[1].abs(), errors[2].abs())) }
+fn worst(errors: [F64]) -> F64 { max(errors[0].abs(), max(errors[1].abs(), errors[2].abs())) }
 
 // The thinnest stations go first, since a step matters most there.
 fn rounded(objective: Objective, removed: [Int]) -> Arch {

@@ -34,7 +34,7 @@ test "if some arch has the pitches, one is found, even with most of that arch al
     }
 
     found = best_arch(model, goal, Shape { arch: known.map(steps => steps * tenths_cut / 10) })
-    expect goal.is_met_by(model.pitches(Shape { arch: found }))
+    expect goal.is_met_by(model.pitches(found))
   }
 }
 
@@ -44,10 +44,43 @@ test "whole millimeters can tune a bar, though rounding each depth alone doesn't
     Objective { model, goal: c3, trim: 0, weights: [0.1, 0.1, 0.1] }.smooth_shape(padauk.uncut())
   plain = levels.map(level => (22.0 - level.exp()).round().to_int() else panic("it's a number"))
   expect not c3.is_met_by(model.pitches(Shape { arch: plain }))
-  expect c3.is_met_by(model.pitches(Shape { arch: best_arch(model, c3, padauk.blank()) }))
+  expect c3.is_met_by(model.pitches(best_arch(model, c3, padauk.blank())))
 }
 
 test "a bar with no wood to spare stays as it is" {
   model = model_of(Bar { ..padauk, minimum: 22 })
-  expect best_arch(model, c3, padauk.blank()) == padauk.uncut()
+  expect best_arch(model, c3, padauk.blank()) == padauk.blank()
+}
+
+// The rule in NOTES.md, by trying every trim.
+fn best_of_all_trims(model: Model, goal: Goal, from: Shape) -> Shape {
+  var best = copy from, least = F64.infinity()
+  for trim in from.trim..=model.bar.most_trim() {
+    errors = goal.errors(model.pitches(Shape { ..from, trim }))
+    miss = List.filled_by(3, mode => errors[mode].abs() / goal.tolerances[mode]).max() else 0.0
+    if miss < least { (best, least) = (Shape { ..from, trim }, miss) }
+  }
+
+  best
+}
+
+test "the best trim is the one that trying them all finds" {
+  step: Step = each(0.1, 0.397, 5, 10)
+  var rng = random.new(2)
+  for _ in 0..25 {
+    model = model_of(Bar { ..padauk, step, length: Millimeters(150 + rng.below(400)) })
+    most = model.bar.most_trim()
+    from = Shape { arch: random_arch(edit rng, model.bar), trim: rng.below(most / 2 + 1) }
+
+    // The goal is near the pitches of some trim, which may be too little or too much to allow.
+    exact = model.pitches(Shape { ..from, trim: rng.below(most + most / 4 + 2) })
+    pitches = exact.map(pitch => pitch * (0.99 + 0.02 * rng.float()))
+    goal = Goal {
+      fundamental: pitches[0],
+      ratios: [pitches[1] / pitches[0], pitches[2] / pitches[0]],
+      tolerances: per_mode(_ => 1.0 + 30.0 * rng.float()),
+    }
+
+    expect best_trim(model, goal, from) == best_of_all_trims(model, goal, from)
+  }
 }

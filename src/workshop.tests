@@ -18,20 +18,24 @@ data Wood { bar: Bar, softness: List<F64>, drift: PerMode }
 
 fn spread(edit rng: random.Rng, limit: F64) -> F64 { limit * (2.0 * rng.float() - 1.0) }
 
-// The depths are in millimeters, and needn't be whole steps.
-fn Wood.pitches(self, depths: [F64]) -> PerMode {
+// The depths and the trim are in millimeters, and needn't be whole steps.
+data Carving { depths: List<F64>, trim: F64 = 0.0 }
+
+fn Wood.pitches(self, carving: Carving) -> PerMode {
+  depths = carving.depths
   thicknesses = depths.map(depth => F64(@bar.thickness) - depth)
   effective = List.filled_by(depths.size, at => thicknesses[at] * (1.0 - @softness[at]))
-  modes = @bar.beam(effective, trim: 0).modes()
+  trim = (carving.trim * 100.0).round().to_int() else panic("a trim is a number")
+  modes = Bar { ..@bar, step: 0.01 }.beam(effective, trim).modes()
   carved = 1.0 - thicknesses[0] / F64(@bar.thickness)
   per_mode(at => modes[at].frequency * 4.1e6 * (1.0 + @drift[at] * carved))
 }
 
 const tuner_error = 1.0  // in cents
 
-fn Wood.tap(self, depths: [F64], modes_heard: Int, edit rng: random.Rng) -> Text {
+fn Wood.tap(self, carving: Carving, modes_heard: Int, edit rng: random.Rng) -> Text {
   var line = "tapped"
-  for pitch in @pitches(depths)[..modes_heard] {
+  for pitch in @pitches(carving)[..modes_heard] {
     line.add(" {pitch * (spread(edit rng, tuner_error) / 1200.0).exp2()}")
   }
 
@@ -42,9 +46,9 @@ fn Blank.notes(self) -> Text {
   "length {@length}\nwidth {@width}\nthickness {@thickness}\nweight {@weight}\nnote {@note}\n"
 }
 
-// Each depth that this maker cuts may be `too_shallow` or `too_deep` by up to that many mm. A tap
-// has the lowest `modes_heard` pitches, unless the page asks for all three. A maker who `hurries`
-// cuts from the table of stages even if the page says not to cut yet.
+// Each depth or trim that this maker cuts may be `too_shallow` or `too_deep` by up to that many mm.
+// A tap has the lowest `modes_heard` pitches, unless the page asks for all three. A maker who
+// `hurries` cuts from the table of stages even if the page says not to cut yet.
 data Maker {
   too_shallow: F64 = 0.0,
   too_deep: F64 = 0.0,
@@ -66,29 +70,36 @@ fn Maker.carve(self, settings: Str, edit rng: random.Rng) -> Outcome {
   for _ in 0..bar.station_count() { wood.softness.push(spread(edit rng, 0.04)) }
   for edit drift in wood.drift { drift = spread(edit rng, 0.03) }
 
-  var depths = List.filled(bar.station_count(), 0.0), cuts = 0
-  var notes = "{settings}{wood.tap(depths, @modes_heard, edit rng)}"
+  var carving = Carving { depths: List.filled(bar.station_count(), 0.0) }, cuts = 0
+  var notes = "{settings}{wood.tap(carving, @modes_heard, edit rng)}"
   var report = Report(notebook.parse(notes))
-  unrevised = wood.pitches(report.plan.finished.arch.map(steps => F64(bar.depth(steps))))
+  unrevised =
+    wood.pitches(Carving { depths: report.plan.finished.arch.map(steps => F64(bar.depth(steps))) })
   while report.plan.verdict is :tunable | :unconfirmed {
     is_waiting = not @hurries and report.text().contains("NEXT, don't cut yet")
     if report.plan.stages.first() is some(stage) and not is_waiting {
       cuts += 1
-      for station, edit depth in depths {
-        if stage.arch[station] == report.notebook.removed.arch[station] { continue }
-        depth = max(depth, F64(bar.depth(stage.arch[station])) + @slip(edit rng))
+      if stage.trim > report.notebook.removed.trim {
+        carving.trim = max(carving.trim, F64(bar.step * stage.trim) + @slip(edit rng))
+        notes.add("trim {rounded_up(bar, carving.trim)}\n")
+      } else {
+        for station, edit depth in carving.depths {
+          if stage.arch[station] == report.notebook.removed.arch[station] { continue }
+          depth = max(depth, F64(bar.depth(stage.arch[station])) + @slip(edit rng))
+        }
+
+        notes.add("cut {carving.depths.map(depth => rounded_up(bar, depth)).join(" ")}\n")
       }
 
-      notes.add("cut {depths.map(depth => rounded_up(bar, depth)).join(" ")}\n")
-      notes.add(wood.tap(depths, @modes_heard, edit rng))
+      notes.add(wood.tap(carving, @modes_heard, edit rng))
     } else {
-      notes.add(wood.tap(depths, 3, edit rng))
+      notes.add(wood.tap(carving, 3, edit rng))
     }
 
     report = Report(notebook.parse(notes))
   }
 
-  Outcome { report, cuts, pitches: wood.pitches(depths), unrevised }
+  Outcome { report, cuts, pitches: wood.pitches(carving), unrevised }
 }
 
 // README.md has the maker round each depth up to a whole step.
