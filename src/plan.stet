@@ -76,16 +76,21 @@ pub fn Plan.new(model: Model, goal: Goal, removed: Shape, heard: PerMode? = none
   }
 
   nearest = search.best_arch(model, goal, removed)
-  var finished = copy nearest
-  if not goal.is_met_by(model.pitches(finished)) {
-    finished = search.best_trim(model, goal, removed)
-  }
-
-  if not goal.is_met_by(model.pitches(finished)) {
-    return Plan { verdict: :untunable, finished: nearest, stages: [] }
+  finished = if goal.is_met_by(model.pitches(nearest)) {
+    nearest
+  } else {
+    saved_by_trimming(model, goal, removed)
+      else return Plan { verdict: :untunable, finished: nearest, stages: [] }
   }
 
   Plan { verdict: :tunable, finished, stages: stages_toward(model, goal, removed, finished) }
+}
+
+// Trimming alone is best, if it's enough.
+fn saved_by_trimming(model: Model, goal: Goal, removed: Shape) -> Shape? {
+  trimmed = search.best_trim(model, goal, removed)
+  if goal.is_met_by(model.pitches(trimmed)) { return trimmed }
+  search.least_trim_with_arch(model, goal, removed)
 }
 
 spec fn shape_before(removed: Shape, stages: [Shape], at: Int) -> Shape {

@@ -67,3 +67,21 @@ test "each trim takes half of what's left, until the rest is gentle or a single 
   expect stages_toward(model_of(padauk), goal, carved, Shape { ..carved, trim: 41 })
     == trims.map(trim => Shape { ..carved, trim })
 }
+
+test "a blank that's a little too long is trimmed first, and then cut" {
+  (model, a3) = (model_of(padauk), Goal { ..c3, fundamental: 220.0 })
+  plan = Plan(model, a3, padauk.blank())
+  expect plan.verdict is :tunable and a3.is_met_by(model.pitches(plan.finished))
+  expect plan.stages[..5] == [56, 84, 98, 105, 113].map(trim => padauk.blank().trimmed_to(trim))
+
+  // The cuts are the ones that the trimmed blank would get.
+  expect plan.stages[5..] == Plan(model, a3, plan.stages[4]).stages
+}
+
+test "trimming alone is chosen over a smaller trim that needs a cut too" {
+  model = model_of(padauk)
+  too_deep = Shape { arch: Plan(model, c3, padauk.blank()).finished.arch.map(steps => steps + 1) }
+  finished = Plan(model, c3, too_deep).finished
+  with_cut = search.least_trim_with_arch(model, c3, too_deep) else panic("none was found")
+  expect finished.arch == too_deep.arch and with_cut.trim < finished.trim
+}

@@ -19,7 +19,7 @@ const max_nudges = 100
 data Nudge { station: Int, steps: Int }
 
 // The search is local, so it may miss an arch that's in tune. Its caller has to judge the result.
-pub fn best_arch(model: Model, goal: Goal, from: Shape) -> Shape {
+pub fn best_arch(model: Model, goal: Goal, from: Shape, moves: Int = max_moves) -> Shape {
   require model.bar.allows(from.arch)
   claim model.bar.allows(result.arch) and from.can_become(result) and result.trim == from.trim
 
@@ -43,7 +43,7 @@ pub fn best_arch(model: Model, goal: Goal, from: Shape) -> Shape {
     for mode, edit weight in emphasis { weight *= (0.25 + missed[mode] / average).sqrt() }
   }
 
-  Shape { ..from, arch: roamed(model, goal, from, best) }
+  Shape { ..from, arch: roamed(model, goal, from, best, moves) }
 }
 
 // Returns how many tolerances sharp each pitch is.

@@ -1,6 +1,8 @@
 import random
 import ./bar { Millimeters, Step }
+import ./goal { Tolerance }
 import ./model { Tap }
+import ./pitch { Hertz }
 import ./samples { padauk }
 
 fn model_of(bar: Bar) -> Model {
@@ -8,6 +10,14 @@ fn model_of(bar: Bar) -> Model {
 }
 
 const c3 = Goal { fundamental: 130.81, ratios: [4.0, 10.0], tolerances: [10.0, 10.0, 10.0] }
+
+fn goal_at(pitches: [F64], tolerances: [Tolerance; 3]) -> Goal {
+  Goal {
+    fundamental: pitches[0],
+    ratios: [pitches[1] / pitches[0], pitches[2] / pitches[0]],
+    tolerances,
+  }
+}
 
 // Makes an arch of any depth and span, from a V to a flat-topped one.
 fn random_arch(edit rng: random.Rng, bar: Bar) -> Arch {
@@ -26,13 +36,7 @@ test "if some arch has the pitches, one is found, even with most of that arch al
   for _ in 0..25 {
     model = model_of(Bar { ..padauk, step, length: Millimeters(200 + rng.below(400)) })
     known = random_arch(edit rng, model.bar)
-    pitches = model.pitches(Shape { arch: known })
-    goal = Goal {
-      fundamental: pitches[0],
-      ratios: [pitches[1] / pitches[0], pitches[2] / pitches[0]],
-      tolerances: [3.0, 3.0, 3.0],
-    }
-
+    goal = goal_at(model.pitches(Shape { arch: known }), tolerances: [3.0, 3.0, 3.0])
     found = best_arch(model, goal, Shape { arch: known.map(steps => steps * tenths_cut / 10) })
     expect goal.is_met_by(model.pitches(found))
   }
@@ -75,12 +79,50 @@ test "the best trim is the one that trying them all finds" {
     // The goal is near the pitches of some trim, which may be too little or too much to allow.
     exact = model.pitches(Shape { ..from, trim: rng.below(most + most / 4 + 2) })
     pitches = exact.map(pitch => pitch * (0.99 + 0.02 * rng.float()))
-    goal = Goal {
-      fundamental: pitches[0],
-      ratios: [pitches[1] / pitches[0], pitches[2] / pitches[0]],
-      tolerances: per_mode(_ => 1.0 + 30.0 * rng.float()),
-    }
-
+    goal = goal_at(pitches, tolerances: per_mode(_ => 1.0 + 30.0 * rng.float()))
     expect best_trim(model, goal, from) == best_of_all_trims(model, goal, from)
   }
+}
+
+test "if some trim and arch have the pitches, a shape is found with no more trim than that" {
+  (step, tenths_cut): (Step, Int) = each((0.1, 0), (0.1, 10), (0.5, 9))
+  var rng = random.new(3)
+  for _ in 0..5 {
+    model = model_of(Bar { ..padauk, step, length: Millimeters(200 + rng.below(400)) })
+    known = Shape {
+      arch: random_arch(edit rng, model.bar),
+      trim: 1 + rng.below(model.bar.most_trim()),
+    }
+
+    goal = goal_at(model.pitches(known), tolerances: [5.0; 3])
+    from = Shape { arch: known.arch.map(steps => steps * tenths_cut / 10) }
+    found = least_trim_with_arch(model, goal, from) else panic("none was found")
+    expect goal.is_met_by(model.pitches(found)) and found.trim <= known.trim
+  }
+}
+
+// README.md says how near the least it gets.
+test "the trim is at most a step more than the least for which the whole search finds an arch" {
+  set_time_limit(120s)
+  (step, fundamental, arch): (Step, Hertz, Arch) = each(
+    (0.5, 220.0, padauk.uncut()),
+    (1, 207.65, padauk.uncut()),
+    (0.1, 130.81, [155, 148, 148, 148, 146, 140, 133, 123, 109, 91, 71, 48, 24]),
+  )
+
+  (model, goal) = (model_of(Bar { ..padauk, step }), Goal { ..c3, fundamental })
+  var least = 0
+  while not goal.is_met_by(model.pitches(best_arch(model, goal, Shape { arch, trim: least }))) {
+    least += 1
+  }
+
+  found = least_trim_with_arch(model, goal, Shape { arch }) else panic("none was found")
+  expect least > 0 and least <= found.trim <= least + 1
+}
+
+test "no trim is found past the shortest" {
+  (shortest, trim): (Millimeters, Int?) = each((427.4, 113), (427.401, none), (450, none))
+  model = model_of(Bar { ..padauk, shortest })
+  expect least_trim_with_arch(model, Goal { ..c3, fundamental: 220.0 }, padauk.blank())?.trim
+    == trim
 }

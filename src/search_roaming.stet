@@ -9,15 +9,14 @@ const max_doubtful_moves = 200
 
 // Keeps moving to the most promising arch nearby that it hasn't tried, even if that one is worse,
 // and returns the best that it met.
-fn roamed(model: Model, goal: Goal, from: Shape, start: [Int]) -> Arch {
+fn roamed(model: Model, goal: Goal, from: Shape, start: [Int], allowed_moves: Int) -> Arch {
   require model.bar.allows(start) and can_follow(from.arch, start)
   claim model.bar.allows(result) and can_follow(from.arch, result)
 
-  // With these weights, each error is measured in tolerances.
-  weights = per_mode(mode => 1.0 / goal.tolerances[mode])
-  objective = Objective { model, goal, trim: from.trim, weights }
-  removed = from.arch
-  moves = if seems_out_of_reach(objective, removed, start) { max_doubtful_moves } else { max_moves }
+  (objective, removed) = (in_tolerances(model, goal, from.trim), from.arch)
+  is_doubtful =
+    is_out_of_reach(objective, objective.nearest_shape(objective.levels(start), removed))
+  moves = if is_doubtful { min(allowed_moves, max_doubtful_moves) } else { allowed_moves }
   var arch = copy start, best = copy start, best_miss = F64.infinity(), tried = Set<Arch>()
   for _ in 0..moves {
     invariant model.bar.allows(arch) and can_follow(removed, arch)
@@ -48,15 +47,14 @@ fn roamed(model: Model, goal: Goal, from: Shape, start: [Int]) -> Arch {
   best
 }
 
-// Says whether the shapes near `start` would miss even if their depths didn't have to be whole
-// steps. Three errors that are each within one tolerance can't cost more than 3.
-fn seems_out_of_reach(objective: Objective, removed: [Int], start: [Int]) -> Bool {
-  nearest = least_squares.minimize(
-    objective.levels(start),
-    objective.bounds(removed),
-    levels => objective.tuning(levels),
-  )
+// With these weights, each error is measured in tolerances.
+fn in_tolerances(model: Model, goal: Goal, trim: Int) -> Objective {
+  Objective { model, goal, trim, weights: per_mode(mode => 1.0 / goal.tolerances[mode]) }
+}
 
+// Says whether the best unrounded shape still misses. Three errors that are each within one
+// tolerance can't cost more than 3.
+fn is_out_of_reach(objective: Objective, nearest: [F64]) -> Bool {
   least_squares.cost(objective.tuning(nearest)) > 3.0
 }
 

@@ -62,6 +62,11 @@ pub fn Objective.improve(self, levels: [F64], bounds: [Bounds]) -> List<F64> {
   least_squares.minimize(levels, bounds, point => @residuals(point))
 }
 
+// Returns the shape near `start` that's nearest to being in tune, however ragged it is.
+pub fn Objective.nearest_shape(self, start: [F64], removed: [Int]) -> List<F64> {
+  least_squares.minimize(start, @bounds(removed), levels => @tuning(levels))
+}
+
 // Starts by caring far more for smoothness than for pitch, and eases off. Otherwise the search
 // would settle on the first ragged shape that's in tune.
 pub fn Objective.smooth_shape(self, removed: [Int]) -> List<F64> {
