@@ -123,12 +123,48 @@ test "following the revised plans tunes uneven wood, which the first template se
   expect saved_by_revising >= 8
 }
 
-// README.md gives these counts.
-test "a maker who slips or misses overtones may spoil a bar, but is told the truth about it" {
+fn Outcome.expect_in_tune(self) {
+  expect @report.plan.verdict is :in_tune
+  expect @report.notebook.goal.errors(@pitches).all(error => error.abs() <= 10.0 + tuner_error)
+}
+
+// README.md gives the counts in this test and the next three.
+test "trimming saves every bar that a slip leaves flat" {
+  set_time_limit(120s)
+  (blank, slip) = (each(Blank.all), each(0.15, 0.3))
+  var trimmed = 0
+  for seed in 1..=20 {
+    var rng = random.new(u64(seed))
+    outcome = Maker { too_shallow: slip, too_deep: slip }.carve(blank.notes(), edit rng)
+    outcome.expect_in_tune()
+    if outcome.report.notebook.removed.trim > 0 { trimmed += 1 }
+  }
+
+  expect trimmed > 0
+}
+
+test "trimming saves a maker who cuts without hearing the overtones" {
+  set_time_limit(120s)
+  var rng = random.new(u64(each(1..=4)))
+  maker = Maker { modes_heard: each(1, 2), hurries: true }
+  maker.carve(each(Blank.all).notes(), edit rng).expect_in_tune()
+}
+
+test "a blank that's too long is trimmed and cut until it's in tune" {
+  set_time_limit(120s)
+  var rng = random.new(u64(each(1..=4)))
+  (blank, note) = each((Blank.c2, "C#3"), (:a2, "G3"), (:e3, "B3"))
+  outcome = Maker {}.carve(blank.notes().replace(blank.note, note), edit rng)
+  outcome.expect_in_tune()
+  expect outcome.report.notebook.removed.trim > 0
+}
+
+test "with no length to spare, a maker may spoil a bar, but is told the truth about it" {
   set_time_limit(120s)
   (maker, least_in_tune) = each(
     (Maker { too_shallow: 0.15 }, 60),
     (Maker { too_shallow: 0.15, too_deep: 0.15 }, 50),
+    (Maker { too_shallow: 0.3, too_deep: 0.3 }, 45),
     (Maker { modes_heard: 2 }, 60),
     (Maker { modes_heard: 1 }, 60),
     (Maker { modes_heard: 2, hurries: true }, 39),
@@ -139,7 +175,7 @@ test "a maker who slips or misses overtones may spoil a bar, but is told the tru
   for blank in Blank.all {
     for seed in 1..=20 {
       var rng = random.new(u64(seed))
-      outcome = maker.carve(blank.notes(), edit rng)
+      outcome = maker.carve("{blank.notes()}shortest {blank.length}\n", edit rng)
       errors = outcome.report.notebook.goal.errors(outcome.pitches)
       if outcome.report.plan.verdict is :in_tune {
         expect errors.all(error => error.abs() <= 10.0 + tuner_error)
@@ -169,6 +205,7 @@ test "a blank that's called tunable stays so, for as long as it's cut as planned
       notes.add("tapped {bar.frequencies(bar.blank())[0] * speed}\n")
       var plan = Report(notebook.parse(notes)).plan
       while plan.stages.first() is some(stage) {
+        notes.add("trim {bar.step * stage.trim}\n")
         notes.add("cut {stage.arch.map(steps => size_text(bar.depth(steps))).join(" ")}\n")
         plan = Report(notebook.parse(notes)).plan
         expect plan.verdict is not :untunable
