@@ -8,8 +8,8 @@ import ./pitch { PerMode, cents, per_mode }
 import ./reference { Corner }
 import ./report { Report }
 
-// The blank was tapped, and then `removed` was cut.
-data Job { bar: Bar, goal: Goal, tapped: List<F64>, removed: Arch }
+// The blank was tapped, and then `removed` was cut, and `trimmed` steps were taken off each end.
+data Job { bar: Bar, goal: Goal, tapped: List<F64>, removed: Arch, trimmed: Int = 0 }
 
 fn Job.notes(self) -> Text {
   (ratios, tolerances) = (@goal.ratios, @goal.tolerances)
@@ -25,6 +25,7 @@ fn Job.notes(self) -> Text {
     tolerance {tolerances[0]} {tolerances[1]} {tolerances[2]}
     tapped {@tapped.map(pitch => "{pitch}").join(" ")}
     cut {@removed.map(steps => "{@bar.step * steps}").join(" ")}
+    trim {@bar.step * @trimmed}
     """
 }
 
@@ -38,9 +39,24 @@ fn distance(word: Str) -> Distance { Distance.read(word) else panic("not a dista
 fn size(word: Str) -> Millimeters { Millimeters.read(word) else panic("not a size") }
 fn number(word: Str) -> F64 { word.to_float() else panic("not a number") }
 
+// Returns the finished trim that's in the heading, and checks it by rule 9.
+fn Job.fair_trim(self, page: Str) -> Millimeters {
+  heading = words_under(page, "Bar:")
+  if heading.size == 2 {
+    expect @trimmed == 0 and not page.lower_ascii().contains("trim")
+    return 0
+  }
+
+  (trim, length) = (size(heading[2][1]), size(heading[2][12]))
+  expect trim > 0 and trim >= @bar.step * @trimmed and trim % @bar.step == 0
+  expect length + trim * 2 == @bar.length
+  expect length * 10 >= @bar.length * 9 and length >= @bar.thickness * 5
+  trim
+}
+
 // Rules 2, 3 and 4.
-fn Job.expect_fair_template(self, rows: [List<Text>]) {
-  length = distance(@bar.length.text())
+fn Job.expect_fair_template(self, rows: [List<Text>], trim: Millimeters) {
+  length = distance((@bar.length - trim * 2).text())
   expect rows.size == 2 * @removed.size + 1 and size(rows[0][2]) == 0
   for at, row in rows {
     mirror = rows[rows.size - 1 - at]
@@ -52,8 +68,8 @@ fn Job.expect_fair_template(self, rows: [List<Text>]) {
   }
 }
 
-// Rules 1, 2, 3 and 6. `half` is the template from its center to its right edge.
-fn Job.expect_fair_stages(self, page: Str, half: [List<Text>]) {
+// Rules 1, 2, 3, 6 and 9. `half` is the template from its center to its right edge.
+fn Job.expect_fair_stages(self, page: Str, half: [List<Text>], trim: Millimeters) {
   rows = words_under(page, "STAGED CUTS")[1..=@removed.size]
   for station, row in rows {
     depths = row[1..].map(size)
@@ -63,6 +79,23 @@ fn Job.expect_fair_stages(self, page: Str, half: [List<Text>]) {
   }
 
   totals = List.filled_by(rows[0].size - 1, stage => rows.sum(row => size(row[stage + 1]).units))
+  trims = trim_row(page)?.map(size) else List.filled(totals.size, Millimeters(0))
+  expect trims[0] == @bar.step * @trimmed and trims.all(each => each % @bar.step == 0)
+
+  // The trims come first, and nothing is cut until they're done.
+  last_trim = trims.find(trim) else panic("no stage has the finished trim")
+  expect trims[last_trim..].all(each => each == trim)
+    and totals[..=last_trim].all(each => each == totals[0])
+  expect_cautious(trims[..=last_trim].map(each => each.units))
+  expect_cautious(totals[last_trim..])
+}
+
+fn trim_row(page: Str) -> List<Text>? {
+  row = try words_under(page, "STAGED CUTS").first_where(row => row[0] == "trim")
+  copy row[3..]
+}
+
+fn expect_cautious(totals: [Int]) {
   for stage in 1..totals.size {
     (taken, left) = (totals[stage] - totals[stage - 1], totals[totals.size - 1] - totals[stage - 1])
     expect taken > 0 and (2 * taken <= left or stage == totals.size - 1)
@@ -74,13 +107,19 @@ fn Job.expect_cut_after_tap(self, pitches: PerMode) {
   notes = "{@notes()}\ntapped {pitches[0]} {pitches[1]} {pitches[2]}"
   page = Report(notebook.parse(notes)).text()
   rows = words_under(page, "STAGED CUTS")[1..=@removed.size]
-  expect words_under(page, "NEXT")[1] == ["cut"] + rows.map(row => row[2])
+  offered = words_under(page, "NEXT")[1]
+  if trim_row(page) is some(trims) and trims[1] != trims[0] {
+    expect offered == ["trim", trims[1]]
+  } else {
+    expect offered == ["cut"] + rows.map(row => row[2])
+  }
 }
 
 // Rule 5, and the cord holes, by solving the printed template directly.
-fn Job.expect_true_pitches(self, page: Str, half: [List<Text>]) {
+fn Job.expect_true_pitches(self, page: Str, half: [List<Text>], trim: Millimeters) {
+  end = F64(@bar.length) / 2.0 - F64(trim)
   var corners = half.map(row => Corner { distance: number(row[1]), thickness: number(row[3]) })
-  corners.push(Corner { distance: F64(@bar.length) / 2.0, thickness: F64(@bar.thickness) })
+  corners.push(Corner { distance: end, thickness: F64(@bar.thickness) })
   blank = reference.frequencies(reference.outline(@bar, @bar.uncut()))
   finished = reference.frequencies(corners)
   for mode, row in words_under(page, "             target Hz") {
@@ -96,7 +135,7 @@ fn Job.expect_true_pitches(self, page: Str, half: [List<Text>]) {
 
   holes = words_under(page, "CORD HOLES")[0]
   still_point = reference.still_point(corners)
-  expect (number(holes[2]) - (F64(@bar.length) / 2.0 - still_point)).abs() <= 0.1
+  expect (number(holes[2]) - (end - still_point)).abs() <= 0.1
   expect (number(holes[8]) - 2.0 * still_point).abs() <= 0.1
 }
 
@@ -118,11 +157,12 @@ fn Job.expect_fair_page(self) {
   page = report.text()
   expect page.contains("\nTUNABLE")
   template = words_under(page, "DEPTH TEMPLATE")[1..]
-  @expect_fair_template(template)
-  @expect_fair_stages(page, template[@removed.size..])
-  @expect_true_pitches(page, template[@removed.size..])
+  trim = @fair_trim(page)
+  @expect_fair_template(template, trim)
+  @expect_fair_stages(page, template[@removed.size..], trim)
+  @expect_true_pitches(page, template[@removed.size..], trim)
   expect_fair_warning(page, template[@removed.size..])
-  @expect_cut_after_tap(report.model.pitches(Shape { arch: @removed }))
+  @expect_cut_after_tap(report.model.pitches(Shape { arch: @removed, trim: @trimmed }))
 }
 
 test "a jagged template that's called tunable really is" {
@@ -139,8 +179,8 @@ fn random_size(edit rng: random.Rng, low: Int, high: Int) -> Millimeters {
 
 const tool_steps: List<Millimeters> = [0.01, 0.05, 0.1, 0.25, 0.397, 0.5]
 
-// The goal is what some arch sounds like, and part of that arch may be cut already.
-fn random_job(edit rng: random.Rng, is_jagged: Bool) -> Job {
+// The goal is what some shape sounds like, and part of that shape may be carved already.
+fn random_job(edit rng: random.Rng, is_jagged: Bool, is_trimmed: Bool = false) -> Job {
   bar = Bar {
     length: random_size(edit rng, 200, 700),
     width: 60,
@@ -156,9 +196,10 @@ fn random_job(edit rng: random.Rng, is_jagged: Bool) -> Job {
     depth = if is_jagged { rng.below(bar.deepest() + 1) } else { smooth }
   }
 
-  (blank, carved) = (bar.frequencies(bar.blank()), bar.frequencies(Shape { arch: known }))
+  trim = if is_trimmed { 1 + rng.below(bar.most_trim()) } else { 0 }
+  (blank, carved) = (bar.frequencies(bar.blank()), bar.frequencies(Shape { arch: known, trim }))
   tolerances: PerMode = [2.0, 5.0, 10.0]
-  tenths_cut = rng.below(10)
+  tenths_cut = if is_trimmed { 9 + rng.below(2) } else { rng.below(10) }
   Job {
     bar,
     goal: Goal {
@@ -168,10 +209,17 @@ fn random_job(edit rng: random.Rng, is_jagged: Bool) -> Job {
     },
     tapped: blank[..=rng.below(3)].map(frequency => frequency * 4.1e6),
     removed: known.map(depth => depth * tenths_cut / 10),
+    trimmed: trim / 4,
   }
 }
 
 test "the page keeps every rule, whatever the blank, the tool and the cuts so far" {
   var rng = random.new(u64(each(1..=40)))
   random_job(edit rng, is_jagged: each(false, true)).expect_fair_page()
+}
+
+test "the page keeps every rule for a bar that's trimmed" {
+  set_time_limit(120s)
+  var rng = random.new(u64(each(1..=15)))
+  random_job(edit rng, is_jagged: each(false, true), is_trimmed: true).expect_fair_page()
 }

@@ -46,7 +46,7 @@ test "the line that it offers for the notebook records stage 1" {
   expect notebook.parse(notes).removed == report.plan.stages[0]
 }
 
-// Each of `gouges` is a share of the deepest cut, in 255ths.
+// Each of `gouges` is a share of the deepest cut, in 255ths, as `trim_share` is of the most trim.
 test "any bar that can be entered gets a report whose numbers are finite" (
   length: Length,
   sizes: [Breadth; 3],
@@ -55,6 +55,7 @@ test "any bar that can be entered gets a report whose numbers are finite" (
   goal: Goal,
   tapped: Hertz,
   gouges: [u8; 25],
+  trim_share: u8,
 ) {
   thickness: Breadth = min(sizes[1], length.div(5, :down))
   bar = Bar { length, width: sizes[0], thickness, weight, step, minimum: min(sizes[2], thickness) }
@@ -73,6 +74,7 @@ test "any bar that can be entered gets a report whose numbers are finite" (
     tolerance {goal.tolerances[0]} {goal.tolerances[1]} {goal.tolerances[2]}
     tapped {tapped}
     cut {cut.join(" ")}
+    trim {step * (bar.most_trim() * trim_share / 255)}
     """)
     .text()
 

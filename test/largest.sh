@@ -37,3 +37,9 @@ printf 'length 79.999\nwidth 10\nthickness 4\nweight 2.4\nminimum 1\nstep 1\ntol
 printf 'note 900\ntapped 2560\n' >> coarse.txt
 "$PROGRAM" coarse.txt > out || test $? = 1
 grep -q '^NOT TUNABLE' out
+
+# The most trims to choose from: 30,000 steps, on a blank that's too long for its note.
+sed 's/^note 20$/note 62/' large.txt > trim.txt
+echo 'shortest 2400' >> trim.txt
+"$PROGRAM" trim.txt > out
+grep -q '^Trim: ' out
