@@ -63,7 +63,9 @@ pub fn Plan.new(model: Model, goal: Goal, removed: Shape, heard: PerMode? = none
   }
 
   claim every at, stage in result.stages {
-    is_cautious(model, goal, shape_before(removed, result.stages, at), stage, result.finished)
+    before = shape_before(removed, result.stages, at)
+    aim = next_aim(before, result.finished)
+    is_cautious(before, stage, aim, is_small_cut(model, goal, before, aim))
   }
 
   // Every stage cuts something, so following stage 1 again and again can't go on for ever.
@@ -97,25 +99,20 @@ spec fn shape_before(removed: Shape, stages: [Shape], at: Int) -> Shape {
   if at == 0 { removed } else { stages[at - 1] }
 }
 
-// Trims come first, in stages of their own. A stage takes all that's left of the trim or of the
-// arch if that's gentle, and otherwise half of those steps, rounded down.
-spec fn is_cautious(
-  model: Model,
-  goal: Goal,
-  before: Shape,
-  stage: Shape,
-  finished: Shape,
-) -> Bool {
-  if before.trim < finished.trim {
-    left = finished.trim - before.trim
-    is_last = is_gentle(model, goal, before, Shape { ..before, trim: finished.trim })
-    return stage.arch == before.arch
-      and stage.trim - before.trim == if is_last { left } else { left / 2 }
-  }
+// Trims come first, in stages of their own, so a stage heads for the finished trim or else the
+// arch.
+spec fn next_aim(before: Shape, finished: Shape) -> Shape {
+  if before.trim < finished.trim { Shape { ..before, trim: finished.trim } } else { finished }
+}
 
-  if is_gentle(model, goal, before, finished) { return stage == finished }
-  stage.trim == before.trim
-    and stage.arch.sum() - before.arch.sum() == (finished.arch.sum() - before.arch.sum()) / 2
+// A stage takes all the steps that are left if they're few enough, and otherwise half, rounded
+// down.
+spec fn is_cautious(before: Shape, stage: Shape, aim: Shape, is_small: Bool) -> Bool {
+  if is_small { return stage == aim }
+  before.can_become(stage)
+    and stage.can_become(aim)
+    and stage.trim - before.trim == (aim.trim - before.trim) / 2
+    and stage.arch.sum() - before.arch.sum() == (aim.arch.sum() - before.arch.sum()) / 2
 }
 
 // It's a single step, or moves each pitch by at most twice its tolerance.
@@ -131,7 +128,9 @@ fn stages_toward(model: Model, goal: Goal, removed: Shape, finished: Shape) -> L
   claim every stage in result { removed.can_become(stage) and stage.can_become(finished) }
   claim every at in 1..result.size { result[at - 1].can_become(result[at]) }
   claim every at, stage in result {
-    is_cautious(model, goal, shape_before(removed, result, at), stage, finished)
+    before = shape_before(removed, result, at)
+    aim = next_aim(before, finished)
+    is_cautious(before, stage, aim, is_small_cut(model, goal, before, aim))
   }
 
   claim every at, stage in result { stage != shape_before(removed, result, at) }
@@ -139,6 +138,11 @@ fn stages_toward(model: Model, goal: Goal, removed: Shape, finished: Shape) -> L
   var stages = List<Shape>(), current = copy removed
   while current != finished {
     invariant current == shape_before(removed, stages, stages.size)
+    invariant every at, stage in stages {
+      before = shape_before(removed, stages, at)
+      aim = next_aim(before, finished)
+      is_cautious(before, stage, aim, is_small_cut(model, goal, before, aim))
+    }
 
     current = next_stage(model, goal, current, finished)
     stages.push(current)
@@ -150,7 +154,8 @@ fn stages_toward(model: Model, goal: Goal, removed: Shape, finished: Shape) -> L
 fn next_stage(model: Model, goal: Goal, from: Shape, finished: Shape) -> Shape {
   require from.can_become(finished)
   claim from.can_become(result) and result.can_become(finished)
-  claim is_cautious(model, goal, from, result, finished)
+  spec aim = next_aim(from, finished)
+  claim is_cautious(from, result, aim, is_small_cut(model, goal, from, aim))
   claim if from != finished { result != from }
 
   to = if from.trim < finished.trim { from.trimmed_to(finished.trim) } else { finished }

@@ -193,6 +193,9 @@ fn Report.next_cut(self) -> Text {
   proved require has_heard_all(@notebook)
     or (@plan.stages.first() is some(stage) and stays_sharp(@notebook.goal, @model.pitches(stage)))
 
+  // Nor is one that skips a trim.
+  proved require @plan.stages.first() is some(next) and next.trim <= @notebook.removed.trim
+
   @offer("cut", done: "cut", sizes: figures.depths(@notebook.bar, @plan.stages[0].arch))
 }
 
