@@ -28,13 +28,15 @@ A trim counts as a cut wherever a rule or a caution speaks of my last cut.
 - The marks are a fortieth of the blank's length apart, rounded down to whole millimeters, and the arch
   stays within the middle 64% of the blank. A trim doesn't move them. A `cut` line doesn't say where its
   marks are, so changing this rule would change the meaning of notebooks that are in use.
-- The plan aims at the exact pitch, and allows nothing for a slip.
+- The arch aims at the exact pitch, and allows nothing for a slip.
 - A blank is tunable even if its only arches are barely within tolerance.
 - A pitch that's exactly at its tolerance is within it. A millionth of a cent is allowed for rounding.
 - The last cut moves each pitch by at most twice its tolerance, or else is a single step at one
   mark on each side.
 - Trimming alone takes the allowed trim whose worst pitch, measured in its own tolerance, is nearest its
   target. A tie goes to the smaller.
+- Trimming and then cutting is tried only if trimming alone fails. It takes about the least trim, even if
+  that leaves a pitch barely within tolerance.
 - Trims come first, in stages of their own. Each takes half of the trim steps that are left, rounded
   down, until what's left is one step or moves no pitch by more than twice its tolerance. The next takes
   the rest.

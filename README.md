@@ -1,7 +1,8 @@
 # marimba
 
 Finds the arch that tunes a wooden bar's first three modes together, and plans cautious cuts toward
-it. It prints a depth template, staged cuts and the still points where the cord holes go.
+it. It prints a depth template, staged cuts and the still points where the cord holes go. If the
+bar is flat, it plans a trim of the ends.
 
     stet build
     tmp/main examples/c3.txt
@@ -28,9 +29,10 @@ UNCONFIRMED.
     cut 7.4 7.4 7.4 7.4 7.3 7.0 6.6 6.2 5.4 4.6 3.5 2.4 1.2
     tapped D4-34 890 1825
 
-Go by the page's last lines. They say **don't cut yet**, and give no `cut` line, if:
+Go by the page's last lines. They say **don't cut yet**, and give no `cut` or `trim` line, if:
 - a caution says that a pitch was expected elsewhere, or that the last cut hasn't been tapped, or
-- the last tap lacks an overtone, and stage 1 would leave any pitch less than 100 cents above its target.
+- the last tap lacks an overtone, and stage 1 is a trim, or would leave any pitch less than 100 cents
+  above its target.
 
 Tap the bar for all three pitches, add that line, and run it again. A tap that corrects a mistaken one
 is a surprise too, so it may take two. No other caution makes a page wait. The template and the table
@@ -38,7 +40,8 @@ of stages are still printed, so if your wood really is odd and the caution stays
 knowingly from stage 1 in the table.
 
 Never cut deeper than a stage says, and tap whenever the page asks you to. Otherwise the bar may end
-flat and NOT TUNABLE, as [the simulations](#simulated-carvings) show.
+flat. [Trimming](#trimming-the-ends) can save it if you have length to spare, and if you haven't it's
+NOT TUNABLE, as [the simulations](#simulated-carvings) show.
 
 | Line | What follows it | Default |
 |-|-|-|
@@ -49,17 +52,53 @@ flat and NOT TUNABLE, as [the simulations](#simulated-carvings) show.
 | `tolerance` | Cents, as one number or one for each pitch | `10` |
 | `step` | The smallest change of depth that your tool makes, in mm | `0.1` |
 | `minimum` | The least thickness to leave, in mm | `5` |
+| `shortest` | The least length that your frame takes, in mm, from 80% to 100% of `length` | 90% of `length` |
 | `a4` | The band's tuning, in Hz | `440` |
 | `cut` | The total depth at each mark, in mm, from the center outward | |
+| `trim` | The total taken off each end of the blank so far, in mm | |
 | `tapped` | The fundamental, and then any overtones that you caught, with `-` for a missed one | |
 
 A pitch is in hertz, or is a note with cents as a tuner shows it, such as `F#2` or `Bb3-15`. A word
 that starts with `#` begins a comment. If one side came out deeper, match the other side to it, and
-round each depth up to a whole step. Don't trim the bar or change its size lines once you've begun.
+round each depth up to a whole step. Don't change the size lines once you've begun, even after a trim.
 You can move to a finer `step` that divides the old one, such as 0.05 after 0.25.
 
 The exit code is 0 if the bar is tunable, unconfirmed or in tune, 1 if it's not tunable, 2 for a
 mistake in the input, and 3 if the output was lost.
+
+## Trimming the ends
+A shorter bar is higher in every mode, so trimming can save a bar that was cut too deep, or a blank
+that's a little too long. The plan takes the first of these that works:
+
+1. No more trimming.
+2. Trimming alone, by the amount that brings the worst pitch nearest, measured in its own tolerance.
+3. Trimming and then cutting, with about the least trim for which an arch is found.
+
+No trim leaves less than `shortest`, or less than five times the thickness. To rule trimming out, set
+`shortest` to the blank's length. If none of the three works, the bar is NOT TUNABLE, and the nearest
+pitches are those with no more trimming.
+
+Trims come first, in stages of their own. Take the same off both ends, then add the total for one end,
+in whole steps, and what you heard:
+
+    trim 1.2
+    tapped C3-2 C5+1 E6-11
+
+If one end came out shorter, match the other to it. A trim counts as a cut wherever a page speaks of
+the last cut. The marks stay where they are, since they go by the center. The heading gives the
+finished length, and the side view, "from left end" and the cord holes go by that, so **measure from
+the center until the last trim is done**.
+
+**How near the least?** The third way doesn't try every trim. It starts where unrounded depths first
+come within reach, strides on until a short search finds an arch, and then narrows the gap until that
+search misses with one step less. It's usually the very least, or one step more, but that isn't
+guaranteed. It was compared once with the whole search at every trim, on 492 notebooks with steps of
+0.1 to 2 mm. Of the 282 that some trim saves, it saved all: 265 with the least trim, 14 with one step
+more, and 3, whose steps were 1 mm or more, with two or three. The least trim often leaves a pitch near
+the edge of its tolerance, so a later tap may call for a little more.
+
+An answer usually takes under a second. The slowest of 1,500 extreme notebooks took 3 to 5 seconds,
+depending on the machine's load.
 
 ## How it works
 The bar is a Timoshenko beam, scaled to match the latest taps. Many arches have the same three
@@ -70,32 +109,38 @@ measurement, but doesn't change the arch.
 
 ## What's proved, and what isn't
 **Proved,** for every notebook that's accepted:
-- The sizes, the minimum and the goal are the ones that are written, or else the defaults.
-- The plan starts from the last `cut` line. No stage is shallower anywhere than any `cut` line, or
-  than the stage before it.
-- Every `tapped` line is kept, with the cut above it, and the model is scaled to each pitch in the
-  last one.
+- The sizes, the minimum, the shortest and the goal are the ones that are written, or else the defaults.
+- The plan starts from the last `cut` line and the last `trim` line. No stage is shallower anywhere
+  than any `cut` line, has less trim than any `trim` line, or puts back what the stage before it took.
+- Every `tapped` line is kept, with the cut and the trim above it, and the model is scaled to each
+  pitch in the last one.
 - No stage, and no depth in the template, leaves less than the minimum thickness.
+- No stage, and no finished bar, is shorter than the shortest, or than five times its thickness. A trim
+  is one number of whole steps, for both ends.
+- A bar gets more trimming only if it's out of tolerance, and the search finds no arch for it as it is.
 - The template's depths are whole tool steps, and its marks and depths are the same on both sides of
   the center.
-- Every stage cuts something, and each but the last takes at most half of the steps that are left.
-  The last ends exactly at the finished shape. It's a single step, or by the model it moves no pitch
-  by more than twice its tolerance.
-- The rows that are made for the template and the staged cuts spell each distance and depth exactly,
-  with no rounding. Laying those rows out on the page is only tested.
+- Every stage removes something. The trims come first, and cut nothing. A stage takes the rest of the
+  trim, or of the arch, if that's a single step, or by the model moves no pitch by more than twice its
+  tolerance. Otherwise it takes half of those steps, rounded down. The last ends exactly at the
+  finished shape.
+- The figures that are made for the template and the staged cuts spell each distance, depth and trim
+  exactly, with no rounding. Laying them out on the page is only tested, as is the `Trim:` line.
 
-It's also proved that once the blank is tapped, a `cut` line that keeps the rules isn't refused. The
-proofs are about runs that finish. That the command doesn't crash or hang is only tested.
+It's also proved that once the blank is tapped, a `cut` line that keeps the rules isn't refused, and
+that a `trim` line is refused just when it breaks one. The proofs are about runs that finish. That the
+command doesn't crash or hang is only tested.
 
 **Checked on every run,** and proved never to be skipped:
-- A bar is called tunable, and is given cuts, only if the model puts all three pitches within
-  tolerance at the rounded depths. That's a prediction, and is only as good as the model.
-- A bar is called in tune only if the last tap was made with the last cut's depths, and has all three
-  pitches within tolerance. That doesn't rest on the model.
-- Stage 1 isn't offered as a `cut` line while there's a caution that a pitch was expected elsewhere, or
-  that the last cut hasn't been tapped. Finding those cautions is only tested.
-- Nor is it offered if the model says that it leaves any pitch less than 100 cents above its target,
-  unless the last tap was made with the last cut's depths, and has all three pitches.
+- A bar is called tunable, and is given stages, only if the model puts all three pitches within
+  tolerance at the rounded depths and trim. That's a prediction, and is only as good as the model.
+- A bar is called in tune only if the last tap was made with the last cut's depths and the last trim,
+  and has all three pitches within tolerance. That doesn't rest on the model.
+- Stage 1 isn't offered as a `cut` or `trim` line while there's a caution that a pitch was expected
+  elsewhere, or that the last cut hasn't been tapped. Finding those cautions is only tested.
+- Nor is it offered if it's a trim, or if the model says that it leaves any pitch less than 100 cents
+  above its target, unless the last tap was made with the last cut's depths and the last trim, and has
+  all three pitches.
 
 Putting the verdict into words and an exit code is only tested, and so is that a page waits for a tap
 in no other case.
@@ -103,14 +148,16 @@ in no other case.
 **Only tested:**
 - That the model solves its equations. Its pitches are within 0.01 cent of a separate, direct
   solution, and its still points within a ten-thousandth of the length, for smooth, jagged and deeply
-  notched arches. An uncut bar is also compared with the textbook. It hasn't been tried on real wood,
+  notched arches, and for trimmed bars. An uncut bar is also compared with the textbook.
+  It hasn't been tried on real wood,
   and beam theory itself is least trustworthy where the underside is steep. A steep or wavy
   template, which a blank that's too short or thick for its note can get, comes with a caution.
-- That the printed page keeps all the rules. For 81 notebooks, a test reads the page back, and solves
+- That the printed page keeps all the rules. For 111 notebooks, a test reads the page back, and solves
   its template directly.
 - That the search finds an arch when there is one. It can miss, most likely with a coarse step, so
   NOT TUNABLE means that none was found. Each run searches afresh, so that can even happen to a bar
   that was cut just as planned. It happens to none of the tests' 240 blanks.
+- That trimming alone is preferred and takes the best trim, and that a trim with a cut is about the least.
 - How an overtone that's missing from the last tap is estimated.
 - Turning a note's name into hertz, working out cents, the cautions and the drawing.
 
@@ -120,12 +167,17 @@ The tests carve bars of uneven wood by following the revised plans, with a tuner
 disturbed. Every bar that was called IN TUNE was in tune, to within that cent, and the rest ended
 NOT TUNABLE.
 
-| The maker | Tool step, in mm | Ended IN TUNE |
-|-|-|-|
-| Cuts exactly, and hears all three pitches | 0.1, 0.25 and 0.5 | 90 of 90 |
-| Cuts each depth up to 0.15 mm too shallow | 0.1 | 60 of 60 |
-| Cuts each depth up to 0.15 mm off, either way | 0.1 | 50 of 60 |
-| Misses the third mode until the page asks for all three | 0.1 | 60 of 60 |
-| Hears only the fundamental until then | 0.1 | 60 of 60 |
-| Misses the third mode, and cuts when told not to yet | 0.1 | 39 of 60 |
-| Hears only the fundamental, and cuts when told not to yet | 0.1 | 26 of 60 |
+Makers who slip now end IN TUNE with 120 bars of 120, where 95 would with no trimming. They slip in
+their trims too. A dash marks what isn't simulated.
+
+| The maker | Tool step, in mm | Ended IN TUNE | With no length to spare |
+|-|-|-|-|
+| Cuts exactly, and hears all three pitches | 0.1, 0.25 and 0.5 | 90 of 90 | - |
+| Does so with a blank that's too long | 0.1 | 12 of 12 | - |
+| Cuts each depth up to 0.15 mm too shallow | 0.1 | - | 60 of 60 |
+| Slips by up to 0.15 mm, either way | 0.1 | 60 of 60 | 50 of 60 |
+| Slips by up to 0.3 mm, either way | 0.1 | 60 of 60 | 45 of 60 |
+| Misses the third mode until the page asks for all three | 0.1 | - | 60 of 60 |
+| Hears only the fundamental until then | 0.1 | - | 60 of 60 |
+| Misses the third mode, and cuts when told not to yet | 0.1 | 12 of 12 | 39 of 60 |
+| Hears only the fundamental, and cuts when told not to yet | 0.1 | 12 of 12 | 26 of 60 |

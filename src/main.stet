@@ -22,7 +22,7 @@ import ./report { Report }
 //   shortest 405  # 90% of the length
 //   a4 440
 //
-// The plan says which lines to add after each cut.
+// The plan says which lines to add after each cut or trim.
 data Options {
   file: cli.File?,  // the bar's notebook, or standard input if there's none
 }
