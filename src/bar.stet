@@ -28,7 +28,7 @@ pub data Bar {
     and thickness * min_slenderness <= length
     and (if shortest is some(least) { suits_as_shortest(length, least) } else { true })
 
-// The arch and the still points need the middle 80% of the blank.
+// At least 80% of the blank stays, so no trim can reach the arch.
 pub fn suits_as_shortest(length: Length, shortest: Millimeters) -> Bool {
   claim result == (80 * length.units <= 100 * shortest.units <= 100 * length.units)
 

@@ -201,6 +201,23 @@ test "a flat bar is saved by trimming, if its frame allows" with scenarios {
   })
 }
 
+test "a trim of 0 changes no page" with scenarios {
+  notes = each(fully_tapped, cut_flat, cut_flat + "shortest 449.5\n")
+  with_tool(() => {
+    expect run_command("", input: notes + "trim 0") == run_command("", input: notes)
+  })
+}
+
+test "an untunable bar's page has the trim so far, and plans no more" with scenarios {
+  with_tool(() => {
+    run = run_command("", input: cut_flat + "shortest 449.5\ntrim 0.1\ntapped C3-18 C5-12 E6-21")
+    expect run.exit_code == 1 and run.stdout.contains("129.5  -18.0       129.5  -18.0")
+    expect run.stdout.contains(
+      "\nTrim: 0.1 mm off each end in all, for a length of 449.8 mm\n\nNOT"
+    )
+  })
+}
+
 test "a trim that puts wood back, or takes too much, is refused by its line" with scenarios {
   with_tool(() => {
     run = run_command("", input: cut_flat + each("trim 1.2\ntrim 1.1", "trim 22.5\ntrim 22.6"))

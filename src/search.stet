@@ -19,6 +19,7 @@ const max_nudges = 100
 data Nudge { station: Int, steps: Int }
 
 // The search is local, so it may miss an arch that's in tune. Its caller has to judge the result.
+// `moves` limits the roaming.
 pub fn best_arch(model: Model, goal: Goal, from: Shape, moves: Int = max_moves) -> Shape {
   require model.bar.allows(from.arch)
   claim model.bar.allows(result.arch) and from.can_become(result) and result.trim == from.trim
