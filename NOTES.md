@@ -1,10 +1,22 @@
 # Notes
 
 ## Open questions
-None.
+The ticket on pairs asks for the page that their means would get. Sometimes that page would break one of
+the rules below, which the ticket doesn't name, so there the rule wins. Are these what you want?
+
+- **Rule 1.** After `13.4/13.8`, the means' page may ask for 13.7, which puts wood back on one side, and
+  its own `cut` line would be refused. So no cut is planned shallower than the deeper side. If no such
+  arch is found, even with a trim, the bar is NOT TUNABLE. A page or a stage that cuts nothing asks for
+  no depth, so it still shows the means: that's an IN TUNE or UNCONFIRMED template, and a trim.
+- **Rules 5, 8 and 10.** Going from `7.2/7.5` to `7.3/7.5` removes wood, though both count as 7.4. So a
+  tap from before that cut doesn't count as having heard all three since.
+- **Rule 6.** Just bringing each side down to the deeper one can take more than half of what the means
+  leave, and no even cut can take less. There I count the steps that are left from the deeper sides,
+  and the stage only evens them up. The other choice was to finish the arch in one large cut.
 
 ## Rules that must always hold
-A trim counts as a cut wherever a rule or a caution speaks of my last cut.
+A trim counts as a cut wherever a rule or a caution speaks of my last cut. Wood that's gone from
+either side of the center counts as removed.
 
 1. A plan never asks me to put back wood that I've removed, and nor does one stage after another.
 2. No cut leaves the bar thinner than my minimum thickness.
@@ -23,11 +35,21 @@ A trim counts as a cut wherever a rule or a caution speaks of my last cut.
     while a caution tells me to tap first.
 11. A bar that's in tolerance, or for which an arch is found as it is, gets no more trimming. If it
     has never been trimmed, its page says nothing of trimming.
+12. Swapping left and right throughout a notebook never changes its page.
 
 ## Other rules
 - The marks are a fortieth of the blank's length apart, rounded down to whole millimeters, and the arch
   stays within the middle 64% of the blank. A trim doesn't move them. A `cut` line doesn't say where its
   marks are, so changing this rule would change the meaning of notebooks that are in use.
+- In a `cut` line, any depth but the center's may be a pair, left side first, such as `7.3/7.5`. A single
+  number stands for both sides. A pair counts as its mean, rounded up to a whole step, and the page is
+  the one for those means, except as the next three lines say.
+- If the means' template needs a cut, and is shallower than a side, the search starts again from the
+  deeper side of each mark. The model, and all that the page says of "now", still go by the means.
+- If a stage that cuts would be shallower than a side, it starts from the deeper sides, and takes as many
+  steps in all as it would have. If reaching those sides already takes more, it stops there.
+- If a side was cut since the last tap, but no mean changed, a bar that would be IN TUNE is UNCONFIRMED,
+  and a stage that needs all three pitches waits. Those pages caution that the last cut wasn't tapped.
 - The arch aims at the exact pitch, and allows nothing for a slip.
 - A blank is tunable even if its only arches are barely within tolerance.
 - A pitch that's exactly at its tolerance is within it. A millionth of a cent is allowed for rounding.
@@ -60,7 +82,8 @@ A trim counts as a cut wherever a rule or a caution speaks of my last cut.
   depth by more than the distance between them. It's wavy if a mark is more than 2 mm shallower than
   both some mark nearer the center and some mark farther out on the same side.
 - A notebook is refused if a setting is missing or repeated, if a cut comes before the first tap, or
-  if a cut isn't whole steps, is shallower than the one before or leaves less than the minimum.
+  if either side of a cut isn't whole steps, is shallower than that side was before or leaves less than
+  the minimum. So is one with a pair at the center, or a pair that isn't exactly two numbers.
 - It's also refused if a trim comes before the first tap, isn't whole steps, is negative or less than the
   one before, or leaves less than the shortest or than five times the thickness.
 - Sizes and depths have at most three decimal places, not counting zeros at the end. One that has more
