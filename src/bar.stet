@@ -47,6 +47,9 @@ pub type Arch = List<Int>
 // number serves for both ends.
 pub data Shape { arch: Arch, trim: Int = 0 }
 
+// The arch as it was really cut, on each side of the center.
+pub data Sides { left: Arch, right: Arch }
+
 // A line of the template. Its offset is from the center, and is negative on the left.
 pub data Mark { offset: Int, depth: Millimeters }
 
@@ -120,6 +123,11 @@ pub fn Bar.allows_shape(self, shape: Shape) -> Bool {
 // Says whether carving can turn `earlier` into `later`, which it can't if wood has to be put back.
 pub fn can_follow(earlier: [Int], later: [Int]) -> Bool {
   earlier.size == later.size and every at in 0..earlier.size { earlier[at] <= later[at] }
+}
+
+// Returns the arch that the sides count as. A mean that's between two steps is rounded up.
+pub fn Sides.mean(self) -> Arch {
+  List.filled_by(@left.size, at => (@left[at] + @right[at]).ceil_div(2))
 }
 
 pub fn Shape.trimmed_to(self, trim: Int) -> Shape { Shape { arch: copy @arch, trim } }

@@ -225,6 +225,80 @@ test "a trim that puts wood back, or takes too much, is refused by its line" wit
   })
 }
 
+const uneven_cut = "cut 7.4 7.3/7.5 7.4 7.4/7.4 7.3 7.2/6.8 6.6 6.2 5.4 4.6 3.5 2.4 1.2\n"
+const first_tap = "tapped D4-34 890 1825\n"
+const second_cut = "cut 11.2 11.2 11.2 11.1 10.9 10.4 9.9 9.2 8.2 7.0 5.5 3.8 1.9\n"
+
+const uneven_g2 = """
+  length 520
+  width 68
+  thickness 22
+  weight 583
+  note G2
+  step 0.25
+  tapped 330 875 1625
+  cut 7.5 7.25/7.75 7.5 7.75/7 7.25 7/7.25 6.75 6.25 5.5/5 4.5 3.25 1.75
+  tapped 214 668 1385
+  cut 11.25 11.25 11.5/10.75 11.25 11 10.5/11 10.25 9/9.5 8.25 6.5 5 2.75
+  tapped 155 538 1205
+  """
+
+const even_g2 = """
+  length 520
+  width 68
+  thickness 22
+  weight 583
+  note G2
+  step 0.25
+  tapped 330 875 1625
+  cut 7.5 7.5 7.5 7.5 7.25 7.25 6.75 6.25 5.25 4.5 3.25 1.75
+  tapped 214 668 1385
+  cut 11.25 11.25 11.25 11.25 11 10.75 10.25 9.25 8.25 6.5 5 2.75
+  tapped 155 538 1205
+  """
+
+test "a notebook with pairs gets the page for their means" with scenarios {
+  (pairs, means, part): (Text, Text, Text) = each(
+    (fully_tapped + uneven_cut + first_tap, fully_tapped + first_cut + first_tap, second_cut),
+    (
+      uneven_g2,
+      even_g2,
+      "cut 13.00 13.25 13.00 13.25 12.50 12.50 11.75 10.50 9.50 7.75 6.00 3.50\n",
+    ),
+    (
+      "{fully_tapped}cut 15 14.9/15 15 14.8/14.7 14.5 13.9 13.1 12.1/12.2 11 9.4 7.5 5.2 2.7/2.6\n"
+        + "tapped C3+4 C5+3 E6-12",
+      cut_flat.replace("C3-18 C5-12 E6-21", "C3+4 C5+3 E6-12"),
+      "\nIN TUNE",
+    ),
+    (
+      fully_tapped + uneven_cut + first_tap + second_cut,
+      fully_tapped + first_cut + first_tap + second_cut,
+      wait_for_tap,
+    ),
+  )
+
+  with_tool(() => {
+    run = run_command("", input: pairs)
+    expect run == run_command("", input: means) and run.exit_code == 0 and run.stdout.contains(part)
+  })
+}
+
+test "a pair that breaks a rule is refused by its line" with scenarios {
+  (lines, number): (Text, Int) = each(
+    (first_cut.replace("cut 7.4", "cut 7.3/7.5") + first_tap, 7),
+    (first_cut.replace("cut 7.4 7.4", "cut 7.4 7.35/7.45") + first_tap, 7),
+    (first_cut.replace("cut 7.4 7.4", "cut 7.4 7.3/7.4/7.5") + first_tap, 7),
+    ("{uneven_cut}{first_tap}cut 7.4 7.8/7.4 7.4 7.4 7.3 7.2 6.6 6.2 5.4 4.6 3.5 2.4 1.2", 9),
+  )
+
+  with_tool(() => {
+    run = run_command("", input: fully_tapped + lines)
+    expect run.exit_code == 2 and run.stdout == ""
+    expect run.stderr.starts_with("marimba: line {number}: ")
+  })
+}
+
 const example: [u8] = embed "../examples/c3.txt"
 const example_plan: Str = embed "../examples/c3.plan.txt"
 

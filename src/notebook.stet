@@ -2,18 +2,20 @@
 part notebook_meaning
 
 import ./bar {
-  Arch, Bar, Breadth, Grams, Length, Millimeters, Shape, Step, min_slenderness, size_text,
+  Bar, Breadth, Grams, Length, Millimeters, Shape, Sides, Step, min_slenderness, size_text,
   suits_as_shortest,
 }
 import ./goal { Goal, Ratio, Tolerance }
 import ./model { Tap }
 import ./pitch { Hertz, PerMode }
 
+// The arch in `removed` is the mean of `sides`.
 pub type Notebook {
   pub readonly bar: Bar,
   pub readonly goal: Goal,
   pub readonly a4: Hertz,
   pub readonly removed: Shape,
+  pub readonly sides: Sides,
   pub readonly taps: List<Tap> = [],
 }
   claim @bar.allows_shape(@removed)
@@ -59,7 +61,8 @@ fn read_lines(lines: [Line]) -> Notebook {
   bar = read_bar(lines)
   a4: Hertz = if setting(lines, :a4) is some(line) { line.a4() } else { 440.0 }
   goal = read_goal(lines, a4)
-  var notebook = Notebook { bar, goal, a4, removed: bar.blank() }
+  uncut = Sides { left: bar.uncut(), right: bar.uncut() }
+  var notebook = Notebook { bar, goal, a4, removed: bar.blank(), sides: uncut }
   for at, line in lines {
     invariant identical(notebook.bar, bar)
       and identical(notebook.a4, a4)
@@ -190,27 +193,49 @@ fn Notebook.add_cut(edit self, line: Line) {
     fail line.mistake("cut takes {@removed.arch.size} {line.key.takes}, {@bar.spacing()} mm apart")
   }
 
-  var arch = Arch()
+  var sides = Sides { left: [], right: [] }
   for station, word in line.values {
-    depth = line.size(word)
-    steps = depth.units / @bar.step.units
-    place = "{word} mm, at {station * @bar.spacing()} mm from the center,"
-    if depth.units % @bar.step.units != 0 {
-      fail line.mistake("{place} isn't a whole number of {size_text(@bar.step)} mm steps")
+    if station == 0 and word.has('/') {
+      fail line.mistake("the center takes one depth, but {word} is a pair")
     }
 
-    if steps < @removed.arch[station] {
-      fail line.mistake("{place} is shallower than before, and wood can't be put back")
-    }
-
-    if steps > @bar.deepest() {
-      fail line.mistake("{place} leaves less than the minimum of {size_text(@bar.minimum)} mm")
-    }
-
-    arch.push(steps)
+    (left, right) = line.sides(word)
+    sides.left.push(line.depth(left, @bar, station, before: @sides.left[station]))
+    sides.right.push(line.depth(right, @bar, station, before: @sides.right[station]))
   }
 
-  @removed.arch = arch
+  @removed.arch = sides.mean()
+  @sides = sides
+}
+
+// Returns the left and right depths at a mark. A single number stands for both.
+fn Line.sides(self, word: Str) -> (Str, Str) {
+  (left, some(right)) = word.cut('/') else return (word, word)
+  if left.is_empty() or right.is_empty() or right.has('/') {
+    fail @mistake("a pair is two depths, such as 7.3/7.5, but {word} isn't")
+  }
+
+  (left, right)
+}
+
+// Reads one side's depth, in steps. That side was already `before` steps deep.
+fn Line.depth(self, word: Str, bar: Bar, station: Int, before: Int) -> Int {
+  depth = @size(word)
+  steps = depth.units / bar.step.units
+  place = "{word} mm, at {station * bar.spacing()} mm from the center,"
+  if depth.units % bar.step.units != 0 {
+    fail @mistake("{place} isn't a whole number of {size_text(bar.step)} mm steps")
+  }
+
+  if steps < before {
+    fail @mistake("{place} is shallower than before, and wood can't be put back")
+  }
+
+  if steps > bar.deepest() {
+    fail @mistake("{place} leaves less than the minimum of {size_text(bar.minimum)} mm")
+  }
+
+  steps
 }
 
 fn Notebook.add_trim(edit self, line: Line) {

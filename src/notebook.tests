@@ -29,7 +29,7 @@ test "each setting is read, among comments and Windows line endings" {
 
 test "a tap belongs to the cut above it" {
   notebook = parse("{blank_notes}{first_cut}\ntapped 300 - A6\n{first_cut.replace("0.1", "1")}")
-  tapped: Arch = [70, 70, 70, 70, 70, 65, 60, 60, 50, 40, 30, 20, 1]
+  tapped: List<Int> = [70, 70, 70, 70, 70, 65, 60, 60, 50, 40, 30, 20, 1]
   expect notebook.taps[1]
     == Tap { shape: Shape { arch: tapped }, fundamental: 300.0, overtones: [none, 1760.0] }
   expect notebook.removed == Shape { arch: tapped[..12] + [10] }
@@ -48,6 +48,56 @@ test "a cut that breaks a rule is refused" {
     == "7: cut takes 13 depths in mm, from the center outward, 11 mm apart"
   expect complaint("{first_cut}\n{blank_notes}")
     == "1: the blank's tapped line has to come before any cut"
+}
+
+// Returns a notebook with a `cut` line for each of these depths, which are at the sixth mark.
+fn cut_to(depths: Str) -> Text {
+  blank_notes + depths.words().map(depth => first_cut.replace("6.5", depth)).join("\n")
+}
+
+test "a pair counts as its mean, rounded up to a whole step" {
+  (pair, mean) = each(
+    ("7.3/7.5", 74),
+    ("7.2/7.5", 74),
+    ("7.5/7.2", 74),
+    ("7.4/7.4", 74),
+    ("0/0.1", 1),
+    ("17/0", 85),
+    ("16.9/17", 170),
+  )
+
+  expect parse(cut_to(pair)).removed.arch[5] == mean
+  expect parse("{blank_notes}step 0.25\ncut 0 7.75/7{" 0".repeat(11)}").removed.arch[1] == 30
+}
+
+test "each side of a pair is checked as a depth is, and either form may follow the other" {
+  (place, shallower) =
+    ("mm, at 55 mm from the center,", "is shallower than before, and wood can't be put back")
+  (depths, message): (Text, Text) = each(
+    ("7.3 7.3/7.5 7.3/7.5 7.6/7.5 7.6", "accepted"),
+    ("7.35/7.45", "7: 7.35 {place} isn't a whole number of 0.1 mm steps"),
+    ("7.3/7.45", "7: 7.45 {place} isn't a whole number of 0.1 mm steps"),
+    ("7.3/7.5001", "7: sizes have at most three decimal places, but 7.5001 has more"),
+    ("17.1/1", "7: 17.1 {place} leaves less than the minimum of 5 mm"),
+    ("1/17.1", "7: 17.1 {place} leaves less than the minimum of 5 mm"),
+    ("-1/3", "7: -1 {place} {shallower}"),
+    ("7.3/7.5 7.8/7.4", "8: 7.4 {place} {shallower}"),
+    ("7.3/7.5 7.5/7.3", "8: 7.3 {place} {shallower}"),
+    ("7.3/7.5 7.4", "8: 7.4 {place} {shallower}"),
+    ("7.5/7.3 7.4", "8: 7.4 {place} {shallower}"),
+    ("7.4 7.3/7.9", "8: 7.3 {place} {shallower}"),
+  )
+
+  expect complaint(cut_to(depths)) == message
+}
+
+test "a pair is exactly two numbers, and isn't at the center" {
+  word = each("7.3/7.4/7.5", "7.3/", "/7.5", "/", "7.3//7.5", "7.3/7.5/")
+  expect complaint(cut_to(word)) == "7: a pair is two depths, such as 7.3/7.5, but {word} isn't"
+  expect complaint(cut_to(each("7.3/x", "-/7.5"))).starts_with("7: cut takes depths")
+  expect complaint(blank_notes + first_cut.replace("6.5", "6.4 / 6.6")).starts_with("7: cut takes")
+  expect complaint(blank_notes + first_cut.replace("cut 7", "cut 7/7"))
+    == "7: the center takes one depth, but 7/7 is a pair"
 }
 
 test "a tap belongs to the trim above it" {
@@ -118,6 +168,7 @@ test "a malformed line is told what it takes" {
     "trim",
     "trim 1 1",
     "trim 1mm",
+    "trim 1/1",
   )
 
   expect complaint(blank_notes + line).starts_with("7: {line.cut(' ').0} takes ")
@@ -134,6 +185,8 @@ const sized_notes: List<Text> = [
   "{blank_notes}trim 1@",
   blank_notes + first_cut.replace("cut 7", "cut 7@"),
   blank_notes + first_cut.replace("0.1", "1@"),
+  cut_to("6@/7"),
+  cut_to("6/7@"),
 ]
 
 test "any size or depth is refused for its places just when it has a digit past the third" (
