@@ -130,6 +130,9 @@ pub fn Sides.mean(self) -> Arch {
   List.filled_by(@left.size, at => (@left[at] + @right[at]).ceil_div(2))
 }
 
+// Returns the shallowest arch that's the same on both sides, and needs no wood that's gone.
+pub fn Sides.deeper(self) -> Arch { List.filled_by(@left.size, at => max(@left[at], @right[at])) }
+
 pub fn Shape.trimmed_to(self, trim: Int) -> Shape { Shape { arch: copy @arch, trim } }
 
 pub fn Shape.can_become(self, later: Shape) -> Bool {

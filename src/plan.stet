@@ -17,9 +17,17 @@ pub type Verdict = in_tune | unconfirmed | tunable | untunable
 // stages toward it.
 pub data Plan { verdict: Verdict, finished: Shape, stages: List<Shape> }
 
-// `heard` has the three pitches, if they've all been tapped with the bar in the shape `removed`.
-pub fn Plan.new(model: Model, goal: Goal, removed: Shape, heard: PerMode? = none) -> Plan {
+// `removed` has the mean of each mark's two sides, which is how the bar sounds, and `deeper` has
+// the deeper of them. `heard` has the three pitches, if they've all been tapped since the last cut.
+pub fn Plan.new(
+  model: Model,
+  goal: Goal,
+  removed: Shape,
+  deeper: [Int],
+  heard: PerMode? = none,
+) -> Plan {
   require model.bar.allows_shape(removed)
+  require model.bar.allows(deeper) and can_follow(removed.arch, deeper)
 
   // The verdict is about the very depths that the maker is given.
   claim (result.verdict is not :untunable) == goal.is_met_by(model.pitches(result.finished))
@@ -77,15 +85,28 @@ pub fn Plan.new(model: Model, goal: Goal, removed: Shape, heard: PerMode? = none
     return Plan { verdict, finished: removed, stages: [] }
   }
 
-  nearest = search.best_arch(model, goal, removed)
-  finished = if goal.is_met_by(model.pitches(nearest)) {
-    nearest
-  } else {
-    saved_by_trimming(model, goal, removed)
-      else return Plan { verdict: :untunable, finished: nearest, stages: [] }
+  var finished = best_shape(model, goal, removed)
+  if goal.is_met_by(model.pitches(finished)) and needs_wood_back(removed, deeper, finished) {
+    finished = best_shape(model, goal, Shape { arch: deeper, trim: removed.trim })
+  }
+
+  if not goal.is_met_by(model.pitches(finished)) {
+    return Plan { verdict: :untunable, finished, stages: [] }
   }
 
   Plan { verdict: :tunable, finished, stages: stages_toward(model, goal, removed, finished) }
+}
+
+// Says whether going to `to` takes a cut that's shallower somewhere than one side already is.
+fn needs_wood_back(from: Shape, deeper: [Int], to: Shape) -> Bool {
+  to.arch != from.arch and not can_follow(deeper, to.arch)
+}
+
+// Returns a shape that's in tune, or else the nearest miss with no more trimming.
+fn best_shape(model: Model, goal: Goal, from: Shape) -> Shape {
+  nearest = search.best_arch(model, goal, from)
+  if goal.is_met_by(model.pitches(nearest)) { return nearest }
+  saved_by_trimming(model, goal, from) else nearest
 }
 
 // Trimming alone is best, if it's enough.

@@ -8,6 +8,11 @@ fn model_of(bar: Bar) -> Model {
   Model.fit(bar, [Tap { shape: bar.blank(), fundamental: 440.0 }])
 }
 
+// Plans for a bar whose two sides are alike.
+fn even_plan(model: Model, goal: Goal, removed: Shape, heard: PerMode? = none) -> Plan {
+  Plan(model, goal, removed, deeper: removed.arch, heard)
+}
+
 expect halfway([0, 0, 0], [10, 5, 3]) == [5, 2, 2]
 expect halfway([4, 4, 4, 4], [5, 5, 5, 5]) == [4, 5, 4, 5]
 
@@ -15,7 +20,7 @@ expect halfway([4, 4, 4, 4], [5, 5, 5, 5]) == [4, 5, 4, 5]
 test "every stage lowers the fundamental, and none takes a pitch flat" {
   step: Step = each(0.1, 0.5)
   model = model_of(Bar { ..padauk, step })
-  plan = Plan(model, c3, padauk.blank())
+  plan = even_plan(model, c3, padauk.blank())
   expect plan.verdict is :tunable and 4 <= plan.stages.size <= 10
 
   var before = model.pitches(padauk.blank())
@@ -28,31 +33,32 @@ test "every stage lowers the fundamental, and none takes a pitch flat" {
 
 test "a finished bar is left alone" {
   model = model_of(padauk)
-  finished = Plan(model, c3, padauk.blank()).finished
+  finished = even_plan(model, c3, padauk.blank()).finished
   heard = model.pitches(finished)
-  expect Plan(model, c3, finished, heard) == Plan { verdict: :in_tune, finished, stages: [] }
-  expect Plan(model, c3, finished) == Plan { verdict: :unconfirmed, finished, stages: [] }
+  expect even_plan(model, c3, finished, heard) == Plan { verdict: :in_tune, finished, stages: [] }
+  expect even_plan(model, c3, finished) == Plan { verdict: :unconfirmed, finished, stages: [] }
 }
 
 test "a note that's out of reach gets no cuts" {
-  plan = Plan(model_of(padauk), Goal { ..c3, fundamental: each(65.41, 523.25) }, padauk.blank())
+  plan =
+    even_plan(model_of(padauk), Goal { ..c3, fundamental: each(65.41, 523.25) }, padauk.blank())
   expect plan.verdict is :untunable and plan.stages.is_empty()
 }
 
 test "a bar that's been cut too deep can't be tuned without trimming" {
   model = model_of(Bar { ..padauk, shortest: 450 })
-  too_deep = Plan(model, c3, padauk.blank()).finished.arch.map(steps => steps + 5)
-  expect Plan(model, c3, Shape { arch: too_deep }).verdict is :untunable
+  too_deep = even_plan(model, c3, padauk.blank()).finished.arch.map(steps => steps + 5)
+  expect even_plan(model, c3, Shape { arch: too_deep }).verdict is :untunable
 }
 
 test "a tool that's too coarse makes a tunable bar untunable" {
-  expect Plan(model_of(Bar { ..padauk, step: 8 }), c3, padauk.blank()).verdict is :untunable
+  expect even_plan(model_of(Bar { ..padauk, step: 8 }), c3, padauk.blank()).verdict is :untunable
 }
 
 test "the last stage moves no pitch by more than twice its tolerance" {
   tolerance = each(5.0, 10.0, 25.0)
   model = model_of(padauk)
-  stages = Plan(model, Goal { ..c3, tolerances: [tolerance; 3] }, padauk.blank()).stages
+  stages = even_plan(model, Goal { ..c3, tolerances: [tolerance; 3] }, padauk.blank()).stages
   before = model.pitches(stages[stages.size - 2])
   for mode, pitch in model.pitches(stages[stages.size - 1]) {
     expect cents(before[mode], pitch).abs() <= 2.0 * tolerance
@@ -70,18 +76,21 @@ test "each trim takes half of what's left, until the rest is gentle or a single 
 
 test "a blank that's a little too long is trimmed first, and then cut" {
   (model, a3) = (model_of(padauk), Goal { ..c3, fundamental: 220.0 })
-  plan = Plan(model, a3, padauk.blank())
+  plan = even_plan(model, a3, padauk.blank())
   expect plan.verdict is :tunable and a3.is_met_by(model.pitches(plan.finished))
   expect plan.stages[..5] == [56, 84, 98, 105, 113].map(trim => padauk.blank().trimmed_to(trim))
 
   // The cuts are the ones that the trimmed blank would get.
-  expect plan.stages[5..] == Plan(model, a3, plan.stages[4]).stages
+  expect plan.stages[5..] == even_plan(model, a3, plan.stages[4]).stages
 }
 
 test "trimming alone is chosen over a smaller trim that needs a cut too" {
   model = model_of(padauk)
-  too_deep = Shape { arch: Plan(model, c3, padauk.blank()).finished.arch.map(steps => steps + 1) }
-  finished = Plan(model, c3, too_deep).finished
+  too_deep = Shape {
+    arch: even_plan(model, c3, padauk.blank()).finished.arch.map(steps => steps + 1),
+  }
+
+  finished = even_plan(model, c3, too_deep).finished
   with_cut = search.least_trim_with_arch(model, c3, too_deep) else panic("none was found")
   expect finished.arch == too_deep.arch and with_cut.trim < finished.trim
 }

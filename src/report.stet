@@ -19,8 +19,13 @@ pub fn Report.new(take notebook: Notebook) -> Report {
   claim identical(result.model, Model.fit(result.notebook.bar, result.notebook.taps))
 
   // The plan is handed on whole, so all that's proved of a plan holds for the one that's printed.
-  claim result.plan
-    == Plan(result.model, result.notebook.goal, result.notebook.removed, result.notebook.heard())
+  claim result.plan == Plan(
+    result.model,
+    result.notebook.goal,
+    result.notebook.removed,
+    result.notebook.sides.deeper(),
+    result.notebook.heard(),
+  )
   claim result.plan.stages.all(stage => {
     result.notebook.bar.allows_shape(stage) and result.notebook.removed.can_become(stage)
   })
@@ -42,7 +47,7 @@ pub fn Report.new(take notebook: Notebook) -> Report {
   }
 
   model = Model.fit(notebook.bar, notebook.taps)
-  plan = Plan(model, notebook.goal, notebook.removed, notebook.heard())
+  plan = Plan(model, notebook.goal, notebook.removed, notebook.sides.deeper(), notebook.heard())
   Report { notebook, model, plan }
 }
 
