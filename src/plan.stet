@@ -94,7 +94,11 @@ pub fn Plan.new(
     return Plan { verdict: :untunable, finished, stages: [] }
   }
 
-  Plan { verdict: :tunable, finished, stages: stages_toward(model, goal, removed, finished) }
+  Plan {
+    verdict: :tunable,
+    finished,
+    stages: stages_toward(model, goal, removed, deeper, finished),
+  }
 }
 
 // Says whether going to `to` takes a cut that's shallower somewhere than one side already is.
@@ -143,7 +147,13 @@ spec fn is_gentle(model: Model, goal: Goal, from: Shape, to: Shape) -> Bool {
   }
 }
 
-fn stages_toward(model: Model, goal: Goal, removed: Shape, finished: Shape) -> List<Shape> {
+fn stages_toward(
+  model: Model,
+  goal: Goal,
+  removed: Shape,
+  deeper: [Int],
+  finished: Shape,
+) -> List<Shape> {
   require removed.can_become(finished)
   claim if removed != finished { result.last() == finished }
   claim every stage in result { removed.can_become(stage) and stage.can_become(finished) }
@@ -165,14 +175,14 @@ fn stages_toward(model: Model, goal: Goal, removed: Shape, finished: Shape) -> L
       is_cautious(before, stage, aim, is_small_cut(model, goal, before, aim))
     }
 
-    current = next_stage(model, goal, current, finished)
+    current = next_stage(model, goal, current, deeper, finished)
     stages.push(current)
   }
 
   stages
 }
 
-fn next_stage(model: Model, goal: Goal, from: Shape, finished: Shape) -> Shape {
+fn next_stage(model: Model, goal: Goal, from: Shape, deeper: [Int], finished: Shape) -> Shape {
   require from.can_become(finished)
   claim from.can_become(result) and result.can_become(finished)
   spec aim = next_aim(from, finished)
@@ -181,7 +191,18 @@ fn next_stage(model: Model, goal: Goal, from: Shape, finished: Shape) -> Shape {
 
   to = if from.trim < finished.trim { from.trimmed_to(finished.trim) } else { finished }
   if is_small_cut(model, goal, from, to) { return to }
-  Shape { arch: halfway(from.arch, to.arch), trim: from.trim + (to.trim - from.trim) / 2 }
+  if from.trim < to.trim {
+    return from.trimmed_to(from.trim + (to.trim - from.trim) / 2)
+  }
+
+  half = halfway(from.arch, to.arch)
+  arch = if can_follow(deeper, half) {
+    half
+  } else {
+    halfway_from_deeper(from.arch, deeper, to.arch)
+  }
+
+  Shape { arch, trim: from.trim }
 }
 
 fn is_small_cut(model: Model, goal: Goal, from: Shape, to: Shape) -> Bool {
@@ -194,21 +215,33 @@ fn is_small_cut(model: Model, goal: Goal, from: Shape, to: Shape) -> Bool {
   }
 }
 
-// Takes half of the steps that are left. An odd step is carried to the next station, so that when
-// only one is left at each, they aren't all saved up for the last stage.
-fn halfway(from: [Int], to: [Int]) -> Arch {
-  require can_follow(from, to)
+// Takes half of the steps that are left.
+fn halfway(from: [Int], to: [Int]) -> Arch { part_way(from, to, 1, out_of: 2) }
+
+// Takes as many steps as `halfway`, but first those that bring each side down to the deeper. If
+// those are already more, it takes just them, since no cut that's alike on both sides takes fewer.
+fn halfway_from_deeper(from: [Int], deeper: [Int], to: [Int]) -> Arch {
+  spare = (to.sum() - from.sum()) / 2 - (deeper.sum() - from.sum())
+  if spare <= 0 { return copy deeper }
+  part_way(deeper, to, spare, out_of: to.sum() - deeper.sum())
+}
+
+// Takes this share of the steps that are left. Part of a step is carried to the next station, so
+// that when only one is left at each, they aren't all saved up for the last stage.
+fn part_way(from: [Int], to: [Int], share: Int, out_of: Int) -> Arch {
+  require can_follow(from, to) and 0 <= share < out_of
   claim can_follow(from, result) and can_follow(result, to)
-  claim result.sum() - from.sum() == (to.sum() - from.sum()) / 2
+  claim result.sum() - from.sum() == (to.sum() - from.sum()) * share / out_of
 
   var arch = Arch(), carried = 0
   for at, depth in from {
-    invariant 0 <= carried <= 1 and can_follow(from[..at], arch) and can_follow(arch, to[..at])
-    invariant 2 * (arch.sum() - from[..at].sum()) + carried == to[..at].sum() - from[..at].sum()
+    invariant 0 <= carried < out_of and can_follow(from[..at], arch) and can_follow(arch, to[..at])
+    invariant out_of * (arch.sum() - from[..at].sum()) + carried
+      == share * (to[..at].sum() - from[..at].sum())
 
-    left = to[at] - depth + carried
-    arch.push(depth + left / 2)
-    carried = left % 2
+    due = (to[at] - depth) * share + carried
+    arch.push(depth + due / out_of)
+    carried = due % out_of
   }
 
   arch

@@ -1,7 +1,10 @@
 // Checks the pages of bars whose two sides weren't cut alike.
+import random
+import ./bar { Shape, Sides }
+import ./model { Model }
 import ./notebook
 import ./report { Report }
-import ./samples { cut_flat, fully_tapped }
+import ./samples { cut_flat, fully_tapped, padauk }
 
 fn report_on(notes: Str) -> Report { Report(notebook.parse(notes)) }
 
@@ -39,4 +42,85 @@ test "a page that asks for no cut is the means' page, however far apart the side
 
   page = report_on(notes.replace("13.9", "13.4/14.4")).text()
   expect page == report_on(notes).text() and page.contains(part)
+}
+
+// Here the means' first stage has 13.7, and takes 23 of the 47 steps that are left.
+test "a stage that would be shallower than a side reaches it, and still takes half" {
+  means = report_on(nearly_done)
+  report = report_on(nearly_done.replace("13.5", "13.1/13.9"))
+  (stage, means_stage) = (report.plan.stages[0], means.plan.stages[0])
+  expect means_stage.arch[5] == 137 and stage.arch[5] == 139
+  expect stage.arch.sum() == means_stage.arch.sum()
+  expect report_on(nearly_done.replace("13.5", "13.3/13.7")).text() == means.text()
+}
+
+test "if evening up the sides takes more than half of what's left, stage 1 does no more" {
+  notes = nearly_done.replace(
+    "14.5 14.5 14.4 14.0 13.5 12.8 11.9 10.7",
+    "14.1/14.9 14.9/14.1 14/14.8 13.6/14.4 13.1/13.9 12.4/13.2 11.5/12.3 10.7",
+  )
+
+  expect report_on(notes)
+    .text()
+    .contains("\n  cut 14.5 14.9 14.9 14.8 14.4 13.9 13.2 12.3 10.7 9.1 7.2 5.0 2.6\n")
+}
+
+// Cuts this percentage of a finished arch, with each side up to about `gap` steps off.
+fn random_sides(edit rng: random.Rng, percent: Int, gap: Int) -> Sides {
+  var sides = Sides { left: [], right: [] }
+  for station, finished in notebook.parse(cut_flat).removed.arch {
+    mean = finished * percent / 100
+    off = if station == 0 { 0 } else { rng.below(2 * gap + 1) - gap }
+    sides.left.push(mean + off)
+    sides.right.push(if station == 0 { mean } else { mean - off - rng.below(2) })
+  }
+
+  sides
+}
+
+// The bar sounds just as the blank's tap predicts for these means.
+fn notes_with(left: [Int], right: [Int], means: [Int]) -> Text {
+  blank = notebook.parse(fully_tapped)
+  pitches = Model.fit(blank.bar, blank.taps).pitches(Shape { arch: means })
+  depths = List.filled_by(left.size, at => {
+    (first, second) = (padauk.depth(left[at]), padauk.depth(right[at]))
+    if first == second { "{first}" } else { "{first}/{second}" }
+  })
+
+  "{fully_tapped}cut {depths.join(" ")}\ntapped {pitches[0]} {pitches[1]} {pitches[2]}\n"
+}
+
+// Returns a `cut` line for each column in the page's table of stages that cuts something.
+fn printed_cuts(page: Str) -> List<Text> {
+  table = page.cut_text("STAGED CUTS").1 else return []
+  rows = table.lines()[2..15].map(row => row.words().map(word => Text(word)))
+  lines = List.filled_by(rows[0].size - 1, at => "cut {rows.map(row => row[at + 1]).join(" ")}\n")
+  lines.filter(line => line != lines[0])
+}
+
+test "the page is the means' unless that puts back wood, and is the same with the sides swapped" {
+  set_time_limit(120s)
+  var rng = random.new(u64(each(1..=2))), kept = 0, changed = 0
+  for percent in [50, 85, 95, 98, 100, 102] {
+    for gap in [0, 1, 3, 8] {
+      Sides { left, right } = random_sides(edit rng, percent, gap)
+      means = List.filled_by(left.size, at => (left[at] + right[at] + 1) / 2)
+      notes = notes_with(left, right, means)
+      page = report_on(notes).text()
+      expect report_on(notes_with(right, left, means)).text() == page
+
+      // A line that puts back wood on either side is refused.
+      expect is_accepted(notes + printed_cuts(page).join(""))
+      means_page = report_on(notes_with(means, means, means)).text()
+      expect (page == means_page) == is_accepted(notes + printed_cuts(means_page).join(""))
+      if page == means_page { kept += 1 } else { changed += 1 }
+    }
+  }
+
+  expect kept >= 6 and changed >= 6
+}
+
+fn is_accepted(notes: Str) -> Bool {
+  _ = notebook.parse(notes) catch _ { return false }
+  true
 }
