@@ -9,13 +9,15 @@ import ./goal { Goal, Ratio, Tolerance }
 import ./model { Tap }
 import ./pitch { Hertz, PerMode }
 
-// The arch in `removed` is the mean of `sides`.
+// The arch in `removed` is the mean of `sides`. A cut can change a side and no mean, so
+// `tapped_sides` keeps the sides as they were at the last tap.
 pub type Notebook {
   pub readonly bar: Bar,
   pub readonly goal: Goal,
   pub readonly a4: Hertz,
   pub readonly removed: Shape,
   pub readonly sides: Sides,
+  pub readonly tapped_sides: Sides,
   pub readonly taps: List<Tap> = [],
 }
   claim @bar.allows_shape(@removed)
@@ -51,7 +53,7 @@ pub fn parse(text: Str) -> Notebook {
 // Returns the last tap's pitches, if it has all three and nothing has been cut or trimmed since.
 pub fn Notebook.heard(self) -> PerMode? {
   tap = try @taps.last()
-  if tap.shape != @removed { return none }
+  if tap.shape != @removed or @tapped_sides != @sides { return none }
   [tap.fundamental, try tap.overtones[0], try tap.overtones[1]]
 }
 
@@ -62,7 +64,7 @@ fn read_lines(lines: [Line]) -> Notebook {
   a4: Hertz = if setting(lines, :a4) is some(line) { line.a4() } else { 440.0 }
   goal = read_goal(lines, a4)
   uncut = Sides { left: bar.uncut(), right: bar.uncut() }
-  var notebook = Notebook { bar, goal, a4, removed: bar.blank(), sides: uncut }
+  var notebook = Notebook { bar, goal, a4, removed: bar.blank(), sides: uncut, tapped_sides: uncut }
   for at, line in lines {
     invariant identical(notebook.bar, bar)
       and identical(notebook.a4, a4)
@@ -296,6 +298,7 @@ fn Notebook.add_tap(edit self, line: Line) {
   }
 
   @taps.push(tap)
+  @tapped_sides = @sides
 }
 
 fn Line.mistake(self, message: Str) -> Mistake { Mistake { line: @number, message } }

@@ -4,13 +4,16 @@ import ./bar { Shape, Sides }
 import ./model { Model }
 import ./notebook
 import ./report { Report }
-import ./samples { cut_flat, fully_tapped, padauk }
+import ./samples { cut_flat, first_cut, fully_tapped, padauk }
 
 fn report_on(notes: Str) -> Report { Report(notebook.parse(notes)) }
 
 // The template for this bar goes on to 13.9 where it has 13.5, and to 5.1 where it has 5.0.
 const nearly_done = fully_tapped
   + "cut 14.5 14.5 14.5 14.4 14.0 13.5 12.8 11.9 10.7 9.1 7.2 5.0 2.6\ntapped 140.6 549.9 1349.4\n"
+
+const far_off = "{fully_tapped}{first_cut}tapped D4-34 890 1825\n"
+const in_tune = cut_flat.replace("C3-18 C5-12 E6-21", "C3 C5 E6-14")
 
 test "a template is never shallower than a side, and the bar still sounds as its means do" {
   means = report_on(nearly_done)
@@ -34,7 +37,7 @@ test "a side that's too deep for any arch needs a trim, or else the bar is untun
 
 test "a page that asks for no cut is the means' page, however far apart the sides are" {
   (notes, part): (Text, Text) = each(
-    (cut_flat.replace("C3-18 C5-12 E6-21", "C3 C5 E6-14"), "\nIN TUNE"),
+    (in_tune, "\nIN TUNE"),
     (cut_flat.replace("C3-18 C5-12 E6-21", "C3 C5"), "\nUNCONFIRMED"),
     (cut_flat, "\n  trim 1.2\n"),
     (cut_flat + "shortest 450", "\nNOT TUNABLE"),
@@ -123,4 +126,45 @@ test "the page is the means' unless that puts back wood, and is the same with th
 fn is_accepted(notes: Str) -> Bool {
   _ = notebook.parse(notes) catch _ { return false }
   true
+}
+
+// Each of these notebooks ends with a cut and a tap of all three pitches. Its `depth` is the mean
+// of both `tapped` and `later`, and `part` is on its page.
+table Ending | notes: Text | depth: Str | tapped: Str | later: Str | part: Str {
+  far_off    | far_off     | "7.3"      | "7.1/7.4"   | "7.2/7.4"  | "\n  cut "
+  near       | nearly_done | "13.5"     | "13.4/13.5" | "13.5"     | "\n  cut "
+  flat       | cut_flat    | "13.9"     | "13.8/13.9" | "13.9"     | "\n  trim "
+  tuned      | in_tune     | "13.9"     | "13.9/13.8" | "13.9"     | "\nIN TUNE"
+}
+
+fn Ending.with_depth(self, depth: Str) -> Text { @notes.replace(@depth, depth) }
+
+// Returns the notebook with `tapped`, and then one more `cut` line that has `depth` in its place.
+fn Ending.cut_again(self, depth: Str) -> Text {
+  "{@with_depth(@tapped)}{@with_depth(depth).lines()[6]}\n"
+}
+
+test "a cut that changes a side but no mean has to be tapped before the bar is called heard" {
+  ending = each(Ending.near, :flat, :tuned)
+  notes = ending.cut_again(ending.later)
+  page = report_on(notes).text()
+  expect not page.contains(ending.part) and page.contains("The last cut hasn't been tapped")
+  expect page.contains(if ending is :tuned { "\nUNCONFIRMED" } else { "NEXT, don't cut yet" })
+  expect report_on(notes + ending.notes.lines()[7]).text() == report_on(ending.notes).text()
+}
+
+test "such a cut gets the means' page if that needs no tap since, or already asks for one" {
+  expect report_on(Ending.far_off.cut_again(Ending.far_off.later)).text()
+    == report_on(far_off).text()
+
+  (notes, means) = (Ending.near.cut_again(Ending.near.later), nearly_done)
+  tap = each("140.6 549.9", "160 549.9 1349.4")
+  expect report_on(notes.replace("140.6 549.9 1349.4", tap)).text()
+    == report_on(means.replace("140.6 549.9 1349.4", tap)).text()
+}
+
+test "a cut that repeats both sides needs no new tap" {
+  ending = each(Ending.all)
+  page = report_on(ending.cut_again(ending.tapped)).text()
+  expect page == report_on(ending.notes).text() and page.contains(ending.part)
 }
