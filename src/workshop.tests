@@ -48,17 +48,42 @@ fn Blank.notes(self) -> Text {
 
 // Each depth or trim that this maker cuts may be `too_shallow` or `too_deep` by up to that many mm.
 // A tap has the lowest `modes_heard` pitches, unless the page asks for all three. A maker who
-// `hurries` cuts from the table of stages even if the page says not to cut yet.
+// `hurries` cuts from the table of stages even if the page says not to cut yet. One who
+// `is_uneven` slips on each side of the center separately, and writes down both.
 data Maker {
   too_shallow: F64 = 0.0,
   too_deep: F64 = 0.0,
   modes_heard: Int = 3,
   hurries: Bool = false,
+  is_uneven: Bool = false,
 }
 
 fn Maker.slip(self, edit rng: random.Rng) -> F64 {
   range = @too_shallow + @too_deep
   if range == 0.0 { 0.0 } else { range * rng.float() - @too_shallow }
+}
+
+// Cuts each side that's a step or more short of the arch, and returns the `cut` line.
+fn Maker.cut_sides(
+  self,
+  bar: Bar,
+  arch: [Int],
+  edit sides: [[F64; 2]],
+  edit rng: random.Rng,
+) -> Text {
+  var line = "cut"
+  for station, edit pair in sides {
+    aim = F64(bar.depth(arch[station]))
+    for edit depth in pair {
+      if depth <= aim - F64(bar.step) { depth = max(depth, aim + @slip(edit rng)) }
+    }
+
+    if station == 0 { pair[1] = pair[0] }
+    (left, right) = (rounded_up(bar, pair[0]), rounded_up(bar, pair[1]))
+    line.add(if station == 0 { " {left}" } else { " {left}/{right}" })
+  }
+
+  line + "\n"
 }
 
 // The pitches that the wood really ends with, and those that the first template would have given.
@@ -71,6 +96,7 @@ fn Maker.carve(self, settings: Str, edit rng: random.Rng) -> Outcome {
   for edit drift in wood.drift { drift = spread(edit rng, 0.03) }
 
   var carving = Carving { depths: List.filled(bar.station_count(), 0.0) }, cuts = 0
+  var sides = List.filled(bar.station_count(), [0.0, 0.0])
   var notes = "{settings}{wood.tap(carving, @modes_heard, edit rng)}"
   var report = Report(notebook.parse(notes))
   unrevised =
@@ -82,6 +108,9 @@ fn Maker.carve(self, settings: Str, edit rng: random.Rng) -> Outcome {
       if stage.trim > report.notebook.removed.trim {
         carving.trim = max(carving.trim, F64(bar.step * stage.trim) + @slip(edit rng))
         notes.add("trim {rounded_up(bar, carving.trim)}\n")
+      } else if @is_uneven {
+        notes.add(@cut_sides(bar, stage.arch, edit sides, edit rng))
+        carving.depths = sides.map(pair => pair.sum() / 2.0)  // The wood sounds as their mean does.
       } else {
         for station, edit depth in carving.depths {
           if stage.arch[station] == report.notebook.removed.arch[station] { continue }
@@ -128,7 +157,7 @@ fn Outcome.expect_in_tune(self) {
   expect @report.notebook.goal.errors(@pitches).all(error => error.abs() <= 10.0 + tuner_error)
 }
 
-// README.md gives the counts in this test and the next three.
+// README.md gives the counts in this test and the next four.
 test "trimming saves every bar that a slip leaves flat" {
   set_time_limit(120s)
   (blank, slip) = (each(Blank.all), each(0.15, 0.3))
@@ -141,6 +170,14 @@ test "trimming saves every bar that a slip leaves flat" {
   }
 
   expect trimmed > 0
+}
+
+test "a maker who never matches the sides can follow every page, and ends in tune" {
+  set_time_limit(120s)
+  var rng = random.new(u64(each(1..=10)))
+  slip = each(0.15, 0.3)
+  maker = Maker { too_shallow: slip, too_deep: slip, is_uneven: true }
+  maker.carve(each(Blank.all).notes(), edit rng).expect_in_tune()
 }
 
 test "trimming saves a maker who cuts without hearing the overtones" {

@@ -32,6 +32,13 @@ grep -q '^TUNABLE' out
 "$PROGRAM" long.txt > out
 grep -q '^TUNABLE' out
 
+# The same with a pair at every mark, and one side so deep that the search has to start again.
+sed '/^cut/s| 0.01| 0/0.01|2g' long.txt > pairs.txt
+tail -n 2 pairs.txt | sed 's|0/0.01|0/2.9|3' > last.txt
+cat last.txt >> pairs.txt
+"$PROGRAM" pairs.txt > out
+grep -q '^TUNABLE' out
+
 # The longest search: the most stations, and a step too coarse for the tolerance.
 printf 'length 79.999\nwidth 10\nthickness 4\nweight 2.4\nminimum 1\nstep 1\ntolerance 0.1\n' > coarse.txt
 printf 'note 900\ntapped 2560\n' >> coarse.txt
