@@ -127,7 +127,15 @@ pub fn can_follow(earlier: [Int], later: [Int]) -> Bool {
 
 // Returns the arch that the sides count as. A mean that's between two steps is rounded up.
 pub fn Sides.mean(self) -> Arch {
+  require @left.size == @right.size
+  claim @has_mean(result)
+
   List.filled_by(@left.size, at => (@left[at] + @right[at]).ceil_div(2))
+}
+
+pub spec fn Sides.has_mean(self, arch: [Int]) -> Bool {
+  arch.size == @left.size == @right.size
+    and every at, steps in arch { 0 <= 2 * steps - (@left[at] + @right[at]) <= 1 }
 }
 
 // Returns the shallowest arch that's the same on both sides, and needs no wood that's gone.

@@ -2,8 +2,8 @@
 part notebook_meaning
 
 import ./bar {
-  Bar, Breadth, Grams, Length, Millimeters, Shape, Sides, Step, min_slenderness, size_text,
-  suits_as_shortest,
+  Bar, Breadth, Grams, Length, Millimeters, Shape, Sides, Step, can_follow, min_slenderness,
+  size_text, suits_as_shortest,
 }
 import ./goal { Goal, Ratio, Tolerance }
 import ./model { Tap }
@@ -21,6 +21,7 @@ pub type Notebook {
   pub readonly taps: List<Tap> = [],
 }
   claim @bar.allows_shape(@removed)
+  claim @bar.allows(@sides.left) and @bar.allows(@sides.right) and @sides.has_mean(@removed.arch)
 
 pub data Mistake { line: Int?, message: Text }
 
@@ -71,7 +72,9 @@ fn read_lines(lines: [Line]) -> Notebook {
       and identical(notebook.goal, goal)
     invariant is_last_cut(bar, notebook.removed.arch, lines[..at])
     invariant are_taps(bar, a4, notebook.taps, lines[..at])
-    invariant covers_every_cut(bar, notebook.removed.arch, lines[..at])
+    invariant are_last_sides(bar, notebook.sides, lines[..at])
+    invariant are_tapped_sides(bar, notebook.tapped_sides, lines[..at])
+    invariant covers_every_cut(bar, notebook.sides, lines[..at])
     invariant is_last_trim(bar, notebook.removed.trim, lines[..at])
     invariant covers_every_trim(bar, notebook.removed.trim, lines[..at])
 
@@ -182,10 +185,13 @@ fn read_goal(lines: [Line], a4: Hertz) -> Goal {
 fn Notebook.add_cut(edit self, line: Line) {
   // No later line can make the plan forget wood that's gone.
   claim (old @removed).can_become(@removed) and @removed.trim == (old @removed).trim
-  claim if succeeds { is_written_cut(@bar, @removed.arch, line) }
+  claim can_follow((old @sides).left, @sides.left) and can_follow((old @sides).right, @sides.right)
+  claim if succeeds {
+    are_written_sides(@bar, @sides, line) and is_written_cut(@bar, @removed.arch, line)
+  }
 
-  // Once the blank has been tapped, a cut that keeps the rules is never refused.
-  claim if not @taps.is_empty() and is_fair_cut(@bar, (old @removed).arch, line) { succeeds }
+  // Once the blank has been tapped, a cut is refused just when it breaks a rule.
+  claim succeeds == (not @taps.is_empty() and is_fair_cut(@bar, old @sides, line))
 
   if @taps.is_empty() {
     fail line.mistake("the blank's tapped line has to come before any cut")
@@ -222,6 +228,13 @@ fn Line.sides(self, word: Str) -> (Str, Str) {
 
 // Reads one side's depth, in steps. That side was already `before` steps deep.
 fn Line.depth(self, word: Str, bar: Bar, station: Int, before: Int) -> Int {
+  claim succeeds == is_fair_depth(bar, before, Millimeters.read(word))
+  claim if succeeds {
+    before <= result <= bar.deepest()
+      and Millimeters.read(word) is some(written)
+      and written.units == result * bar.step.units
+  }
+
   depth = @size(word)
   steps = depth.units / bar.step.units
   place = "{word} mm, at {station * bar.spacing()} mm from the center,"
@@ -278,7 +291,8 @@ fn Notebook.add_trim(edit self, line: Line) {
 }
 
 fn Notebook.add_tap(edit self, line: Line) {
-  claim @removed == old @removed
+  claim @removed == old @removed and @sides == old @sides
+  claim if succeeds { @tapped_sides == @sides }
   claim if succeeds {
     @taps.last() is some(tap)
       and identical(@taps, old @taps + [tap])

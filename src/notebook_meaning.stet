@@ -29,7 +29,9 @@ spec fn Notebook.records(self, lines: [Line]) -> Bool {
     and is_written_a4(@a4, lines)
     and is_written_goal(@goal, @a4, lines)
     and is_last_cut(@bar, @removed.arch, lines)
-    and covers_every_cut(@bar, @removed.arch, lines)
+    and are_last_sides(@bar, @sides, lines)
+    and are_tapped_sides(@bar, @tapped_sides, lines)
+    and covers_every_cut(@bar, @sides, lines)
     and is_last_trim(@bar, @removed.trim, lines)
     and covers_every_trim(@bar, @removed.trim, lines)
     and are_taps(@bar, @a4, @taps, lines)
@@ -106,39 +108,90 @@ spec fn is_written_tolerances(tolerances: [Tolerance; 3], lines: [Line]) -> Bool
     or (are_alike and is_written_numbers([first], lines, :tolerance))
 }
 
-// The arch has the depths in the last `cut` line, or is uncut if there's none.
+// A word in a `cut` line is `left/right`, or one number for both sides.
+spec fn written_left(word: Str) -> Millimeters? { Millimeters.read(word.cut('/').0) }
+spec fn written_right(word: Str) -> Millimeters? { Millimeters.read(word.cut('/').1 else word) }
+
+// The arch has the means of the depths in the last `cut` line, or is uncut if there's none.
 spec fn is_last_cut(bar: Bar, arch: [Int], lines: [Line]) -> Bool {
   line = lines.last() else return arch.all(steps => steps == 0)
   if line.key is :cut { return is_written_cut(bar, arch, line) }
   is_last_cut(bar, arch, lines[..lines.size - 1])
 }
 
+// Each depth is the mean of its two sides, rounded up to a whole step.
 spec fn is_written_cut(bar: Bar, arch: [Int], line: Line) -> Bool {
   line.values.size == arch.size and every at in 0..arch.size {
-    Millimeters.read(line.values[at]) is some(depth) and depth.units == arch[at] * bar.step.units
+    written_left(line.values[at]) is some(left)
+      and written_right(line.values[at]) is some(right)
+      and 2 * (arch[at] - 1) * bar.step.units < left.units + right.units
+      and left.units + right.units <= 2 * arch[at] * bar.step.units
   }
 }
 
-// No `cut` line, wherever it stands, is deeper at any mark than the arch.
-spec fn covers_every_cut(bar: Bar, arch: [Int], lines: [Line]) -> Bool {
+// The sides have the depths in the last `cut` line, or are uncut if there's none.
+spec fn are_last_sides(bar: Bar, sides: Sides, lines: [Line]) -> Bool {
+  line = lines.last()
+    else return sides.left.all(steps => steps == 0) and sides.right.all(steps => steps == 0)
+  if line.key is :cut { return are_written_sides(bar, sides, line) }
+  are_last_sides(bar, sides, lines[..lines.size - 1])
+}
+
+spec fn are_written_sides(bar: Bar, sides: Sides, line: Line) -> Bool {
+  line.values.size == sides.left.size == sides.right.size and every at in 0..line.values.size {
+    written_left(line.values[at]) is some(left)
+      and written_right(line.values[at]) is some(right)
+      and left.units == sides.left[at] * bar.step.units
+      and right.units == sides.right[at] * bar.step.units
+  }
+}
+
+// These were the sides at the last `tapped` line, if there is one.
+spec fn are_tapped_sides(bar: Bar, sides: Sides, lines: [Line]) -> Bool {
+  line = lines.last() else return true
+  above = lines[..lines.size - 1]
+  if line.key is :tapped {
+    are_last_sides(bar, sides, above)
+  } else {
+    are_tapped_sides(bar, sides, above)
+  }
+}
+
+// No `cut` line, wherever it stands, is deeper at any mark on either side than these are.
+spec fn covers_every_cut(bar: Bar, sides: Sides, lines: [Line]) -> Bool {
   every line in lines {
-    if line.key is :cut { covers_cut(bar, arch, line) }
+    if line.key is :cut { covers_cut(bar, sides, line) }
   }
 }
 
-spec fn covers_cut(bar: Bar, arch: [Int], line: Line) -> Bool {
-  line.values.size == arch.size and every at in 0..arch.size {
-    Millimeters.read(line.values[at]) is some(depth) and depth.units <= arch[at] * bar.step.units
+spec fn covers_cut(bar: Bar, sides: Sides, line: Line) -> Bool {
+  line.values.size == sides.left.size == sides.right.size and every at in 0..line.values.size {
+    written_left(line.values[at]) is some(left)
+      and written_right(line.values[at]) is some(right)
+      and left.units <= sides.left[at] * bar.step.units
+      and right.units <= sides.right[at] * bar.step.units
   }
 }
 
-// Each depth is whole steps, is no shallower than before, and leaves the minimum.
-spec fn is_fair_cut(bar: Bar, before: [Int], line: Line) -> Bool {
-  line.values.size == before.size and every at in 0..before.size {
-    Millimeters.read(line.values[at]) is some(depth)
-      and depth.units % bar.step.units == 0
-      and before[at] * bar.step.units <= depth.units <= bar.thickness.units - bar.minimum.units
+// Each mark has one number, or else two if it isn't the center, and both of its sides are fair.
+spec fn is_fair_cut(bar: Bar, before: Sides, line: Line) -> Bool {
+  line.values.size == before.left.size == before.right.size and every at in 0..line.values.size {
+    word = line.values[at]
+    (not word.has('/') or (at > 0 and is_pair(word)))
+      and is_fair_depth(bar, before.left[at], written_left(word))
+      and is_fair_depth(bar, before.right[at], written_right(word))
   }
+}
+
+spec fn is_pair(word: Str) -> Bool {
+  word.cut('/') is (left, some(right)) and left.size > 0 and right.size > 0 and not right.has('/')
+}
+
+// It's whole steps, is no shallower than before, and leaves the minimum.
+spec fn is_fair_depth(bar: Bar, before: Int, written: Millimeters?) -> Bool {
+  written is some(depth)
+    and depth.units % bar.step.units == 0
+    and before * bar.step.units <= depth.units <= bar.thickness.units - bar.minimum.units
 }
 
 // The trim is the one in the last `trim` line, or is 0 if there's none.

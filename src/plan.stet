@@ -52,6 +52,11 @@ pub fn Plan.new(
 
   claim every at in 1..result.stages.size { result.stages[at - 1].can_become(result.stages[at]) }
 
+  // Nor is any put back on just one side. Only an arch that's left as it is may be the mean.
+  claim every stage in result.stages {
+    stage.arch == removed.arch or can_follow(deeper, stage.arch)
+  }
+
   // The bar is never too thin or too short.
   claim model.bar.allows_shape(result.finished)
     and result.stages.all(stage => model.bar.allows_shape(stage))
@@ -66,14 +71,17 @@ pub fn Plan.new(
 
   // The ends are trimmed only to save a bar for which no arch is found as it is.
   claim if result.finished.trim != removed.trim {
+    by_means = search.best_arch(model, goal, removed)
+    by_deeper = search.best_arch(model, goal, Shape { arch: deeper, trim: removed.trim })
     result.verdict is :tunable
-      and not goal.is_met_by(model.pitches(search.best_arch(model, goal, removed)))
+      and (not goal.is_met_by(model.pitches(by_means))
+        or (not can_follow(deeper, by_means.arch) and not goal.is_met_by(model.pitches(by_deeper))))
   }
 
   claim every at, stage in result.stages {
     before = shape_before(removed, result.stages, at)
     aim = next_aim(before, result.finished)
-    is_cautious(before, stage, aim, is_small_cut(model, goal, before, aim))
+    is_cautious(before, deeper, stage, aim, is_small_cut(model, goal, before, aim))
   }
 
   // Every stage cuts something, so following stage 1 again and again can't go on for ever.
@@ -108,6 +116,12 @@ fn needs_wood_back(from: Shape, deeper: [Int], to: Shape) -> Bool {
 
 // Returns a shape that's in tune, or else the nearest miss with no more trimming.
 fn best_shape(model: Model, goal: Goal, from: Shape) -> Shape {
+  require model.bar.allows_shape(from)
+  claim model.bar.allows_shape(result) and from.can_become(result)
+  spec untrimmed = search.best_arch(model, goal, from)
+  claim if goal.is_met_by(model.pitches(untrimmed)) { result == untrimmed }
+  claim result.trim == from.trim or goal.is_met_by(model.pitches(result))
+
   nearest = search.best_arch(model, goal, from)
   if goal.is_met_by(model.pitches(nearest)) { return nearest }
   saved_by_trimming(model, goal, from) else nearest
@@ -131,13 +145,20 @@ spec fn next_aim(before: Shape, finished: Shape) -> Shape {
 }
 
 // A stage takes all the steps that are left if they're few enough, and otherwise half, rounded
-// down.
-spec fn is_cautious(before: Shape, stage: Shape, aim: Shape, is_small: Bool) -> Bool {
+// down. It takes more only if that's needed to even up the sides, and then does nothing else.
+spec fn is_cautious(
+  before: Shape,
+  deeper: [Int],
+  stage: Shape,
+  aim: Shape,
+  is_small: Bool,
+) -> Bool {
   if is_small { return stage == aim }
+  (taken, half) = (stage.arch.sum() - before.arch.sum(), (aim.arch.sum() - before.arch.sum()) / 2)
   before.can_become(stage)
     and stage.can_become(aim)
     and stage.trim - before.trim == (aim.trim - before.trim) / 2
-    and stage.arch.sum() - before.arch.sum() == (aim.arch.sum() - before.arch.sum()) / 2
+    and (taken == half or (taken > half and stage.arch == deeper))
 }
 
 // It's a single step, or moves each pitch by at most twice its tolerance.
@@ -154,14 +175,16 @@ fn stages_toward(
   deeper: [Int],
   finished: Shape,
 ) -> List<Shape> {
-  require removed.can_become(finished)
+  require removed.can_become(finished) and can_follow(removed.arch, deeper)
+  require not needs_wood_back(removed, deeper, finished)
+  claim every stage in result { stage.arch == removed.arch or can_follow(deeper, stage.arch) }
   claim if removed != finished { result.last() == finished }
   claim every stage in result { removed.can_become(stage) and stage.can_become(finished) }
   claim every at in 1..result.size { result[at - 1].can_become(result[at]) }
   claim every at, stage in result {
     before = shape_before(removed, result, at)
     aim = next_aim(before, finished)
-    is_cautious(before, stage, aim, is_small_cut(model, goal, before, aim))
+    is_cautious(before, deeper, stage, aim, is_small_cut(model, goal, before, aim))
   }
 
   claim every at, stage in result { stage != shape_before(removed, result, at) }
@@ -172,7 +195,7 @@ fn stages_toward(
     invariant every at, stage in stages {
       before = shape_before(removed, stages, at)
       aim = next_aim(before, finished)
-      is_cautious(before, stage, aim, is_small_cut(model, goal, before, aim))
+      is_cautious(before, deeper, stage, aim, is_small_cut(model, goal, before, aim))
     }
 
     current = next_stage(model, goal, current, deeper, finished)
@@ -183,10 +206,12 @@ fn stages_toward(
 }
 
 fn next_stage(model: Model, goal: Goal, from: Shape, deeper: [Int], finished: Shape) -> Shape {
-  require from.can_become(finished)
+  require from.can_become(finished) and not needs_wood_back(from, deeper, finished)
+  require can_follow(from.arch, deeper) or can_follow(deeper, from.arch)
+  claim result.arch == from.arch or can_follow(deeper, result.arch)
   claim from.can_become(result) and result.can_become(finished)
   spec aim = next_aim(from, finished)
-  claim is_cautious(from, result, aim, is_small_cut(model, goal, from, aim))
+  claim is_cautious(from, deeper, result, aim, is_small_cut(model, goal, from, aim))
   claim if from != finished { result != from }
 
   to = if from.trim < finished.trim { from.trimmed_to(finished.trim) } else { finished }
@@ -221,6 +246,15 @@ fn halfway(from: [Int], to: [Int]) -> Arch { part_way(from, to, 1, out_of: 2) }
 // Takes as many steps as `halfway`, but first those that bring each side down to the deeper. If
 // those are already more, it takes just them, since no cut that's alike on both sides takes fewer.
 fn halfway_from_deeper(from: [Int], deeper: [Int], to: [Int]) -> Arch {
+  require can_follow(from, deeper) and can_follow(deeper, to)
+  claim can_follow(deeper, result) and can_follow(result, to)
+  spec half = (to.sum() - from.sum()) / 2
+  claim if deeper.sum() - from.sum() > half {
+    result == deeper
+  } else {
+    result.sum() - from.sum() == half
+  }
+
   spare = (to.sum() - from.sum()) / 2 - (deeper.sum() - from.sum())
   if spare <= 0 { return copy deeper }
   part_way(deeper, to, spare, out_of: to.sum() - deeper.sum())

@@ -34,6 +34,10 @@ pub fn Report.new(take notebook: Notebook) -> Report {
   claim is_safe(result.notebook, result.plan.finished)
   claim every stage in result.plan.stages { is_safe(result.notebook, stage) }
 
+  claim every stage in result.plan.stages {
+    stage.arch == result.notebook.removed.arch or reaches_both_sides(result.notebook, stage)
+  }
+
   claim (result.plan.verdict is not :untunable)
     == result.notebook.goal.is_met_by(result.model.pitches(result.plan.finished))
 
@@ -41,6 +45,7 @@ pub fn Report.new(take notebook: Notebook) -> Report {
   claim if result.plan.verdict is :in_tune {
     result.notebook.taps.last() is some(tap)
       and tap.shape == result.notebook.removed
+      and result.notebook.tapped_sides == result.notebook.sides
       and tap.overtones[0] is some(second)
       and tap.overtones[1] is some(third)
       and result.notebook.goal.is_met_by([tap.fundamental, second, third])
@@ -62,6 +67,13 @@ spec fn is_safe(notebook: Notebook, shape: Shape) -> Bool {
       steps >= notebook.removed.arch[at]
         and bar.thickness.units - steps * bar.step.units >= bar.minimum.units
     }
+}
+
+// At every mark, the shape is as deep as the left side and the right already are.
+spec fn reaches_both_sides(notebook: Notebook, shape: Shape) -> Bool {
+  (left, right) = (notebook.sides.left, notebook.sides.right)
+  shape.arch.size == left.size == right.size
+    and every at, steps in shape.arch { steps >= left[at] and steps >= right[at] }
 }
 
 pub fn Report.text(self) -> Text {
@@ -231,6 +243,7 @@ spec fn needs_no_tap(cautions: [advice.Caution]) -> Bool {
 spec fn has_heard_all(notebook: Notebook) -> Bool {
   notebook.taps.last() is some(tap)
     and tap.shape == notebook.removed
+    and notebook.tapped_sides == notebook.sides
     and tap.overtones[0] is not none
     and tap.overtones[1] is not none
 }
