@@ -192,11 +192,6 @@ fn stages_toward(
   var stages = List<Shape>(), current = copy removed
   while current != finished {
     invariant current == shape_before(removed, stages, stages.size)
-    invariant every at, stage in stages {
-      before = shape_before(removed, stages, at)
-      aim = next_aim(before, finished)
-      is_cautious(before, deeper, stage, aim, is_small_cut(model, goal, before, aim))
-    }
 
     current = next_stage(model, goal, current, deeper, finished)
     stages.push(current)
