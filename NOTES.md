@@ -54,7 +54,7 @@ either side of the center counts as removed.
 - A blank is tunable even if its only arches are barely within tolerance.
 - A pitch that's exactly at its tolerance is within it. A millionth of a cent is allowed for rounding.
 - The last cut moves each pitch by at most twice its tolerance, or else is a single step at one
-  mark on each side.
+  mark on each side, or only evens up the sides.
 - Trimming alone takes the allowed trim whose worst pitch, measured in its own tolerance, is nearest its
   target. A tie goes to the smaller.
 - Trimming and then cutting is tried only if trimming alone fails. It takes about the least trim, even if

@@ -26,8 +26,10 @@ heard, and run it again. Repeat until it says IN TUNE, which takes about nine cu
 once a tap after the last cut has all three pitches, and until then a bar that should be in tune is
 UNCONFIRMED.
 
-    cut 7.4 7.4 7.4 7.4 7.3 7.0 6.6 6.2 5.4 4.6 3.5 2.4 1.2
+    cut 7.4 7.3/7.5 7.4 7.4 7.3 7.2/6.8 6.6 6.2 5.4 4.6 3.5 2.4 1.2
     tapped D4-34 890 1825
+
+Where [the two sides differ](#uneven-sides), write both, as in `7.3/7.5`.
 
 Go by the page's last lines. They say **don't cut yet**, and give no `cut` or `trim` line, if:
 - a caution says that a pitch was expected elsewhere, or that the last cut hasn't been tapped, or
@@ -54,17 +56,30 @@ NOT TUNABLE, as [the simulations](#simulated-carvings) show.
 | `minimum` | The least thickness to leave, in mm | `5` |
 | `shortest` | The least length that your frame takes, in mm, from 80% to 100% of `length` | 90% of `length` |
 | `a4` | The band's tuning, in Hz | `440` |
-| `cut` | The total depth at each mark, in mm, from the center outward | |
+| `cut` | The total depth at each mark, in mm, from the center outward. Any but the center's may be a pair, `left/right` | |
 | `trim` | The total taken off each end of the blank so far, in mm | |
 | `tapped` | The fundamental, and then any overtones that you caught, with `-` for a missed one | |
 
 A pitch is in hertz, or is a note with cents as a tuner shows it, such as `F#2` or `Bb3-15`. A word
-that starts with `#` begins a comment. If one side came out deeper, match the other side to it, and
-round each depth up to a whole step. Don't change the size lines once you've begun, even after a trim.
-You can move to a finer `step` that divides the old one, such as 0.05 after 0.25.
+that starts with `#` begins a comment. Round each depth up to a whole step. Don't change the size
+lines once you've begun, even after a trim. You can move to a finer `step` that divides the old one,
+such as 0.05 after 0.25.
 
 The exit code is 0 if the bar is tunable, unconfirmed or in tune, 1 if it's not tunable, 2 for a
 mistake in the input, and 3 if the output was lost.
+
+## Uneven sides
+A pair is the left side, a slash and the right side, with no spaces. A single number stands for both,
+and either form may follow the other. Each side has to be whole steps, be no shallower than that side
+was before, and leave the minimum.
+
+A pair counts as its mean, rounded up to a whole step, so with steps of 0.1 mm both `7.3/7.5` and
+`7.2/7.5` are 7.4. You get the page for those means, with two exceptions:
+- **No cut is shallower than your deeper side,** since wood can't be put back. Near the end, that can
+  change a stage or the template, call for a trim, or even make the bar NOT TUNABLE. Whatever cuts
+  nothing still shows the means: the "now" column, a trim, and the template of a bar that's in tolerance.
+- **A cut that changes a side but no mean is still a cut.** Until you tap again, the bar isn't called IN
+  TUNE, and you aren't offered a stage that needs all three pitches.
 
 ## Trimming the ends
 A shorter bar is higher in every mode, so trimming can save a bar that was cut too deep, or a blank
@@ -110,37 +125,38 @@ measurement, but doesn't change the arch.
 ## What's proved, and what isn't
 **Proved,** for every notebook that's accepted:
 - The sizes, the minimum, the shortest and the goal are the ones that are written, or else the defaults.
-- The plan starts from the last `cut` line and the last `trim` line. No stage is shallower anywhere
-  than any `cut` line, has less trim than any `trim` line, or puts back what the stage before it took.
+- The plan starts from the last `cut` line, with each pair as its mean rounded up, and the last `trim`
+  line. A stage either leaves the arch at those means, or is nowhere shallower than either side of any
+  `cut` line. No stage has less trim than any `trim` line, or puts back what the stage before it took.
 - Every `tapped` line is kept, with the cut and the trim above it, and the model is scaled to each
   pitch in the last one.
 - No stage, and no depth in the template, leaves less than the minimum thickness.
 - No stage, and no finished bar, is shorter than the shortest, or than five times its thickness. A trim
   is one number of whole steps, for both ends.
-- A bar gets more trimming only if it's out of tolerance, and the search finds no arch for it as it is.
+- A bar gets more trimming only if it's out of tolerance, and the search finds no arch for it as it is
+  that's as deep as both sides.
 - The template's depths are whole tool steps, and its marks and depths are the same on both sides of
   the center.
 - Every stage removes something. The trims come first, and cut nothing. A stage takes the rest of the
   trim, or of the arch, if that's a single step, or by the model moves no pitch by more than twice its
-  tolerance. Otherwise it takes half of those steps, rounded down. The last ends exactly at the
-  finished shape.
+  tolerance. Otherwise it takes half of those steps, rounded down, or more only if all it does is bring
+  each mark to its deeper side. The last ends exactly at the finished shape.
 - The figures that are made for the template and the staged cuts spell each distance, depth and trim
   exactly, with no rounding. Laying them out on the page is only tested, as is the `Trim:` line.
 
-It's also proved that once the blank is tapped, a `cut` line that keeps the rules isn't refused, and
-that a `trim` line is refused just when it breaks one. The proofs are about runs that finish. That the
-command doesn't crash or hang is only tested.
+It's also proved that once the blank is tapped, a `cut` or `trim` line is refused just when it breaks
+a rule. The proofs are about runs that finish. That the command doesn't crash or hang is only tested.
 
 **Checked on every run,** and proved never to be skipped:
 - A bar is called tunable, and is given stages, only if the model puts all three pitches within
   tolerance at the rounded depths and trim. That's a prediction, and is only as good as the model.
-- A bar is called in tune only if the last tap was made with the last cut's depths and the last trim,
-  and has all three pitches within tolerance. That doesn't rest on the model.
+- A bar is called in tune only if the last tap was made with the last cut's depths on both sides and
+  the last trim, and has all three pitches within tolerance. That doesn't rest on the model.
 - Stage 1 isn't offered as a `cut` or `trim` line while there's a caution that a pitch was expected
   elsewhere, or that the last cut hasn't been tapped. Finding those cautions is only tested.
 - Nor is it offered if it's a trim, or if the model says that it leaves any pitch less than 100 cents
-  above its target, unless the last tap was made with the last cut's depths and the last trim, and has
-  all three pitches.
+  above its target, unless the last tap was made with the last cut's depths on both sides and the last
+  trim, and has all three pitches.
 
 Putting the verdict into words and an exit code is only tested, and so is that a page waits for a tap
 in no other case.
@@ -157,6 +173,8 @@ in no other case.
 - That the search finds an arch when there is one. It can miss, most likely with a coarse step, so
   NOT TUNABLE means that none was found. Each run searches afresh, so that can even happen to a bar
   that was cut just as planned. It happens to none of the tests' 240 blanks.
+- That pairs get their means' page but for the two exceptions, and that swapping left and right
+  changes no page.
 - That trimming alone is preferred and takes the best trim, and that a trim with a cut is about the least.
 - How an overtone that's missing from the last tap is estimated.
 - Turning a note's name into hertz, working out cents, the cautions and the drawing.
@@ -177,7 +195,13 @@ their trims too. A dash marks what isn't simulated.
 | Cuts each depth up to 0.15 mm too shallow | 0.1 | - | 60 of 60 |
 | Slips by up to 0.15 mm, either way | 0.1 | 60 of 60 | 50 of 60 |
 | Slips by up to 0.3 mm, either way | 0.1 | 60 of 60 | 45 of 60 |
+| Slips by up to 0.15 or 0.3 mm on each side separately, and writes pairs | 0.1 | 60 of 60 | - |
 | Misses the third mode until the page asks for all three | 0.1 | - | 60 of 60 |
 | Hears only the fundamental until then | 0.1 | - | 60 of 60 |
 | Misses the third mode, and cuts when told not to yet | 0.1 | 12 of 12 | 39 of 60 |
 | Hears only the fundamental, and cuts when told not to yet | 0.1 | 12 of 12 | 26 of 60 |
+
+The wood of the maker who writes pairs is taken to sound as the mean of its sides does, since the model
+has no lopsided bars. Most of those bars took 7 to 10 cuts and trims, but about half needed trimming,
+and with slips of 0.3 mm the worst took 44. That's because a cut near the end has to reach the deeper
+sides, which lowers the pitch, and can slip too.
