@@ -125,27 +125,29 @@ measurement, but doesn't change the arch.
 ## What's proved, and what isn't
 **Proved,** for every notebook that's accepted:
 - The sizes, the minimum, the shortest and the goal are the ones that are written, or else the defaults.
-- The plan starts from the last `cut` line, with each pair as its mean rounded up, and the last `trim`
-  line. A stage either leaves the arch at those means, or is nowhere shallower than either side of any
-  `cut` line. No stage has less trim than any `trim` line, or puts back what the stage before it took.
+- The plan starts from the last `cut` line and the last `trim` line. A pair counts as its mean, rounded up.
+- No stage puts wood back. One that cuts is at least as deep as both sides in every `cut` line. None has
+  less trim than any `trim` line, or undoes the stage before it.
 - Every `tapped` line is kept, with the cut and the trim above it, and the model is scaled to each
   pitch in the last one.
 - No stage, and no depth in the template, leaves less than the minimum thickness.
 - No stage, and no finished bar, is shorter than the shortest, or than five times its thickness. A trim
   is one number of whole steps, for both ends.
-- A bar gets more trimming only if it's out of tolerance, and the search finds no arch for it as it is
-  that's as deep as both sides.
+- A bar gets more trimming only if it's out of tolerance, and the search finds no arch that can be cut
+  at its present length. That the trim is no more than it needs isn't proved.
 - The template's depths are whole tool steps, and its marks and depths are the same on both sides of
   the center.
-- Every stage removes something. The trims come first, and cut nothing. A stage takes the rest of the
-  trim, or of the arch, if that's a single step, or by the model moves no pitch by more than twice its
-  tolerance. Otherwise it takes half of those steps, rounded down, or more only if all it does is bring
-  each mark to its deeper side. The last ends exactly at the finished shape.
-- The figures that are made for the template and the staged cuts spell each distance, depth and trim
-  exactly, with no rounding. Laying them out on the page is only tested, as is the `Trim:` line.
+- Every stage removes something. The trims come first, in stages of their own, and the last stage ends
+  exactly at the finished shape.
+- A stage takes half of the steps that are left of the trim or the arch, rounded down and counted from
+  the means. There are two exceptions. It takes them all if there's just one, or if by the model they
+  move no pitch by more than twice its tolerance. And it may take more than half if all it does is cut
+  each mark to its deeper side.
+- The distances, depths and trims in the template and the stages are written exactly, with no rounding.
 
 It's also proved that once the blank is tapped, a `cut` or `trim` line is refused just when it breaks
-a rule. The proofs are about runs that finish. That the command doesn't crash or hang is only tested.
+a rule. That the other lines are accepted when they're right is only tested. So is that the command
+doesn't crash or hang, since the proofs are about runs that finish.
 
 **Checked on every run,** and proved never to be skipped:
 - A bar is called tunable, and is given stages, only if the model puts all three pitches within
@@ -158,8 +160,9 @@ a rule. The proofs are about runs that finish. That the command doesn't crash or
   above its target, unless the last tap was made with the last cut's depths on both sides and the last
   trim, and has all three pitches.
 
-Putting the verdict into words and an exit code is only tested, and so is that a page waits for a tap
-in no other case.
+**The proofs are about the plan, and not the printed page.** It's only tested that the page and the
+exit code give the plan's verdict, that each figure is in its right place, and that the `cut` or `trim`
+line at the end is stage 1. So is the `Trim:` line, and that a page waits for a tap in no other case.
 
 **Only tested:**
 - That the model solves its equations. Its pitches are within 0.01 cent of a separate, direct
@@ -176,8 +179,10 @@ in no other case.
 - That pairs get their means' page but for the two exceptions, and that swapping left and right
   changes no page.
 - That trimming alone is preferred and takes the best trim, and that a trim with a cut is about the least.
+  With pairs, a small trim that would be enough is sometimes missed, and the bar may even be called NOT
+  TUNABLE. [REVIEWS.md](REVIEWS.md) has that bug.
 - How an overtone that's missing from the last tap is estimated.
-- Turning a note's name into hertz, working out cents, the cautions and the drawing.
+- Reading a pitch, whether in hertz or as a note, working out cents, the cautions and the drawing.
 
 ### Simulated carvings
 The tests carve bars of uneven wood by following the revised plans, with a tuner that's right to
