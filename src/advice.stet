@@ -51,19 +51,18 @@ pub fn cautions(notebook: Notebook, model: Model, plan: Plan) -> List<Caution> {
   }
 
   latest = notebook.taps[notebook.taps.size - 1]
-  if latest.shape != notebook.removed {
+  if latest.shape.arch() != notebook.removed.arch() or latest.shape.trim != notebook.removed.trim {
     cautions.push(:untapped_cut)
   } else if latest.overtones.has(none) {
     cautions.push(:missing_overtone)
-  } else if notebook.tapped_sides != notebook.sides
-      and lacks_only_a_tap(notebook, model, plan, cautions) {
+  } else if latest.shape != notebook.removed and lacks_only_a_tap(notebook, model, plan, cautions) {
     // The last cut changed no mean, so it's only mentioned if it holds the maker up.
     cautions.push(:untapped_cut)
   }
 
   bar = notebook.bar
   if plan.verdict is :tunable
-      and (bar.is_steep(plan.finished.arch) or bar.is_wavy(plan.finished.arch)) {
+      and (bar.is_steep(plan.finished.arch()) or bar.is_wavy(plan.finished.arch())) {
     cautions.push(:strange_arch)
   }
 
@@ -127,7 +126,7 @@ pub fn remedy(notebook: Notebook, model: Model, plan: Plan) -> Text {
     }
   }
 
-  if plan.finished.arch.has(notebook.bar.deepest()) and nearest[0] > goal.limits()[0] {
+  if plan.finished.arch().has(notebook.bar.deepest()) and nearest[0] > goal.limits()[0] {
     return "It's still sharp at the minimum thickness. Use a longer blank, or a lower minimum."
   }
 

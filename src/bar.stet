@@ -43,12 +43,12 @@ const max_ridge: Millimeters = 2
 // last.
 pub type Arch = List<Int>
 
-// All the wood that's gone from a blank: the arch, and the tool steps that each end has lost. One
-// number serves for both ends.
-pub data Shape { arch: Arch, trim: Int = 0 }
-
-// The arch as it was really cut, on each side of the center.
+// The arch as it's cut on each side of the center.
 pub data Sides { left: Arch, right: Arch }
+
+// All the wood that's gone from a blank: the arch's two sides, and the tool steps that each end has
+// lost. One number serves for both ends.
+pub data Shape { sides: Sides, trim: Int = 0 }
 
 // A line of the template. Its offset is from the center, and is negative on the left.
 pub data Mark { offset: Int, depth: Millimeters }
@@ -79,7 +79,7 @@ pub fn Bar.uncut(self) -> Arch {
   List.filled(@station_count(), 0)
 }
 
-pub fn Bar.blank(self) -> Shape { Shape { arch: @uncut() } }
+pub fn Bar.blank(self) -> Shape { Shape.even(@uncut()) }
 
 // Returns the most steps that may be cut at any station.
 pub fn Bar.deepest(self) -> Int {
@@ -117,7 +117,7 @@ pub spec fn Bar.is_long_enough(self, trim: Int) -> Bool {
 }
 
 pub fn Bar.allows_shape(self, shape: Shape) -> Bool {
-  @allows(shape.arch) and 0 <= shape.trim <= @most_trim()
+  @allows(shape.sides.left) and @allows(shape.sides.right) and 0 <= shape.trim <= @most_trim()
 }
 
 // Says whether carving can turn `earlier` into `later`, which it can't if wood has to be put back.
@@ -125,7 +125,7 @@ pub fn can_follow(earlier: [Int], later: [Int]) -> Bool {
   earlier.size == later.size and every at in 0..earlier.size { earlier[at] <= later[at] }
 }
 
-// Returns the arch that the sides count as. A mean that's between two steps is rounded up.
+// Returns each mark's mean. One that's between two steps is rounded up.
 pub fn Sides.mean(self) -> Arch {
   require @left.size == @right.size
   claim @has_mean(result)
@@ -141,10 +141,24 @@ pub spec fn Sides.has_mean(self, arch: [Int]) -> Bool {
 // Returns the shallowest arch that's the same on both sides, and needs no wood that's gone.
 pub fn Sides.deeper(self) -> Arch { List.filled_by(@left.size, at => max(@left[at], @right[at])) }
 
-pub fn Shape.trimmed_to(self, trim: Int) -> Shape { Shape { arch: copy @arch, trim } }
+pub fn Shape.even(arch: [Int], trim: Int = 0) -> Shape {
+  Shape { sides: Sides { left: copy arch, right: copy arch }, trim }
+}
+
+pub fn Shape.is_even(self) -> Bool { @sides.left == @sides.right }
+
+// Returns the depths that are printed for this shape, and that its steps are counted from.
+pub fn Shape.arch(self) -> Arch { @sides.mean() }
+
+// Returns the shape that's left once each mark has been cut to its deeper side.
+pub fn Shape.evened_up(self) -> Shape { Shape.even(@sides.deeper(), @trim) }
+
+pub fn Shape.trimmed_to(self, trim: Int) -> Shape { Shape { sides: copy @sides, trim } }
 
 pub fn Shape.can_become(self, later: Shape) -> Bool {
-  can_follow(@arch, later.arch) and @trim <= later.trim
+  can_follow(@sides.left, later.sides.left)
+    and can_follow(@sides.right, later.sides.right)
+    and @trim <= later.trim
 }
 
 pub fn Bar.depth(self, steps: Int) -> Millimeters {
@@ -234,7 +248,7 @@ pub fn Bar.beam(self, thicknesses: [F64], trim: Int) -> Beam {
 
 // Returns the three modes' frequencies in this shape, if the speed of sound were 1 mm/s.
 pub fn Bar.frequencies(self, shape: Shape) -> PerMode {
-  modes = @beam(@thicknesses(shape.arch), shape.trim).modes()
+  modes = @beam(@thicknesses(shape.arch()), shape.trim).modes()
   per_mode(at => modes[at].frequency)
 }
 
@@ -245,7 +259,7 @@ pub fn Bar.density(self) -> F64 {
 
 // Returns the bar's weight in grams once it has this shape.
 pub fn Bar.weight_with(self, shape: Shape) -> F64 {
-  arch_area = @template(shape.arch).sum(mark => F64(mark.depth)) * F64(@spacing())
+  arch_area = @template(shape.arch()).sum(mark => F64(mark.depth)) * F64(@spacing())
   ends_area = F64(@length - @length_with(shape.trim)) * F64(@thickness)
   @weight * (1.0 - (arch_area + ends_area) / (F64(@length) * F64(@thickness)))
 }

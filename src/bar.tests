@@ -41,8 +41,7 @@ test "the weight falls by the wood that's removed" {
   expect padauk.weight_with(padauk.blank()) == 445.5
 
   // A notch 10 mm deep and 22 mm across is 110 mm² by 60 mm, or 4.95 g.
-  var notch = padauk.blank()
-  notch.arch[0] = 100
+  notch = Shape.even(padded([100]))
   expect (padauk.weight_with(notch) - 440.55).abs() < 1e-9
 
   // Each millimeter of length is 0.99 g.
@@ -78,7 +77,7 @@ test "cutting the beam into far shorter pieces moves no pitch by a hundredth of 
 fn expect_direct_solution(bar: Bar, arch: [Int], stride: F64 = 1.1, trim: Int = 0) {
   outline = reference.outline(bar, arch, trim)
   exact = reference.frequencies(outline, stride)
-  for at, frequency in bar.frequencies(Shape { arch, trim }) {
+  for at, frequency in bar.frequencies(Shape.even(arch, trim)) {
     expect cents(frequency, exact[at]).abs() < 0.01
   }
 

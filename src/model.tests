@@ -44,9 +44,9 @@ test "an overtone that wasn't heard follows the fundamental" {
 test "the rates predict one more step" {
   model = Model.fit(padauk, [blank_tap])
   response = model.response(padauk.thicknesses(parabola), trim: 0)
-  var deeper = copy carved
-  deeper.arch[3] += 1
-  for at, pitch in model.pitches(deeper) {
+  var deeper = copy parabola
+  deeper[3] += 1
+  for at, pitch in model.pitches(Shape.even(deeper)) {
     expect (cents(pitch, response.pitches[at]) + 0.1 * response.rates[at][3]).abs() < 0.1
   }
 }

@@ -36,7 +36,7 @@ fn report_after(entries: [Entry], first_percent: Int) -> Report {
       percent += 1
     }
 
-    notes.add(entry.line(arch, wood.pitches(Shape { arch })))
+    notes.add(entry.line(arch, wood.pitches(Shape.even(arch))))
   }
 
   Report(notebook.parse(notes))
@@ -88,7 +88,7 @@ test "a trim is offered just when all three pitches have been heard since, and n
       shape.trim += 1
       notes.add("trim {padauk.step * shape.trim}\n")
     } else {
-      notes.add(entry.line(shape.arch, wood.pitches(shape)))
+      notes.add(entry.line(shape.arch(), wood.pitches(shape)))
     }
   }
 

@@ -2,26 +2,21 @@
 part notebook_meaning
 
 import ./bar {
-  Bar, Breadth, Grams, Length, Millimeters, Shape, Sides, Step, can_follow, min_slenderness,
-  size_text, suits_as_shortest,
+  Bar, Breadth, Grams, Length, Millimeters, Shape, Sides, Step, min_slenderness, size_text,
+  suits_as_shortest,
 }
 import ./goal { Goal, Ratio, Tolerance }
 import ./model { Tap }
 import ./pitch { Hertz, PerMode }
 
-// The arch in `removed` is the mean of `sides`. A cut can change a side and no mean, so
-// `tapped_sides` keeps the sides as they were at the last tap.
 pub type Notebook {
   pub readonly bar: Bar,
   pub readonly goal: Goal,
   pub readonly a4: Hertz,
   pub readonly removed: Shape,
-  pub readonly sides: Sides,
-  pub readonly tapped_sides: Sides,
   pub readonly taps: List<Tap> = [],
 }
   claim @bar.allows_shape(@removed)
-  claim @bar.allows(@sides.left) and @bar.allows(@sides.right) and @sides.has_mean(@removed.arch)
 
 pub data Mistake { line: Int?, message: Text }
 
@@ -54,7 +49,7 @@ pub fn parse(text: Str) -> Notebook {
 // Returns the last tap's pitches, if it has all three and nothing has been cut or trimmed since.
 pub fn Notebook.heard(self) -> PerMode? {
   tap = try @taps.last()
-  if tap.shape != @removed or @tapped_sides != @sides { return none }
+  if tap.shape != @removed { return none }
   [tap.fundamental, try tap.overtones[0], try tap.overtones[1]]
 }
 
@@ -64,17 +59,14 @@ fn read_lines(lines: [Line]) -> Notebook {
   bar = read_bar(lines)
   a4: Hertz = if setting(lines, :a4) is some(line) { line.a4() } else { 440.0 }
   goal = read_goal(lines, a4)
-  uncut = Sides { left: bar.uncut(), right: bar.uncut() }
-  var notebook = Notebook { bar, goal, a4, removed: bar.blank(), sides: uncut, tapped_sides: uncut }
+  var notebook = Notebook { bar, goal, a4, removed: bar.blank() }
   for at, line in lines {
     invariant identical(notebook.bar, bar)
       and identical(notebook.a4, a4)
       and identical(notebook.goal, goal)
-    invariant is_last_cut(bar, notebook.removed.arch, lines[..at])
     invariant are_taps(bar, a4, notebook.taps, lines[..at])
-    invariant are_last_sides(bar, notebook.sides, lines[..at])
-    invariant are_tapped_sides(bar, notebook.tapped_sides, lines[..at])
-    invariant covers_every_cut(bar, notebook.sides, lines[..at])
+    invariant are_last_sides(bar, notebook.removed.sides, lines[..at])
+    invariant covers_every_cut(bar, notebook.removed.sides, lines[..at])
     invariant is_last_trim(bar, notebook.removed.trim, lines[..at])
     invariant covers_every_trim(bar, notebook.removed.trim, lines[..at])
 
@@ -185,20 +177,18 @@ fn read_goal(lines: [Line], a4: Hertz) -> Goal {
 fn Notebook.add_cut(edit self, line: Line) {
   // No later line can make the plan forget wood that's gone.
   claim (old @removed).can_become(@removed) and @removed.trim == (old @removed).trim
-  claim can_follow((old @sides).left, @sides.left) and can_follow((old @sides).right, @sides.right)
-  claim if succeeds {
-    are_written_sides(@bar, @sides, line) and is_written_cut(@bar, @removed.arch, line)
-  }
+  claim if succeeds { are_written_sides(@bar, @removed.sides, line) }
 
   // Once the blank has been tapped, a cut is refused just when it breaks a rule.
-  claim succeeds == (not @taps.is_empty() and is_fair_cut(@bar, old @sides, line))
+  claim succeeds == (not @taps.is_empty() and is_fair_cut(@bar, (old @removed).sides, line))
 
   if @taps.is_empty() {
     fail line.mistake("the blank's tapped line has to come before any cut")
   }
 
-  if line.values.size != @removed.arch.size {
-    fail line.mistake("cut takes {@removed.arch.size} {line.key.takes}, {@bar.spacing()} mm apart")
+  before = @removed.sides
+  if line.values.size != before.left.size {
+    fail line.mistake("cut takes {before.left.size} {line.key.takes}, {@bar.spacing()} mm apart")
   }
 
   var sides = Sides { left: [], right: [] }
@@ -208,12 +198,11 @@ fn Notebook.add_cut(edit self, line: Line) {
     }
 
     (left, right) = line.sides(word)
-    sides.left.push(line.depth(left, @bar, station, before: @sides.left[station]))
-    sides.right.push(line.depth(right, @bar, station, before: @sides.right[station]))
+    sides.left.push(line.depth(left, @bar, station, before: before.left[station]))
+    sides.right.push(line.depth(right, @bar, station, before: before.right[station]))
   }
 
-  @removed.arch = sides.mean()
-  @sides = sides
+  @removed.sides = sides
 }
 
 // Returns the left and right depths at a mark. A single number stands for both.
@@ -254,7 +243,7 @@ fn Line.depth(self, word: Str, bar: Bar, station: Int, before: Int) -> Int {
 }
 
 fn Notebook.add_trim(edit self, line: Line) {
-  claim @removed.trim >= (old @removed).trim and @removed.arch == (old @removed).arch
+  claim @removed.trim >= (old @removed).trim and @removed.sides == (old @removed).sides
   claim if succeeds { is_written_trim(@bar, @removed.trim, line) }
 
   // Once the blank has been tapped, a trim is refused just when it breaks a rule.
@@ -291,8 +280,7 @@ fn Notebook.add_trim(edit self, line: Line) {
 }
 
 fn Notebook.add_tap(edit self, line: Line) {
-  claim @removed == old @removed and @sides == old @sides
-  claim if succeeds { @tapped_sides == @sides }
+  claim @removed == old @removed
   claim if succeeds {
     @taps.last() is some(tap)
       and identical(@taps, old @taps + [tap])
@@ -312,7 +300,6 @@ fn Notebook.add_tap(edit self, line: Line) {
   }
 
   @taps.push(tap)
-  @tapped_sides = @sides
 }
 
 fn Line.mistake(self, message: Str) -> Mistake { Mistake { line: @number, message } }

@@ -31,8 +31,8 @@ test "a tap belongs to the cut above it" {
   notebook = parse("{blank_notes}{first_cut}\ntapped 300 - A6\n{first_cut.replace("0.1", "1")}")
   tapped: List<Int> = [70, 70, 70, 70, 70, 65, 60, 60, 50, 40, 30, 20, 1]
   expect notebook.taps[1]
-    == Tap { shape: Shape { arch: tapped }, fundamental: 300.0, overtones: [none, 1760.0] }
-  expect notebook.removed == Shape { arch: tapped[..12] + [10] }
+    == Tap { shape: Shape.even(tapped), fundamental: 300.0, overtones: [none, 1760.0] }
+  expect notebook.removed == Shape.even(tapped[..12] + [10])
 }
 
 test "a cut that breaks a rule is refused" {
@@ -66,8 +66,8 @@ test "a pair counts as its mean, rounded up to a whole step" {
     ("16.9/17", 170),
   )
 
-  expect parse(cut_to(pair)).removed.arch[5] == mean
-  expect parse("{blank_notes}step 0.25\ncut 0 7.75/7{" 0".repeat(11)}").removed.arch[1] == 30
+  expect parse(cut_to(pair)).removed.arch()[5] == mean
+  expect parse("{blank_notes}step 0.25\ncut 0 7.75/7{" 0".repeat(11)}").removed.arch()[1] == 30
 }
 
 test "each side of a pair is checked as a depth is, and either form may follow the other" {
@@ -103,7 +103,7 @@ test "a pair is exactly two numbers, and isn't at the center" {
 test "a tap belongs to the trim above it" {
   notebook = parse("{blank_notes}trim 1.2\ntapped 445\n{first_cut}\ntrim 1.2\ntapped 300\nTrim 3")
   expect notebook.taps.map(tap => tap.shape.trim) == [0, 12, 12]
-  expect notebook.removed == Shape { arch: notebook.taps[2].shape.arch, trim: 30 }
+  expect notebook.removed == Shape.even(notebook.taps[2].shape.arch(), trim: 30)
 }
 
 test "a trim that breaks a rule is refused" {
@@ -237,6 +237,6 @@ test "a damaged notebook is refused, or still gives a bar that keeps its minimum
   at = Int(position) % text.size
   if new_byte is some(byte) { text[at] = byte } else { text.truncate(at) }
   notebook = parse(text.utf8_lossy()) catch _ { return }
-  expect notebook.bar.thicknesses(notebook.removed.arch).all(thickness => thickness >= 5.0)
+  expect notebook.bar.thicknesses(notebook.removed.arch()).all(thickness => thickness >= 5.0)
   expect not notebook.taps.is_empty()
 }

@@ -28,10 +28,8 @@ spec fn Notebook.records(self, lines: [Line]) -> Bool {
   is_written_bar(@bar, lines)
     and is_written_a4(@a4, lines)
     and is_written_goal(@goal, @a4, lines)
-    and is_last_cut(@bar, @removed.arch, lines)
-    and are_last_sides(@bar, @sides, lines)
-    and are_tapped_sides(@bar, @tapped_sides, lines)
-    and covers_every_cut(@bar, @sides, lines)
+    and are_last_sides(@bar, @removed.sides, lines)
+    and covers_every_cut(@bar, @removed.sides, lines)
     and is_last_trim(@bar, @removed.trim, lines)
     and covers_every_trim(@bar, @removed.trim, lines)
     and are_taps(@bar, @a4, @taps, lines)
@@ -112,23 +110,6 @@ spec fn is_written_tolerances(tolerances: [Tolerance; 3], lines: [Line]) -> Bool
 spec fn written_left(word: Str) -> Millimeters? { Millimeters.read(word.cut('/').0) }
 spec fn written_right(word: Str) -> Millimeters? { Millimeters.read(word.cut('/').1 else word) }
 
-// The arch has the means of the depths in the last `cut` line, or is uncut if there's none.
-spec fn is_last_cut(bar: Bar, arch: [Int], lines: [Line]) -> Bool {
-  line = lines.last() else return arch.all(steps => steps == 0)
-  if line.key is :cut { return is_written_cut(bar, arch, line) }
-  is_last_cut(bar, arch, lines[..lines.size - 1])
-}
-
-// Each depth is the mean of its two sides, rounded up to a whole step.
-spec fn is_written_cut(bar: Bar, arch: [Int], line: Line) -> Bool {
-  line.values.size == arch.size and every at in 0..arch.size {
-    written_left(line.values[at]) is some(left)
-      and written_right(line.values[at]) is some(right)
-      and 2 * (arch[at] - 1) * bar.step.units < left.units + right.units
-      and left.units + right.units <= 2 * arch[at] * bar.step.units
-  }
-}
-
 // The sides have the depths in the last `cut` line, or are uncut if there's none.
 spec fn are_last_sides(bar: Bar, sides: Sides, lines: [Line]) -> Bool {
   line = lines.last()
@@ -143,17 +124,6 @@ spec fn are_written_sides(bar: Bar, sides: Sides, line: Line) -> Bool {
       and written_right(line.values[at]) is some(right)
       and left.units == sides.left[at] * bar.step.units
       and right.units == sides.right[at] * bar.step.units
-  }
-}
-
-// These were the sides at the last `tapped` line, if there is one.
-spec fn are_tapped_sides(bar: Bar, sides: Sides, lines: [Line]) -> Bool {
-  line = lines.last() else return true
-  above = lines[..lines.size - 1]
-  if line.key is :tapped {
-    are_last_sides(bar, sides, above)
-  } else {
-    are_tapped_sides(bar, sides, above)
   }
 }
 
@@ -234,7 +204,7 @@ spec fn are_taps(bar: Bar, a4: Hertz, taps: [Tap], lines: [Line]) -> Bool {
   if line.key is not :tapped { return are_taps(bar, a4, taps, above) }
   tap = taps.last() else return false
   is_written_tap(a4, tap, line)
-    and is_last_cut(bar, tap.shape.arch, above)
+    and are_last_sides(bar, tap.shape.sides, above)
     and is_last_trim(bar, tap.shape.trim, above)
     and are_taps(bar, a4, taps[..taps.size - 1], above)
 }

@@ -162,7 +162,7 @@ fn Job.expect_fair_page(self) {
   @expect_fair_stages(page, template[@removed.size..], trim)
   @expect_true_pitches(page, template[@removed.size..], trim)
   expect_fair_warning(page, template[@removed.size..])
-  @expect_cut_after_tap(report.model.pitches(Shape { arch: @removed, trim: @trimmed }))
+  @expect_cut_after_tap(report.model.pitches(Shape.even(@removed, trim: @trimmed)))
 }
 
 test "a jagged template that's called tunable really is" {
@@ -197,7 +197,7 @@ fn random_job(edit rng: random.Rng, is_jagged: Bool, is_trimmed: Bool = false) -
   }
 
   trim = if is_trimmed { 1 + rng.below(bar.most_trim()) } else { 0 }
-  (blank, carved) = (bar.frequencies(bar.blank()), bar.frequencies(Shape { arch: known, trim }))
+  (blank, carved) = (bar.frequencies(bar.blank()), bar.frequencies(Shape.even(known, trim)))
   tolerances: PerMode = [2.0, 5.0, 10.0]
   tenths_cut = if is_trimmed { 9 + rng.below(2) } else { rng.below(10) }
   Job {

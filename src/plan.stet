@@ -17,17 +17,9 @@ pub type Verdict = in_tune | unconfirmed | tunable | untunable
 // stages toward it.
 pub data Plan { verdict: Verdict, finished: Shape, stages: List<Shape> }
 
-// `removed` has the mean of each mark's two sides, which is how the bar sounds, and `deeper` has
-// the deeper of them. `heard` has the three pitches, if they've all been tapped since the last cut.
-pub fn Plan.new(
-  model: Model,
-  goal: Goal,
-  removed: Shape,
-  deeper: [Int],
-  heard: PerMode? = none,
-) -> Plan {
+// `heard` has the three pitches, if they've all been tapped since the last cut.
+pub fn Plan.new(model: Model, goal: Goal, removed: Shape, heard: PerMode? = none) -> Plan {
   require model.bar.allows_shape(removed)
-  require model.bar.allows(deeper) and can_follow(removed.arch, deeper)
 
   // The verdict is about the very depths that the maker is given.
   claim (result.verdict is not :untunable) == goal.is_met_by(model.pitches(result.finished))
@@ -44,24 +36,22 @@ pub fn Plan.new(
     result.stages.is_empty()
   }
 
-  // No wood is put back.
-  claim removed.can_become(result.finished)
+  // No wood is put back, on either side. A nearest miss isn't cut to, and goes by the means.
+  claim can_follow(removed.arch(), result.finished.arch()) and removed.trim <= result.finished.trim
   claim every stage in result.stages {
     removed.can_become(stage) and stage.can_become(result.finished)
   }
 
   claim every at in 1..result.stages.size { result.stages[at - 1].can_become(result.stages[at]) }
 
-  // Nor is any put back on just one side. Only an arch that's left as it is may be the mean.
-  claim every stage in result.stages {
-    stage.arch == removed.arch or can_follow(deeper, stage.arch)
-  }
+  // A stage either leaves the arch as it is, or cuts both sides alike.
+  claim every stage in result.stages { stage.sides == removed.sides or stage.is_even() }
 
   // The bar is never too thin or too short.
   claim model.bar.allows_shape(result.finished)
     and result.stages.all(stage => model.bar.allows_shape(stage))
   claim every stage in result.stages {
-    every steps in stage.arch {
+    every steps in stage.sides.deeper() {
       model.bar.thickness.units - steps * model.bar.step.units >= model.bar.minimum.units
     }
   }
@@ -71,17 +61,17 @@ pub fn Plan.new(
 
   // The ends are trimmed only to save a bar for which no arch is found as it is.
   claim if result.finished.trim != removed.trim {
-    by_means = search.best_arch(model, goal, removed)
-    by_deeper = search.best_arch(model, goal, Shape { arch: deeper, trim: removed.trim })
+    by_means = search.best_arch(model, goal, Shape.even(removed.arch(), removed.trim))
+    by_deeper = search.best_arch(model, goal, removed.evened_up())
     result.verdict is :tunable
       and (not goal.is_met_by(model.pitches(by_means))
-        or (not can_follow(deeper, by_means.arch) and not goal.is_met_by(model.pitches(by_deeper))))
+        or (not removed.can_become(by_means) and not goal.is_met_by(model.pitches(by_deeper))))
   }
 
   claim every at, stage in result.stages {
     before = shape_before(removed, result.stages, at)
     aim = next_aim(before, result.finished)
-    is_cautious(before, deeper, stage, aim, is_small_cut(model, goal, before, aim))
+    is_cautious(before, stage, aim, is_small_cut(model, goal, before, aim))
   }
 
   // Every stage cuts something, so following stage 1 again and again can't go on for ever.
@@ -93,25 +83,22 @@ pub fn Plan.new(
     return Plan { verdict, finished: removed, stages: [] }
   }
 
-  var finished = best_shape(model, goal, removed)
-  if goal.is_met_by(model.pitches(finished)) and needs_wood_back(removed, deeper, finished) {
-    finished = best_shape(model, goal, Shape { arch: deeper, trim: removed.trim })
+  var finished = best_shape(model, goal, Shape.even(removed.arch(), removed.trim))
+  if finished.arch() == removed.arch() { finished = removed.trimmed_to(finished.trim) }
+  if goal.is_met_by(model.pitches(finished)) and not removed.can_become(finished) {
+    finished = best_shape(model, goal, removed.evened_up())
   }
 
   if not goal.is_met_by(model.pitches(finished)) {
     return Plan { verdict: :untunable, finished, stages: [] }
   }
 
-  Plan {
-    verdict: :tunable,
-    finished,
-    stages: stages_toward(model, goal, removed, deeper, finished),
-  }
+  Plan { verdict: :tunable, finished, stages: stages_toward(model, goal, removed, finished) }
 }
 
-// Says whether going to `to` takes a cut that's shallower somewhere than one side already is.
-fn needs_wood_back(from: Shape, deeper: [Int], to: Shape) -> Bool {
-  to.arch != from.arch and not can_follow(deeper, to.arch)
+// Says whether `to` needs no wood that's gone, and either leaves the arch alone or cuts it evenly.
+fn can_plan(from: Shape, to: Shape) -> Bool {
+  from.can_become(to) and (to.sides == from.sides or to.is_even())
 }
 
 // Returns a shape that's in tune, or else the nearest miss with no more trimming.
@@ -146,45 +133,33 @@ spec fn next_aim(before: Shape, finished: Shape) -> Shape {
 
 // A stage takes all the steps that are left if they're few enough, and otherwise half, rounded
 // down. It takes more only if that's needed to even up the sides, and then does nothing else.
-spec fn is_cautious(
-  before: Shape,
-  deeper: [Int],
-  stage: Shape,
-  aim: Shape,
-  is_small: Bool,
-) -> Bool {
+spec fn is_cautious(before: Shape, stage: Shape, aim: Shape, is_small: Bool) -> Bool {
   if is_small { return stage == aim }
-  (taken, half) = (stage.arch.sum() - before.arch.sum(), (aim.arch.sum() - before.arch.sum()) / 2)
+  (taken, half) =
+    (stage.arch().sum() - before.arch().sum(), (aim.arch().sum() - before.arch().sum()) / 2)
   before.can_become(stage)
     and stage.can_become(aim)
     and stage.trim - before.trim == (aim.trim - before.trim) / 2
-    and (taken == half or (taken > half and stage.arch == deeper))
+    and (taken == half or (taken > half and stage == before.evened_up()))
 }
 
 // It's a single step, or moves each pitch by at most twice its tolerance.
 spec fn is_gentle(model: Model, goal: Goal, from: Shape, to: Shape) -> Bool {
-  to.arch.sum() - from.arch.sum() + to.trim - from.trim <= 1 or every mode in 0..3 {
+  to.arch().sum() - from.arch().sum() + to.trim - from.trim <= 1 or every mode in 0..3 {
     cents(model.pitches(from)[mode], model.pitches(to)[mode]).abs() <= 2.0 * goal.tolerances[mode]
   }
 }
 
-fn stages_toward(
-  model: Model,
-  goal: Goal,
-  removed: Shape,
-  deeper: [Int],
-  finished: Shape,
-) -> List<Shape> {
-  require removed.can_become(finished) and can_follow(removed.arch, deeper)
-  require not needs_wood_back(removed, deeper, finished)
-  claim every stage in result { stage.arch == removed.arch or can_follow(deeper, stage.arch) }
+fn stages_toward(model: Model, goal: Goal, removed: Shape, finished: Shape) -> List<Shape> {
+  require can_plan(removed, finished)
+  claim every stage in result { stage.sides == removed.sides or stage.is_even() }
   claim if removed != finished { result.last() == finished }
   claim every stage in result { removed.can_become(stage) and stage.can_become(finished) }
   claim every at in 1..result.size { result[at - 1].can_become(result[at]) }
   claim every at, stage in result {
     before = shape_before(removed, result, at)
     aim = next_aim(before, finished)
-    is_cautious(before, deeper, stage, aim, is_small_cut(model, goal, before, aim))
+    is_cautious(before, stage, aim, is_small_cut(model, goal, before, aim))
   }
 
   claim every at, stage in result { stage != shape_before(removed, result, at) }
@@ -193,20 +168,19 @@ fn stages_toward(
   while current != finished {
     invariant current == shape_before(removed, stages, stages.size)
 
-    current = next_stage(model, goal, current, deeper, finished)
+    current = next_stage(model, goal, current, finished)
     stages.push(current)
   }
 
   stages
 }
 
-fn next_stage(model: Model, goal: Goal, from: Shape, deeper: [Int], finished: Shape) -> Shape {
-  require from.can_become(finished) and not needs_wood_back(from, deeper, finished)
-  require can_follow(from.arch, deeper) or can_follow(deeper, from.arch)
-  claim result.arch == from.arch or can_follow(deeper, result.arch)
+fn next_stage(model: Model, goal: Goal, from: Shape, finished: Shape) -> Shape {
+  require can_plan(from, finished)
+  claim result.sides == from.sides or result.is_even()
   claim from.can_become(result) and result.can_become(finished)
   spec aim = next_aim(from, finished)
-  claim is_cautious(from, deeper, result, aim, is_small_cut(model, goal, from, aim))
+  claim is_cautious(from, result, aim, is_small_cut(model, goal, from, aim))
   claim if from != finished { result != from }
 
   to = if from.trim < finished.trim { from.trimmed_to(finished.trim) } else { finished }
@@ -215,20 +189,20 @@ fn next_stage(model: Model, goal: Goal, from: Shape, deeper: [Int], finished: Sh
     return from.trimmed_to(from.trim + (to.trim - from.trim) / 2)
   }
 
-  half = halfway(from.arch, to.arch)
+  (half, deeper) = (halfway(from.arch(), to.arch()), from.sides.deeper())
   arch = if can_follow(deeper, half) {
     half
   } else {
-    halfway_from_deeper(from.arch, deeper, to.arch)
+    halfway_from_deeper(from.arch(), deeper, to.arch())
   }
 
-  Shape { arch, trim: from.trim }
+  Shape.even(arch, from.trim)
 }
 
 fn is_small_cut(model: Model, goal: Goal, from: Shape, to: Shape) -> Bool {
   claim result == is_gentle(model, goal, from, to)
 
-  if to.arch.sum() - from.arch.sum() + to.trim - from.trim <= 1 { return true }
+  if to.arch().sum() - from.arch().sum() + to.trim - from.trim <= 1 { return true }
   (before, after) = (model.pitches(from), model.pitches(to))
   every mode in 0..3 {
     cents(before[mode], after[mode]).abs() <= last_stage_tolerances * goal.tolerances[mode]

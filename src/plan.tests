@@ -8,11 +8,6 @@ fn model_of(bar: Bar) -> Model {
   Model.fit(bar, [Tap { shape: bar.blank(), fundamental: 440.0 }])
 }
 
-// Plans for a bar whose two sides are alike.
-fn even_plan(model: Model, goal: Goal, removed: Shape, heard: PerMode? = none) -> Plan {
-  Plan(model, goal, removed, deeper: removed.arch, heard)
-}
-
 expect halfway([0, 0, 0], [10, 5, 3]) == [5, 2, 2]
 expect halfway([4, 4, 4, 4], [5, 5, 5, 5]) == [4, 5, 4, 5]
 expect halfway_from_deeper([0, 0, 0], [0, 0, 5], [6, 6, 6]) == [1, 2, 6]
@@ -22,7 +17,7 @@ expect halfway_from_deeper([0, 0, 0], [0, 5, 5], [6, 6, 6]) == [0, 5, 5]
 test "every stage lowers the fundamental, and none takes a pitch flat" {
   step: Step = each(0.1, 0.5)
   model = model_of(Bar { ..padauk, step })
-  plan = even_plan(model, c3, padauk.blank())
+  plan = Plan(model, c3, padauk.blank())
   expect plan.verdict is :tunable and 4 <= plan.stages.size <= 10
 
   var before = model.pitches(padauk.blank())
@@ -35,32 +30,31 @@ test "every stage lowers the fundamental, and none takes a pitch flat" {
 
 test "a finished bar is left alone" {
   model = model_of(padauk)
-  finished = even_plan(model, c3, padauk.blank()).finished
+  finished = Plan(model, c3, padauk.blank()).finished
   heard = model.pitches(finished)
-  expect even_plan(model, c3, finished, heard) == Plan { verdict: :in_tune, finished, stages: [] }
-  expect even_plan(model, c3, finished) == Plan { verdict: :unconfirmed, finished, stages: [] }
+  expect Plan(model, c3, finished, heard) == Plan { verdict: :in_tune, finished, stages: [] }
+  expect Plan(model, c3, finished) == Plan { verdict: :unconfirmed, finished, stages: [] }
 }
 
 test "a note that's out of reach gets no cuts" {
-  plan =
-    even_plan(model_of(padauk), Goal { ..c3, fundamental: each(65.41, 523.25) }, padauk.blank())
+  plan = Plan(model_of(padauk), Goal { ..c3, fundamental: each(65.41, 523.25) }, padauk.blank())
   expect plan.verdict is :untunable and plan.stages.is_empty()
 }
 
 test "a bar that's been cut too deep can't be tuned without trimming" {
   model = model_of(Bar { ..padauk, shortest: 450 })
-  too_deep = even_plan(model, c3, padauk.blank()).finished.arch.map(steps => steps + 5)
-  expect even_plan(model, c3, Shape { arch: too_deep }).verdict is :untunable
+  too_deep = Plan(model, c3, padauk.blank()).finished.arch().map(steps => steps + 5)
+  expect Plan(model, c3, Shape.even(too_deep)).verdict is :untunable
 }
 
 test "a tool that's too coarse makes a tunable bar untunable" {
-  expect even_plan(model_of(Bar { ..padauk, step: 8 }), c3, padauk.blank()).verdict is :untunable
+  expect Plan(model_of(Bar { ..padauk, step: 8 }), c3, padauk.blank()).verdict is :untunable
 }
 
 test "the last stage moves no pitch by more than twice its tolerance" {
   tolerance = each(5.0, 10.0, 25.0)
   model = model_of(padauk)
-  stages = even_plan(model, Goal { ..c3, tolerances: [tolerance; 3] }, padauk.blank()).stages
+  stages = Plan(model, Goal { ..c3, tolerances: [tolerance; 3] }, padauk.blank()).stages
   before = model.pitches(stages[stages.size - 2])
   for mode, pitch in model.pitches(stages[stages.size - 1]) {
     expect cents(before[mode], pitch).abs() <= 2.0 * tolerance
@@ -72,27 +66,25 @@ test "each trim takes half of what's left, until the rest is gentle or a single 
     each((50.0, [41]), (10.0, [20, 30, 41]), (0.1, [20, 30, 35, 38, 39, 40, 41]))
 
   goal = Goal { ..c3, tolerances: [tolerance; 3] }
-  expect stages_toward(model_of(padauk), goal, carved, carved.arch, Shape { ..carved, trim: 41 })
+  expect stages_toward(model_of(padauk), goal, carved, Shape { ..carved, trim: 41 })
     == trims.map(trim => Shape { ..carved, trim })
 }
 
 test "a blank that's a little too long is trimmed first, and then cut" {
   (model, a3) = (model_of(padauk), Goal { ..c3, fundamental: 220.0 })
-  plan = even_plan(model, a3, padauk.blank())
+  plan = Plan(model, a3, padauk.blank())
   expect plan.verdict is :tunable and a3.is_met_by(model.pitches(plan.finished))
   expect plan.stages[..5] == [56, 84, 98, 105, 113].map(trim => padauk.blank().trimmed_to(trim))
 
   // The cuts are the ones that the trimmed blank would get.
-  expect plan.stages[5..] == even_plan(model, a3, plan.stages[4]).stages
+  expect plan.stages[5..] == Plan(model, a3, plan.stages[4]).stages
 }
 
 test "trimming alone is chosen over a smaller trim that needs a cut too" {
   model = model_of(padauk)
-  too_deep = Shape {
-    arch: even_plan(model, c3, padauk.blank()).finished.arch.map(steps => steps + 1),
-  }
+  too_deep = Shape.even(Plan(model, c3, padauk.blank()).finished.arch().map(steps => steps + 1))
 
-  finished = even_plan(model, c3, too_deep).finished
+  finished = Plan(model, c3, too_deep).finished
   with_cut = search.least_trim_with_arch(model, c3, too_deep) else panic("none was found")
-  expect finished.arch == too_deep.arch and with_cut.trim < finished.trim
+  expect finished.arch() == too_deep.arch() and with_cut.trim < finished.trim
 }

@@ -19,13 +19,8 @@ pub fn Report.new(take notebook: Notebook) -> Report {
   claim identical(result.model, Model.fit(result.notebook.bar, result.notebook.taps))
 
   // The plan is handed on whole, so all that's proved of a plan holds for the one that's printed.
-  claim result.plan == Plan(
-    result.model,
-    result.notebook.goal,
-    result.notebook.removed,
-    result.notebook.sides.deeper(),
-    result.notebook.heard(),
-  )
+  claim result.plan
+    == Plan(result.model, result.notebook.goal, result.notebook.removed, result.notebook.heard())
   claim result.plan.stages.all(stage => {
     result.notebook.bar.allows_shape(stage) and result.notebook.removed.can_become(stage)
   })
@@ -35,7 +30,7 @@ pub fn Report.new(take notebook: Notebook) -> Report {
   claim every stage in result.plan.stages { is_safe(result.notebook, stage) }
 
   claim every stage in result.plan.stages {
-    stage.arch == result.notebook.removed.arch or reaches_both_sides(result.notebook, stage)
+    stage.sides == result.notebook.removed.sides or reaches_both_sides(result.notebook, stage)
   }
 
   claim (result.plan.verdict is not :untunable)
@@ -45,14 +40,13 @@ pub fn Report.new(take notebook: Notebook) -> Report {
   claim if result.plan.verdict is :in_tune {
     result.notebook.taps.last() is some(tap)
       and tap.shape == result.notebook.removed
-      and result.notebook.tapped_sides == result.notebook.sides
       and tap.overtones[0] is some(second)
       and tap.overtones[1] is some(third)
       and result.notebook.goal.is_met_by([tap.fundamental, second, third])
   }
 
   model = Model.fit(notebook.bar, notebook.taps)
-  plan = Plan(model, notebook.goal, notebook.removed, notebook.sides.deeper(), notebook.heard())
+  plan = Plan(model, notebook.goal, notebook.removed, notebook.heard())
   Report { notebook, model, plan }
 }
 
@@ -62,18 +56,18 @@ spec fn is_safe(notebook: Notebook, shape: Shape) -> Bool {
   bar = notebook.bar
   shape.trim >= notebook.removed.trim
     and bar.is_long_enough(shape.trim)
-    and shape.arch.size == notebook.removed.arch.size
-    and every at, steps in shape.arch {
-      steps >= notebook.removed.arch[at]
+    and shape.arch().size == notebook.removed.arch().size
+    and every at, steps in shape.arch() {
+      steps >= notebook.removed.arch()[at]
         and bar.thickness.units - steps * bar.step.units >= bar.minimum.units
     }
 }
 
 // At every mark, the shape is as deep as the left side and the right already are.
 spec fn reaches_both_sides(notebook: Notebook, shape: Shape) -> Bool {
-  (left, right) = (notebook.sides.left, notebook.sides.right)
-  shape.arch.size == left.size == right.size
-    and every at, steps in shape.arch { steps >= left[at] and steps >= right[at] }
+  (left, right) = (notebook.removed.sides.left, notebook.removed.sides.right)
+  shape.arch().size == left.size == right.size
+    and every at, steps in shape.arch() { steps >= left[at] and steps >= right[at] }
 }
 
 pub fn Report.text(self) -> Text {
@@ -167,7 +161,7 @@ fn Report.template(self) -> Text {
 
 fn Report.cord_holes(self) -> Text {
   bar = @notebook.bar
-  thicknesses = bar.thicknesses(@plan.finished.arch)
+  thicknesses = bar.thicknesses(@plan.finished.arch())
   distance = @still_point()
   """
     CORD HOLES go at the finished bar's still points, which move as you cut, so drill them last.
@@ -181,7 +175,7 @@ fn Report.stages(self) -> Text {
   shapes = [@notebook.removed] + @plan.stages
   titles = List.filled_by(shapes.size, at => if at == 0 { "now" } else { "stage {at}" })
   var rows: List<List<Text>> = [row("from center", titles)]
-  rows.append(figures.stage_rows(bar, shapes.map(shape => shape.arch)))
+  rows.append(figures.stage_rows(bar, shapes.map(shape => shape.arch())))
   if @plan.finished.trim > 0 {
     rows.push(row("trim each end", shapes.map(shape => figures.trim_size(bar, shape.trim))))
   }
@@ -213,7 +207,7 @@ fn Report.next_cut(self) -> Text {
   // Nor is one that skips a trim.
   proved require @plan.stages.first() is some(next) and next.trim <= @notebook.removed.trim
 
-  @offer("cut", done: "cut", sizes: figures.depths(@notebook.bar, @plan.stages[0].arch))
+  @offer("cut", done: "cut", sizes: figures.depths(@notebook.bar, @plan.stages[0].arch()))
 }
 
 fn Report.next_trim(self) -> Text {
@@ -243,7 +237,6 @@ spec fn needs_no_tap(cautions: [advice.Caution]) -> Bool {
 spec fn has_heard_all(notebook: Notebook) -> Bool {
   notebook.taps.last() is some(tap)
     and tap.shape == notebook.removed
-    and notebook.tapped_sides == notebook.sides
     and tap.overtones[0] is not none
     and tap.overtones[1] is not none
 }
@@ -255,7 +248,7 @@ spec fn stays_sharp(goal: Goal, pitches: PerMode) -> Bool {
 }
 
 fn Report.still_point(self) -> F64 {
-  @notebook.bar.beam(@notebook.bar.thicknesses(@plan.finished.arch), @plan.finished.trim)
+  @notebook.bar.beam(@notebook.bar.thicknesses(@plan.finished.arch()), @plan.finished.trim)
     .still_point()
 }
 

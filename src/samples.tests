@@ -14,7 +14,7 @@ pub const padauk = Bar {
 // An arch for that blank, in its steps.
 pub const parabola: List<Int> = [150, 149, 146, 142, 136, 128, 118, 106, 93, 78, 61, 43, 22]
 
-pub const carved = Shape { arch: parabola }
+pub const carved = Shape.even(parabola)
 
 // A notebook for that blank, with only the lines that are required.
 pub const blank_notes = "length 450\nwidth 60\nthickness 22\nweight 445.5\nnote C3\ntapped 440\n"

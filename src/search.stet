@@ -18,25 +18,27 @@ const max_nudges = 100
 // A new depth for a station, one step from its old one.
 data Nudge { station: Int, steps: Int }
 
-// The search is local, so it may miss an arch that's in tune. Its caller has to judge the result.
-// `moves` limits the roaming.
+// Returns an even shape that reaches both sides of `from`. The search is local, so it may miss one
+// that's in tune, and its caller has to judge the result. `moves` limits the roaming.
 pub fn best_arch(model: Model, goal: Goal, from: Shape, moves: Int = max_moves) -> Shape {
-  require model.bar.allows(from.arch)
-  claim model.bar.allows(result.arch) and from.can_become(result) and result.trim == from.trim
+  require model.bar.allows_shape(from)
+  claim model.bar.allows_shape(result) and from.can_become(result)
+  claim result.is_even() and result.trim == from.trim
 
-  var best = copy from.arch, best_miss = worst(misses(model, goal, from))
+  removed = from.sides.deeper()
+  var best = copy removed, best_miss = worst(misses(model, goal, from.evened_up()))
   var emphasis: PerMode = [1.0, 1.0, 1.0]
   for _ in 0..max_attempts {
     weights: PerMode = per_mode(mode => emphasis[mode] / goal.tolerances[mode])
     objective = Objective { model, goal, trim: from.trim, weights }
-    arch = nudged(objective, from.arch, rounded(objective, from.arch))
-    missed = misses(model, goal, Shape { ..from, arch }).map(miss => miss.abs())
+    arch = nudged(objective, removed, rounded(objective, removed))
+    missed = misses(model, goal, Shape.even(arch, from.trim)).map(miss => miss.abs())
     if worst(missed) < best_miss {
       best = arch
       best_miss = worst(missed)
     }
 
-    if best_miss <= 1.0 { return Shape { ..from, arch: best } }
+    if best_miss <= 1.0 { return Shape.even(best, from.trim) }
 
     // Least squares can leave one mode out of tolerance while the others have room to spare. So the
     // next attempt gives more weight to the modes that missed by most.
@@ -44,7 +46,7 @@ pub fn best_arch(model: Model, goal: Goal, from: Shape, moves: Int = max_moves) 
     for mode, edit weight in emphasis { weight *= (0.25 + missed[mode] / average).sqrt() }
   }
 
-  Shape { ..from, arch: roamed(model, goal, from, best, moves) }
+  Shape.even(roamed(in_tolerances(model, goal, from.trim), removed, best, moves), from.trim)
 }
 
 // Returns how many tolerances sharp each pitch is.

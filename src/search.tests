@@ -36,8 +36,8 @@ test "if some arch has the pitches, one is found, even with most of that arch al
   for _ in 0..25 {
     model = model_of(Bar { ..padauk, step, length: Millimeters(200 + rng.below(400)) })
     known = random_arch(edit rng, model.bar)
-    goal = goal_at(model.pitches(Shape { arch: known }), tolerances: [3.0, 3.0, 3.0])
-    found = best_arch(model, goal, Shape { arch: known.map(steps => steps * tenths_cut / 10) })
+    goal = goal_at(model.pitches(Shape.even(known)), tolerances: [3.0, 3.0, 3.0])
+    found = best_arch(model, goal, Shape.even(known.map(steps => steps * tenths_cut / 10)))
     expect goal.is_met_by(model.pitches(found))
   }
 }
@@ -47,7 +47,7 @@ test "whole millimeters can tune a bar, though rounding each depth alone doesn't
   levels =
     Objective { model, goal: c3, trim: 0, weights: [0.1, 0.1, 0.1] }.smooth_shape(padauk.uncut())
   plain = levels.map(level => (22.0 - level.exp()).round().to_int() else panic("it's a number"))
-  expect not c3.is_met_by(model.pitches(Shape { arch: plain }))
+  expect not c3.is_met_by(model.pitches(Shape.even(plain)))
   expect c3.is_met_by(model.pitches(best_arch(model, c3, padauk.blank())))
 }
 
@@ -74,7 +74,7 @@ test "the best trim is the one that trying them all finds" {
   for _ in 0..25 {
     model = model_of(Bar { ..padauk, step, length: Millimeters(150 + rng.below(400)) })
     most = model.bar.most_trim()
-    from = Shape { arch: random_arch(edit rng, model.bar), trim: rng.below(most / 2 + 1) }
+    from = Shape.even(random_arch(edit rng, model.bar), trim: rng.below(most / 2 + 1))
 
     // The goal is near the pitches of some trim, which may be too little or too much to allow.
     exact = model.pitches(Shape { ..from, trim: rng.below(most + most / 4 + 2) })
@@ -89,13 +89,10 @@ test "if some trim and arch have the pitches, a shape is found with no more trim
   var rng = random.new(3)
   for _ in 0..5 {
     model = model_of(Bar { ..padauk, step, length: Millimeters(200 + rng.below(400)) })
-    known = Shape {
-      arch: random_arch(edit rng, model.bar),
-      trim: 1 + rng.below(model.bar.most_trim()),
-    }
+    known = Shape.even(random_arch(edit rng, model.bar), trim: 1 + rng.below(model.bar.most_trim()))
 
     goal = goal_at(model.pitches(known), tolerances: [5.0; 3])
-    from = Shape { arch: known.arch.map(steps => steps * tenths_cut / 10) }
+    from = Shape.even(known.arch().map(steps => steps * tenths_cut / 10))
     found = least_trim_with_arch(model, goal, from) else panic("none was found")
     expect goal.is_met_by(model.pitches(found)) and found.trim <= known.trim
   }
@@ -112,11 +109,11 @@ test "the trim is at most a step more than the least for which the whole search 
 
   (model, goal) = (model_of(Bar { ..padauk, step }), Goal { ..c3, fundamental })
   var least = 0
-  while not goal.is_met_by(model.pitches(best_arch(model, goal, Shape { arch, trim: least }))) {
+  while not goal.is_met_by(model.pitches(best_arch(model, goal, Shape.even(arch, trim: least)))) {
     least += 1
   }
 
-  found = least_trim_with_arch(model, goal, Shape { arch }) else panic("none was found")
+  found = least_trim_with_arch(model, goal, Shape.even(arch)) else panic("none was found")
   expect least > 0 and least <= found.trim <= least + 1
 }
 

@@ -10,7 +10,7 @@ const max_moves_per_trim = 200
 // and rises from then on.
 pub fn best_trim(model: Model, goal: Goal, from: Shape) -> Shape {
   require model.bar.allows_shape(from)
-  claim model.bar.allows_shape(result) and from.can_become(result) and result.arch == from.arch
+  claim model.bar.allows_shape(result) and from.can_become(result) and result.sides == from.sides
 
   var low = from.trim, high = model.bar.most_trim()
   while high - low > 1 {
@@ -31,6 +31,7 @@ pub fn least_trim_with_arch(model: Model, goal: Goal, from: Shape) -> Shape? {
   claim if result is some(shape) {
     model.bar.allows_shape(shape)
       and from.can_become(shape)
+      and shape.is_even()
       and goal.is_met_by(model.pitches(shape))
   }
 
@@ -56,6 +57,7 @@ fn with_less_trim(model: Model, goal: Goal, from: Shape, missed: Int, tuned: Sha
   require model.bar.allows_shape(from) and from.trim <= missed
   require model.bar.allows_shape(tuned) and from.can_become(tuned)
   claim model.bar.allows_shape(result) and from.can_become(result)
+  claim if tuned.is_even() { result.is_even() }
   claim if goal.is_met_by(model.pitches(tuned)) { goal.is_met_by(model.pitches(result)) }
 
   var low = missed, best = copy tuned
@@ -97,7 +99,8 @@ type Prospect = too_long | in_reach | too_short
 // Judges a trim above 0 by depths that needn't be whole steps, which is far quicker than a search.
 fn prospect(model: Model, goal: Goal, from: Shape) -> Prospect {
   objective = in_tolerances(model, goal, from.trim)
-  nearest = objective.nearest_shape(objective.smooth_shape(from.arch), from.arch)
+  removed = from.sides.deeper()
+  nearest = objective.nearest_shape(objective.smooth_shape(removed), removed)
   if is_out_of_reach(objective, nearest) {
     // The bar is too long if the way that trimming moves the errors is one that lowers their cost.
     errors = objective.tuning(nearest).map(error => error.value)

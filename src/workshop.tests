@@ -99,8 +99,10 @@ fn Maker.carve(self, settings: Str, edit rng: random.Rng) -> Outcome {
   var sides = List.filled(bar.station_count(), [0.0, 0.0])
   var notes = "{settings}{wood.tap(carving, @modes_heard, edit rng)}"
   var report = Report(notebook.parse(notes))
-  unrevised =
-    wood.pitches(Carving { depths: report.plan.finished.arch.map(steps => F64(bar.depth(steps))) })
+  unrevised = wood.pitches(Carving {
+    depths: report.plan.finished.arch().map(steps => F64(bar.depth(steps))),
+  })
+
   while report.plan.verdict is :tunable | :unconfirmed {
     is_waiting = not @hurries and report.text().contains("NEXT, don't cut yet")
     if report.plan.stages.first() is some(stage) and not is_waiting {
@@ -109,12 +111,12 @@ fn Maker.carve(self, settings: Str, edit rng: random.Rng) -> Outcome {
         carving.trim = max(carving.trim, F64(bar.step * stage.trim) + @slip(edit rng))
         notes.add("trim {rounded_up(bar, carving.trim)}\n")
       } else if @is_uneven {
-        notes.add(@cut_sides(bar, stage.arch, edit sides, edit rng))
+        notes.add(@cut_sides(bar, stage.arch(), edit sides, edit rng))
         carving.depths = sides.map(pair => pair.sum() / 2.0)  // The wood sounds as their mean does.
       } else {
         for station, edit depth in carving.depths {
-          if stage.arch[station] == report.notebook.removed.arch[station] { continue }
-          depth = max(depth, F64(bar.depth(stage.arch[station])) + @slip(edit rng))
+          if stage.arch()[station] == report.notebook.removed.arch()[station] { continue }
+          depth = max(depth, F64(bar.depth(stage.arch()[station])) + @slip(edit rng))
         }
 
         notes.add("cut {carving.depths.map(depth => rounded_up(bar, depth)).join(" ")}\n")
@@ -243,7 +245,7 @@ test "a blank that's called tunable stays so, for as long as it's cut as planned
       var plan = Report(notebook.parse(notes)).plan
       while plan.stages.first() is some(stage) {
         notes.add("trim {bar.step * stage.trim}\n")
-        notes.add("cut {stage.arch.map(steps => size_text(bar.depth(steps))).join(" ")}\n")
+        notes.add("cut {stage.arch().map(steps => size_text(bar.depth(steps))).join(" ")}\n")
         plan = Report(notebook.parse(notes)).plan
         expect plan.verdict is not :untunable
       }
