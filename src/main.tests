@@ -299,6 +299,21 @@ test "a pair that breaks a rule is refused by its line" with scenarios {
   })
 }
 
+// The left side is one step short of the finished arch, at every mark but the center.
+const left_shallow = fully_tapped
+  + "cut 14.8 14.7/14.8 14.7/14.8 14.7/14.8 14.5/14.6 13.9/14.0 13.2/13.3 12.2/12.3 10.8/10.9"
+  + " 9.0/9.1 7.0/7.1 4.7/4.8 2.3/2.4\n"
+
+const evening_cut = "cut 14.8 14.8 14.8 14.8 14.6 14.0 13.3 12.3 10.9 9.1 7.1 4.8 2.4\n"
+
+test "the half step that a mean is rounded by lowers the pitch when it's cut" with scenarios {
+  too_deep = "cut 14.8 14.8 14.9 14.9 14.6 14.1 13.3 12.3 11.0 9.2 7.1 4.9 2.6\n"
+  with_tool(() => {
+    expect_page("{left_shallow}tapped 131.8 526.5 1313.4\n{too_deep}", "cut_flat_from_pairs")
+    expect_page("{left_shallow}tapped 131.8 526.5 1313.9\n{evening_cut}", "evened_up")
+  })
+}
+
 const example: [u8] = embed "../examples/c3.txt"
 const example_plan: Str = embed "../examples/c3.plan.txt"
 
