@@ -1,8 +1,10 @@
 // Checks the pages of bars whose two sides weren't cut alike.
 import random
-import ./bar { Shape, Sides }
+import ./bar { Bar, Millimeters, Shape, Sides }
 import ./model { Model }
 import ./notebook
+import ./pitch { PerMode, cents, mode_names, per_mode }
+import ./reference
 import ./report { Report }
 import ./samples { cut_flat, first_cut, fully_tapped, padauk }
 
@@ -85,8 +87,12 @@ fn random_sides(edit rng: random.Rng, percent: Int, gap: Int) -> Sides {
 fn notes_with(left: [Int], right: [Int], means: [Int]) -> Text {
   blank = notebook.parse(fully_tapped)
   pitches = Model.fit(blank.bar, blank.taps).pitches(Shape.even(means))
-  depths = List.filled_by(left.size, at => {
-    (first, second) = (padauk.depth(left[at]), padauk.depth(right[at]))
+  tapped_with(Sides { left, right }, pitches)
+}
+
+fn tapped_with(sides: Sides, pitches: PerMode) -> Text {
+  depths = List.filled_by(sides.left.size, at => {
+    (first, second) = (padauk.depth(sides.left[at]), padauk.depth(sides.right[at]))
     if first == second { "{first}" } else { "{first}/{second}" }
   })
 
@@ -126,6 +132,59 @@ test "the page is the means' unless that puts back wood, and is the same with th
 fn is_accepted(notes: Str) -> Bool {
   _ = notebook.parse(notes) catch _ { return false }
   true
+}
+
+// Solves the bar directly, at the exact mean of its sides, and scales it to the blank's tap.
+fn true_pitches(wood: Shape) -> PerMode {
+  half_steps = List.filled_by(13, at => wood.sides.left[at] + wood.sides.right[at])
+  outline = reference.outline(Bar { ..padauk, step: 0.05 }, half_steps, 2 * wood.trim)
+  carved = reference.frequencies(outline)
+  blank = reference.frequencies(reference.outline(padauk, padauk.uncut()))
+  per_mode(mode => [440.0, 1155.0, 2120.0][mode] * carved[mode] / blank[mode])
+}
+
+// Returns the figures in a row of the table of stages, from "now" on.
+fn stage_row(page: Str, title: Str) -> List<Text>? {
+  rows = (try page.cut_text("STAGED CUTS").1).lines()
+  cells = try rows.filter_map(row => row.trim().strip_prefix("{title} ")).first()
+  cells.words().map(word => Text(word))
+}
+
+fn steps_in(size: Str) -> Int {
+  (Millimeters.read(size) else panic("not a size")).units / 100
+}
+
+// Makes this stage of the page's table exactly. It's a trim if its trim is new, and else a cut.
+fn after_stage(wood: Shape, page: Str, stage: Int) -> Shape {
+  trim = if stage_row(page, "trim each end") is some(trims) { steps_in(trims[stage]) } else { 0 }
+  if trim != wood.trim { return Shape { ..wood, trim } }
+  arch = List.filled_by(13, at => {
+    steps_in((stage_row(page, "{11 * at}") else panic("a mark has no row"))[stage])
+  })
+
+  expect every at, steps in arch { steps >= max(wood.sides.left[at], wood.sides.right[at]) }
+  Shape.even(arch, trim)
+}
+
+test "each stage that's made exactly sounds as the page says, and the last is within tolerance" {
+  set_time_limit(120s)
+  var rng = random.new(u64(each(1..=3)))
+  var wood = Shape { sides: random_sides(edit rng, each(90, 97, 98, 101, 102), each(0, 1, 4)) }
+  page = report_on(tapped_with(wood.sides, true_pitches(wood))).text()
+  expect page.contains("\nTUNABLE")
+  rows = mode_names.map(name => stage_row(page, "{name} Hz") else panic("no pitches"))
+  for stage in 0..rows[0].size {
+    if stage > 0 { wood = after_stage(wood, page, stage) }
+    for mode, real in true_pitches(wood) {
+      // The page rounds these to a tenth.
+      printed = rows[mode][stage].to_float() else panic("not a number")
+      expect (printed - real).abs() <= 0.05 + 1e-5 * real
+    }
+  }
+
+  for mode, real in true_pitches(wood) {
+    expect cents(real, 130.8128 * [1.0, 4.0, 10.0][mode]).abs() <= 10.01
+  }
 }
 
 // Each of these notebooks ends with a cut and a tap of all three pitches. Its `depth` is the mean

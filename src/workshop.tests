@@ -49,13 +49,15 @@ fn Blank.notes(self) -> Text {
 // Each depth or trim that this maker cuts may be `too_shallow` or `too_deep` by up to that many mm.
 // A tap has the lowest `modes_heard` pitches, unless the page asks for all three. A maker who
 // `hurries` cuts from the table of stages even if the page says not to cut yet. One who
-// `is_uneven` slips on each side of the center separately, and writes down both.
+// `is_uneven` slips on each side of the center separately, and writes down both. If that
+// maker `lags`, the left side is also aimed a step shallow, until the last cut.
 data Maker {
   too_shallow: F64 = 0.0,
   too_deep: F64 = 0.0,
   modes_heard: Int = 3,
   hurries: Bool = false,
   is_uneven: Bool = false,
+  lags: Bool = false,
 }
 
 fn Maker.slip(self, edit rng: random.Rng) -> F64 {
@@ -68,14 +70,16 @@ fn Maker.cut_sides(
   self,
   bar: Bar,
   arch: [Int],
+  is_last: Bool,
   edit sides: [[F64; 2]],
   edit rng: random.Rng,
 ) -> Text {
   var line = "cut"
   for station, edit pair in sides {
-    aim = F64(bar.depth(arch[station]))
-    for edit depth in pair {
-      if depth <= aim - F64(bar.step) { depth = max(depth, aim + @slip(edit rng)) }
+    for side, edit depth in pair {
+      lag = if @lags and side == 0 and station > 0 and not is_last { 1 } else { 0 }
+      aim = F64(bar.step * (arch[station] - lag))
+      if depth <= aim - F64(bar.step) + 1e-9 { depth = max(depth, aim + @slip(edit rng)) }
     }
 
     if station == 0 { pair[1] = pair[0] }
@@ -111,7 +115,7 @@ fn Maker.carve(self, settings: Str, edit rng: random.Rng) -> Outcome {
         carving.trim = max(carving.trim, F64(bar.step * stage.trim) + @slip(edit rng))
         notes.add("trim {rounded_up(bar, carving.trim)}\n")
       } else if @is_uneven {
-        notes.add(@cut_sides(bar, stage.arch(), edit sides, edit rng))
+        notes.add(@cut_sides(bar, stage.arch(), report.plan.stages.size == 1, edit sides, edit rng))
         carving.depths = sides.map(pair => pair.sum() / 2.0)  // The wood sounds as their mean does.
       } else {
         for station, edit depth in carving.depths {
@@ -159,7 +163,7 @@ fn Outcome.expect_in_tune(self) {
   expect @report.notebook.goal.errors(@pitches).all(error => error.abs() <= 10.0 + tuner_error)
 }
 
-// README.md gives the counts in this test and the next four.
+// README.md gives the counts in this test and the next five.
 test "trimming saves every bar that a slip leaves flat" {
   set_time_limit(120s)
   (blank, slip) = (each(Blank.all), each(0.15, 0.3))
@@ -180,6 +184,13 @@ test "a maker who never matches the sides can follow every page, and ends in tun
   slip = each(0.15, 0.3)
   maker = Maker { too_shallow: slip, too_deep: slip, is_uneven: true }
   maker.carve(each(Blank.all).notes(), edit rng).expect_in_tune()
+}
+
+test "a maker who leaves one side a step shallow until the last cut needs no trim" {
+  var rng = random.new(u64(each(1..=10)))
+  blank = each(Blank.all)
+  maker = Maker { is_uneven: true, lags: true }
+  maker.carve("{blank.notes()}shortest {blank.length}\n", edit rng).expect_in_tune()
 }
 
 test "trimming saves a maker who cuts without hearing the overtones" {
