@@ -1,31 +1,23 @@
 # Notes
 
 ## Open questions
-The ticket on pairs asks for the page that their means would get. Sometimes that page would break one of
-the rules below, which the ticket doesn't name, so there the rule wins. Are these what you want?
-
-- **Rule 1.** After `13.4/13.8`, the means' page may ask for 13.7, which puts wood back on one side, and
-  its own `cut` line would be refused. So no cut is planned shallower than the deeper side. If no such
-  arch is found, even with a trim, the bar is NOT TUNABLE. A page or a stage that cuts nothing asks for
-  no depth, so it still shows the means: that's an IN TUNE or UNCONFIRMED template, and a trim.
-- **Rules 5, 8 and 10.** Going from `7.2/7.5` to `7.3/7.5` removes wood, though both count as 7.4. So a
-  tap from before that cut doesn't count as having heard all three since.
-- **Rule 6.** Just bringing each side down to the deeper one can take more than half of what the means
-  leave, and no even cut can take less. There I count the steps that are left from the deeper sides,
-  and the stage only evens them up. The other choice was to finish the arch in one large cut.
+None.
 
 ## Rules that must always hold
 A trim counts as a cut wherever a rule or a caution speaks of my last cut. Wood that's gone from
 either side of the center counts as removed.
 
-1. A plan never asks me to put back wood that I've removed, and nor does one stage after another.
+1. A plan never asks me to put back wood that I've removed, and nor does one stage after another. No cut
+   is shallower than the deeper side.
 2. No cut leaves the bar thinner than my minimum thickness.
 3. Every depth is a whole number of my tool's steps.
 4. The template is exactly the same on both sides of the center.
 5. A bar is called tunable only if all three pitches are within my tolerance at the rounded depths
-   that I'm given. It's called in tune only if I've heard all three within tolerance since my last cut.
+   that I'm given: making every stage exactly has to leave them so, going by my exact means. It's called
+   in tune only if I've heard all three within tolerance since my last cut.
 6. Stages are cautious: each trim but the last takes at most half of the trim steps that are left, each
-   cut but the last takes at most half of the arch's, and no stage goes past the finished shape.
+   cut but the last takes at most half of the arch's, and no stage goes past the finished shape. A stage
+   that only evens up the sides may take more than half.
 7. A page never offers me a `cut` line while one of its cautions tells me to tap first.
 8. I'm never offered a `cut` line that leaves any pitch less than 100 cents above its target, unless
    I've heard all three since my last cut.
@@ -42,19 +34,20 @@ either side of the center counts as removed.
   stays within the middle 64% of the blank. A trim doesn't move them. A `cut` line doesn't say where its
   marks are, so changing this rule would change the meaning of notebooks that are in use.
 - In a `cut` line, any depth but the center's may be a pair, left side first, such as `7.3/7.5`. A single
-  number stands for both sides. A pair counts as its mean, rounded up to a whole step, and the page is
-  the one for those means, except as the next three lines say.
-- If the means' template needs a cut, and is shallower than a side, the search starts again from the
-  deeper side of each mark. The model, and all that the page says of "now", still go by the means.
+  number stands for both sides. Every pitch, tapped or predicted, goes by a pair's exact mean. Printed
+  depths, the drawing, weights, cord holes and counts of steps go by the mean rounded up to a whole step.
+  Where nothing is to be cut, those depths stand for the wood as it is.
+- The search for a cut starts from the means, rounded up. If its template is shallower than a side, it
+  starts again from the deeper side of each mark.
 - If a stage that cuts would be shallower than a side, it starts from the deeper sides, and takes as many
   steps in all as it would have. If reaching those sides already takes more, it stops there.
-- If a side was cut since the last tap, but no mean changed, a bar that would be IN TUNE is UNCONFIRMED,
-  and a stage that needs all three pitches waits. Those pages caution that the last cut wasn't tapped.
+- Evening up the sides is a cut like any other, even if it changes no printed depth. It lowers the pitch,
+  needs a tap, and may be the whole plan.
 - The arch aims at the exact pitch, and allows nothing for a slip.
 - A blank is tunable even if its only arches are barely within tolerance.
 - A pitch that's exactly at its tolerance is within it. A millionth of a cent is allowed for rounding.
 - The last cut moves each pitch by at most twice its tolerance, or else is a single step at one
-  mark on each side, or only evens up the sides.
+  mark on each side, counted from the printed depths, or only evens up the sides.
 - Trimming alone takes the allowed trim whose worst pitch, measured in its own tolerance, is nearest its
   target. A tie goes to the smaller.
 - Trimming and then cutting is tried only if trimming alone fails. It takes about the least trim, even if

@@ -51,13 +51,10 @@ pub fn cautions(notebook: Notebook, model: Model, plan: Plan) -> List<Caution> {
   }
 
   latest = notebook.taps[notebook.taps.size - 1]
-  if latest.shape.arch() != notebook.removed.arch() or latest.shape.trim != notebook.removed.trim {
+  if latest.shape != notebook.removed {
     cautions.push(:untapped_cut)
   } else if latest.overtones.has(none) {
     cautions.push(:missing_overtone)
-  } else if latest.shape != notebook.removed and lacks_only_a_tap(notebook, model, plan, cautions) {
-    // The last cut changed no mean, so it's only mentioned if it holds the maker up.
-    cautions.push(:untapped_cut)
   }
 
   bar = notebook.bar
@@ -75,13 +72,6 @@ pub fn must_tap_first(notebook: Notebook, model: Model, stage: Shape, cautions: 
   if stage.trim > notebook.removed.trim { return notebook.heard() is none }
   errors = notebook.goal.errors(model.pitches(stage))
   notebook.heard() is none and not errors.all(error => error >= unheard_margin_cents)
-}
-
-// Says whether the bar is unconfirmed, or has to wait for a tap that no caution has asked for.
-fn lacks_only_a_tap(notebook: Notebook, model: Model, plan: Plan, cautions: [Caution]) -> Bool {
-  stage = plan.stages.first() else return plan.verdict is :unconfirmed
-  must_tap_first(notebook, model, stage, cautions)
-    and not cautions.any(caution => caution.says_to_tap())
 }
 
 // Compares the last tap with what the earlier ones predicted.

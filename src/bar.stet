@@ -147,8 +147,12 @@ pub fn Shape.even(arch: [Int], trim: Int = 0) -> Shape {
 
 pub fn Shape.is_even(self) -> Bool { @sides.left == @sides.right }
 
-// Returns the depths that are printed for this shape, and that its steps are counted from.
+// Returns the depths that are printed for this shape, and that its steps are counted from. Its
+// pitches go by the exact means instead.
 pub fn Shape.arch(self) -> Arch { @sides.mean() }
+
+// Returns the even shape that has the printed depths. It may be shallower than a side.
+pub fn Shape.rounded_up(self) -> Shape { Shape.even(@arch(), @trim) }
 
 // Returns the shape that's left once each mark has been cut to its deeper side.
 pub fn Shape.evened_up(self) -> Shape { Shape.even(@sides.deeper(), @trim) }
@@ -225,6 +229,20 @@ pub fn Bar.thicknesses(self, arch: [Int]) -> List<F64> {
   arch.map(steps => F64(@thickness - @depth(steps)))
 }
 
+// Returns the thickness that each station sounds as, which is the exact mean of its two sides.
+pub fn Bar.mean_thicknesses(self, sides: Sides) -> List<F64> {
+  require @allows(sides.left) and @allows(sides.right)
+  claim result.size == sides.left.size
+  claim every at, mean in result {
+    both = 2 * @thickness.units - (sides.left[at] + sides.right[at]) * @step.units
+    identical(mean, F64(Millimeters.units(both)) / 2.0)
+  }
+
+  List.filled_by(sides.left.size, at => {
+    F64(@thickness * 2 - @depth(sides.left[at]) - @depth(sides.right[at])) / 2.0
+  })
+}
+
 // Returns the thickness at any distance from the center, given the thickness at each station.
 pub fn Bar.thickness_at(self, thicknesses: [F64], distance: F64) -> F64 {
   stations_out = distance.abs() / F64(@spacing())
@@ -248,7 +266,7 @@ pub fn Bar.beam(self, thicknesses: [F64], trim: Int) -> Beam {
 
 // Returns the three modes' frequencies in this shape, if the speed of sound were 1 mm/s.
 pub fn Bar.frequencies(self, shape: Shape) -> PerMode {
-  modes = @beam(@thicknesses(shape.arch()), shape.trim).modes()
+  modes = @beam(@mean_thicknesses(shape.sides), shape.trim).modes()
   per_mode(at => modes[at].frequency)
 }
 

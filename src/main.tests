@@ -1,6 +1,6 @@
 // These tests run the real main on a simulated machine.
 import server/scenarios { CommandResult, run_command }
-import ./samples { blank_notes, cut_flat, first_cut, fully_tapped }
+import ./samples { blank_notes, cut_flat, first_cut, fully_tapped, left_shallow }
 
 const finished_cut = "cut 14.8 14.8 14.8 14.8 14.6 14.0 13.3 12.3 10.9 9.1 7.1 4.8 2.3"
 
@@ -243,34 +243,17 @@ const uneven_g2 = """
   tapped 155 538 1205
   """
 
-const even_g2 = """
-  length 520
-  width 68
-  thickness 22
-  weight 583
-  note G2
-  step 0.25
-  tapped 330 875 1625
-  cut 7.5 7.5 7.5 7.5 7.25 7.25 6.75 6.25 5.25 4.5 3.25 1.75
-  tapped 214 668 1385
-  cut 11.25 11.25 11.25 11.25 11 10.75 10.25 9.25 8.25 6.5 5 2.75
-  tapped 155 538 1205
-  """
+test "a mean that's between two steps sounds as it is, and is printed rounded up" with scenarios {
+  cut = "cut 15 14.9/15 15 14.8/14.7 14.5 13.9 13.1 12.1/12.2 11 9.4 7.5 5.2 2.7/2.6\n"
+  with_tool(() => {
+    expect_page(uneven_g2, "uneven_g2")
+    expect_page("{fully_tapped}{cut}tapped C3+4 C5+3 E6-12", "uneven_in_tune")
+  })
+}
 
-test "a notebook with pairs gets the page for their means" with scenarios {
+test "pairs whose means are whole steps get the page for those means" with scenarios {
   (pairs, means, part): (Text, Text, Text) = each(
     (fully_tapped + uneven_cut + first_tap, fully_tapped + first_cut + first_tap, second_cut),
-    (
-      uneven_g2,
-      even_g2,
-      "cut 13.00 13.25 13.00 13.25 12.50 12.50 11.75 10.50 9.50 7.75 6.00 3.50\n",
-    ),
-    (
-      "{fully_tapped}cut 15 14.9/15 15 14.8/14.7 14.5 13.9 13.1 12.1/12.2 11 9.4 7.5 5.2 2.7/2.6\n"
-        + "tapped C3+4 C5+3 E6-12",
-      cut_flat.replace("C3-18 C5-12 E6-21", "C3+4 C5+3 E6-12"),
-      "\nIN TUNE",
-    ),
     (
       fully_tapped + uneven_cut + first_tap + second_cut,
       fully_tapped + first_cut + first_tap + second_cut,
@@ -298,11 +281,6 @@ test "a pair that breaks a rule is refused by its line" with scenarios {
     expect run.stderr.starts_with("marimba: line {number}: ")
   })
 }
-
-// The left side is one step short of the finished arch, at every mark but the center.
-const left_shallow = fully_tapped
-  + "cut 14.8 14.7/14.8 14.7/14.8 14.7/14.8 14.5/14.6 13.9/14.0 13.2/13.3 12.2/12.3 10.8/10.9"
-  + " 9.0/9.1 7.0/7.1 4.7/4.8 2.3/2.4\n"
 
 const evening_cut = "cut 14.8 14.8 14.8 14.8 14.6 14.0 13.3 12.3 10.9 9.1 7.1 4.8 2.4\n"
 

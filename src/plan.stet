@@ -61,7 +61,7 @@ pub fn Plan.new(model: Model, goal: Goal, removed: Shape, heard: PerMode? = none
 
   // The ends are trimmed only to save a bar for which no arch is found as it is.
   claim if result.finished.trim != removed.trim {
-    by_means = search.best_arch(model, goal, Shape.even(removed.arch(), removed.trim))
+    by_means = search.best_arch(model, goal, removed.rounded_up())
     by_deeper = search.best_arch(model, goal, removed.evened_up())
     result.verdict is :tunable
       and (not goal.is_met_by(model.pitches(by_means))
@@ -83,8 +83,7 @@ pub fn Plan.new(model: Model, goal: Goal, removed: Shape, heard: PerMode? = none
     return Plan { verdict, finished: removed, stages: [] }
   }
 
-  var finished = best_shape(model, goal, Shape.even(removed.arch(), removed.trim))
-  if finished.arch() == removed.arch() { finished = removed.trimmed_to(finished.trim) }
+  var finished = best_shape(model, goal, removed)
   if goal.is_met_by(model.pitches(finished)) and not removed.can_become(finished) {
     finished = best_shape(model, goal, removed.evened_up())
   }
@@ -101,24 +100,27 @@ fn can_plan(from: Shape, to: Shape) -> Bool {
   from.can_become(to) and (to.sides == from.sides or to.is_even())
 }
 
-// Returns a shape that's in tune, or else the nearest miss with no more trimming.
+// Returns a shape that's in tune, or else the nearest miss with no more trimming. A cut starts from
+// the means, so it may not reach the deeper sides.
 fn best_shape(model: Model, goal: Goal, from: Shape) -> Shape {
   require model.bar.allows_shape(from)
-  claim model.bar.allows_shape(result) and from.can_become(result)
-  spec untrimmed = search.best_arch(model, goal, from)
+  claim model.bar.allows_shape(result)
+  claim result.sides == from.sides or (result.is_even() and from.rounded_up().can_become(result))
+  spec untrimmed = search.best_arch(model, goal, from.rounded_up())
   claim if goal.is_met_by(model.pitches(untrimmed)) { result == untrimmed }
-  claim result.trim == from.trim or goal.is_met_by(model.pitches(result))
+  claim result.trim == from.trim
+    or (result.trim > from.trim and goal.is_met_by(model.pitches(result)))
 
-  nearest = search.best_arch(model, goal, from)
+  nearest = search.best_arch(model, goal, from.rounded_up())
   if goal.is_met_by(model.pitches(nearest)) { return nearest }
-  saved_by_trimming(model, goal, from) else nearest
+  saved_by_trimming(model, goal, from) else search.nearer(model, goal, from, nearest)
 }
 
 // Trimming alone is best, if it's enough.
 fn saved_by_trimming(model: Model, goal: Goal, removed: Shape) -> Shape? {
   trimmed = search.best_trim(model, goal, removed)
   if goal.is_met_by(model.pitches(trimmed)) { return trimmed }
-  search.least_trim_with_arch(model, goal, removed)
+  search.least_trim_with_arch(model, goal, removed.rounded_up())
 }
 
 spec fn shape_before(removed: Shape, stages: [Shape], at: Int) -> Shape {

@@ -28,3 +28,8 @@ pub const first_cut = "cut 7.4 7.4 7.4 7.4 7.3 7 6.6 6.2 5.4 4.6 3.5 2.4 1.2\n"
 // The same blank, cut a little too deep.
 pub const cut_flat = fully_tapped
   + "cut 15 15 15 14.8 14.5 13.9 13.1 12.2 11 9.4 7.5 5.2 2.7\ntapped C3-18 C5-12 E6-21\n"
+
+// The left side is one step short of the finished arch, at every mark but the center.
+pub const left_shallow = fully_tapped
+  + "cut 14.8 14.7/14.8 14.7/14.8 14.7/14.8 14.5/14.6 13.9/14.0 13.2/13.3 12.2/12.3 10.8/10.9"
+  + " 9.0/9.1 7.0/7.1 4.7/4.8 2.3/2.4\n"

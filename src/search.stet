@@ -49,6 +49,15 @@ pub fn best_arch(model: Model, goal: Goal, from: Shape, moves: Int = max_moves) 
   Shape.even(roamed(in_tolerances(model, goal, from.trim), removed, best, moves), from.trim)
 }
 
+// Returns the shape whose worst pitch is fewer tolerances from its target, or the first in a tie.
+pub fn nearer(model: Model, goal: Goal, first: Shape, second: Shape) -> Shape {
+  if worst(misses(model, goal, second)) < worst(misses(model, goal, first)) {
+    second
+  } else {
+    first
+  }
+}
+
 // Returns how many tolerances sharp each pitch is.
 fn misses(model: Model, goal: Goal, shape: Shape) -> PerMode {
   errors = goal.errors(model.pitches(shape))

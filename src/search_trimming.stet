@@ -20,8 +20,7 @@ pub fn best_trim(model: Model, goal: Goal, from: Shape) -> Shape {
     if is_too_sharp { high = trim } else { low = trim }
   }
 
-  (less, more) = (from.trimmed_to(low), from.trimmed_to(high))
-  if worst(misses(model, goal, more)) < worst(misses(model, goal, less)) { more } else { less }
+  nearer(model, goal, from.trimmed_to(low), from.trimmed_to(high))
 }
 
 // Returns a shape that's in tune, with about the least trim for which an arch is found. The caller

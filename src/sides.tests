@@ -6,7 +6,7 @@ import ./notebook
 import ./pitch { PerMode, cents, mode_names, per_mode }
 import ./reference
 import ./report { Report }
-import ./samples { cut_flat, first_cut, fully_tapped, padauk }
+import ./samples { cut_flat, first_cut, fully_tapped, left_shallow, padauk }
 
 fn report_on(notes: Str) -> Report { Report(notebook.parse(notes)) }
 
@@ -70,24 +70,24 @@ test "if evening up the sides takes more than half of what's left, stage 1 does 
     .contains("\n  cut 14.5 14.9 14.9 14.8 14.4 13.9 13.2 12.3 10.7 9.1 7.2 5.0 2.6\n")
 }
 
-// Cuts this percentage of a finished arch, with each side up to about `gap` steps off.
-fn random_sides(edit rng: random.Rng, percent: Int, gap: Int) -> Sides {
+// Cuts this percentage of a finished arch, with each side up to about `gap` steps off. Unless
+// `is_whole`, about half of the means are between two steps.
+fn random_sides(edit rng: random.Rng, percent: Int, gap: Int, is_whole: Bool = false) -> Sides {
   var sides = Sides { left: [], right: [] }
   for station, finished in notebook.parse(cut_flat).removed.arch() {
     mean = finished * percent / 100
     off = if station == 0 { 0 } else { rng.below(2 * gap + 1) - gap }
     sides.left.push(mean + off)
-    sides.right.push(if station == 0 { mean } else { mean - off - rng.below(2) })
+    sides.right.push(mean - off - if station == 0 or is_whole { 0 } else { rng.below(2) })
   }
 
   sides
 }
 
-// The bar sounds just as the blank's tap predicts for these means.
-fn notes_with(left: [Int], right: [Int], means: [Int]) -> Text {
+// The bar sounds just as the blank's tap predicts.
+fn notes_with(sides: Sides) -> Text {
   blank = notebook.parse(fully_tapped)
-  pitches = Model.fit(blank.bar, blank.taps).pitches(Shape.even(means))
-  tapped_with(Sides { left, right }, pitches)
+  tapped_with(sides, Model.fit(blank.bar, blank.taps).pitches(Shape { sides }))
 }
 
 fn tapped_with(sides: Sides, pitches: PerMode) -> Text {
@@ -107,21 +107,32 @@ fn printed_cuts(page: Str) -> List<Text> {
   lines.filter(line => line != lines[0])
 }
 
-test "the page is the means' unless that puts back wood, and is the same with the sides swapped" {
+test "no page puts back wood on either side, or changes when the sides are swapped" {
   set_time_limit(120s)
-  var rng = random.new(u64(each(1..=2))), kept = 0, changed = 0
+  var rng = random.new(u64(each(1..=2)))
   for percent in [50, 85, 95, 98, 100, 102] {
     for gap in [0, 1, 3, 8] {
-      Sides { left, right } = random_sides(edit rng, percent, gap)
-      means = List.filled_by(left.size, at => (left[at] + right[at] + 1) / 2)
-      notes = notes_with(left, right, means)
-      page = report_on(notes).text()
-      expect report_on(notes_with(right, left, means)).text() == page
+      sides = random_sides(edit rng, percent, gap)
+      page = report_on(notes_with(sides)).text()
+      expect report_on(notes_with(Sides { left: sides.right, right: sides.left })).text() == page
 
       // A line that puts back wood on either side is refused.
-      expect is_accepted(notes + printed_cuts(page).join(""))
-      means_page = report_on(notes_with(means, means, means)).text()
-      expect (page == means_page) == is_accepted(notes + printed_cuts(means_page).join(""))
+      expect is_accepted(notes_with(sides) + printed_cuts(page).join(""))
+    }
+  }
+}
+
+test "if the means are whole steps, the page is theirs unless that puts back wood" {
+  set_time_limit(120s)
+  var rng = random.new(u64(each(1..=2))), kept = 0, changed = 0
+  for percent in [50, 70, 85, 95, 98, 100, 102] {
+    for gap in [1, 2, 3, 8] {
+      sides = random_sides(edit rng, percent, gap, is_whole: true)
+      means = List.filled_by(13, at => (sides.left[at] + sides.right[at]) / 2)
+      page = report_on(notes_with(sides)).text()
+      means_page = report_on(notes_with(Sides { left: means, right: means })).text()
+      expect (page == means_page)
+        == is_accepted(notes_with(sides) + printed_cuts(means_page).join(""))
       if page == means_page { kept += 1 } else { changed += 1 }
     }
   }
@@ -187,8 +198,8 @@ test "each stage that's made exactly sounds as the page says, and the last is wi
   }
 }
 
-// Each of these notebooks ends with a cut and a tap of all three pitches. Its `depth` is the mean
-// of both `tapped` and `later`, and `part` is on its page.
+// Each of these notebooks ends with a cut and a tap of all three pitches. Its `depth` is the mean,
+// rounded up, of both `tapped` and `later`, and `part` is on its page.
 table Ending | notes: Text | depth: Str | tapped: Str | later: Str | part: Str {
   far_off    | far_off     | "7.3"      | "7.1/7.4"   | "7.2/7.4"  | "\n  cut "
   near       | nearly_done | "13.5"     | "13.4/13.5" | "13.5"     | "\n  cut "
@@ -203,27 +214,36 @@ fn Ending.cut_again(self, depth: Str) -> Text {
   "{@with_depth(@tapped)}{@with_depth(depth).lines()[6]}\n"
 }
 
-test "a cut that changes a side but no mean has to be tapped before the bar is called heard" {
-  ending = each(Ending.near, :flat, :tuned)
+test "any cut that changes a side needs a tap, even if it changes no printed depth" {
+  ending = each(Ending.all)
   notes = ending.cut_again(ending.later)
   page = report_on(notes).text()
   expect not page.contains(ending.part) and page.contains("The last cut hasn't been tapped")
   expect page.contains(if ending is :tuned { "\nUNCONFIRMED" } else { "NEXT, don't cut yet" })
-  expect report_on(notes + ending.notes.lines()[7]).text() == report_on(ending.notes).text()
+  expect report_on(notes + ending.notes.lines()[7]).text()
+    == report_on(ending.with_depth(ending.later)).text()
 }
 
-test "such a cut gets the means' page if that needs no tap since, or already asks for one" {
-  expect report_on(Ending.far_off.cut_again(Ending.far_off.later)).text()
-    == report_on(far_off).text()
-
-  (notes, means) = (Ending.near.cut_again(Ending.near.later), nearly_done)
+test "such a cut is mentioned even if the tap before it was partial or doubtful" {
   tap = each("140.6 549.9", "160 549.9 1349.4")
-  expect report_on(notes.replace("140.6 549.9 1349.4", tap)).text()
-    == report_on(means.replace("140.6 549.9 1349.4", tap)).text()
+  notes = Ending.near.cut_again(Ending.near.later).replace("140.6 549.9 1349.4", tap)
+  expect report_on(notes).text().contains("The last cut hasn't been tapped")
 }
 
 test "a cut that repeats both sides needs no new tap" {
   ending = each(Ending.all)
   page = report_on(ending.cut_again(ending.tapped)).text()
-  expect page == report_on(ending.notes).text() and page.contains(ending.part)
+  expect page == report_on(ending.with_depth(ending.tapped)).text() and page.contains(ending.part)
+}
+
+test "evening up the sides may be the whole plan, though it changes no printed depth" {
+  report = report_on("{left_shallow}tapped 131.76 526.53 1313.5")
+  expect report.plan.stages == [report.notebook.removed.evened_up()]
+  expect report.text()
+    .contains("\n  cut 14.8 14.8 14.8 14.8 14.6 14.0 13.3 12.3 10.9 9.1 7.1 4.8 2.4\n")
+}
+
+test "a flat bar's nearest pitches are those of the wood as it is, and not of its printed depths" {
+  notes = "{left_shallow}tapped C3-18 C5-12 E6-21\nshortest 450"
+  expect report_on(notes).text().contains("129.5  -18.0       129.5  -18.0")
 }
