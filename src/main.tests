@@ -292,6 +292,23 @@ test "the half step that a mean is rounded by lowers the pitch when it's cut" wi
   })
 }
 
+test "an uneven bar that a trim would tune gets that trim alone" with scenarios {
+  with_tool(() => {
+    expect_page(
+      "{fully_tapped}shortest 448\n"
+        + "cut 15.0 14.7/15.3 14.9/15.3 14.8 14.5 13.6/14.0 13.1 12.2 11.0 9.3 7.3/7.7 5.3 2.8\n"
+        + "tapped C3 C5-1 E6-24",
+      "trim_alone_in_frame",
+    )
+
+    expect_page(
+      "{fully_tapped}cut 15.0 15.1 15.1 14.8 14.6 13.7/14.1 13.1 12.1 10.9 9.3 7.6 5.3 2.8\n"
+        + "tapped C3+5 C5 E6-24",
+      "trim_alone_one_pair",
+    )
+  })
+}
+
 const example: [u8] = embed "../examples/c3.txt"
 const example_plan: Str = embed "../examples/c3.plan.txt"
 
