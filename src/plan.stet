@@ -68,6 +68,12 @@ pub fn Plan.new(model: Model, goal: Goal, removed: Shape, heard: PerMode? = none
         or (not removed.can_become(by_means) and not goal.is_met_by(model.pitches(by_deeper))))
   }
 
+  // A bar is neither given up, nor both trimmed and cut, if trimming it as it is would do.
+  claim if result.verdict is :untunable
+      or (result.finished.trim != removed.trim and result.finished.sides != removed.sides) {
+    not goal.is_met_by(model.pitches(search.best_trim(model, goal, removed)))
+  }
+
   claim every at, stage in result.stages {
     before = shape_before(removed, result.stages, at)
     aim = next_aim(before, result.finished)

@@ -247,3 +247,27 @@ test "a flat bar's nearest pitches are those of the wood as it is, and not of it
   notes = "{left_shallow}tapped C3-18 C5-12 E6-21\nshortest 450"
   expect report_on(notes).text().contains("129.5  -18.0       129.5  -18.0")
 }
+
+// The third mode is just flat, so a small cut, a small trim or both may be what the bar needs.
+test "if the bar isn't tuned by a cut and some allowed trim alone would do, that's the plan" {
+  set_time_limit(120s)
+  var rng = random.new(u64(each(1..=2))), trimmed_alone = 0
+  is_whole = each(true, false)
+  for _ in 0..20 {
+    sides = random_sides(edit rng, 100, gap: 1 + rng.below(4), is_whole)
+    errors = [10.0 * rng.float() - 2.0, 10.0 * rng.float() - 2.0, -10.01 - 0.3 * rng.float()]
+    heard = per_mode(mode => 130.8128 * [1.0, 4.0, 10.0][mode] * (errors[mode] / 1200.0).exp2())
+    Report { notebook: read, model, plan } =
+      report_on("{tapped_with(sides, heard)}shortest {448 + rng.below(3)}")
+    if plan.verdict is :tunable and plan.finished.trim == 0 { continue }
+
+    is_enough = any trim in 0..=read.bar.most_trim() {
+      read.goal.is_met_by(model.pitches(Shape { sides, trim }))
+    }
+
+    expect (plan.verdict is :tunable and plan.finished.sides == sides) == is_enough
+    if is_enough { trimmed_alone += 1 }
+  }
+
+  expect trimmed_alone >= 3
+}
