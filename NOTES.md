@@ -28,6 +28,7 @@ either side of the center counts as removed.
 11. A bar that's in tolerance, or for which an arch is found as it is, gets no more trimming. If it
     has never been trimmed, its page says nothing of trimming.
 12. Swapping left and right throughout a notebook never changes its page.
+13. With pairs too, if no cut tunes the bar as it is and an allowed trim alone does, that's my plan.
 
 ## Other rules
 - The marks are a fortieth of the blank's length apart, rounded down to whole millimeters, and the arch
@@ -37,8 +38,8 @@ either side of the center counts as removed.
   number stands for both sides. Every pitch, tapped or predicted, goes by a pair's exact mean. Printed
   depths, the drawing, weights, cord holes and counts of steps go by the mean rounded up to a whole step.
   Where nothing is to be cut, those depths stand for the wood as it is.
-- The search for a cut starts from the means, rounded up. If its template is shallower than a side, it
-  starts again from the deeper side of each mark.
+- The search for a cut starts from the means, rounded up. If it finds none, or its template is
+  shallower than a side, it starts again from the deeper side of each mark.
 - If a stage that cuts would be shallower than a side, it starts from the deeper sides, and takes as many
   steps in all as it would have. If reaching those sides already takes more, it stops there.
 - Evening up the sides is a cut like any other, even if it changes no printed depth. It lowers the pitch,
@@ -51,7 +52,8 @@ either side of the center counts as removed.
 - Trimming alone takes the allowed trim whose worst pitch, measured in its own tolerance, is nearest its
   target. A tie goes to the smaller.
 - Trimming and then cutting is tried only if trimming alone fails. It takes about the least trim, even if
-  that leaves a pitch barely within tolerance.
+  that leaves a pitch barely within tolerance. But if the means' plan is shallower than a side, and a trim
+  would need no more cut than evening up the sides, that trim is chosen as one for trimming alone is.
 - Trims come first, in stages of their own. Each takes half of the trim steps that are left, rounded
   down, until what's left is one step or moves no pitch by more than twice its tolerance. The next takes
   the rest.

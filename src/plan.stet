@@ -64,8 +64,8 @@ pub fn Plan.new(model: Model, goal: Goal, removed: Shape, heard: PerMode? = none
     by_means = search.best_arch(model, goal, removed.rounded_up())
     by_deeper = search.best_arch(model, goal, removed.evened_up())
     result.verdict is :tunable
-      and (not goal.is_met_by(model.pitches(by_means))
-        or (not removed.can_become(by_means) and not goal.is_met_by(model.pitches(by_deeper))))
+      and not (goal.is_met_by(model.pitches(by_means)) and removed.can_become(by_means))
+      and not goal.is_met_by(model.pitches(by_deeper))
   }
 
   // A bar is neither given up, nor both trimmed and cut, if trimming it as it is would do.
@@ -89,11 +89,7 @@ pub fn Plan.new(model: Model, goal: Goal, removed: Shape, heard: PerMode? = none
     return Plan { verdict, finished: removed, stages: [] }
   }
 
-  var finished = best_shape(model, goal, removed)
-  if goal.is_met_by(model.pitches(finished)) and not removed.can_become(finished) {
-    finished = best_shape(model, goal, removed.evened_up())
-  }
-
+  finished = best_shape(model, goal, removed)
   if not goal.is_met_by(model.pitches(finished)) {
     return Plan { verdict: :untunable, finished, stages: [] }
   }
@@ -106,28 +102,32 @@ fn can_plan(from: Shape, to: Shape) -> Bool {
   from.can_become(to) and (to.sides == from.sides or to.is_even())
 }
 
-// Returns a shape that's in tune, or else the nearest miss with no more trimming. A cut starts from
-// the means, so it may not reach the deeper sides.
-fn best_shape(model: Model, goal: Goal, from: Shape) -> Shape {
-  require model.bar.allows_shape(from)
-  claim model.bar.allows_shape(result)
-  claim result.sides == from.sides or (result.is_even() and from.rounded_up().can_become(result))
-  spec untrimmed = search.best_arch(model, goal, from.rounded_up())
-  claim if goal.is_met_by(model.pitches(untrimmed)) { result == untrimmed }
-  claim result.trim == from.trim
-    or (result.trim > from.trim and goal.is_met_by(model.pitches(result)))
+// Returns a shape that's in tune, or else the nearest miss with no more trimming. It tries a cut
+// alone, then a trim alone, and then both. A cut is the means' own, if that reaches both sides.
+fn best_shape(model: Model, goal: Goal, removed: Shape) -> Shape {
+  require model.bar.allows_shape(removed)
 
-  nearest = search.best_arch(model, goal, from.rounded_up())
-  if goal.is_met_by(model.pitches(nearest)) { return nearest }
-  saved_by_trimming(model, goal, from) else search.nearer(model, goal, from, nearest)
-}
+  (means, evened) = (removed.rounded_up(), removed.evened_up())
+  by_means = search.best_arch(model, goal, means)
+  if is_tuned(model, goal, by_means) and removed.can_become(by_means) { return by_means }
+  by_deeper = if evened == means { by_means } else { search.best_arch(model, goal, evened) }
+  if is_tuned(model, goal, by_deeper) { return by_deeper }
 
-// Trimming alone is best, if it's enough.
-fn saved_by_trimming(model: Model, goal: Goal, removed: Shape) -> Shape? {
   trimmed = search.best_trim(model, goal, removed)
-  if goal.is_met_by(model.pitches(trimmed)) { return trimmed }
-  search.least_trim_with_arch(model, goal, removed.rounded_up())
+  if is_tuned(model, goal, trimmed) { return trimmed }
+
+  if not is_tuned(model, goal, by_means) {
+    trimmed_means = search.least_trim_with_arch(model, goal, means)
+      else return search.nearer(model, goal, removed, by_means)
+    if removed.can_become(trimmed_means) { return trimmed_means }
+  }
+
+  trimmed_evened = search.best_trim(model, goal, evened)
+  if is_tuned(model, goal, trimmed_evened) { return trimmed_evened }
+  search.least_trim_with_arch(model, goal, evened) else by_deeper
 }
+
+fn is_tuned(model: Model, goal: Goal, shape: Shape) -> Bool { goal.is_met_by(model.pitches(shape)) }
 
 spec fn shape_before(removed: Shape, stages: [Shape], at: Int) -> Shape {
   if at == 0 { removed } else { stages[at - 1] }
