@@ -309,6 +309,11 @@ test "an uneven bar that a trim would tune gets that trim alone" with scenarios 
   })
 }
 
+test "a tap that's a semitone from the last one, with nothing cut, is doubted" with scenarios {
+  notes = "{fully_tapped}{finished_cut}\ntapped C3 C5 E6-14\ntapped B2 C5 E6-14"
+  with_tool(() => expect_page(notes, "misread_letter"))
+}
+
 const example: [u8] = embed "../examples/c3.txt"
 const example_plan: Str = embed "../examples/c3.plan.txt"
 
