@@ -92,6 +92,41 @@ test "no plan rests on an overtone that's far from the wood's own without a caut
   expect cautions_on(notes + tapped(real.pitches(removed)).repeat(2)).is_empty()
 }
 
+// What's written between the last two taps, and whether it removes any wood.
+table Between | line: Text                          | removes_wood: Bool {
+  nothing     | ""                                  | false
+  same_cut    | first_cut                           | false
+  same_pair   | first_cut.replace("7.3", "7.3/7.3") | false
+  no_trim     | "trim 0\n"                          | false
+  cut         | first_cut.replace("7.3", "7.4")     | true
+  one_side    | first_cut.replace("7.3", "7.3/7.4") | true
+  trim        | "trim 0.1\n"                        | true
+}
+
+test "a pitch may move 50 cents if both taps have it and no wood was removed, and else 200" {
+  (mode, between, had_overtones) = (each(0..3), each(Between.all), each(true, false))
+  cut = notebook.parse(blank_notes + first_cut)
+  wood = Model.fit(cut.bar, cut.taps)
+  earlier = tapped(wood.pitches(cut.removed)[..if had_overtones { 3 } else { 1 }])
+  notes = blank_notes + first_cut + earlier + between.line
+  limit = if between.removes_wood or (mode > 0 and not had_overtones) { 200.0 } else { 50.0 }
+  for move in [-201.0, -199.0, -51.0, -49.0, 49.0, 51.0, 199.0, 201.0] {
+    var pitches = wood.pitches(notebook.parse(notes).removed)
+    pitches[mode] *= (move / 1200.0).exp2()
+    warning = "The {mode_names[mode]} was expected near"
+    expect cautions_on(notes + tapped(pitches)).any(caution => caution.starts_with(warning))
+      == (move.abs() > limit)
+  }
+}
+
+test "a pitch that the tuner shows to have moved by just 50 cents gets no caution" {
+  (note, sign) = (each("G4", "G#4", "A4", "Bb4", "B4"), each("+", "-"))
+  for cents in ["50", "50.01"] {
+    notes = "{blank_notes.replace("440", note)}tapped {note}{sign}{cents}"
+    expect cautions_on(notes).any(caution => caution.contains("expected")) == (cents != "50")
+  }
+}
+
 const strange_arch = "This arch is steep or wavy, so its pitches are less certain. Another length of blank may avoid it."
 
 const three_hollows =
