@@ -46,7 +46,8 @@ either side of the center counts as removed.
   needs a tap, and may be the whole plan.
 - The arch aims at the exact pitch, and allows nothing for a slip.
 - A blank is tunable even if its only arches are barely within tolerance.
-- A pitch that's exactly at its tolerance is within it. A millionth of a cent is allowed for rounding.
+- A pitch that's exactly at its tolerance, or at a caution's limit, is within it. A millionth of a cent
+  is allowed for rounding.
 - The last cut moves each pitch by at most twice its tolerance, or else is a single step at one
   mark on each side, counted from the printed depths, or only evens up the sides.
 - Trimming alone takes the allowed trim whose worst pitch, measured in its own tolerance, is nearest its
@@ -66,10 +67,12 @@ either side of the center counts as removed.
   but no template or cuts.
 - A tap replaces what earlier taps said about each mode that it has. An overtone that it lacks keeps
   its last correction, relative to the fundamental's.
-- There's a caution if the last tap is over 200 cents from what the earlier ones predicted, or else if
-  an overtone in use is that far from what the fundamental alone predicts. There's also one if the last
-  tap lacks an overtone, if the last cut wasn't tapped, and if the density or stiffness isn't like
-  wood's. No caution changes the verdict, the template, the stages or the exit code.
+- There's a caution if a pitch in the last tap is too far from what the earlier taps predicted. That's
+  over 50 cents if the tap before has that pitch too and no wood was removed between them, and otherwise
+  over 200. If none is, there's a caution if an overtone in use is over 200 cents from what the
+  fundamental alone predicts. There's also one if the last tap lacks an overtone, if the last cut wasn't
+  tapped, and if the density or stiffness isn't like wood's. No caution changes the verdict, the
+  template, the stages or the exit code.
 - Only the last tap counts as having heard all three, so a partial tap after a full one can make a page
   wait. A `cut` or `trim` line that repeats the last removes no wood, so it needs no new tap.
 - No arch is ruled out for its shape, but a TUNABLE page's last caution says if the finished template

@@ -2,11 +2,14 @@
 import ./bar { Shape }
 import ./model { Model, Tap }
 import ./notebook { Notebook }
-import ./pitch { PerMode, cents, mode_names }
+import ./pitch { PerMode, cents, mode_names, per_mode, rounding_allowance }
 import ./plan { Plan }
 
 // Uneven wood moves a pitch by less than this many cents. A wrong mode or octave moves it by more.
 const surprising_cents = 200.0
+
+// The same wood gives the same pitch again, to within this many cents. A misread letter doesn't.
+const repeated_cents = 50.0
 
 // A cut that's planned by an estimated overtone has to leave every pitch this many cents sharp.
 const unheard_margin_cents = 100.0
@@ -79,9 +82,14 @@ fn changes(notebook: Notebook) -> List<Caution> {
   (earlier, latest) =
     (notebook.taps[..notebook.taps.size - 1], notebook.taps[notebook.taps.size - 1])
   if earlier.is_empty() { return [] }
+  previous = earlier[earlier.size - 1]
   surprises(
-    [latest.fundamental, latest.overtones[0], latest.overtones[1]],
+    latest.pitches(),
     expected: Model.fit(notebook.bar, earlier).pitches(latest.shape),
+    limits: per_mode(mode => {
+      is_repeated = previous.shape == latest.shape and previous.pitches()[mode] is not none
+      if is_repeated { repeated_cents } else { surprising_cents }
+    }),
   )
 }
 
@@ -94,10 +102,15 @@ fn misfits(notebook: Notebook, model: Model) -> List<Caution> {
   surprises([none, pitches[1], pitches[2]], expected: plain.pitches(latest.shape))
 }
 
-fn surprises(pitches: [F64?; 3], expected: PerMode) -> List<Caution> {
+fn surprises(
+  pitches: [F64?; 3],
+  expected: PerMode,
+  limits: PerMode = [surprising_cents; 3],
+) -> List<Caution> {
   var surprises = List<Caution>()
   for mode, pitch in pitches {
-    if pitch is some(found) and cents(found, expected[mode]).abs() > surprising_cents {
+    if pitch is some(found)
+        and cents(found, expected[mode]).abs() > limits[mode] + rounding_allowance {
       surprises.push(:surprise(mode, expected[mode], found))
     }
   }

@@ -1,13 +1,8 @@
 // The pitches that the maker wants, and how near is near enough.
-import ./pitch { Hertz, PerMode, cents, per_mode }
+import ./pitch { Hertz, PerMode, cents, per_mode, rounding_allowance }
 
 pub type Ratio = F64 where 1.0 < it <= 100.0
 pub type Tolerance = F64 where 0.1 <= it <= 1200.0
-
-// A tuner's cents come back from hertz with a rounding error, which mustn't take a pitch that's at
-// the edge of its tolerance over it. This many cents is far more than that, and far too few to
-// hear.
-const rounding_allowance = 1e-6
 
 // The ratios are the two overtones' to the fundamental, and the tolerances are in cents.
 pub data Goal { fundamental: Hertz, ratios: [Ratio; 2], tolerances: [Tolerance; 3] }

@@ -6,6 +6,8 @@ import ./pitch { Hertz, PerMode, per_mode }
 // missing.
 pub data Tap { shape: Shape, fundamental: Hertz, overtones: [Hertz?; 2] = [none, none] }
 
+pub fn Tap.pitches(self) -> [F64?; 3] { [@fundamental, @overtones[0], @overtones[1]] }
+
 // Each scale turns one of the beam's frequencies into hertz.
 pub data Model { bar: Bar, scales: PerMode }
 

@@ -7,6 +7,10 @@ pub type PerMode = [F64; 3]
 
 pub const mode_names: List<Text> = ["fundamental", "second mode", "third mode"]
 
+// A tuner's cents come back from hertz with a rounding error, which mustn't take a pitch that's at
+// the edge of a limit over it. This many cents is far more than that, and far too few to hear.
+pub const rounding_allowance = 1e-6
+
 const note_names: List<Text> = ["C", "C#", "D", "Eb", "E", "F", "F#", "G", "Ab", "A", "Bb", "B"]
 
 // Semitones are counted from C0.
