@@ -314,6 +314,11 @@ test "a tap that's a semitone from the last one, with nothing cut, is doubted" w
   with_tool(() => expect_page(notes, "misread_letter"))
 }
 
+test "an untunable page that doubts its tap ends by asking for another" with scenarios {
+  notes = "{fully_tapped}{first_cut}tapped 288 600 890"
+  with_tool(() => expect_page(notes, "untunable_waits", exit_code: 1))
+}
+
 const example: [u8] = embed "../examples/c3.txt"
 const example_plan: Str = embed "../examples/c3.plan.txt"
 
