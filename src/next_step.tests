@@ -58,6 +58,22 @@ test "a page never offers a cut while one of its cautions says to tap first" {
   }
 }
 
+// No arch brings this blank down to C2.
+test "an untunable page ends by asking for a tap just when one of its cautions does" {
+  blank = notebook.parse(fully_tapped)
+  wood = Model.fit(blank.bar, blank.taps)
+  var notes = fully_tapped.replace("C3", "C2") + "shortest 450\n", arch = padauk.uncut()
+  for entry in [each(Entry.all), each(Entry.all)] {
+    if entry is :cuts { arch = arch.map(steps => steps + 10) }
+    notes.add(entry.line(arch, wood.pitches(Shape.even(arch))))
+  }
+
+  page = Report(notebook.parse(notes)).text()
+  ending = page.split_text("\n\n").last() else panic("a page has a section")
+  expect page.contains("\nNOT TUNABLE") and not offers_cut(page)
+  expect ending.starts_with("NEXT, don't cut yet") == says_to_tap(page)
+}
+
 // The third mode is the nearest to its target, and stage 1 takes it within a semitone from about
 // 87%.
 test "a cut to within a semitone of a target is offered only after all three pitches are heard" {
