@@ -64,7 +64,8 @@ either side of the center counts as removed.
 - A bar that's already within tolerance gets no more cuts, even if they would bring it nearer. An
   unconfirmed one gets none either, but still gets its template and cord holes.
 - An untunable bar gets the nearest pitches that were found and a suggestion, both for no more trimming,
-  but no template or cuts.
+  but no template or cuts. If a caution says to tap first, the "don't cut yet" lines follow the
+  suggestion, and the exit code is still 1.
 - A tap replaces what earlier taps said about each mode that it has. An overtone that it lacks keeps
   its last correction, relative to the fundamental's.
 - There's a caution if a pitch in the last tap is too far from what the earlier taps predicted. That's

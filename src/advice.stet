@@ -34,7 +34,7 @@ pub fn Caution.message(self) -> Text {
   }
 }
 
-fn Caution.says_to_tap(self) -> Bool {
+pub fn Caution.says_to_tap(self) -> Bool {
   match self {
     :surprise(_, _, _) | :untapped_cut => true
     :odd_density | :odd_stiffness | :missing_overtone | :strange_arch => false

@@ -111,7 +111,8 @@ test "a trim is offered just when all three pitches have been heard since, and n
   page = Report(notebook.parse(notes)).text()
   is_offered = entries[1] is :hears_all
   expect page.contains("\n  trim ") == is_offered and not offers_cut(page)
-  expect page.contains("NEXT, don't cut yet") == (page.contains("\nTUNABLE") and not is_offered)
+  expect page.contains("NEXT, don't cut yet")
+    == if page.contains("\nTUNABLE") { not is_offered } else { says_to_tap(page) }
 }
 
 test "a tap with all three pitches doesn't get a trim if it's a surprise" {

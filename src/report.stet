@@ -92,7 +92,10 @@ pub fn Report.text(self) -> Text {
       [@side_view(), @template(), @cord_holes(), @stages(), next_step]
     }
     :in_tune | :unconfirmed => [@side_view(), @template(), @cord_holes()]
-    :untunable => ["{advice.remedy(@notebook, @model, @plan)}\n"]
+    :untunable => {
+      remedy = "{advice.remedy(@notebook, @model, @plan)}\n"
+      if cautions.any(caution => caution.says_to_tap()) { [remedy, next_tap] } else { [remedy] }
+    }
   })
 
   sections.join("\n")
