@@ -319,6 +319,17 @@ test "an untunable page that doubts its tap ends by asking for another" with sce
   with_tool(() => expect_page(notes, "untunable_waits", exit_code: 1))
 }
 
+test "a bar whose means alone are tunable is told that its sides are uneven" with scenarios {
+  notes = "{fully_tapped}shortest 450\n"
+    + "cut 15 14.8/15.2 14.8/15.2 14.6/15 14.3/14.7 13.7/14.1 13.1 12.2 11 9.4 7.5 5.2 2.7\n"
+    + "tapped C3+14 C5+8 1312"
+  with_tool(() => expect_page(notes, "too_uneven", exit_code: 1))
+}
+
+test "a step that stops far from the minimum is told to be finer" with scenarios {
+  with_tool(() => expect_page(fully_tapped + "step 10", "too_coarse", exit_code: 1))
+}
+
 const example: [u8] = embed "../examples/c3.txt"
 const example_plan: Str = embed "../examples/c3.plan.txt"
 
