@@ -1,3 +1,4 @@
+import ./bar { Step }
 import ./report { Report }
 import ./samples { blank_notes, first_cut, fully_tapped }
 
@@ -53,6 +54,19 @@ test "an untunable bar gets the remedy that fits" {
   )
 
   expect Report(notebook.parse(blank_notes.replace("C3", lines))).text().contains(remedy)
+}
+
+// No arch brings this blank down to C1, so the nearest is as deep as the tool can go.
+test "the minimum is blamed just when whole steps come within 1 mm of it" {
+  step: Step = each(0.1, 0.7, 1.5, 2, 3, 4, 5, 10)
+  for minimum in ["4.999", "5", "6", "7.5"] {
+    notes = "{blank_notes.replace("C3", "C1")}step {step}\nminimum {minimum}\nshortest 450"
+    report = Report(notebook.parse(notes))
+    blank = report.notebook.bar
+    spare = (blank.thickness - blank.minimum) % step
+    expect report.text()
+      .ends_with(if spare <= 1 { "or a lower minimum.\n" } else { "the nearest's errors.\n" })
+  }
 }
 
 // A tap at the center doesn't sound the second mode, so the next pitch that's heard is the third.

@@ -271,3 +271,30 @@ test "if the bar isn't tuned by a cut and some allowed trim alone would do, that
 
   expect trimmed_alone >= 3
 }
+
+test "the sides are blamed just when the bar is untunable and its means aren't" {
+  set_time_limit(120s)
+  var rng = random.new(u64(each(1..=2))), blamed = 0, spared = 0
+  for percent in [98, 99, 100, 101, 103] {
+    for gap in [2, 6] {
+      for frame in ["shortest 450", "shortest 447"] {
+        sides = random_sides(edit rng, percent, gap, is_whole: true)
+        means = List.filled_by(13, at => (sides.left[at] + sides.right[at]) / 2)
+        page = report_on(notes_with(sides) + frame).text()
+        means_page = report_on(notes_with(Sides { left: means, right: means }) + frame).text()
+        if not page.contains("NOT TUNABLE") { continue }
+        if means_page.contains("NOT TUNABLE") {
+          expect page == means_page and not page.contains("uneven")
+          spared += 1
+        } else {
+          expect page.lines().last() == too_uneven
+          blamed += 1
+        }
+      }
+    }
+  }
+
+  expect blamed >= 3 and spared >= 3
+}
+
+const too_uneven = "The sides are too uneven to match. Allow more trimming with a smaller shortest, or widen the tolerance."
