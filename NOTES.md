@@ -66,6 +66,11 @@ either side of the center counts as removed.
 - An untunable bar gets the nearest pitches that were found and a suggestion, both for no more trimming,
   but no template or cuts. If a caution says to tap first, the "don't cut yet" lines follow the
   suggestion, and the exit code is still 1.
+- The suggestion is the first of these that fits. The sides are too uneven, if the means have a plan but
+  none is found that reaches the deeper sides. A pitch is already flat. It's still sharp at the minimum,
+  if whole steps come within 1 mm of that. Otherwise it's to try other ratios or a finer step.
+- The nearest pitches are those from the deeper sides if the sides are too uneven. Otherwise they're the
+  means' nearest, or those of the wood as it is if that's nearer.
 - A tap replaces what earlier taps said about each mode that it has. An overtone that it lacks keeps
   its last correction, relative to the fundamental's.
 - There's a caution if a pitch in the last tap is too far from what the earlier taps predicted. That's

@@ -1,5 +1,5 @@
 // What the maker should know beside the plan: doubtful measurements, and why a bar can't be tuned.
-import ./bar { Shape }
+import ./bar { Millimeters, Shape }
 import ./model { Model, Tap }
 import ./notebook { Notebook }
 import ./pitch { PerMode, cents, mode_names, per_mode, rounding_allowance }
@@ -13,6 +13,9 @@ const repeated_cents = 50.0
 
 // A cut that's planned by an estimated overtone has to leave every pitch this many cents sharp.
 const unheard_margin_cents = 100.0
+
+// If whole steps stop farther than this from the minimum, it's the step that stops them.
+const near_minimum: Millimeters = 1
 
 pub type Caution =
   | surprise(mode: Int, expected: F64, found: F64)
@@ -120,7 +123,11 @@ fn surprises(
 
 // Suggests what to change when the plan's verdict is untunable.
 pub fn remedy(notebook: Notebook, model: Model, plan: Plan) -> Text {
-  goal = notebook.goal
+  if plan.is_too_uneven {
+    return "The sides are too uneven to match. Allow more trimming with a smaller shortest, or widen the tolerance."
+  }
+
+  (bar, goal) = (notebook.bar, notebook.goal)
   now = goal.errors(model.pitches(notebook.removed))
   nearest = goal.errors(model.pitches(plan.finished))
   for mode, name in mode_names {
@@ -129,7 +136,9 @@ pub fn remedy(notebook: Notebook, model: Model, plan: Plan) -> Text {
     }
   }
 
-  if plan.finished.arch().has(notebook.bar.deepest()) and nearest[0] > goal.limits()[0] {
+  is_at_minimum = plan.finished.arch().has(bar.deepest())
+    and bar.thickness - bar.depth(bar.deepest()) - bar.minimum <= near_minimum
+  if is_at_minimum and nearest[0] > goal.limits()[0] {
     return "It's still sharp at the minimum thickness. Use a longer blank, or a lower minimum."
   }
 

@@ -14,8 +14,17 @@ const last_stage_tolerances = 2.0
 pub type Verdict = in_tune | unconfirmed | tunable | untunable
 
 // If the bar is untunable, `finished` is the nearest miss with no more trimming, and there are no
-// stages toward it.
-pub data Plan { verdict: Verdict, finished: Shape, stages: List<Shape> }
+// stages toward it. It `is_too_uneven` if its means have a plan, which only its deeper sides rule
+// out.
+pub data Plan {
+  verdict: Verdict,
+  finished: Shape,
+  stages: List<Shape>,
+  is_too_uneven: Bool = false,
+}
+
+// A shape that's in tune, or else the nearest miss with no more trimming.
+type Finding = tuned(Shape) | missed(Shape) | too_uneven(Shape)
 
 // `heard` has the three pitches, if they've all been tapped since the last cut.
 pub fn Plan.new(model: Model, goal: Goal, removed: Shape, heard: PerMode? = none) -> Plan {
@@ -74,6 +83,9 @@ pub fn Plan.new(model: Model, goal: Goal, removed: Shape, heard: PerMode? = none
     not goal.is_met_by(model.pitches(search.best_trim(model, goal, removed)))
   }
 
+  // Sides that match are never blamed.
+  claim if result.is_too_uneven { result.verdict is :untunable and not removed.is_even() }
+
   claim every at, stage in result.stages {
     before = shape_before(removed, result.stages, at)
     aim = next_aim(before, result.finished)
@@ -89,12 +101,15 @@ pub fn Plan.new(model: Model, goal: Goal, removed: Shape, heard: PerMode? = none
     return Plan { verdict, finished: removed, stages: [] }
   }
 
-  finished = best_shape(model, goal, removed)
-  if not goal.is_met_by(model.pitches(finished)) {
-    return Plan { verdict: :untunable, finished, stages: [] }
+  match find_shape(model, goal, removed) {
+    :tuned(finished) => Plan {
+      verdict: :tunable,
+      finished,
+      stages: stages_toward(model, goal, removed, finished),
+    }
+    :missed(finished) => Plan { verdict: :untunable, finished, stages: [] }
+    :too_uneven(finished) => Plan { verdict: :untunable, finished, stages: [], is_too_uneven: true }
   }
-
-  Plan { verdict: :tunable, finished, stages: stages_toward(model, goal, removed, finished) }
 }
 
 // Says whether `to` needs no wood that's gone, and either leaves the arch alone or cuts it evenly.
@@ -102,29 +117,30 @@ fn can_plan(from: Shape, to: Shape) -> Bool {
   from.can_become(to) and (to.sides == from.sides or to.is_even())
 }
 
-// Returns a shape that's in tune, or else the nearest miss with no more trimming. It tries a cut
-// alone, then a trim alone, and then both. A cut is the means' own, if that reaches both sides.
-fn best_shape(model: Model, goal: Goal, removed: Shape) -> Shape {
+// Tries a cut alone, then a trim alone, and then both. A cut is the means' own, if that reaches
+// both sides.
+fn find_shape(model: Model, goal: Goal, removed: Shape) -> Finding {
   require model.bar.allows_shape(removed)
 
   (means, evened) = (removed.rounded_up(), removed.evened_up())
   by_means = search.best_arch(model, goal, means)
-  if is_tuned(model, goal, by_means) and removed.can_become(by_means) { return by_means }
+  if is_tuned(model, goal, by_means) and removed.can_become(by_means) { return :tuned(by_means) }
   by_deeper = if evened == means { by_means } else { search.best_arch(model, goal, evened) }
-  if is_tuned(model, goal, by_deeper) { return by_deeper }
+  if is_tuned(model, goal, by_deeper) { return :tuned(by_deeper) }
 
   trimmed = search.best_trim(model, goal, removed)
-  if is_tuned(model, goal, trimmed) { return trimmed }
+  if is_tuned(model, goal, trimmed) { return :tuned(trimmed) }
 
   if not is_tuned(model, goal, by_means) {
     trimmed_means = search.least_trim_with_arch(model, goal, means)
-      else return search.nearer(model, goal, removed, by_means)
-    if removed.can_become(trimmed_means) { return trimmed_means }
+      else return :missed(search.nearer(model, goal, removed, by_means))
+    if removed.can_become(trimmed_means) { return :tuned(trimmed_means) }
   }
 
+  // The means have a plan, but it's shallower than a side.
   trimmed_evened = search.best_trim(model, goal, evened)
-  if is_tuned(model, goal, trimmed_evened) { return trimmed_evened }
-  search.least_trim_with_arch(model, goal, evened) else by_deeper
+  if is_tuned(model, goal, trimmed_evened) { return :tuned(trimmed_evened) }
+  :tuned(search.least_trim_with_arch(model, goal, evened) else return :too_uneven(by_deeper))
 }
 
 fn is_tuned(model: Model, goal: Goal, shape: Shape) -> Bool { goal.is_met_by(model.pitches(shape)) }
