@@ -128,7 +128,7 @@ pub fn can_follow(earlier: [Int], later: [Int]) -> Bool {
 // Returns each mark's mean. One that's between two steps is rounded up.
 pub fn Sides.mean(self) -> Arch {
   require @left.size == @right.size
-  claim @has_mean(result)
+  claim @has_mean(result) and result == @rounded_means()
 
   List.filled_by(@left.size, at => (@left[at] + @right[at]).ceil_div(2))
 }
@@ -136,6 +136,10 @@ pub fn Sides.mean(self) -> Arch {
 pub spec fn Sides.has_mean(self, arch: [Int]) -> Bool {
   arch.size == @left.size == @right.size
     and every at, steps in arch { 0 <= 2 * steps - (@left[at] + @right[at]) <= 1 }
+}
+
+pub spec fn Sides.rounded_means(self) -> [Int] {
+  range_list(0, min(@left.size, @right.size)).map(at => (@left[at] + @right[at]).ceil_div(2))
 }
 
 // Returns the shallowest arch that's the same on both sides, and needs no wood that's gone.

@@ -1,5 +1,5 @@
 // Decides whether a bar can be tuned, and splits the carving into cautious stages.
-import ./bar { Arch, Shape, can_follow }
+import ./bar { Arch, Shape, Sides, can_follow }
 import ./goal { Goal }
 import ./model { Model }
 import ./pitch { PerMode, cents }
@@ -46,7 +46,10 @@ pub fn Plan.new(model: Model, goal: Goal, removed: Shape, heard: PerMode? = none
   }
 
   // No wood is put back, on either side. A nearest miss isn't cut to, and goes by the means.
-  claim can_follow(removed.arch(), result.finished.arch()) and removed.trim <= result.finished.trim
+  claim result.finished.sides == removed.sides
+    or (result.finished.is_even()
+      and can_follow(removed.sides.rounded_means(), result.finished.sides.left))
+  claim removed.trim <= result.finished.trim
   claim every stage in result.stages {
     removed.can_become(stage) and stage.can_become(result.finished)
   }
@@ -60,7 +63,7 @@ pub fn Plan.new(model: Model, goal: Goal, removed: Shape, heard: PerMode? = none
   claim model.bar.allows_shape(result.finished)
     and result.stages.all(stage => model.bar.allows_shape(stage))
   claim every stage in result.stages {
-    every steps in stage.sides.deeper() {
+    every steps in stage.sides.left + stage.sides.right {
       model.bar.thickness.units - steps * model.bar.step.units >= model.bar.minimum.units
     }
   }
@@ -102,10 +105,12 @@ pub fn Plan.new(model: Model, goal: Goal, removed: Shape, heard: PerMode? = none
   }
 
   match find_shape(model, goal, removed) {
-    :tuned(finished) => Plan {
-      verdict: :tunable,
-      finished,
-      stages: stages_toward(model, goal, removed, finished),
+    :tuned(finished) => {
+      stages = stages_toward(model, goal, removed, finished)
+      prove model.bar.allows_shape(finished)
+      prove every stage in stages { model.bar.allows(stage.sides.left) }
+      prove every stage in stages { model.bar.allows(stage.sides.right) }
+      Plan { verdict: :tunable, finished, stages }
     }
     :missed(finished) => Plan { verdict: :untunable, finished, stages: [] }
     :too_uneven(finished) => Plan { verdict: :untunable, finished, stages: [], is_too_uneven: true }
@@ -117,12 +122,42 @@ fn can_plan(from: Shape, to: Shape) -> Bool {
   from.can_become(to) and (to.sides == from.sides or to.is_even())
 }
 
+spec fn Finding.shape(self) -> Shape {
+  match self {
+    :tuned(shape) | :missed(shape) | :too_uneven(shape) => shape
+  }
+}
+
 // Tries a cut alone, then a trim alone, and then both. A cut is the means' own, if that reaches
 // both sides.
 fn find_shape(model: Model, goal: Goal, removed: Shape) -> Finding {
   require model.bar.allows_shape(removed)
+  proved require not goal.is_met_by(model.pitches(removed))
+  spec shape = result.shape()
+  claim (result is :tuned(_)) == goal.is_met_by(model.pitches(shape))
+  claim model.bar.allows_shape(shape)
+  claim if result is :tuned(_) { can_plan(removed, shape) } else { shape.trim == removed.trim }
+  claim shape.sides == removed.sides
+    or (shape.is_even() and can_follow(removed.sides.rounded_means(), shape.sides.left))
+
+  claim if shape.trim != removed.trim {
+    by_means = search.best_arch(model, goal, removed.rounded_up())
+    by_deeper = search.best_arch(model, goal, removed.evened_up())
+    not (goal.is_met_by(model.pitches(by_means)) and removed.can_become(by_means))
+      and not goal.is_met_by(model.pitches(by_deeper))
+  }
+
+  claim if result is not :tuned(_)
+      or (shape.trim != removed.trim and shape.sides != removed.sides) {
+    not goal.is_met_by(model.pitches(search.best_trim(model, goal, removed)))
+  }
+
+  claim if result is :too_uneven(_) { not removed.is_even() }
 
   (means, evened) = (removed.rounded_up(), removed.evened_up())
+  prove means.sides.left == removed.sides.rounded_means()
+  prove can_follow(means.sides.left, evened.sides.left)
+  prove if removed.is_even() { means.sides.left == removed.sides.left }
   by_means = search.best_arch(model, goal, means)
   if is_tuned(model, goal, by_means) and removed.can_become(by_means) { return :tuned(by_means) }
   by_deeper = if evened == means { by_means } else { search.best_arch(model, goal, evened) }
@@ -159,17 +194,27 @@ spec fn next_aim(before: Shape, finished: Shape) -> Shape {
 // down. It takes more only if that's needed to even up the sides, and then does nothing else.
 spec fn is_cautious(before: Shape, stage: Shape, aim: Shape, is_small: Bool) -> Bool {
   if is_small { return stage == aim }
-  (taken, half) =
-    (stage.arch().sum() - before.arch().sum(), (aim.arch().sum() - before.arch().sum()) / 2)
+  (taken, half) = (steps_between(before, stage), steps_between(before, aim) / 2)
   before.can_become(stage)
     and stage.can_become(aim)
     and stage.trim - before.trim == (aim.trim - before.trim) / 2
-    and (taken == half or (taken > half and stage == before.evened_up()))
+    and (taken == half or (taken > half and only_evens_up(before.sides, stage.sides)))
+}
+
+// The arch's steps are counted from its means, rounded up.
+spec fn steps_between(from: Shape, to: Shape) -> Int {
+  to.sides.rounded_means().sum() - from.sides.rounded_means().sum()
+}
+
+spec fn only_evens_up(before: Sides, after: Sides) -> Bool {
+  after.left == after.right
+    and after.left.size == before.left.size == before.right.size
+    and every at, steps in after.left { steps == max(before.left[at], before.right[at]) }
 }
 
 // It's a single step, or moves each pitch by at most twice its tolerance.
 spec fn is_gentle(model: Model, goal: Goal, from: Shape, to: Shape) -> Bool {
-  to.arch().sum() - from.arch().sum() + to.trim - from.trim <= 1 or every mode in 0..3 {
+  steps_between(from, to) + to.trim - from.trim <= 1 or every mode in 0..3 {
     cents(model.pitches(from)[mode], model.pitches(to)[mode]).abs() <= 2.0 * goal.tolerances[mode]
   }
 }
@@ -220,7 +265,9 @@ fn next_stage(model: Model, goal: Goal, from: Shape, finished: Shape) -> Shape {
     halfway_from_deeper(from.arch(), deeper, to.arch())
   }
 
-  Shape.even(arch, from.trim)
+  stage = Shape.even(arch, from.trim)
+  prove stage.sides.rounded_means() == arch
+  stage
 }
 
 fn is_small_cut(model: Model, goal: Goal, from: Shape, to: Shape) -> Bool {

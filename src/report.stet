@@ -50,24 +50,26 @@ pub fn Report.new(take notebook: Notebook) -> Report {
   Report { notebook, model, plan }
 }
 
-// The shape needs no wood that's gone, is long enough, and leaves at least the minimum at every
-// mark.
+// The shape is long enough, and needs no wood that's gone from the ends or the means. Both sides
+// leave at least the minimum at every mark.
 spec fn is_safe(notebook: Notebook, shape: Shape) -> Bool {
-  bar = notebook.bar
+  (bar, gone, sides) = (notebook.bar, notebook.removed.sides, shape.sides)
   shape.trim >= notebook.removed.trim
     and bar.is_long_enough(shape.trim)
-    and shape.arch().size == notebook.removed.arch().size
-    and every at, steps in shape.arch() {
-      steps >= notebook.removed.arch()[at]
-        and bar.thickness.units - steps * bar.step.units >= bar.minimum.units
+    and sides.left.size == sides.right.size == gone.left.size == gone.right.size
+    and every at in 0..gone.left.size {
+      sides.left[at] + sides.right[at] >= gone.left[at] + gone.right[at]
+        and bar.thickness.units - sides.left[at] * bar.step.units >= bar.minimum.units
+        and bar.thickness.units - sides.right[at] * bar.step.units >= bar.minimum.units
     }
 }
 
-// At every mark, the shape is as deep as the left side and the right already are.
+// The shape is even, and at every mark is as deep as the left side and the right already are.
 spec fn reaches_both_sides(notebook: Notebook, shape: Shape) -> Bool {
   (left, right) = (notebook.removed.sides.left, notebook.removed.sides.right)
-  shape.arch().size == left.size == right.size
-    and every at, steps in shape.arch() { steps >= left[at] and steps >= right[at] }
+  shape.sides.left == shape.sides.right
+    and shape.sides.left.size == left.size == right.size
+    and every at, steps in shape.sides.left { steps >= left[at] and steps >= right[at] }
 }
 
 pub fn Report.text(self) -> Text {

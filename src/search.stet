@@ -51,6 +51,8 @@ pub fn best_arch(model: Model, goal: Goal, from: Shape, moves: Int = max_moves) 
 
 // Returns the shape whose worst pitch is fewer tolerances from its target, or the first in a tie.
 pub fn nearer(model: Model, goal: Goal, first: Shape, second: Shape) -> Shape {
+  claim identical(result, first) or identical(result, second)
+
   if worst(misses(model, goal, second)) < worst(misses(model, goal, first)) {
     second
   } else {

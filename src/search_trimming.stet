@@ -14,6 +14,8 @@ pub fn best_trim(model: Model, goal: Goal, from: Shape) -> Shape {
 
   var low = from.trim, high = model.bar.most_trim()
   while high - low > 1 {
+    invariant from.trim <= low <= high <= model.bar.most_trim()
+
     trim = low + (high - low) / 2
     errors = misses(model, goal, from.trimmed_to(trim))
     is_too_sharp = errors.has(worst(errors))
