@@ -1,7 +1,9 @@
 # Notes
 
 ## Open questions
-None.
+- **Should a last single step wait until the sides have been evened up?** Steps are counted from the
+  means rounded up, so when one is left, the last stage takes it and evens up the sides too. With a coarse
+  tool that can move a pitch by far more than one step does. Evening up first would cost one more tap.
 
 ## Rules that must always hold
 A trim counts as a cut wherever a rule or a caution speaks of my last cut. Wood that's gone from
@@ -54,7 +56,7 @@ either side of the center counts as removed.
   target. A tie goes to the smaller.
 - Trimming and then cutting is tried only if trimming alone fails. It takes about the least trim, even if
   that leaves a pitch barely within tolerance. But if the means' plan is shallower than a side, and a trim
-  would need no more cut than evening up the sides, that trim is chosen as one for trimming alone is.
+  would need no more cut than evening up the sides, the trim is chosen as it is for trimming alone.
 - Trims come first, in stages of their own. Each takes half of the trim steps that are left, rounded
   down, until what's left is one step or moves no pitch by more than twice its tolerance. The next takes
   the rest.

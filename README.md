@@ -32,7 +32,8 @@ UNCONFIRMED.
 Where [the two sides differ](#uneven-sides), write both, as in `7.3/7.5`.
 
 Go by the page's last lines. They say **don't cut yet**, and give no `cut` or `trim` line, if:
-- a caution says that a pitch was expected elsewhere, or that the last cut hasn't been tapped, or
+- a caution says that a pitch was expected elsewhere, or that the last cut hasn't been tapped, even on a
+  page that says NOT TUNABLE, or
 - the last tap lacks an overtone, and stage 1 is a trim, or would leave any pitch less than 100 cents
   above its target.
 
@@ -40,6 +41,9 @@ Tap the bar for all three pitches, add that line, and run it again. A tap that c
 is a surprise too, so it may take two. No other caution makes a page wait. The template and the table
 of stages are still printed, so if your wood really is odd and the caution stays, you can go on
 knowingly from stage 1 in the table.
+
+A pitch is doubted if it's over 200 cents from what was expected. The limit is 50 if the tap before has
+that pitch too, and no wood was removed between them.
 
 Never cut deeper than a stage says, and tap whenever the page asks you to. Otherwise the bar may end
 flat. [Trimming](#trimming-the-ends) can save it if you have length to spare, and if you haven't it's
@@ -73,13 +77,16 @@ A pair is the left side, a slash and the right side, with no spaces. A single nu
 and either form may follow the other. Each side has to be whole steps, be no shallower than that side
 was before, and leave the minimum.
 
-A pair counts as its mean, rounded up to a whole step, so with steps of 0.1 mm both `7.3/7.5` and
-`7.2/7.5` are 7.4. You get the page for those means, with two exceptions:
+Every pitch, tapped or predicted, goes by the exact mean, so `14.7/14.8` sounds as 14.75 until it's cut.
+Printed depths, the drawing, weights, cord holes and counts of steps go by the mean rounded up to a whole
+step, which there is 14.8. Where nothing is to be cut, those depths stand for the wood as it is: in the
+"now" column, in a trim, and in a template that needs no cut.
 - **No cut is shallower than your deeper side,** since wood can't be put back. Near the end, that can
-  change a stage or the template, call for a trim, or even make the bar NOT TUNABLE. Whatever cuts
-  nothing still shows the means: the "now" column, a trim, and the template of a bar that's in tolerance.
-- **A cut that changes a side but no mean is still a cut.** Until you tap again, the bar isn't called IN
-  TUNE, and you aren't offered a stage that needs all three pitches.
+  change a stage or the template, or call for a trim. If it makes the bar NOT TUNABLE, the page says that
+  the sides are too uneven.
+- **Evening up the sides is a cut like any other,** even if no printed depth changes. It lowers the pitch,
+  needs a tap, and may be the whole plan. So if a `cut` line has the same depths as "now", cut the
+  shallower sides down to them.
 
 ## Trimming the ends
 A shorter bar is higher in every mode, so trimming can save a bar that was cut too deep, or a blank
@@ -87,7 +94,8 @@ that's a little too long. The plan takes the first of these that works:
 
 1. No more trimming.
 2. Trimming alone, by the amount that brings the worst pitch nearest, measured in its own tolerance.
-3. Trimming and then cutting, with about the least trim for which an arch is found.
+3. Trimming and then cutting, with about the least trim for which an arch is found. If uneven sides rule
+   out the means' plan, and the cut need only even them up, the trim is chosen as in 2.
 
 No trim leaves less than `shortest`, or less than five times the thickness. To rule trimming out, set
 `shortest` to the blank's length. If none of the three works, the bar is NOT TUNABLE, and the nearest
@@ -115,6 +123,14 @@ the edge of its tolerance, so a later tap may call for a little more.
 An answer usually takes under a second. The slowest of 1,500 extreme notebooks took 3 to 5 seconds,
 depending on the machine's load.
 
+## Limits
+- **A misread under 200 cents after a cut gets no caution,** since uneven wood can move a pitch that far.
+  Tap twice if you're unsure.
+- **Sides 1 mm apart sound about 19 cents below their mean.** The model has no lopsided bars, and every
+  plan is symmetric.
+- **The last cut is limited in pitch but not in depth.** It may take several millimeters at a mark where
+  that hardly moves the pitches.
+
 ## How it works
 The bar is a Timoshenko beam, scaled to match the latest taps. Many arches have the same three
 pitches, so the search takes the smoothest, and rounds it to tool steps one mark at a time. If that
@@ -125,7 +141,7 @@ measurement, but doesn't change the arch.
 ## What's proved, and what isn't
 **Proved,** for every notebook that's accepted:
 - The sizes, the minimum, the shortest and the goal are the ones that are written, or else the defaults.
-- The plan starts from the last `cut` line and the last `trim` line. A pair counts as its mean, rounded up.
+- The plan starts from both sides of the last `cut` line, and from the last `trim` line.
 - No stage puts wood back. One that cuts is at least as deep as both sides in every `cut` line. None has
   less trim than any `trim` line, or undoes the stage before it.
 - Every `tapped` line is kept, with the cut and the trim above it, and the model is scaled to each
@@ -135,14 +151,16 @@ measurement, but doesn't change the arch.
   is one number of whole steps, for both ends.
 - A bar gets more trimming only if it's out of tolerance, and the search finds no arch that can be cut
   at its present length. That the trim is no more than it needs isn't proved.
+- A bar is neither given up, nor both trimmed and cut, if the search's best trim alone would tune it as it
+  is, with or without pairs. That no other trim is better is only tested.
 - The template's depths are whole tool steps, and its marks and depths are the same on both sides of
   the center.
 - Every stage removes something. The trims come first, in stages of their own, and the last stage ends
   exactly at the finished shape.
 - A stage takes half of the steps that are left of the trim or the arch, rounded down and counted from
-  the means. There are two exceptions. It takes them all if there's just one, or if by the model they
-  move no pitch by more than twice its tolerance. And it may take more than half if all it does is cut
-  each mark to its deeper side.
+  the means, rounded up. There are two exceptions. It takes them all if there's at most one, or if by the
+  model they move no pitch by more than twice its tolerance. And it may take more than half if all it does
+  is cut each mark to its deeper side.
 - The distances, depths and trims in the template and the stages are written exactly, with no rounding.
 
 It's also proved that once the blank is tapped, a `cut` or `trim` line is refused just when it breaks
@@ -151,7 +169,9 @@ doesn't crash or hang, since the proofs are about runs that finish.
 
 **Checked on every run,** and proved never to be skipped:
 - A bar is called tunable, and is given stages, only if the model puts all three pitches within
-  tolerance at the rounded depths and trim. That's a prediction, and is only as good as the model.
+  tolerance once the last stage is made, with each side as that leaves it. That's a prediction, and is
+  only as good as the model. That the model goes by the exact means is only tested, against a separate
+  solution of each printed stage.
 - A bar is called in tune only if the last tap was made with the last cut's depths on both sides and
   the last trim, and has all three pitches within tolerance. That doesn't rest on the model.
 - Stage 1 isn't offered as a `cut` or `trim` line while there's a caution that a pitch was expected
@@ -162,7 +182,8 @@ doesn't crash or hang, since the proofs are about runs that finish.
 
 **The proofs are about the plan, and not the printed page.** It's only tested that the page and the
 exit code give the plan's verdict, that each figure is in its right place, and that the `cut` or `trim`
-line at the end is stage 1. So is the `Trim:` line, and that a page waits for a tap in no other case.
+line at the end is stage 1. So is the `Trim:` line, that a NOT TUNABLE page asks for a tap when a caution
+does, and that a page waits for a tap in no other case.
 
 **Only tested:**
 - That the model solves its equations. Its pitches are within 0.01 cent of a separate, direct
@@ -176,11 +197,10 @@ line at the end is stage 1. So is the `Trim:` line, and that a page waits for a 
 - That the search finds an arch when there is one. It can miss, most likely with a coarse step, so
   NOT TUNABLE means that none was found. Each run searches afresh, so that can even happen to a bar
   that was cut just as planned. It happens to none of the tests' 240 blanks.
-- That pairs get their means' page but for the two exceptions, and that swapping left and right
-  changes no page.
-- That trimming alone is preferred and takes the best trim, and that a trim with a cut is about the least.
-  With pairs, a small trim that would be enough is sometimes missed, and the bar may even be called NOT
-  TUNABLE. [REVIEWS.md](REVIEWS.md) has that bug.
+- That pairs whose means are whole steps get those means' page unless it would put back wood, and that
+  swapping left and right changes no page.
+- That trimming alone takes the best trim, and that a trim with a cut is about the least.
+- Which advice a NOT TUNABLE page gives.
 - How an overtone that's missing from the last tap is estimated.
 - Reading a pitch, whether in hertz or as a note, working out cents, the cautions and the drawing.
 
@@ -201,12 +221,13 @@ their trims too. A dash marks what isn't simulated.
 | Slips by up to 0.15 mm, either way | 0.1 | 60 of 60 | 50 of 60 |
 | Slips by up to 0.3 mm, either way | 0.1 | 60 of 60 | 45 of 60 |
 | Slips by up to 0.15 or 0.3 mm on each side separately, and writes pairs | 0.1 | 60 of 60 | - |
+| Leaves one side a step shallow until the last cut, and writes pairs | 0.1 | - | 30 of 30 |
 | Misses the third mode until the page asks for all three | 0.1 | - | 60 of 60 |
 | Hears only the fundamental until then | 0.1 | - | 60 of 60 |
 | Misses the third mode, and cuts when told not to yet | 0.1 | 12 of 12 | 39 of 60 |
 | Hears only the fundamental, and cuts when told not to yet | 0.1 | 12 of 12 | 26 of 60 |
 
-The wood of the maker who writes pairs is taken to sound as the mean of its sides does, since the model
-has no lopsided bars. Most of those bars took 7 to 10 cuts and trims, but about half needed trimming,
-and with slips of 0.3 mm the worst took 44. That's because a cut near the end has to reach the deeper
-sides, which lowers the pitch, and can slip too.
+The wood of a maker who writes pairs is taken to sound as the mean of its sides does, since the model
+has no lopsided bars. Where each side slips, most bars took 7 to 10 cuts and trims, but half needed
+trimming, and with slips of 0.3 mm the worst took 40. That's because a cut near the end has to reach the
+deeper sides, which lowers the pitch, and can slip too.

@@ -1,4 +1,6 @@
 # Reviews
+Each is of the program as it then was. Their bug has since been fixed, and the owner has settled their
+questions. README.md and NOTES.md say what holds today.
 
 ## 2027-01-09, at 943a063
 Every notebook here begins with these lines:

@@ -38,9 +38,8 @@ pub fn suits_as_shortest(length: Length, shortest: Millimeters) -> Bool {
 // A ridge between two hollows may stand this high before the arch counts as wavy.
 const max_ridge: Millimeters = 2
 
-// The depth of the cut at each station, in tool steps, from the center outward. One list serves for
-// both halves. The underside runs straight between stations, and is uncut one spacing past the
-// last.
+// The depth of the cut at each station, in tool steps, from the center outward. The underside runs
+// straight between stations, and is uncut one spacing past the last.
 pub type Arch = List<Int>
 
 // The arch as it's cut on each side of the center.
