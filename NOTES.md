@@ -1,16 +1,11 @@
 # Notes
 
-## Open questions
-- **Should a last single step wait until the sides have been evened up?** Steps are counted from the
-  means rounded up, so when one is left, the last stage takes it and evens up the sides too. With a coarse
-  tool that can move a pitch by far more than one step does. Evening up first would cost one more tap.
-
 ## Rules that must always hold
 A trim counts as a cut wherever a rule or a caution speaks of my last cut. Wood that's gone from
 either side of the center counts as removed.
 
 1. A plan never asks me to put back wood that I've removed, and nor does one stage after another. No cut
-   is shallower than the deeper side.
+   is shallower than the deeper side, and no plan makes my bar longer again.
 2. No cut leaves the bar thinner than my minimum thickness.
 3. Every depth is a whole number of my tool's steps.
 4. The template is exactly the same on both sides of the center.
@@ -20,80 +15,70 @@ either side of the center counts as removed.
 6. Stages are cautious: each trim but the last takes at most half of the trim steps that are left, each
    cut but the last takes at most half of the arch's, and no stage goes past the finished shape. A stage
    that only evens up the sides may take more than half.
-7. A page never offers me a `cut` line while one of its cautions tells me to tap first.
-8. I'm never offered a `cut` line that leaves any pitch less than 100 cents above its target, unless
-   I've heard all three since my last cut.
-9. No plan makes my bar longer again, or shorter than my shortest or than five times its thickness, and
-   both ends always lose the same whole steps.
-10. I'm never offered a `trim` line unless I've heard all three pitches since my last cut or trim, nor
-    while a caution tells me to tap first.
-11. A bar that's in tolerance, or for which an arch is found as it is, gets no more trimming. If it
-    has never been trimmed, its page says nothing of trimming.
-12. Swapping left and right throughout a notebook never changes its page.
-13. With pairs too, if no cut tunes the bar as it is and an allowed trim alone does, that's my plan.
+7. I'm never offered a `cut` or `trim` line while a caution tells me to tap first. Unless I've heard all
+   three pitches since my last cut, I'm offered no `trim` line, and no `cut` line that leaves any pitch
+   less than 100 cents above its target.
+8. No plan makes my bar shorter than my shortest or than five times its thickness, and both ends always
+   lose the same whole steps.
+9. A bar that's in tolerance, or for which an arch is found as it is, gets no more trimming, and if it has
+   never been trimmed, its page says nothing of trimming. If no cut tunes the bar as it is and an allowed
+   trim alone does, that's my plan, with or without pairs.
+10. Swapping left and right throughout a notebook never changes its page.
 
 ## Other rules
+SPEC.md and README.md give the rest.
+
+### The notebook
 - The marks are a fortieth of the blank's length apart, rounded down to whole millimeters, and the arch
-  stays within the middle 64% of the blank. A trim doesn't move them. A `cut` line doesn't say where its
-  marks are, so changing this rule would change the meaning of notebooks that are in use.
-- In a `cut` line, any depth but the center's may be a pair, left side first, such as `7.3/7.5`. A single
-  number stands for both sides. Every pitch, tapped or predicted, goes by a pair's exact mean. Printed
-  depths, the drawing, weights, cord holes and counts of steps go by the mean rounded up to a whole step.
-  Where nothing is to be cut, those depths stand for the wood as it is.
-- The search for a cut starts from the means, rounded up. If it finds none, or its template is
-  shallower than a side, it starts again from the deeper side of each mark.
-- If a stage that cuts would be shallower than a side, it starts from the deeper sides, and takes as many
-  steps in all as it would have. If reaching those sides already takes more, it stops there.
-- Evening up the sides is a cut like any other, even if it changes no printed depth. It lowers the pitch,
-  needs a tap, and may be the whole plan.
-- The arch aims at the exact pitch, and allows nothing for a slip.
-- A blank is tunable even if its only arches are barely within tolerance.
-- A pitch that's exactly at its tolerance, or at a caution's limit, is within it. A millionth of a cent
-  is allowed for rounding.
-- The last cut moves each pitch by at most twice its tolerance, or else is a single step at one
-  mark on each side, counted from the printed depths, or only evens up the sides.
-- Trimming alone takes the allowed trim whose worst pitch, measured in its own tolerance, is nearest its
-  target. A tie goes to the smaller.
-- Trimming and then cutting is tried only if trimming alone fails. It takes about the least trim, even if
-  that leaves a pitch barely within tolerance. But if the means' plan is shallower than a side, and a trim
-  would need no more cut than evening up the sides, the trim is chosen as it is for trimming alone.
-- Trims come first, in stages of their own. Each takes half of the trim steps that are left, rounded
-  down, until what's left is one step or moves no pitch by more than twice its tolerance. The next takes
-  the rest.
-- A bar that has or gets a trim above 0 has a `Trim:` line in its heading and a `trim each end` row in
-  its stages. The side view, "from left end" and the cord holes go by its finished length, while the
-  size and the density are the blank's.
-- A bar that's already within tolerance gets no more cuts, even if they would bring it nearer. An
-  unconfirmed one gets none either, but still gets its template and cord holes.
-- An untunable bar gets the nearest pitches that were found and a suggestion, both for no more trimming,
-  but no template or cuts. If a caution says to tap first, the "don't cut yet" lines follow the
-  suggestion, and the exit code is still 1.
-- The suggestion is the first of these that fits. The sides are too uneven, if the means have a plan but
-  none is found that reaches the deeper sides. A pitch is already flat. It's still sharp at the minimum,
-  if whole steps come within 1 mm of that. Otherwise it's to try other ratios or a finer step.
-- The nearest pitches are those from the deeper sides if the sides are too uneven. Otherwise they're the
-  means' nearest, or those of the wood as it is if that's nearer.
-- A tap replaces what earlier taps said about each mode that it has. An overtone that it lacks keeps
-  its last correction, relative to the fundamental's.
-- There's a caution if a pitch in the last tap is too far from what the earlier taps predicted. That's
-  over 50 cents if the tap before has that pitch too and no wood was removed between them, and otherwise
-  over 200. If none is, there's a caution if an overtone in use is over 200 cents from what the
-  fundamental alone predicts. There's also one if the last tap lacks an overtone, if the last cut wasn't
-  tapped, and if the density or stiffness isn't like wood's. No caution changes the verdict, the
-  template, the stages or the exit code.
-- Only the last tap counts as having heard all three, so a partial tap after a full one can make a page
-  wait. A `cut` or `trim` line that repeats the last removes no wood, so it needs no new tap.
-- No arch is ruled out for its shape, but a TUNABLE page's last caution says if the finished template
-  is steep or wavy. It's steep if two neighboring marks, counting the uncut one at each end, differ in
-  depth by more than the distance between them. It's wavy if a mark is more than 2 mm shallower than
-  both some mark nearer the center and some mark farther out on the same side.
-- A notebook is refused if a setting is missing or repeated, if a cut comes before the first tap, or
-  if either side of a cut isn't whole steps, is shallower than that side was before or leaves less than
-  the minimum. So is one with a pair at the center, or a pair that isn't exactly two numbers.
-- It's also refused if a trim comes before the first tap, isn't whole steps, is negative or less than the
-  one before, or leaves less than the shortest or than five times the thickness.
+  stays within the middle 64% of the blank. A `cut` line doesn't say where its marks are, so changing
+  this rule would change the meaning of notebooks that are in use.
+- A notebook is refused if a setting is missing or repeated, if a cut or a trim comes before the first
+  tap, or if a trim is negative or less than the one before.
 - Sizes and depths have at most three decimal places, not counting zeros at the end. One that has more
   is refused with a message that says so, whether or not it's in range.
 - A blank is 50 to 3000 mm long, 1 to 300 mm wide and thick, and at least five times as long as it's
   thick, since a shorter block doesn't vibrate as a beam. The other ranges are as generous, and each
   is given in the message that refuses a value.
+- A tap replaces what earlier taps said about each mode that it has. An overtone that it lacks keeps
+  its last correction, relative to the fundamental's.
+- Only the last tap counts as having heard all three, so a partial tap after a full one can make a page
+  wait. A `cut` or `trim` line that repeats the last removes no wood, so it needs no new tap.
+
+### The finished shape
+- A pitch that's exactly at its tolerance, or at a caution's limit, is within it. A millionth of a cent
+  is allowed for rounding.
+- A bar that's already within tolerance gets no more cuts, even if they would bring it nearer. An
+  unconfirmed one gets none either, but still gets its template and cord holes.
+- The search for a cut starts from the means, rounded up. If it finds none, or its template is
+  shallower than a side, it starts again from the deeper side of each mark.
+- If two trims alone are equally good, the smaller is taken.
+- If the means' plan is shallower than a side, and a trim would need no more cut than evening up the
+  sides, the trim is chosen as it is for trimming alone.
+
+### The stages
+- Each trim takes half of the trim steps that are left, rounded down, until what's left is one step or
+  moves no pitch by more than twice its tolerance. The next takes the rest.
+- If a stage that cuts would be shallower than a side, it starts from the deeper sides, and takes as many
+  steps in all as it would have. If reaching those sides already takes more, it stops there.
+- The last cut moves each pitch by at most twice its tolerance, or else only evens up the sides, or is a
+  single step at one mark on each side, counted from the printed depths. A last single step evens up the
+  sides in the same stage, however far that moves a pitch.
+
+### The page
+- A bar that has or gets a trim above 0 has a `Trim:` line in its heading and a `trim each end` row in
+  its stages. The size and the density are always the blank's.
+- If no pitch in the last tap is doubted for having moved, there's a caution if an overtone in use is over
+  200 cents from what the fundamental alone predicts. There's also one if the last tap lacks an overtone,
+  and if the density or stiffness isn't like wood's. No caution changes the verdict, the template, the
+  stages or the exit code.
+- A TUNABLE page's last caution says if the finished template is steep or wavy. It's steep if two
+  neighboring marks, counting the uncut one at each end, differ in depth by more than the distance
+  between them. It's wavy if a mark is more than 2 mm shallower than both some mark nearer the center and
+  some mark farther out on the same side.
+- An untunable bar gets the nearest pitches that were found and a suggestion, both for no more trimming,
+  but no template or cuts. Any "don't cut yet" lines follow the suggestion.
+- The suggestion is the first of these that fits. The sides are too uneven, if the means have a plan but
+  none is found that reaches the deeper sides. A pitch is already flat. It's still sharp at the minimum,
+  if whole steps come within 1 mm of that. Otherwise it's to try other ratios or a finer step.
+- The nearest pitches are those from the deeper sides if the sides are too uneven. Otherwise they're the
+  means' nearest, or those of the wood as it is if that's nearer.

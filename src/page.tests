@@ -39,7 +39,7 @@ fn distance(word: Str) -> Distance { Distance.read(word) else panic("not a dista
 fn size(word: Str) -> Millimeters { Millimeters.read(word) else panic("not a size") }
 fn number(word: Str) -> F64 { word.to_float() else panic("not a number") }
 
-// Returns the finished trim that's in the heading, and checks it by rule 9.
+// Returns the finished trim that's in the heading, and checks it by rules 1, 8 and 9.
 fn Job.fair_trim(self, page: Str) -> Millimeters {
   heading = words_under(page, "Bar:")
   if heading.size == 2 {
@@ -68,7 +68,7 @@ fn Job.expect_fair_template(self, rows: [List<Text>], trim: Millimeters) {
   }
 }
 
-// Rules 1, 2, 3, 6 and 9. `half` is the template from its center to its right edge.
+// Rules 1, 2, 3, 6 and 8. `half` is the template from its center to its right edge.
 fn Job.expect_fair_stages(self, page: Str, half: [List<Text>], trim: Millimeters) {
   rows = words_under(page, "STAGED CUTS")[1..=@removed.size]
   for station, row in rows {

@@ -56,7 +56,7 @@ test "a bar with no wood to spare stays as it is" {
   expect best_arch(model, c3, padauk.blank()) == padauk.blank()
 }
 
-// The rule in NOTES.md, by trying every trim.
+// Finds the best trim alone, as README.md and NOTES.md define it, by trying every trim.
 fn best_of_all_trims(model: Model, goal: Goal, from: Shape) -> Shape {
   var best = copy from, least = F64.infinity()
   for trim in from.trim..=model.bar.most_trim() {
