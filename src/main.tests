@@ -1,6 +1,6 @@
 // These tests run the real main on a simulated machine.
 import server/scenarios { CommandResult, run_command }
-import ./samples { blank_notes, cut_flat, first_cut, fully_tapped, left_shallow }
+import ./samples { blank_notes, cut_flat, first_cut, fully_tapped, left_shallow, nearly_done }
 
 const finished_cut = "cut 14.8 14.8 14.8 14.8 14.6 14.0 13.3 12.3 10.9 9.1 7.1 4.8 2.3"
 
@@ -218,11 +218,15 @@ test "an untunable bar's page has the trim so far, and plans no more" with scena
   })
 }
 
+fn expect_refused(notes: Str, line: Int) {
+  run = run_command("", input: notes)
+  expect run.exit_code == 2 and run.stdout == ""
+  expect run.stderr.starts_with("marimba: line {line}: ")
+}
+
 test "a trim that puts wood back, or takes too much, is refused by its line" with scenarios {
-  with_tool(() => {
-    run = run_command("", input: cut_flat + each("trim 1.2\ntrim 1.1", "trim 22.5\ntrim 22.6"))
-    expect run.exit_code == 2 and run.stdout == "" and run.stderr.starts_with("marimba: line 10: ")
-  })
+  trims = each("trim 1.2\ntrim 1.1", "trim 22.5\ntrim 22.6")
+  with_tool(() => expect_refused(cut_flat + trims, line: 10))
 }
 
 const uneven_cut = "cut 7.4 7.3/7.5 7.4 7.4/7.4 7.3 7.2/6.8 6.6 6.2 5.4 4.6 3.5 2.4 1.2\n"
@@ -275,11 +279,7 @@ test "a pair that breaks a rule is refused by its line" with scenarios {
     ("{uneven_cut}{first_tap}cut 7.4 7.8/7.4 7.4 7.4 7.3 7.2 6.6 6.2 5.4 4.6 3.5 2.4 1.2", 9),
   )
 
-  with_tool(() => {
-    run = run_command("", input: fully_tapped + lines)
-    expect run.exit_code == 2 and run.stdout == ""
-    expect run.stderr.starts_with("marimba: line {number}: ")
-  })
+  with_tool(() => expect_refused(fully_tapped + lines, line: number))
 }
 
 const evening_cut = "cut 14.8 14.8 14.8 14.8 14.6 14.0 13.3 12.3 10.9 9.1 7.1 4.8 2.4\n"
@@ -319,15 +319,61 @@ test "an untunable page that doubts its tap ends by asking for another" with sce
   with_tool(() => expect_page(notes, "untunable_waits", exit_code: 1))
 }
 
+const wide_pairs =
+  "cut 15 14.8/15.2 14.8/15.2 14.6/15 14.3/14.7 13.7/14.1 13.1 12.2 11 9.4 7.5 5.2 2.7\n"
+
 test "a bar whose means alone are tunable is told that its sides are uneven" with scenarios {
-  notes = "{fully_tapped}shortest 450\n"
-    + "cut 15 14.8/15.2 14.8/15.2 14.6/15 14.3/14.7 13.7/14.1 13.1 12.2 11 9.4 7.5 5.2 2.7\n"
-    + "tapped C3+14 C5+8 1312"
+  notes = "{fully_tapped}shortest 450\n{wide_pairs}tapped C3+14 C5+8 1312"
   with_tool(() => expect_page(notes, "too_uneven", exit_code: 1))
 }
 
 test "a step that stops far from the minimum is told to be finer" with scenarios {
   with_tool(() => expect_page(fully_tapped + "step 10", "too_coarse", exit_code: 1))
+}
+
+test "evening up the sides may be the whole plan, or the whole of its first stage" with scenarios {
+  far_apart = "cut 14.5 14.1/14.9 14.9/14.1 14/14.8 13.6/14.4 13.1/13.9 12.4/13.2 11.5/12.3 10.7"
+    + " 9.1 7.2 5.0 2.6\n"
+  with_tool(() => {
+    expect_page("{left_shallow}tapped 131.8 526.5 1313.4\n", "evening_up_alone")
+    expect_page("{fully_tapped}{far_apart}tapped 140.6 549.9 1349.4\n", "evening_up_first")
+  })
+}
+
+test "a side that's too deep for the means' plan gets another arch, a trim or both" with scenarios {
+  with_tool(() => {
+    expect_page(nearly_done.replace("13.5", "12.9/14.0"), "template_from_deeper")
+    expect_page("{fully_tapped}{wide_pairs}tapped C3+16 C5+8 E6-16\n", "trim_then_evening_up")
+    expect_page(nearly_done.replace("14.5 14.4", "12.5/16.5 14.4"), "trim_then_new_arch")
+  })
+}
+
+test "a blank that's too long is trimmed, and then cut" with scenarios {
+  notes = fully_tapped.replace("445.5", "446").replace("C3", "A3")
+  with_tool(() => expect_page(notes, "long_blank"))
+}
+
+test "a bar with no wood to spare is told of its minimum, and of an odd density" with scenarios {
+  notes = """
+    # Weighed in ounces by mistake
+    length 450
+    width 60
+    thickness 22
+    weight 15.7
+    note C#3 # for the band
+    a4 442
+    ratios 3 6
+    tolerance 5 10 20
+    minimum 22
+    tapped 440 1155 2120
+
+    """
+
+  with_tool(() => expect_page(notes.replace("\n", "\r\n"), "no_wood_to_spare", exit_code: 1))
+}
+
+test "a trim that comes before any tap is refused by its line" with scenarios {
+  with_tool(() => expect_refused(fully_tapped.replace("tapped", "trim 1\ntapped"), line: 6))
 }
 
 const example: [u8] = embed "../examples/c3.txt"

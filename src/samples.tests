@@ -25,6 +25,10 @@ pub const fully_tapped = blank_notes.replace("440", "440 1155 2120")
 // About the first stage for that blank.
 pub const first_cut = "cut 7.4 7.4 7.4 7.4 7.3 7 6.6 6.2 5.4 4.6 3.5 2.4 1.2\n"
 
+// The template for this bar goes on to 13.9 where it has 13.5, and to 5.1 where it has 5.0.
+pub const nearly_done = fully_tapped
+  + "cut 14.5 14.5 14.5 14.4 14.0 13.5 12.8 11.9 10.7 9.1 7.2 5.0 2.6\ntapped 140.6 549.9 1349.4\n"
+
 // The same blank, cut a little too deep.
 pub const cut_flat = fully_tapped
   + "cut 15 15 15 14.8 14.5 13.9 13.1 12.2 11 9.4 7.5 5.2 2.7\ntapped C3-18 C5-12 E6-21\n"

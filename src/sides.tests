@@ -6,13 +6,9 @@ import ./notebook
 import ./pitch { PerMode, cents, mode_names, per_mode }
 import ./reference
 import ./report { Report }
-import ./samples { cut_flat, first_cut, fully_tapped, left_shallow, padauk }
+import ./samples { cut_flat, first_cut, fully_tapped, left_shallow, nearly_done, padauk }
 
 fn report_on(notes: Str) -> Report { Report(notebook.parse(notes)) }
-
-// The template for this bar goes on to 13.9 where it has 13.5, and to 5.1 where it has 5.0.
-const nearly_done = fully_tapped
-  + "cut 14.5 14.5 14.5 14.4 14.0 13.5 12.8 11.9 10.7 9.1 7.2 5.0 2.6\ntapped 140.6 549.9 1349.4\n"
 
 const far_off = "{fully_tapped}{first_cut}tapped D4-34 890 1825\n"
 const in_tune = cut_flat.replace("C3-18 C5-12 E6-21", "C3 C5 E6-14")
