@@ -65,7 +65,8 @@ pub fn cautions(notebook: Notebook, model: Model, plan: Plan) -> List<Caution> {
 
   bar = notebook.bar
   if plan.verdict is :tunable
-      and (bar.is_steep(plan.finished.arch()) or bar.is_wavy(plan.finished.arch())) {
+      and (bar.is_steep(plan.finished.printed_depths())
+        or bar.is_wavy(plan.finished.printed_depths())) {
     cautions.push(:strange_arch)
   }
 
@@ -136,7 +137,7 @@ pub fn remedy(notebook: Notebook, model: Model, plan: Plan) -> Text {
     }
   }
 
-  is_at_minimum = plan.finished.arch().has(bar.deepest())
+  is_at_minimum = plan.finished.printed_depths().has(bar.deepest())
     and bar.thickness - bar.depth(bar.deepest()) - bar.minimum <= near_minimum
   if is_at_minimum and nearest[0] > goal.limits()[0] {
     return "It's still sharp at the minimum thickness. Use a longer blank, or a lower minimum."

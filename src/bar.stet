@@ -124,19 +124,21 @@ pub fn can_follow(earlier: [Int], later: [Int]) -> Bool {
   earlier.size == later.size and every at in 0..earlier.size { earlier[at] <= later[at] }
 }
 
-// Returns each mark's mean. One that's between two steps is rounded up.
-pub fn Sides.mean(self) -> Arch {
+// Returns each mark's mean in whole steps, so one that's between two steps comes out deeper than
+// the wood is. Pitches need `Bar.exact_mean_thicknesses` instead.
+pub fn Sides.means_rounded_up(self) -> Arch {
   require @left.size == @right.size
-  claim @has_mean(result) and result == @rounded_means()
+  claim @has_rounded_means(result) and result == @rounded_means()
 
   List.filled_by(@left.size, at => (@left[at] + @right[at]).ceil_div(2))
 }
 
-pub spec fn Sides.has_mean(self, arch: [Int]) -> Bool {
+pub spec fn Sides.has_rounded_means(self, arch: [Int]) -> Bool {
   arch.size == @left.size == @right.size
     and every at, steps in arch { 0 <= 2 * steps - (@left[at] + @right[at]) <= 1 }
 }
 
+// This is the claims' own wording of `means_rounded_up`, and has to stay apart from it.
 pub spec fn Sides.rounded_means(self) -> [Int] {
   range_list(0, min(@left.size, @right.size)).map(at => (@left[at] + @right[at]).ceil_div(2))
 }
@@ -152,10 +154,10 @@ pub fn Shape.is_even(self) -> Bool { @sides.left == @sides.right }
 
 // Returns the depths that are printed for this shape, and that its steps are counted from. Its
 // pitches go by the exact means instead.
-pub fn Shape.arch(self) -> Arch { @sides.mean() }
+pub fn Shape.printed_depths(self) -> Arch { @sides.means_rounded_up() }
 
 // Returns the even shape that has the printed depths. It may be shallower than a side.
-pub fn Shape.rounded_up(self) -> Shape { Shape.even(@arch(), @trim) }
+pub fn Shape.rounded_up(self) -> Shape { Shape.even(@printed_depths(), @trim) }
 
 // Returns the shape that's left once each mark has been cut to its deeper side.
 pub fn Shape.evened_up(self) -> Shape { Shape.even(@sides.deeper(), @trim) }
@@ -233,7 +235,7 @@ pub fn Bar.thicknesses(self, arch: [Int]) -> List<F64> {
 }
 
 // Returns the thickness that each station sounds as, which is the exact mean of its two sides.
-pub fn Bar.mean_thicknesses(self, sides: Sides) -> List<F64> {
+pub fn Bar.exact_mean_thicknesses(self, sides: Sides) -> List<F64> {
   require @allows(sides.left) and @allows(sides.right)
   claim result.size == sides.left.size
   claim every at, mean in result {
@@ -269,7 +271,7 @@ pub fn Bar.beam(self, thicknesses: [F64], trim: Int) -> Beam {
 
 // Returns the three modes' frequencies in this shape, if the speed of sound were 1 mm/s.
 pub fn Bar.frequencies(self, shape: Shape) -> PerMode {
-  modes = @beam(@mean_thicknesses(shape.sides), shape.trim).modes()
+  modes = @beam(@exact_mean_thicknesses(shape.sides), shape.trim).modes()
   per_mode(at => modes[at].frequency)
 }
 
@@ -280,7 +282,7 @@ pub fn Bar.density(self) -> F64 {
 
 // Returns the bar's weight in grams once it has this shape.
 pub fn Bar.weight_with(self, shape: Shape) -> F64 {
-  arch_area = @template(shape.arch()).sum(mark => F64(mark.depth)) * F64(@spacing())
+  arch_area = @template(shape.printed_depths()).sum(mark => F64(mark.depth)) * F64(@spacing())
   ends_area = F64(@length - @length_with(shape.trim)) * F64(@thickness)
   @weight * (1.0 - (arch_area + ends_area) / (F64(@length) * F64(@thickness)))
 }

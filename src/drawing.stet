@@ -9,7 +9,8 @@ pub const legend = "# stays, : is still to cut, O is a cord hole. The thickness 
 
 // The picture spans the finished length. `still_point` is the cord holes' distance from the center.
 pub fn side_view(bar: Bar, removed: Shape, finished: Shape, still_point: F64) -> Text {
-  (now, later) = (bar.thicknesses(removed.arch()), bar.thicknesses(finished.arch()))
+  (now, later) =
+    (bar.thicknesses(removed.printed_depths()), bar.thicknesses(finished.printed_depths()))
   column_width = F64(bar.length_with(finished.trim)) / F64(columns)
   var picture = ""
   for row in 0..rows {

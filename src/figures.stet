@@ -11,7 +11,7 @@ type Hundredths = Decimal(2)
 // center, its depth, and the wood that's left.
 pub fn template_rows(bar: Bar, shape: Shape) -> List<List<Text>> {
   require bar.allows_shape(shape)
-  spec arch = shape.arch()
+  spec arch = shape.printed_depths()
   claim result.size == 2 * arch.size + 1
   claim every at, row in result {
     offset = (at - arch.size) * bar.spacing()
@@ -27,7 +27,7 @@ pub fn template_rows(bar: Bar, shape: Shape) -> List<List<Text>> {
   claim every at, row in result { row[1..] == result[result.size - 1 - at][1..] }
 
   center = Distance.units(bar.length_with(shape.trim).units * 5)
-  bar.template(shape.arch()).map(mark => [
+  bar.template(shape.printed_depths()).map(mark => [
     exact_text(center + Distance(mark.offset), like: center),
     "{mark.offset.abs()}",
     aligned_size(bar, mark.depth),

@@ -104,7 +104,7 @@ test "a trim is offered just when all three pitches have been heard since, and n
       shape.trim += 1
       notes.add("trim {padauk.step * shape.trim}\n")
     } else {
-      notes.add(entry.line(shape.arch(), wood.pitches(shape)))
+      notes.add(entry.line(shape.printed_depths(), wood.pitches(shape)))
     }
   }
 

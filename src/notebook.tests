@@ -55,8 +55,8 @@ fn cut_to(depths: Str) -> Text {
   blank_notes + depths.words().map(depth => first_cut.replace("6.5", depth)).join("\n")
 }
 
-test "a pair counts as its mean, rounded up to a whole step" {
-  (pair, mean) = each(
+test "a pair's printed depth is its mean, rounded up to a whole step" {
+  (pair, printed) = each(
     ("7.3/7.5", 74),
     ("7.2/7.5", 74),
     ("7.5/7.2", 74),
@@ -66,8 +66,9 @@ test "a pair counts as its mean, rounded up to a whole step" {
     ("16.9/17", 170),
   )
 
-  expect parse(cut_to(pair)).removed.arch()[5] == mean
-  expect parse("{blank_notes}step 0.25\ncut 0 7.75/7{" 0".repeat(11)}").removed.arch()[1] == 30
+  expect parse(cut_to(pair)).removed.printed_depths()[5] == printed
+  expect parse("{blank_notes}step 0.25\ncut 0 7.75/7{" 0".repeat(11)}").removed.printed_depths()[1]
+    == 30
 }
 
 test "each side of a pair is checked as a depth is, and either form may follow the other" {
@@ -103,7 +104,7 @@ test "a pair is exactly two numbers, and isn't at the center" {
 test "a tap belongs to the trim above it" {
   notebook = parse("{blank_notes}trim 1.2\ntapped 445\n{first_cut}\ntrim 1.2\ntapped 300\nTrim 3")
   expect notebook.taps.map(tap => tap.shape.trim) == [0, 12, 12]
-  expect notebook.removed == Shape.even(notebook.taps[2].shape.arch(), trim: 30)
+  expect notebook.removed == Shape.even(notebook.taps[2].shape.printed_depths(), trim: 30)
 }
 
 test "a trim that breaks a rule is refused" {
@@ -237,6 +238,7 @@ test "a damaged notebook is refused, or still gives a bar that keeps its minimum
   at = Int(position) % text.size
   if new_byte is some(byte) { text[at] = byte } else { text.truncate(at) }
   notebook = parse(text.utf8_lossy()) catch _ { return }
-  expect notebook.bar.thicknesses(notebook.removed.arch()).all(thickness => thickness >= 5.0)
+  expect notebook.bar.thicknesses(notebook.removed.printed_depths())
+    .all(thickness => thickness >= 5.0)
   expect not notebook.taps.is_empty()
 }

@@ -258,11 +258,11 @@ fn next_stage(model: Model, goal: Goal, from: Shape, finished: Shape) -> Shape {
     return from.trimmed_to(from.trim + (to.trim - from.trim) / 2)
   }
 
-  (half, deeper) = (halfway(from.arch(), to.arch()), from.sides.deeper())
+  (half, deeper) = (halfway(from.printed_depths(), to.printed_depths()), from.sides.deeper())
   arch = if can_follow(deeper, half) {
     half
   } else {
-    halfway_from_deeper(from.arch(), deeper, to.arch())
+    halfway_from_deeper(from.printed_depths(), deeper, to.printed_depths())
   }
 
   stage = Shape.even(arch, from.trim)
@@ -273,7 +273,10 @@ fn next_stage(model: Model, goal: Goal, from: Shape, finished: Shape) -> Shape {
 fn is_small_cut(model: Model, goal: Goal, from: Shape, to: Shape) -> Bool {
   claim result == is_gentle(model, goal, from, to)
 
-  if to.arch().sum() - from.arch().sum() + to.trim - from.trim <= 1 { return true }
+  if to.printed_depths().sum() - from.printed_depths().sum() + to.trim - from.trim <= 1 {
+    return true
+  }
+
   (before, after) = (model.pitches(from), model.pitches(to))
   every mode in 0..3 {
     cents(before[mode], after[mode]).abs() <= last_stage_tolerances * goal.tolerances[mode]

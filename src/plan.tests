@@ -43,7 +43,7 @@ test "a note that's out of reach gets no cuts" {
 
 test "a bar that's been cut too deep can't be tuned without trimming" {
   model = model_of(Bar { ..padauk, shortest: 450 })
-  too_deep = Plan(model, c3, padauk.blank()).finished.arch().map(steps => steps + 5)
+  too_deep = Plan(model, c3, padauk.blank()).finished.printed_depths().map(steps => steps + 5)
   expect Plan(model, c3, Shape.even(too_deep)).verdict is :untunable
 }
 
@@ -82,9 +82,10 @@ test "a blank that's a little too long is trimmed first, and then cut" {
 
 test "trimming alone is chosen over a smaller trim that needs a cut too" {
   model = model_of(padauk)
-  too_deep = Shape.even(Plan(model, c3, padauk.blank()).finished.arch().map(steps => steps + 1))
+  too_deep =
+    Shape.even(Plan(model, c3, padauk.blank()).finished.printed_depths().map(steps => steps + 1))
 
   finished = Plan(model, c3, too_deep).finished
   with_cut = search.least_trim_with_arch(model, c3, too_deep) else panic("none was found")
-  expect finished.arch() == too_deep.arch() and with_cut.trim < finished.trim
+  expect finished.printed_depths() == too_deep.printed_depths() and with_cut.trim < finished.trim
 }

@@ -166,7 +166,7 @@ fn Report.template(self) -> Text {
 
 fn Report.cord_holes(self) -> Text {
   bar = @notebook.bar
-  thicknesses = bar.thicknesses(@plan.finished.arch())
+  thicknesses = bar.thicknesses(@plan.finished.printed_depths())
   distance = @still_point()
   """
     CORD HOLES go at the finished bar's still points, which move as you cut, so drill them last.
@@ -180,7 +180,7 @@ fn Report.stages(self) -> Text {
   shapes = [@notebook.removed] + @plan.stages
   titles = List.filled_by(shapes.size, at => if at == 0 { "now" } else { "stage {at}" })
   var rows: List<List<Text>> = [row("from center", titles)]
-  rows.append(figures.stage_rows(bar, shapes.map(shape => shape.arch())))
+  rows.append(figures.stage_rows(bar, shapes.map(shape => shape.printed_depths())))
   if @plan.finished.trim > 0 {
     rows.push(row("trim each end", shapes.map(shape => figures.trim_size(bar, shape.trim))))
   }
@@ -212,7 +212,7 @@ fn Report.next_cut(self) -> Text {
   // Nor is one that skips a trim.
   proved require @plan.stages.first() is some(next) and next.trim <= @notebook.removed.trim
 
-  @offer("cut", done: "cut", sizes: figures.depths(@notebook.bar, @plan.stages[0].arch()))
+  @offer("cut", done: "cut", sizes: figures.depths(@notebook.bar, @plan.stages[0].printed_depths()))
 }
 
 fn Report.next_trim(self) -> Text {
@@ -253,8 +253,10 @@ spec fn stays_sharp(goal: Goal, pitches: PerMode) -> Bool {
 }
 
 fn Report.still_point(self) -> F64 {
-  @notebook.bar.beam(@notebook.bar.thicknesses(@plan.finished.arch()), @plan.finished.trim)
-    .still_point()
+  @notebook.bar.beam(
+    @notebook.bar.thicknesses(@plan.finished.printed_depths()),
+    @plan.finished.trim,
+  ).still_point()
 }
 
 fn row(title: Str, cells: [Text]) -> List<Text> { [Text(title)] + cells }

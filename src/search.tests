@@ -92,7 +92,7 @@ test "if some trim and arch have the pitches, a shape is found with no more trim
     known = Shape.even(random_arch(edit rng, model.bar), trim: 1 + rng.below(model.bar.most_trim()))
 
     goal = goal_at(model.pitches(known), tolerances: [5.0; 3])
-    from = Shape.even(known.arch().map(steps => steps * tenths_cut / 10))
+    from = Shape.even(known.printed_depths().map(steps => steps * tenths_cut / 10))
     found = least_trim_with_arch(model, goal, from) else panic("none was found")
     expect goal.is_met_by(model.pitches(found)) and found.trim <= known.trim
   }

@@ -16,9 +16,9 @@ const in_tune = cut_flat.replace("C3-18 C5-12 E6-21", "C3 C5 E6-14")
 test "a template is never shallower than a side, and the bar still sounds as its means do" {
   means = report_on(nearly_done)
   report = report_on(nearly_done.replace("13.5", each("13.0/14.0", "14.0/13.0")))
-  expect means.plan.finished.arch()[5] == 139 and report.model == means.model
+  expect means.plan.finished.printed_depths()[5] == 139 and report.model == means.model
   expect report.plan.verdict is :tunable and report.plan.finished.trim == 0
-  expect report.plan.finished.arch()[5] >= 140
+  expect report.plan.finished.printed_depths()[5] >= 140
 }
 
 test "the means' template is kept if it's just as deep as the deeper side" {
@@ -29,7 +29,9 @@ test "the means' template is kept if it's just as deep as the deeper side" {
 test "a side that's too deep for any arch needs a trim, or else the bar is untunable" {
   notes = nearly_done.replace("14.5 14.4", "12.5/16.5 14.4")
   plan = report_on(notes).plan
-  expect plan.verdict is :tunable and plan.finished.trim > 0 and plan.finished.arch()[2] >= 165
+  expect plan.verdict is :tunable
+    and plan.finished.trim > 0
+    and plan.finished.printed_depths()[2] >= 165
   expect report_on(notes + "shortest 450").plan.verdict is :untunable
 }
 
@@ -50,8 +52,8 @@ test "a stage that would be shallower than a side reaches it, and still takes ha
   means = report_on(nearly_done)
   report = report_on(nearly_done.replace("13.5", "13.1/13.9"))
   (stage, means_stage) = (report.plan.stages[0], means.plan.stages[0])
-  expect means_stage.arch()[5] == 137 and stage.arch()[5] == 139
-  expect stage.arch().sum() == means_stage.arch().sum()
+  expect means_stage.printed_depths()[5] == 137 and stage.printed_depths()[5] == 139
+  expect stage.printed_depths().sum() == means_stage.printed_depths().sum()
   expect report_on(nearly_done.replace("13.5", "13.3/13.7")).text() == means.text()
 }
 
@@ -70,7 +72,7 @@ test "if evening up the sides takes more than half of what's left, stage 1 does 
 // `is_whole`, about half of the means are between two steps.
 fn random_sides(edit rng: random.Rng, percent: Int, gap: Int, is_whole: Bool = false) -> Sides {
   var sides = Sides { left: [], right: [] }
-  for station, finished in notebook.parse(cut_flat).removed.arch() {
+  for station, finished in notebook.parse(cut_flat).removed.printed_depths() {
     mean = finished * percent / 100
     off = if station == 0 { 0 } else { rng.below(2 * gap + 1) - gap }
     sides.left.push(mean + off)

@@ -104,7 +104,7 @@ fn Maker.carve(self, settings: Str, edit rng: random.Rng) -> Outcome {
   var notes = "{settings}{wood.tap(carving, @modes_heard, edit rng)}"
   var report = Report(notebook.parse(notes))
   unrevised = wood.pitches(Carving {
-    depths: report.plan.finished.arch().map(steps => F64(bar.depth(steps))),
+    depths: report.plan.finished.printed_depths().map(steps => F64(bar.depth(steps))),
   })
 
   while report.plan.verdict is :tunable | :unconfirmed {
@@ -115,12 +115,23 @@ fn Maker.carve(self, settings: Str, edit rng: random.Rng) -> Outcome {
         carving.trim = max(carving.trim, F64(bar.step * stage.trim) + @slip(edit rng))
         notes.add("trim {rounded_up(bar, carving.trim)}\n")
       } else if @is_uneven {
-        notes.add(@cut_sides(bar, stage.arch(), report.plan.stages.size == 1, edit sides, edit rng))
+        notes.add(
+          @cut_sides(
+            bar,
+            stage.printed_depths(),
+            report.plan.stages.size == 1,
+            edit sides,
+            edit rng,
+          )
+        )
         carving.depths = sides.map(pair => pair.sum() / 2.0)  // The wood sounds as their mean does.
       } else {
         for station, edit depth in carving.depths {
-          if stage.arch()[station] == report.notebook.removed.arch()[station] { continue }
-          depth = max(depth, F64(bar.depth(stage.arch()[station])) + @slip(edit rng))
+          if stage.printed_depths()[station] == report.notebook.removed.printed_depths()[station] {
+            continue
+          }
+
+          depth = max(depth, F64(bar.depth(stage.printed_depths()[station])) + @slip(edit rng))
         }
 
         notes.add("cut {carving.depths.map(depth => rounded_up(bar, depth)).join(" ")}\n")
@@ -256,7 +267,9 @@ test "a blank that's called tunable stays so, for as long as it's cut as planned
       var plan = Report(notebook.parse(notes)).plan
       while plan.stages.first() is some(stage) {
         notes.add("trim {bar.step * stage.trim}\n")
-        notes.add("cut {stage.arch().map(steps => size_text(bar.depth(steps))).join(" ")}\n")
+        notes.add(
+          "cut {stage.printed_depths().map(steps => size_text(bar.depth(steps))).join(" ")}\n"
+        )
         plan = Report(notebook.parse(notes)).plan
         expect plan.verdict is not :untunable
       }
