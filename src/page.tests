@@ -8,8 +8,9 @@ import ./pitch { PerMode, cents, per_mode }
 import ./reference { Corner }
 import ./report { Report }
 
-// The blank was tapped, and then `removed` was cut, and `trimmed` steps were taken off each end.
-data Job { bar: Bar, goal: Goal, tapped: List<F64>, removed: Arch, trimmed: Int = 0 }
+// The blank was tapped, and then `arch` was cut on both sides, and `trimmed` steps were taken off
+// each end.
+data Job { bar: Bar, goal: Goal, tapped: List<F64>, arch: Arch, trimmed: Int = 0 }
 
 fn Job.notes(self) -> Text {
   (ratios, tolerances) = (@goal.ratios, @goal.tolerances)
@@ -24,7 +25,7 @@ fn Job.notes(self) -> Text {
     ratios {ratios[0]} {ratios[1]}
     tolerance {tolerances[0]} {tolerances[1]} {tolerances[2]}
     tapped {@tapped.map(pitch => "{pitch}").join(" ")}
-    cut {@removed.map(steps => "{@bar.step * steps}").join(" ")}
+    cut {@arch.map(steps => "{@bar.step * steps}").join(" ")}
     trim {@bar.step * @trimmed}
     """
 }
@@ -57,7 +58,7 @@ fn Job.fair_trim(self, page: Str) -> Millimeters {
 // Rules 2, 3 and 4.
 fn Job.expect_fair_template(self, rows: [List<Text>], trim: Millimeters) {
   length = distance((@bar.length - trim * 2).text())
-  expect rows.size == 2 * @removed.size + 1 and size(rows[0][2]) == 0
+  expect rows.size == 2 * @arch.size + 1 and size(rows[0][2]) == 0
   for at, row in rows {
     mirror = rows[rows.size - 1 - at]
     expect row[1..] == mirror[1..] and distance(row[0]) + distance(mirror[0]) == length
@@ -70,11 +71,11 @@ fn Job.expect_fair_template(self, rows: [List<Text>], trim: Millimeters) {
 
 // Rules 1, 2, 3, 6 and 8. `half` is the template from its center to its right edge.
 fn Job.expect_fair_stages(self, page: Str, half: [List<Text>], trim: Millimeters) {
-  rows = words_under(page, "STAGED CUTS")[1..=@removed.size]
+  rows = words_under(page, "STAGED CUTS")[1..=@arch.size]
   for station, row in rows {
     depths = row[1..].map(size)
     expect row[0] == half[station][1]
-    expect depths[0] == @bar.step * @removed[station] and depths.last() == size(half[station][2])
+    expect depths[0] == @bar.step * @arch[station] and depths.last() == size(half[station][2])
     expect depths.is_sorted() and depths.all(depth => depth % @bar.step == 0)
   }
 
@@ -106,7 +107,7 @@ fn expect_cautious(totals: [Int]) {
 fn Job.expect_cut_after_tap(self, pitches: PerMode) {
   notes = "{@notes()}\ntapped {pitches[0]} {pitches[1]} {pitches[2]}"
   page = Report(notebook.parse(notes)).text()
-  rows = words_under(page, "STAGED CUTS")[1..=@removed.size]
+  rows = words_under(page, "STAGED CUTS")[1..=@arch.size]
   offered = words_under(page, "NEXT")[1]
   if trim_row(page) is some(trims) and trims[1] != trims[0] {
     expect offered == ["trim", trims[1]]
@@ -159,16 +160,16 @@ fn Job.expect_fair_page(self) {
   template = words_under(page, "DEPTH TEMPLATE")[1..]
   trim = @fair_trim(page)
   @expect_fair_template(template, trim)
-  @expect_fair_stages(page, template[@removed.size..], trim)
-  @expect_true_pitches(page, template[@removed.size..], trim)
-  expect_fair_warning(page, template[@removed.size..])
-  @expect_cut_after_tap(report.model.pitches(Shape.even(@removed, trim: @trimmed)))
+  @expect_fair_stages(page, template[@arch.size..], trim)
+  @expect_true_pitches(page, template[@arch.size..], trim)
+  expect_fair_warning(page, template[@arch.size..])
+  @expect_cut_after_tap(report.model.pitches(Shape.even(@arch, trim: @trimmed)))
 }
 
 test "a jagged template that's called tunable really is" {
   bar = Bar { length: 608, width: 84, thickness: 19.05, weight: 639.0, step: 0.397, minimum: 4 }
   goal = Goal { fundamental: 45.38, ratios: [4.0, 10.0], tolerances: [5.0, 5.0, 5.0] }
-  Job { bar, goal, tapped: [246.1, 657.2], removed: bar.uncut() }.expect_fair_page()
+  Job { bar, goal, tapped: [246.1, 657.2], arch: bar.uncut() }.expect_fair_page()
 }
 
 // Returns a size in whole millimeters, or with up to three places.
@@ -208,7 +209,7 @@ fn random_job(edit rng: random.Rng, is_jagged: Bool, is_trimmed: Bool = false) -
       tolerances: per_mode(mode => tolerances[mode]),
     },
     tapped: blank[..=rng.below(3)].map(frequency => frequency * 4.1e6),
-    removed: known.map(depth => depth * tenths_cut / 10),
+    arch: known.map(depth => depth * tenths_cut / 10),
     trimmed: trim / 4,
   }
 }

@@ -25,13 +25,13 @@ pub fn best_arch(model: Model, goal: Goal, from: Shape, moves: Int = max_moves) 
   claim model.bar.allows_shape(result) and from.can_become(result)
   claim result.is_even() and result.trim == from.trim
 
-  removed = from.sides.deeper()
-  var best = copy removed, best_miss = worst(misses(model, goal, from.evened_up()))
+  deeper_sides = from.sides.deeper()
+  var best = copy deeper_sides, best_miss = worst(misses(model, goal, from.evened_up()))
   var emphasis: PerMode = [1.0, 1.0, 1.0]
   for _ in 0..max_attempts {
     weights: PerMode = per_mode(mode => emphasis[mode] / goal.tolerances[mode])
     objective = Objective { model, goal, trim: from.trim, weights }
-    arch = nudged(objective, removed, rounded(objective, removed))
+    arch = nudged(objective, deeper_sides, rounded(objective, deeper_sides))
     missed = misses(model, goal, Shape.even(arch, from.trim)).map(miss => miss.abs())
     if worst(missed) < best_miss {
       best = arch
@@ -46,7 +46,7 @@ pub fn best_arch(model: Model, goal: Goal, from: Shape, moves: Int = max_moves) 
     for mode, edit weight in emphasis { weight *= (0.25 + missed[mode] / average).sqrt() }
   }
 
-  Shape.even(roamed(in_tolerances(model, goal, from.trim), removed, best, moves), from.trim)
+  Shape.even(roamed(in_tolerances(model, goal, from.trim), deeper_sides, best, moves), from.trim)
 }
 
 // Returns the shape whose worst pitch is fewer tolerances from its target, or the first in a tie.
@@ -69,16 +69,16 @@ fn misses(model: Model, goal: Goal, shape: Shape) -> PerMode {
 fn worst(errors: [F64]) -> F64 { max(errors[0].abs(), max(errors[1].abs(), errors[2].abs())) }
 
 // The thinnest stations go first, since a step matters most there.
-fn rounded(objective: Objective, removed: [Int]) -> Arch {
-  require objective.model.bar.allows(removed)
-  claim objective.model.bar.allows(result) and can_follow(removed, result)
+fn rounded(objective: Objective, deeper_sides: [Int]) -> Arch {
+  require objective.model.bar.allows(deeper_sides)
+  claim objective.model.bar.allows(result) and can_follow(deeper_sides, result)
 
   bar = objective.model.bar
-  var arch = copy removed
-  var levels = objective.smooth_shape(removed), bounds = objective.bounds(removed)
+  var arch = copy deeper_sides
+  var levels = objective.smooth_shape(deeper_sides), bounds = objective.bounds(deeper_sides)
   for station in List.filled_by(arch.size, at => at).sorted_by(at => levels[at]) {
     steps = (F64(bar.thickness) - levels[station].exp()) / F64(bar.step)
-    arch[station] = steps.round().to_int_clamped(removed[station], bar.deepest())
+    arch[station] = steps.round().to_int_clamped(deeper_sides[station], bar.deepest())
     level = objective.levels(arch)[station]
     bounds[station] = Bounds { low: level, high: level }
     levels = objective.improve(levels, bounds)
@@ -88,16 +88,16 @@ fn rounded(objective: Objective, removed: [Int]) -> Arch {
 }
 
 // Keeps making the most promising small change, for as long as that really helps.
-fn nudged(objective: Objective, removed: [Int], start: [Int]) -> Arch {
-  require objective.model.bar.allows(start) and can_follow(removed, start)
-  claim objective.model.bar.allows(result) and can_follow(removed, result)
+fn nudged(objective: Objective, deeper_sides: [Int], start: [Int]) -> Arch {
+  require objective.model.bar.allows(start) and can_follow(deeper_sides, start)
+  claim objective.model.bar.allows(result) and can_follow(deeper_sides, result)
 
   bar = objective.model.bar
   var arch = copy start, residuals = objective.residuals(objective.levels(start))
   for _ in 0..max_nudges {
-    invariant bar.allows(arch) and can_follow(removed, arch)
+    invariant bar.allows(arch) and can_follow(deeper_sides, arch)
 
-    nudges = possible_nudges(bar, removed, arch)
+    nudges = possible_nudges(bar, deeper_sides, arch)
     chosen = most_promising(nudges, effects(objective, arch, residuals, nudges), residuals)
     next = with_nudges(arch, nudges, chosen)
     next_residuals = objective.residuals(objective.levels(next))
@@ -109,15 +109,16 @@ fn nudged(objective: Objective, removed: [Int], start: [Int]) -> Arch {
   arch
 }
 
-fn possible_nudges(bar: Bar, removed: [Int], arch: [Int]) -> List<Nudge> {
+fn possible_nudges(bar: Bar, deeper_sides: [Int], arch: [Int]) -> List<Nudge> {
   claim every nudge in result {
-    0 <= nudge.station < removed.size and removed[nudge.station] <= nudge.steps <= bar.deepest()
+    0 <= nudge.station < deeper_sides.size
+      and deeper_sides[nudge.station] <= nudge.steps <= bar.deepest()
   }
 
   var nudges = List<Nudge>()
   for station, depth in arch {
     for steps in [depth - 1, depth + 1] {
-      if removed[station] <= steps <= bar.deepest() { nudges.push(Nudge { station, steps }) }
+      if deeper_sides[station] <= steps <= bar.deepest() { nudges.push(Nudge { station, steps }) }
     }
   }
 

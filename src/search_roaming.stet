@@ -9,18 +9,18 @@ const max_doubtful_moves = 200
 
 // Keeps moving to the most promising arch nearby that it hasn't tried, even if that one is worse,
 // and returns the best that it met.
-fn roamed(objective: Objective, removed: [Int], start: [Int], allowed_moves: Int) -> Arch {
-  require objective.model.bar.allows(start) and can_follow(removed, start)
-  claim objective.model.bar.allows(result) and can_follow(removed, result)
+fn roamed(objective: Objective, deeper_sides: [Int], start: [Int], allowed_moves: Int) -> Arch {
+  require objective.model.bar.allows(start) and can_follow(deeper_sides, start)
+  claim objective.model.bar.allows(result) and can_follow(deeper_sides, result)
 
   bar = objective.model.bar
   is_doubtful =
-    is_out_of_reach(objective, objective.nearest_shape(objective.levels(start), removed))
+    is_out_of_reach(objective, objective.nearest_shape(objective.levels(start), deeper_sides))
   moves = if is_doubtful { min(allowed_moves, max_doubtful_moves) } else { allowed_moves }
   var arch = copy start, best = copy start, best_miss = F64.infinity(), tried = Set<Arch>()
   for _ in 0..moves {
-    invariant bar.allows(arch) and can_follow(removed, arch)
-    invariant bar.allows(best) and can_follow(removed, best)
+    invariant bar.allows(arch) and can_follow(deeper_sides, arch)
+    invariant bar.allows(best) and can_follow(deeper_sides, best)
 
     tuning = objective.tuning(objective.levels(arch))
     errors: PerMode = per_mode(mode => tuning[mode].value)
@@ -32,7 +32,7 @@ fn roamed(objective: Objective, removed: [Int], start: [Int], allowed_moves: Int
     if best_miss <= 1.0 { break }
 
     tried.add(arch)
-    nudges = possible_nudges(bar, removed, arch)
+    nudges = possible_nudges(bar, deeper_sides, arch)
     shifts = effects(objective, arch, tuning, nudges).map(effect => per_mode(mode => effect[mode]))
     chosen = least_missing(
       nudges,

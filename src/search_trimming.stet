@@ -100,8 +100,8 @@ type Prospect = too_long | in_reach | too_short
 // Judges a trim above 0 by depths that needn't be whole steps, which is far quicker than a search.
 fn prospect(model: Model, goal: Goal, from: Shape) -> Prospect {
   objective = in_tolerances(model, goal, from.trim)
-  removed = from.sides.deeper()
-  nearest = objective.nearest_shape(objective.smooth_shape(removed), removed)
+  deeper_sides = from.sides.deeper()
+  nearest = objective.nearest_shape(objective.smooth_shape(deeper_sides), deeper_sides)
   if is_out_of_reach(objective, nearest) {
     // The bar is too long if the way that trimming moves the errors is one that lowers their cost.
     errors = objective.tuning(nearest).map(error => error.value)

@@ -17,10 +17,10 @@ pub fn Objective.levels(self, arch: [Int]) -> List<F64> {
   @model.bar.thicknesses(arch).map(thickness => thickness.ln())
 }
 
-// A station can't get thicker than it is now, or thinner than the minimum.
-pub fn Objective.bounds(self, removed: [Int]) -> List<Bounds> {
+// A station can't get thicker than its deeper side is now, or thinner than the minimum.
+pub fn Objective.bounds(self, deeper_sides: [Int]) -> List<Bounds> {
   thinnest = @levels([@model.bar.deepest()])[0]
-  @levels(removed).map(level => Bounds { low: thinnest, high: level })
+  @levels(deeper_sides).map(level => Bounds { low: thinnest, high: level })
 }
 
 // Returns the three pitches' errors, and then the underside's bend at each station.
@@ -63,15 +63,15 @@ pub fn Objective.improve(self, levels: [F64], bounds: [Bounds]) -> List<F64> {
 }
 
 // Returns the shape near `start` that's nearest to being in tune, however ragged it is.
-pub fn Objective.nearest_shape(self, start: [F64], removed: [Int]) -> List<F64> {
-  least_squares.minimize(start, @bounds(removed), levels => @tuning(levels))
+pub fn Objective.nearest_shape(self, start: [F64], deeper_sides: [Int]) -> List<F64> {
+  least_squares.minimize(start, @bounds(deeper_sides), levels => @tuning(levels))
 }
 
 // Starts by caring far more for smoothness than for pitch, and eases off. Otherwise the search
 // would settle on the first ragged shape that's in tune.
-pub fn Objective.smooth_shape(self, removed: [Int]) -> List<F64> {
-  bounds = @bounds(removed)
-  var levels = @levels(removed)
+pub fn Objective.smooth_shape(self, deeper_sides: [Int]) -> List<F64> {
+  bounds = @bounds(deeper_sides)
+  var levels = @levels(deeper_sides)
   for factor in [256.0, 64.0, 16.0, 4.0, 1.0] {
     levels = Objective { ..self, smoothness: @smoothness * factor }.improve(levels, bounds)
   }

@@ -21,9 +21,9 @@ test "a smooth shape tunes a marimba's ratios, or a xylophone's" {
 
 test "it works around a gouge" {
   objective = objective_for(130.81, [4.0, 10.0])
-  var removed = padauk.uncut()
-  removed[9] = 120
-  thicknesses = objective.smooth_shape(removed).map(level => level.exp())
+  var gouged = padauk.uncut()
+  gouged[9] = 120
+  thicknesses = objective.smooth_shape(gouged).map(level => level.exp())
   expect thicknesses[9] < 10.001
   expect objective.goal.is_met_by(objective.model.response(thicknesses, trim: 0).pitches)
 }
