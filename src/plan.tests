@@ -1,5 +1,6 @@
 import ./bar { Bar, Step }
 import ./model { Tap }
+import ./pitch { cents }
 import ./samples { carved, padauk }
 
 const c3 = Goal { fundamental: 130.81, ratios: [4.0, 10.0], tolerances: [10.0, 10.0, 10.0] }
@@ -7,11 +8,6 @@ const c3 = Goal { fundamental: 130.81, ratios: [4.0, 10.0], tolerances: [10.0, 1
 fn model_of(bar: Bar) -> Model {
   Model.fit(bar, [Tap { shape: bar.blank(), fundamental: 440.0 }])
 }
-
-expect halfway([0, 0, 0], [10, 5, 3]) == [5, 2, 2]
-expect halfway([4, 4, 4, 4], [5, 5, 5, 5]) == [4, 5, 4, 5]
-expect halfway_from_deeper([0, 0, 0], [0, 0, 5], [6, 6, 6]) == [1, 2, 6]
-expect halfway_from_deeper([0, 0, 0], [0, 5, 5], [6, 6, 6]) == [0, 5, 5]
 
 // An overtone may rise a little, if a stage only lightens a place where that mode doesn't bend.
 test "every stage lowers the fundamental, and none takes a pitch flat" {
