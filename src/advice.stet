@@ -124,7 +124,7 @@ fn surprises(
 
 // Suggests what to change when the plan's verdict is untunable.
 pub fn remedy(notebook: Notebook, model: Model, plan: Plan) -> Text {
-  if plan.is_too_uneven {
+  if plan.verdict is :untunable(:uneven_sides) {
     return "The sides are too uneven to match. Allow more trimming with a smaller shortest, or widen the tolerance."
   }
 

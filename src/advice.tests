@@ -160,7 +160,7 @@ test "only a tunable page cautions about its arch" {
   (lines, verdict) = each(
     ("", plan.Verdict.unconfirmed),
     ("tapped 82.4 329.6 807.6", :in_tune),
-    ("tapped 80 329.6 807.6\nshortest 460", :untunable),
+    ("tapped 80 329.6 807.6\nshortest 460", :untunable(:no_arch)),
   )
 
   notes = "{three_hollows}cut 19 19 19 19 19 19 15.2 0 0 6.5 16 18.9 16.1\n{lines}"

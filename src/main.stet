@@ -53,5 +53,5 @@ fn main() -> u8 {
 
   report = Report(notes)
   io.write_stdout(report.text()) catch e { return complain(3, "the output is incomplete: {e}") }
-  if report.plan.verdict is :untunable { 1 } else { 0 }
+  if report.plan.verdict is :untunable(_) { 1 } else { 0 }
 }

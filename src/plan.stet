@@ -7,27 +7,21 @@ import ./search
 import ./staging { can_plan, is_cautious, is_small_cut, next_aim, shape_before, stages_toward }
 
 // A bar is unconfirmed if the model puts it in tune as it is, but the maker hasn't heard that.
-pub type Verdict = in_tune | unconfirmed | tunable | untunable
+pub type Verdict = in_tune | unconfirmed | tunable | untunable(Obstacle)
+
+// It's the sides if the means have a plan, which only the deeper sides rule out.
+pub type Obstacle = no_arch | uneven_sides
 
 // If the bar is untunable, `finished` is the nearest miss with no more trimming, and there are no
-// stages toward it. It `is_too_uneven` if its means have a plan, which only its deeper sides rule
-// out.
-pub data Plan {
-  verdict: Verdict,
-  finished: Shape,
-  stages: List<Shape>,
-  is_too_uneven: Bool = false,
-}
-
-// A shape that's in tune, or else the nearest miss with no more trimming.
-type Finding = tuned(Shape) | missed(Shape) | too_uneven(Shape)
+// stages toward it.
+pub data Plan { verdict: Verdict, finished: Shape, stages: List<Shape> }
 
 // `heard` has the three pitches, if they've all been tapped since the last cut.
 pub fn Plan.new(model: Model, goal: Goal, removed: Shape, heard: PerMode? = none) -> Plan {
   require model.bar.allows_shape(removed)
 
   // The verdict is about the very depths that the maker is given.
-  claim (result.verdict is not :untunable) == goal.is_met_by(model.pitches(result.finished))
+  claim (result.verdict is not :untunable(_)) == goal.is_met_by(model.pitches(result.finished))
   claim (result.verdict is :in_tune | :unconfirmed) == goal.is_met_by(model.pitches(removed))
   claim if result.verdict is :in_tune | :unconfirmed {
     result.finished == removed
@@ -77,13 +71,13 @@ pub fn Plan.new(model: Model, goal: Goal, removed: Shape, heard: PerMode? = none
   }
 
   // A bar is neither given up, nor both trimmed and cut, if trimming it as it is would do.
-  claim if result.verdict is :untunable
+  claim if result.verdict is :untunable(_)
       or (result.finished.trim != removed.trim and result.finished.sides != removed.sides) {
     not goal.is_met_by(model.pitches(search.best_trim(model, goal, removed)))
   }
 
   // Sides that match are never blamed.
-  claim if result.is_too_uneven { result.verdict is :untunable and not removed.is_even() }
+  claim if result.verdict is :untunable(:uneven_sides) { not removed.is_even() }
 
   claim every at, stage in result.stages {
     before = shape_before(removed, result.stages, at)
@@ -100,34 +94,26 @@ pub fn Plan.new(model: Model, goal: Goal, removed: Shape, heard: PerMode? = none
     return Plan { verdict, finished: removed, stages: [] }
   }
 
-  match find_shape(model, goal, removed) {
-    :tuned(finished) => {
-      stages = stages_toward(model, goal, removed, finished)
-      prove model.bar.allows_shape(finished)
-      prove every stage in stages { model.bar.allows(stage.sides.left) }
-      prove every stage in stages { model.bar.allows(stage.sides.right) }
-      Plan { verdict: :tunable, finished, stages }
-    }
-    :missed(finished) => Plan { verdict: :untunable, finished, stages: [] }
-    :too_uneven(finished) => Plan { verdict: :untunable, finished, stages: [], is_too_uneven: true }
-  }
-}
+  (verdict, finished) = find_shape(model, goal, removed)
+  if verdict is :untunable(_) { return Plan { verdict, finished, stages: [] } }
 
-spec fn Finding.shape(self) -> Shape {
-  match self {
-    :tuned(shape) | :missed(shape) | :too_uneven(shape) => shape
-  }
+  stages = stages_toward(model, goal, removed, finished)
+  prove model.bar.allows_shape(finished)
+  prove every stage in stages { model.bar.allows(stage.sides.left) }
+  prove every stage in stages { model.bar.allows(stage.sides.right) }
+  Plan { verdict, finished, stages }
 }
 
 // Tries a cut alone, then a trim alone, and then both. A cut is the means' own, if that reaches
 // both sides.
-fn find_shape(model: Model, goal: Goal, removed: Shape) -> Finding {
+fn find_shape(model: Model, goal: Goal, removed: Shape) -> (Verdict, Shape) {
   require model.bar.allows_shape(removed)
   proved require not goal.is_met_by(model.pitches(removed))
-  spec shape = result.shape()
-  claim (result is :tuned(_)) == goal.is_met_by(model.pitches(shape))
+  spec shape = result.1
+  claim result.0 is :tunable | :untunable(_)
+  claim (result.0 is :tunable) == goal.is_met_by(model.pitches(shape))
   claim model.bar.allows_shape(shape)
-  claim if result is :tuned(_) { can_plan(removed, shape) } else { shape.trim == removed.trim }
+  claim if result.0 is :tunable { can_plan(removed, shape) } else { shape.trim == removed.trim }
   claim shape.sides == removed.sides
     or (shape.is_even() and can_follow(removed.sides.rounded_means(), shape.sides.left))
 
@@ -138,35 +124,40 @@ fn find_shape(model: Model, goal: Goal, removed: Shape) -> Finding {
       and not goal.is_met_by(model.pitches(by_deeper))
   }
 
-  claim if result is not :tuned(_)
+  claim if result.0 is not :tunable
       or (shape.trim != removed.trim and shape.sides != removed.sides) {
     not goal.is_met_by(model.pitches(search.best_trim(model, goal, removed)))
   }
 
-  claim if result is :too_uneven(_) { not removed.is_even() }
+  claim if result.0 is :untunable(:uneven_sides) { not removed.is_even() }
 
   (means, evened) = (removed.rounded_up(), removed.evened_up())
   prove means.sides.left == removed.sides.rounded_means()
   prove can_follow(means.sides.left, evened.sides.left)
   prove if removed.is_even() { means.sides.left == removed.sides.left }
   by_means = search.best_arch(model, goal, means)
-  if is_tuned(model, goal, by_means) and removed.can_become(by_means) { return :tuned(by_means) }
+  if is_tuned(model, goal, by_means) and removed.can_become(by_means) {
+    return (:tunable, by_means)
+  }
+
   by_deeper = if evened == means { by_means } else { search.best_arch(model, goal, evened) }
-  if is_tuned(model, goal, by_deeper) { return :tuned(by_deeper) }
+  if is_tuned(model, goal, by_deeper) { return (:tunable, by_deeper) }
 
   trimmed = search.best_trim(model, goal, removed)
-  if is_tuned(model, goal, trimmed) { return :tuned(trimmed) }
+  if is_tuned(model, goal, trimmed) { return (:tunable, trimmed) }
 
   if not is_tuned(model, goal, by_means) {
     trimmed_means = search.least_trim_with_arch(model, goal, means)
-      else return :missed(search.nearer(model, goal, removed, by_means))
-    if removed.can_become(trimmed_means) { return :tuned(trimmed_means) }
+      else return (:untunable(:no_arch), search.nearer(model, goal, removed, by_means))
+    if removed.can_become(trimmed_means) { return (:tunable, trimmed_means) }
   }
 
   // The means have a plan, but it's shallower than a side.
   trimmed_evened = search.best_trim(model, goal, evened)
-  if is_tuned(model, goal, trimmed_evened) { return :tuned(trimmed_evened) }
-  :tuned(search.least_trim_with_arch(model, goal, evened) else return :too_uneven(by_deeper))
+  if is_tuned(model, goal, trimmed_evened) { return (:tunable, trimmed_evened) }
+  trimmed_deeper = search.least_trim_with_arch(model, goal, evened)
+    else return (:untunable(:uneven_sides), by_deeper)
+  (:tunable, trimmed_deeper)
 }
 
 fn is_tuned(model: Model, goal: Goal, shape: Shape) -> Bool { goal.is_met_by(model.pitches(shape)) }

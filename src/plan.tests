@@ -34,17 +34,17 @@ test "a finished bar is left alone" {
 
 test "a note that's out of reach gets no cuts" {
   plan = Plan(model_of(padauk), Goal { ..c3, fundamental: each(65.41, 523.25) }, padauk.blank())
-  expect plan.verdict is :untunable and plan.stages.is_empty()
+  expect plan.verdict is :untunable(_) and plan.stages.is_empty()
 }
 
 test "a bar that's been cut too deep can't be tuned without trimming" {
   model = model_of(Bar { ..padauk, shortest: 450 })
   too_deep = Plan(model, c3, padauk.blank()).finished.printed_depths().map(steps => steps + 5)
-  expect Plan(model, c3, Shape.even(too_deep)).verdict is :untunable
+  expect Plan(model, c3, Shape.even(too_deep)).verdict is :untunable(_)
 }
 
 test "a tool that's too coarse makes a tunable bar untunable" {
-  expect Plan(model_of(Bar { ..padauk, step: 8 }), c3, padauk.blank()).verdict is :untunable
+  expect Plan(model_of(Bar { ..padauk, step: 8 }), c3, padauk.blank()).verdict is :untunable(_)
 }
 
 test "the last stage moves no pitch by more than twice its tolerance" {

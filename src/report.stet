@@ -33,7 +33,7 @@ pub fn Report.new(take notebook: Notebook) -> Report {
     stage.sides == result.notebook.removed.sides or reaches_both_sides(result.notebook, stage)
   }
 
-  claim (result.plan.verdict is not :untunable)
+  claim (result.plan.verdict is not :untunable(_))
     == result.notebook.goal.is_met_by(result.model.pitches(result.plan.finished))
 
   // Whatever the model says, a bar isn't called in tune until the maker has heard that it is.
@@ -94,7 +94,7 @@ pub fn Report.text(self) -> Text {
       [@side_view(), @template(), @cord_holes(), @stages(), next_step]
     }
     :in_tune | :unconfirmed => [@side_view(), @template(), @cord_holes()]
-    :untunable => {
+    :untunable(_) => {
       remedy = "{advice.remedy(@notebook, @model, @plan)}\n"
       if cautions.any(caution => caution.says_to_tap()) { [remedy, next_tap] } else { [remedy] }
     }
@@ -126,14 +126,14 @@ fn Report.verdict(self) -> Text {
     :unconfirmed =>
       "UNCONFIRMED. The pitches should be within tolerance, but that's only an estimate.\n"
         + "Stop cutting, tap the bar, and add a tapped line with all three pitches.\n"
-    :untunable => "NOT TUNABLE. No arch was found with all three pitches within tolerance.\n"
+    :untunable(_) => "NOT TUNABLE. No arch was found with all three pitches within tolerance.\n"
   }
 }
 
 fn Report.pitch_table(self) -> Text {
   goal = @notebook.goal
   (now, finished) = (@model.pitches(@notebook.removed), @model.pitches(@plan.finished))
-  outcome = if @plan.verdict is :untunable { "nearest" } else { "finished" }
+  outcome = if @plan.verdict is :untunable(_) { "nearest" } else { "finished" }
   var rows: List<List<Text>> = [
     ["", "target Hz", "now Hz", "cents", "{outcome} Hz", "cents", "tolerance"],
   ]

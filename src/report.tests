@@ -101,7 +101,8 @@ test "the verdict and the advice go by the cents that the tuner shows" {
         var errors = [0.0; 3]
         errors[mode] = error
         report = octaves_report(name, a4, tolerance, errors)
-        expect report.plan.verdict == if error.abs() <= tolerance { :in_tune } else { :untunable }
+        expect report.plan.verdict
+          == if error.abs() <= tolerance { :in_tune } else { :untunable(:no_arch) }
 
         // With another pitch far too sharp, the advice is given even if this one is in tune.
         errors[(mode + 1) % 3] = 50.0

@@ -32,7 +32,7 @@ test "a side that's too deep for any arch needs a trim, or else the bar is untun
   expect plan.verdict is :tunable
     and plan.finished.trim > 0
     and plan.finished.printed_depths()[2] >= 165
-  expect report_on(notes + "shortest 450").plan.verdict is :untunable
+  expect report_on(notes + "shortest 450").plan.verdict is :untunable(_)
 }
 
 test "a page that asks for no cut is the means' page, however far apart the sides are" {

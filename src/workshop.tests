@@ -271,7 +271,7 @@ test "a blank that's called tunable stays so, for as long as it's cut as planned
           "cut {stage.printed_depths().map(steps => size_text(bar.depth(steps))).join(" ")}\n"
         )
         plan = Report(notebook.parse(notes)).plan
-        expect plan.verdict is not :untunable
+        expect plan.verdict is not :untunable(_)
       }
 
       if plan.verdict is :unconfirmed { finished += 1 }
