@@ -1,9 +1,10 @@
-// Decides whether a bar can be tuned, and plans the way there.
+// Decides whether a bar can be tuned, and chooses its finished shape. staging.stet splits the way
+// there into stages.
 import ./bar { Shape, can_follow }
 import ./goal { Goal }
 import ./model { Model }
 import ./pitch { PerMode }
-import ./search
+import ./search { is_tuned }
 import ./staging { can_plan, is_cautious, is_small_cut, next_aim, shape_before, stages_toward }
 
 // A bar is unconfirmed if the model puts it in tune as it is, but the maker hasn't heard that.
@@ -63,11 +64,11 @@ pub fn Plan.new(model: Model, goal: Goal, removed: Shape, heard: PerMode? = none
 
   // The ends are trimmed only to save a bar for which no arch is found as it is.
   claim if result.finished.trim != removed.trim {
-    by_means = search.best_arch(model, goal, removed.rounded_up())
-    by_deeper = search.best_arch(model, goal, removed.evened_up())
+    means_cut = search.best_arch(model, goal, removed.rounded_up())
+    deeper_cut = search.best_arch(model, goal, removed.evened_up())
     result.verdict is :tunable
-      and not (goal.is_met_by(model.pitches(by_means)) and removed.can_become(by_means))
-      and not goal.is_met_by(model.pitches(by_deeper))
+      and not (goal.is_met_by(model.pitches(means_cut)) and removed.can_become(means_cut))
+      and not goal.is_met_by(model.pitches(deeper_cut))
   }
 
   // A bar is neither given up, nor both trimmed and cut, if trimming it as it is would do.
@@ -88,7 +89,7 @@ pub fn Plan.new(model: Model, goal: Goal, removed: Shape, heard: PerMode? = none
   // Every stage cuts something, so following stage 1 again and again can't go on for ever.
   claim every at, stage in result.stages { stage != shape_before(removed, result.stages, at) }
 
-  if goal.is_met_by(model.pitches(removed)) {
+  if is_tuned(model, goal, removed) {
     is_confirmed = heard is some(pitches) and goal.is_met_by(pitches)
     verdict: Verdict = if is_confirmed { :in_tune } else { :unconfirmed }
     return Plan { verdict, finished: removed, stages: [] }
@@ -104,8 +105,8 @@ pub fn Plan.new(model: Model, goal: Goal, removed: Shape, heard: PerMode? = none
   Plan { verdict, finished, stages }
 }
 
-// Tries a cut alone, then a trim alone, and then both. A cut is the means' own, if that reaches
-// both sides.
+// Takes the first of three ways that tunes the bar: a cut alone, a trim alone, or a trim and then a
+// cut. If none does, the shape is the nearest miss with no more trimming.
 fn find_shape(model: Model, goal: Goal, removed: Shape) -> (Verdict, Shape) {
   require model.bar.allows_shape(removed)
   proved require not goal.is_met_by(model.pitches(removed))
@@ -118,10 +119,10 @@ fn find_shape(model: Model, goal: Goal, removed: Shape) -> (Verdict, Shape) {
     or (shape.is_even() and can_follow(removed.sides.rounded_means(), shape.sides.left))
 
   claim if shape.trim != removed.trim {
-    by_means = search.best_arch(model, goal, removed.rounded_up())
-    by_deeper = search.best_arch(model, goal, removed.evened_up())
-    not (goal.is_met_by(model.pitches(by_means)) and removed.can_become(by_means))
-      and not goal.is_met_by(model.pitches(by_deeper))
+    means_cut = search.best_arch(model, goal, removed.rounded_up())
+    deeper_cut = search.best_arch(model, goal, removed.evened_up())
+    not (goal.is_met_by(model.pitches(means_cut)) and removed.can_become(means_cut))
+      and not goal.is_met_by(model.pitches(deeper_cut))
   }
 
   claim if result.0 is not :tunable
@@ -131,33 +132,65 @@ fn find_shape(model: Model, goal: Goal, removed: Shape) -> (Verdict, Shape) {
 
   claim if result.0 is :untunable(:uneven_sides) { not removed.is_even() }
 
-  (means, evened) = (removed.rounded_up(), removed.evened_up())
-  prove means.sides.left == removed.sides.rounded_means()
-  prove can_follow(means.sides.left, evened.sides.left)
-  prove if removed.is_even() { means.sides.left == removed.sides.left }
-  by_means = search.best_arch(model, goal, means)
-  if is_tuned(model, goal, by_means) and removed.can_become(by_means) {
-    return (:tunable, by_means)
-  }
+  prove removed.rounded_up().sides.left == removed.sides.rounded_means()
+  prove can_follow(removed.rounded_up().sides.left, removed.evened_up().sides.left)
+  prove if removed.is_even() { removed.rounded_up().sides.left == removed.sides.left }
 
-  by_deeper = if evened == means { by_means } else { search.best_arch(model, goal, evened) }
-  if is_tuned(model, goal, by_deeper) { return (:tunable, by_deeper) }
-
-  trimmed = search.best_trim(model, goal, removed)
-  if is_tuned(model, goal, trimmed) { return (:tunable, trimmed) }
-
-  if not is_tuned(model, goal, by_means) {
-    trimmed_means = search.least_trim_with_arch(model, goal, means)
-      else return (:untunable(:no_arch), search.nearer(model, goal, removed, by_means))
-    if removed.can_become(trimmed_means) { return (:tunable, trimmed_means) }
-  }
-
-  // The means have a plan, but it's shallower than a side.
-  trimmed_evened = search.best_trim(model, goal, evened)
-  if is_tuned(model, goal, trimmed_evened) { return (:tunable, trimmed_evened) }
-  trimmed_deeper = search.least_trim_with_arch(model, goal, evened)
-    else return (:untunable(:uneven_sides), by_deeper)
-  (:tunable, trimmed_deeper)
+  // The search only knows even shapes. It starts from the means, so that a bar with pairs gets the
+  // plan that an even one would, wherever that puts back no wood.
+  means_cut = search.best_arch(model, goal, removed.rounded_up())
+  cut = cut_alone(model, goal, removed, means_cut)
+  if is_tuned(model, goal, cut) { return (:tunable, cut) }
+  if trim_alone(model, goal, removed) is some(trimmed) { return (:tunable, trimmed) }
+  trim_and_cut(model, goal, removed, means_cut, deeper_cut: cut)
 }
 
-fn is_tuned(model: Model, goal: Goal, shape: Shape) -> Bool { goal.is_met_by(model.pitches(shape)) }
+// Returns the best cut that's found which reaches both sides. It may not be in tune.
+fn cut_alone(model: Model, goal: Goal, removed: Shape, means_cut: Shape) -> Shape {
+  // A second search from the same depths would only find the same arch.
+  evened = removed.evened_up()
+  if evened == removed.rounded_up() { return means_cut }
+
+  is_usable = removed.can_become(means_cut) and is_tuned(model, goal, means_cut)
+  if is_usable { means_cut } else { search.best_arch(model, goal, evened) }
+}
+
+// Returns the best trim that leaves the arch as it is, if that's in tune.
+fn trim_alone(model: Model, goal: Goal, from: Shape) -> Shape? {
+  trimmed = search.best_trim(model, goal, from)
+  if is_tuned(model, goal, trimmed) { trimmed } else { none }
+}
+
+// This is the last way, so it also says why a bar is untunable. The two cuts are the best with no
+// more trimming, from the means and from the deeper sides, and one is then the nearest miss.
+fn trim_and_cut(
+  model: Model,
+  goal: Goal,
+  removed: Shape,
+  means_cut: Shape,
+  deeper_cut: Shape,
+) -> (Verdict, Shape) {
+  // If the means' cut is in tune, and only a side ruled it out, the means need no trim.
+  means_plan: Shape? = if is_tuned(model, goal, means_cut) {
+    means_cut
+  } else {
+    search.least_trim_with_arch(model, goal, removed.rounded_up())
+  }
+
+  match means_plan {
+    // The deeper sides have no more wood to work with than the means, so they aren't tried.
+    none => (:untunable(:no_arch), search.nearer(model, goal, removed, means_cut))
+    some(shape) if removed.can_become(shape) => (:tunable, shape)
+    some(_) => match trim_for_deeper_sides(model, goal, removed) {
+      some(shape) => (:tunable, shape)
+      none => (:untunable(:uneven_sides), deeper_cut)
+    }
+  }
+}
+
+// The sides have to be evened up in any case. As with an even bar, a trim that needs no other cut
+// comes before one that needs a new arch.
+fn trim_for_deeper_sides(model: Model, goal: Goal, removed: Shape) -> Shape? {
+  evened = removed.evened_up()
+  trim_alone(model, goal, evened) else search.least_trim_with_arch(model, goal, evened)
+}

@@ -49,6 +49,10 @@ pub fn best_arch(model: Model, goal: Goal, from: Shape, moves: Int = max_moves) 
   Shape.even(roamed(in_tolerances(model, goal, from.trim), deeper_sides, best, moves), from.trim)
 }
 
+pub fn is_tuned(model: Model, goal: Goal, shape: Shape) -> Bool {
+  goal.is_met_by(model.pitches(shape))
+}
+
 // Returns the shape whose worst pitch is fewer tolerances from its target, or the first in a tie.
 pub fn nearer(model: Model, goal: Goal, first: Shape, second: Shape) -> Shape {
   claim identical(result, first) or identical(result, second)

@@ -77,7 +77,7 @@ fn with_less_trim(model: Model, goal: Goal, from: Shape, missed: Int, tuned: Sha
 // This is how the whole search begins, so that will find the same arch once the bar is trimmed.
 fn tuned_arch(model: Model, goal: Goal, from: Shape) -> Shape? {
   shape = best_arch(model, goal, from, moves: max_moves_per_trim)
-  if goal.is_met_by(model.pitches(shape)) { shape } else { none }
+  if is_tuned(model, goal, shape) { shape } else { none }
 }
 
 // Returns the least further trim that doesn't leave the bar too long, or else the most that's
