@@ -1,5 +1,5 @@
 // What the maker should know beside the plan: doubtful measurements, and why a bar can't be tuned.
-import ./bar { Millimeters, Shape }
+import ./bar { Millimeters }
 import ./model { Model, Tap }
 import ./notebook { Notebook }
 import ./pitch { PerMode, cents, mode_names, per_mode, rounding_allowance }
@@ -10,9 +10,6 @@ const surprising_cents = 200.0
 
 // The same wood gives the same pitch again, to within this many cents. A misread letter doesn't.
 const repeated_cents = 50.0
-
-// A cut that's planned by an estimated overtone has to leave every pitch this many cents sharp.
-const unheard_margin_cents = 100.0
 
 // If whole steps stop farther than this from the minimum, it's the step that stops them.
 const near_minimum: Millimeters = 1
@@ -71,14 +68,6 @@ pub fn cautions(notebook: Notebook, model: Model, plan: Plan) -> List<Caution> {
   }
 
   cautions
-}
-
-// Says whether the maker has to tap the bar before cutting or trimming to `stage`.
-pub fn must_tap_first(notebook: Notebook, model: Model, stage: Shape, cautions: [Caution]) -> Bool {
-  if cautions.any(caution => caution.says_to_tap()) { return true }
-  if stage.trim > notebook.removed.trim { return notebook.heard() is none }
-  errors = notebook.goal.errors(model.pitches(stage))
-  notebook.heard() is none and not errors.all(error => error >= unheard_margin_cents)
 }
 
 // Compares the last tap with what the earlier ones predicted.

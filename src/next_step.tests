@@ -1,7 +1,5 @@
 // Checks what the page says to do next, after any run of good, partial and mistaken entries.
-import ./bar { Arch, Shape, size_text }
-import ./model { Model }
-import ./notebook
+import ./bar { Arch, size_text }
 import ./pitch { PerMode }
 import ./report { Report }
 import ./samples { cut_flat, fully_tapped, padauk }

@@ -6,6 +6,7 @@ import ./drawing
 import ./figures
 import ./goal { Goal }
 import ./model { Model }
+import ./next_step
 import ./notebook { Notebook }
 import ./pitch { PerMode, cents, mode_names }
 import ./plan { Plan }
@@ -81,24 +82,17 @@ pub fn Report.text(self) -> Text {
 
   sections.append([@verdict(), @pitch_table()])
   sections.append(match @plan.verdict {
-    :tunable => {
-      must_wait = advice.must_tap_first(@notebook, @model, @plan.stages[0], cautions)
-      next_step = if must_wait {
-        next_tap
-      } else if @plan.stages[0].trim > @notebook.removed.trim {
-        @next_trim()
-      } else {
-        @next_cut()
-      }
-
-      [@side_view(), @template(), @cord_holes(), @stages(), next_step]
-    }
+    :tunable => [@side_view(), @template(), @cord_holes(), @stages()]
     :in_tune | :unconfirmed => [@side_view(), @template(), @cord_holes()]
-    :untunable(_) => {
-      remedy = "{advice.remedy(@notebook, @model, @plan)}\n"
-      if cautions.any(caution => caution.says_to_tap()) { [remedy, next_tap] } else { [remedy] }
-    }
+    :untunable(_) => ["{advice.remedy(@notebook, @model, @plan)}\n"]
   })
+
+  match next_step.decide(@notebook, @model, @plan, cautions) {
+    :stop => {}
+    :tap => sections.push(next_tap)
+    :trim => sections.push(@next_trim())
+    :cut => sections.push(@next_cut())
+  }
 
   sections.join("\n")
 }
