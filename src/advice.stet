@@ -53,7 +53,7 @@ pub fn cautions(notebook: Notebook, model: Model, plan: Plan) -> List<Caution> {
     cautions.push(:odd_stiffness)
   }
 
-  latest = notebook.taps[notebook.taps.size - 1]
+  latest = notebook.last_tap()
   if latest.shape != notebook.removed {
     cautions.push(:untapped_cut)
   } else if latest.overtones.has(none) {
@@ -72,10 +72,8 @@ pub fn cautions(notebook: Notebook, model: Model, plan: Plan) -> List<Caution> {
 
 // Compares the last tap with what the earlier ones predicted.
 fn changes(notebook: Notebook) -> List<Caution> {
-  (earlier, latest) =
-    (notebook.taps[..notebook.taps.size - 1], notebook.taps[notebook.taps.size - 1])
-  if earlier.is_empty() { return [] }
-  previous = earlier[earlier.size - 1]
+  (earlier, latest) = (notebook.taps[..notebook.taps.size - 1], notebook.last_tap())
+  previous = earlier.last() else return []
   surprises(
     latest.pitches(),
     expected: Model.fit(notebook.bar, earlier).pitches(latest.shape),
@@ -89,7 +87,7 @@ fn changes(notebook: Notebook) -> List<Caution> {
 // Compares the overtones that the plan rests on with what the last fundamental alone predicts. That
 // catches a mistake that was made twice, or that's carried over from an earlier tap.
 fn misfits(notebook: Notebook, model: Model) -> List<Caution> {
-  latest = notebook.taps[notebook.taps.size - 1]
+  latest = notebook.last_tap()
   plain = Model.fit(notebook.bar, [Tap { ..latest, overtones: [none, none] }])
   pitches = model.pitches(latest.shape)
   surprises([none, pitches[1], pitches[2]], expected: plain.pitches(latest.shape))

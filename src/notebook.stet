@@ -46,6 +46,10 @@ pub fn parse(text: Str) -> Notebook {
   read_lines(split_lines(text))
 }
 
+pub fn Notebook.last_tap(self) -> read Tap {
+  @taps.last() else panic("a notebook with no tap is refused")
+}
+
 // Returns the last tap's pitches, if it has all three and nothing has been cut or trimmed since.
 pub fn Notebook.heard(self) -> PerMode? {
   tap = try @taps.last()
