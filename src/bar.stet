@@ -61,6 +61,7 @@ pub fn Bar.spacing(self) -> Int {
   // A `cut` line doesn't say where its marks are, so notebooks that are in use depend on this.
   claim 40 * result * 1000 <= @length.units < 40 * (result + 1) * 1000
 
+  // That's a fortieth of the length, whose units are thousandths of a millimeter.
   @length.units / 40_000
 }
 
@@ -69,6 +70,7 @@ pub fn Bar.station_count(self) -> Size {
   spec limit = 64 * @length.units
   claim 100 * 2 * result * @spacing() * 1000 <= limit < 100 * 2 * (result + 1) * @spacing() * 1000
 
+  // Each side gets 32% of the length, here in whole millimeters.
   @length.units * 32 / 100_000 / @spacing()
 }
 

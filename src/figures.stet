@@ -26,6 +26,7 @@ pub fn template_rows(bar: Bar, shape: Shape) -> List<List<Text>> {
   // Apart from the distance from the left end, the two sides are printed alike.
   claim every at, row in result { row[1..] == result[result.size - 1 - at][1..] }
 
+  // A Distance has one more place than a length, so five times the units is exactly half.
   center = Distance.units(bar.length_with(shape.trim).units * 5)
   bar.template(shape.printed_depths()).map(mark => [
     exact_text(center + Distance(mark.offset), like: center),

@@ -10,6 +10,9 @@ const min_gain = 1e-4
 const min_radius = 1e-5
 const max_steps = 60
 
+// No variable moves farther than this in the first step.
+const first_radius = 0.25
+
 // This share of the stiffest curvature is added to every variable's, so that the equations can be
 // solved even if some direction changes no residual.
 const damping = 1e-11
@@ -17,14 +20,14 @@ const damping = 1e-11
 pub fn cost(residuals: [Residual]) -> F64 { residuals.sum(each => each.value * each.value) }
 
 // Finds a local minimum by Gauss-Newton steps in a trust region. It suits variables that change the
-// residuals about evenly over a distance of 0.25.
+// residuals about evenly over a distance of `first_radius`.
 pub fn minimize(
   start: [F64],
   bounds: [Bounds],
   residuals_at: fn([F64]) -> List<Residual>,
 ) -> List<F64> {
   var point = List.filled_by(start.size, at => bounds[at].nearest(start[at]))
-  var residuals = residuals_at(point), radius = 0.25
+  var residuals = residuals_at(point), radius = first_radius
   for _ in 0..max_steps {
     reach = List.filled_by(point.size, at => Bounds {
       low: max(bounds[at].low - point[at], -radius),
@@ -36,6 +39,8 @@ pub fn minimize(
     next_residuals = residuals_at(next)
     longest = step.map(change => change.abs()).max() else 0.0
     (before, after) = (cost(residuals), cost(next_residuals))
+
+    // A step that helps earns a longer one. One that doesn't is tried again, much shorter.
     if after < before {
       point = next
       residuals = next_residuals

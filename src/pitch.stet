@@ -29,6 +29,8 @@ pub fn parse(word: Str, a4: Hertz) -> Hertz? {
 fn parse_note(word: Str, a4: Hertz) -> F64? {
   letter = (try word.get(0)).lower_ascii()
   if letter is not 'a'..='g' { return none }
+
+  // Each letter's position in this text is its number of semitones above C.
   natural = try "c d ef g a b".find(letter)
 
   (accidental, octave_at) = match try word.get(1) {

@@ -172,7 +172,7 @@ fn trim_and_cut(
 ) -> (Verdict, Shape) {
   // If the means' cut is in tune, and only a side ruled it out, the means need no trim.
   means_plan: Shape? = if is_tuned(model, goal, means_cut) {
-    means_cut
+    copy means_cut
   } else {
     search.least_trim_with_arch(model, goal, removed.rounded_up())
   }

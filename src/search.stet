@@ -15,6 +15,10 @@ import ./shaping { Objective }
 const max_attempts = 8
 const max_nudges = 100
 
+// After a failed attempt, each mode's cost is multiplied by this plus its miss over the average.
+// Without it, a mode that happened to be exact would count for nothing in the next attempt.
+const least_cost_factor = 0.25
+
 // A new depth for a station, one step from its old one.
 data Nudge { station: Int, steps: Int }
 
@@ -41,9 +45,12 @@ pub fn best_arch(model: Model, goal: Goal, from: Shape, moves: Int = max_moves) 
     if best_miss <= 1.0 { return Shape.even(best, from.trim) }
 
     // Least squares can leave one mode out of tolerance while the others have room to spare. So the
-    // next attempt gives more weight to the modes that missed by most.
+    // next attempt gives more weight to the modes that missed by most. A cost goes by the square of
+    // its weight.
     average = missed.sum() / 3.0
-    for mode, edit weight in emphasis { weight *= (0.25 + missed[mode] / average).sqrt() }
+    for mode, edit weight in emphasis {
+      weight *= (least_cost_factor + missed[mode] / average).sqrt()
+    }
   }
 
   Shape.even(roamed(in_tolerances(model, goal, from.trim), deeper_sides, best, moves), from.trim)
@@ -71,6 +78,17 @@ fn misses(model: Model, goal: Goal, shape: Shape) -> PerMode {
 }
 
 fn worst(errors: [F64]) -> F64 { max(errors[0].abs(), max(errors[1].abs(), errors[2].abs())) }
+
+// With these weights, each error is measured in tolerances.
+fn in_tolerances(model: Model, goal: Goal, trim: Int) -> Objective {
+  Objective { model, goal, trim, weights: per_mode(mode => 1.0 / goal.tolerances[mode]) }
+}
+
+// Says whether the best unrounded shape still misses. Three errors that are each within one
+// tolerance can't cost more than 3.
+fn is_out_of_reach(objective: Objective, nearest: [F64]) -> Bool {
+  least_squares.cost(objective.tuning(nearest)) > 3.0
+}
 
 // The thinnest stations go first, since a step matters most there.
 fn rounded(objective: Objective, deeper_sides: [Int]) -> Arch {
@@ -157,6 +175,8 @@ fn effects(
 // Returns the positions of up to three nudges, at different stations, that lower the cost most.
 fn most_promising(nudges: [Nudge], effects: [List<F64>], residuals: [Residual]) -> List<Int> {
   values = residuals.map(residual => residual.value)
+
+  // The cost is a sum of squares, so it changes by a term for each nudge and one for each two.
   alone = effects.map(effect => 2.0 * dot(values, effect) + dot(effect, effect))
   together = List.filled_by(nudges.size, a => List.filled_by(a, b => {
     is_clash = nudges[a].station == nudges[b].station

@@ -47,17 +47,6 @@ fn roamed(objective: Objective, deeper_sides: [Int], start: [Int], allowed_moves
   best
 }
 
-// With these weights, each error is measured in tolerances.
-fn in_tolerances(model: Model, goal: Goal, trim: Int) -> Objective {
-  Objective { model, goal, trim, weights: per_mode(mode => 1.0 / goal.tolerances[mode]) }
-}
-
-// Says whether the best unrounded shape still misses. Three errors that are each within one
-// tolerance can't cost more than 3.
-fn is_out_of_reach(objective: Objective, nearest: [F64]) -> Bool {
-  least_squares.cost(objective.tuning(nearest)) > 3.0
-}
-
 // Returns the positions of up to three nudges, at different stations, that leave the worst error
 // smallest. Each nudge adds its shift to the errors.
 fn least_missing(

@@ -17,12 +17,18 @@ pub fn best_trim(model: Model, goal: Goal, from: Shape) -> Shape {
     invariant from.trim <= low <= high <= model.bar.most_trim()
 
     trim = low + (high - low) / 2
-    errors = misses(model, goal, from.trimmed_to(trim))
-    is_too_sharp = errors.has(worst(errors))
+    is_too_sharp = is_worst_sharp(misses(model, goal, from.trimmed_to(trim)))
     if is_too_sharp { high = trim } else { low = trim }
   }
 
   nearer(model, goal, from.trimmed_to(low), from.trimmed_to(high))
+}
+
+// Says whether the sharpest pitch is at least as far from its target as the flattest.
+fn is_worst_sharp(errors: PerMode) -> Bool {
+  sharpest = max(errors[0], max(errors[1], errors[2]))
+  flattest = min(errors[0], min(errors[1], errors[2]))
+  sharpest >= -flattest
 }
 
 // Returns a shape that's in tune, with about the least trim for which an arch is found. The caller
@@ -37,6 +43,7 @@ pub fn least_trim_with_arch(model: Model, goal: Goal, from: Shape) -> Shape? {
   }
 
   // The trims that work may be few, or scattered, so the strides start small and grow slowly.
+  // Each is one step, and a quarter of the way that it has come from the first.
   (first, most) = (first_promising_trim(model, goal, from), model.bar.most_trim())
   var missed = from.trim, trim = first
   while missed < most {
