@@ -132,14 +132,14 @@ fn find_shape(model: Model, goal: Goal, removed: Shape) -> (Verdict, Shape) {
 
   claim if result.0 is :untunable(:uneven_sides) { not removed.is_even() }
 
-  prove removed.rounded_up().sides.left == removed.sides.rounded_means()
-  prove can_follow(removed.rounded_up().sides.left, removed.evened_up().sides.left)
-  prove if removed.is_even() { removed.rounded_up().sides.left == removed.sides.left }
-
   // The search only knows even shapes. It starts from the means, so that a bar with pairs gets the
   // plan that an even one would, wherever that puts back no wood.
-  means_cut = search.best_arch(model, goal, removed.rounded_up())
+  rounded = removed.rounded_up()
+  prove rounded.sides.left == removed.sides.rounded_means()
+  prove if removed.is_even() { rounded.sides.left == removed.sides.left }
+  means_cut = search.best_arch(model, goal, rounded)
   cut = cut_alone(model, goal, removed, means_cut)
+  prove can_follow(removed.sides.rounded_means(), cut.sides.left)
   if is_tuned(model, goal, cut) { return (:tunable, cut) }
   if trim_alone(model, goal, removed) is some(trimmed) { return (:tunable, trimmed) }
   trim_and_cut(model, goal, removed, means_cut, deeper_cut: cut)
@@ -170,6 +170,22 @@ fn trim_and_cut(
   means_cut: Shape,
   deeper_cut: Shape,
 ) -> (Verdict, Shape) {
+  proved require model.bar.allows_shape(removed) and model.bar.allows_shape(means_cut)
+  proved require means_cut.is_even() and means_cut.trim == removed.trim
+  proved require can_follow(removed.sides.rounded_means(), means_cut.sides.left)
+  spec shape = result.1
+  claim match result.0 {
+    :tunable => goal.is_met_by(model.pitches(shape))
+      and model.bar.allows_shape(shape)
+      and can_plan(removed, shape)
+      and shape.is_even()
+      and can_follow(removed.sides.rounded_means(), shape.sides.left)
+    :untunable(:no_arch) => not goal.is_met_by(model.pitches(means_cut))
+      and (identical(shape, removed) or identical(shape, means_cut))
+    :untunable(:uneven_sides) => identical(shape, deeper_cut) and not removed.is_even()
+    :in_tune | :unconfirmed => false
+  }
+
   // If the means' cut is in tune, and only a side ruled it out, the means need no trim.
   means_plan: Shape? = if is_tuned(model, goal, means_cut) {
     copy means_cut
@@ -180,9 +196,11 @@ fn trim_and_cut(
   match means_plan {
     // The deeper sides have no more wood to work with than the means, so they aren't tried.
     none => (:untunable(:no_arch), search.nearer(model, goal, removed, means_cut))
-    some(shape) if removed.can_become(shape) => (:tunable, shape)
+    some(trimmed) if removed.can_become(trimmed) => (:tunable, trimmed)
+
+    // The means have a plan, but it's shallower than a side.
     some(_) => match trim_for_deeper_sides(model, goal, removed) {
-      some(shape) => (:tunable, shape)
+      some(trimmed) => (:tunable, trimmed)
       none => (:untunable(:uneven_sides), deeper_cut)
     }
   }
