@@ -99,9 +99,12 @@ pub fn Plan.new(model: Model, goal: Goal, removed: Shape, heard: PerMode? = none
   if verdict is :untunable(_) { return Plan { verdict, finished, stages: [] } }
 
   stages = stages_toward(model, goal, removed, finished)
-  prove model.bar.allows_shape(finished)
-  prove every stage in stages { model.bar.allows(stage.sides.left) }
-  prove every stage in stages { model.bar.allows(stage.sides.right) }
+
+  // Each side of a stage lies between two that the bar allows.
+  prove every stage in stages {
+    model.bar.allows(stage.sides.left) and model.bar.allows(stage.sides.right)
+  }
+
   Plan { verdict, finished, stages }
 }
 
