@@ -5,6 +5,7 @@ import ./figures { Distance }
 import ./goal { Goal }
 import ./notebook
 import ./pitch { PerMode, cents, per_mode }
+import ./reading { depth_rows, number, size, stage_depths, stage_row, template_rows, words_under }
 import ./reference { Corner }
 import ./report { Report }
 
@@ -30,15 +31,7 @@ fn Job.notes(self) -> Text {
     """
 }
 
-fn words_under(page: Str, title: Str) -> List<List<Text>> {
-  section =
-    page.split_text("\n\n").first_where(part => part.starts_with(title)) else panic("no {title}")
-  section.lines()[1..].map(line => line.words().map(word => Text(word)))
-}
-
 fn distance(word: Str) -> Distance { Distance.read(word) else panic("not a distance") }
-fn size(word: Str) -> Millimeters { Millimeters.read(word) else panic("not a size") }
-fn number(word: Str) -> F64 { word.to_float() else panic("not a number") }
 
 // Returns the finished trim that's in the heading, and checks it by rules 1, 8 and 9.
 fn Job.fair_trim(self, page: Str) -> Millimeters {
@@ -71,7 +64,8 @@ fn Job.expect_fair_template(self, rows: [List<Text>], trim: Millimeters) {
 
 // Rules 1, 2, 3, 6 and 8. `half` is the template from its center to its right edge.
 fn Job.expect_fair_stages(self, page: Str, half: [List<Text>], trim: Millimeters) {
-  rows = words_under(page, "STAGED CUTS")[1..=@arch.size]
+  rows = depth_rows(page)
+  expect rows.size == @arch.size
   for station, row in rows {
     depths = row[1..].map(size)
     expect row[0] == half[station][1]
@@ -80,7 +74,7 @@ fn Job.expect_fair_stages(self, page: Str, half: [List<Text>], trim: Millimeters
   }
 
   totals = List.filled_by(rows[0].size - 1, stage => rows.sum(row => size(row[stage + 1]).units))
-  trims = trim_row(page)?.map(size) else List.filled(totals.size, Millimeters(0))
+  trims = stage_row(page, "trim each end")?.map(size) else List.filled(totals.size, Millimeters(0))
   expect trims[0] == @bar.step * @trimmed and trims.all(each => each % @bar.step == 0)
 
   // The trims come first, and nothing is cut until they're done.
@@ -89,11 +83,6 @@ fn Job.expect_fair_stages(self, page: Str, half: [List<Text>], trim: Millimeters
     and totals[..=last_trim].all(each => each == totals[0])
   expect_cautious(trims[..=last_trim].map(each => each.units))
   expect_cautious(totals[last_trim..])
-}
-
-fn trim_row(page: Str) -> List<Text>? {
-  row = try words_under(page, "STAGED CUTS").first_where(row => row[0] == "trim")
-  copy row[3..]
 }
 
 fn expect_cautious(totals: [Int]) {
@@ -107,12 +96,11 @@ fn expect_cautious(totals: [Int]) {
 fn Job.expect_cut_after_tap(self, pitches: PerMode) {
   notes = "{@notes()}\ntapped {pitches[0]} {pitches[1]} {pitches[2]}"
   page = Report(notebook.parse(notes)).text()
-  rows = words_under(page, "STAGED CUTS")[1..=@arch.size]
   offered = words_under(page, "NEXT")[1]
-  if trim_row(page) is some(trims) and trims[1] != trims[0] {
+  if stage_row(page, "trim each end") is some(trims) and trims[1] != trims[0] {
     expect offered == ["trim", trims[1]]
   } else {
-    expect offered == ["cut"] + rows.map(row => row[2])
+    expect offered == ["cut"] + stage_depths(page, 1)
   }
 }
 
@@ -157,7 +145,7 @@ fn Job.expect_fair_page(self) {
   report = Report(notebook.parse(@notes()))
   page = report.text()
   expect page.contains("\nTUNABLE")
-  template = words_under(page, "DEPTH TEMPLATE")[1..]
+  template = template_rows(page)
   trim = @fair_trim(page)
   @expect_fair_template(template, trim)
   @expect_fair_stages(page, template[@arch.size..], trim)

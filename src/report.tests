@@ -1,40 +1,30 @@
-import ./bar { Bar, Breadth, Grams, Length, Millimeters, Step }
+import ./bar { Bar, Breadth, Grams, Length, Step }
 import ./goal { Goal }
 import ./pitch { Hertz }
+import ./reading { depth_rows, size, stage_depths, template_rows }
 import ./samples { blank_notes }
 
 fn report_on(notes: Str) -> Report { Report(notebook.parse(notes)) }
 
-// Returns the cells of the table that follows this title, without its column names.
-fn cells_under(text: Str, title: Str) -> List<List<Text>> {
-  section =
-    text.split_text("\n\n").first_where(part => part.starts_with(title)) else panic("no table")
-  section.lines()[2..].map(line => line.words().map(word => Text(word)))
-}
-
-fn size_of(cell: Str) -> Millimeters { Millimeters.read(cell) else panic("not a size") }
-
 test "the printed template is symmetric, in whole steps, and no thinner than the minimum" {
   step = each("0.1", "0.25", "0.397", "1")
   text = report_on("{blank_notes}step {step}\nminimum 7").text()
-  rows = cells_under(text, "DEPTH TEMPLATE")
+  rows = template_rows(text)
   expect rows.size == 27
   for at, cells in rows {
     mirror = rows[26 - at]
-    expect cells[1..] == mirror[1..] and size_of(cells[0]) + size_of(mirror[0]) == 450
-    expect size_of(cells[2]) % size_of(step) == 0
-    expect size_of(cells[2]) + size_of(cells[3]) == 22 and size_of(cells[3]) >= 7
+    expect cells[1..] == mirror[1..] and size(cells[0]) + size(mirror[0]) == 450
+    expect size(cells[2]) % size(step) == 0
+    expect size(cells[2]) + size(cells[3]) == 22 and size(cells[3]) >= 7
   }
 }
 
 test "the printed stages deepen from what's been cut to the template" {
   text = report_on("{blank_notes}cut 7 7 7 7 7 6.5 6 6 5 4 3 2 3").text()
-  template = cells_under(text, "DEPTH TEMPLATE")
-  stages = cells_under(text, "STAGED CUTS")[..13]
-  expect stages.map(cells => cells[1]).join(" ")
-    == "7.0 7.0 7.0 7.0 7.0 6.5 6.0 6.0 5.0 4.0 3.0 2.0 3.0"
-  for station, cells in stages {
-    expect cells[1..].map(size_of).is_sorted()
+  template = template_rows(text)
+  expect stage_depths(text, 0).join(" ") == "7.0 7.0 7.0 7.0 7.0 6.5 6.0 6.0 5.0 4.0 3.0 2.0 3.0"
+  for station, cells in depth_rows(text) {
+    expect cells[1..].map(size).is_sorted()
     expect cells[0] == template[13 + station][1] and cells.last() == template[13 + station][2]
   }
 }

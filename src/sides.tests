@@ -1,9 +1,10 @@
 // Checks the pages of bars whose two sides weren't cut alike.
 import random
-import ./bar { Bar, Millimeters, Shape, Sides }
+import ./bar { Bar, Shape, Sides }
 import ./model { Model }
 import ./notebook
 import ./pitch { PerMode, cents, mode_names, per_mode }
+import ./reading { depth_rows, number, size, stage_depths, stage_row }
 import ./reference
 import ./report { Report }
 import ./samples { cut_flat, first_cut, fully_tapped, left_shallow, nearly_done, padauk }
@@ -99,9 +100,9 @@ fn tapped_with(sides: Sides, pitches: PerMode) -> Text {
 
 // Returns a `cut` line for each column in the page's table of stages that cuts something.
 fn printed_cuts(page: Str) -> List<Text> {
-  table = page.cut_text("STAGED CUTS").1 else return []
-  rows = table.lines()[2..15].map(row => row.words().map(word => Text(word)))
-  lines = List.filled_by(rows[0].size - 1, at => "cut {rows.map(row => row[at + 1]).join(" ")}\n")
+  if not page.contains("STAGED CUTS") { return [] }
+  columns = depth_rows(page)[0][1..].size
+  lines = List.filled_by(columns, stage => "cut {stage_depths(page, stage).join(" ")}\n")
   lines.filter(line => line != lines[0])
 }
 
@@ -152,16 +153,7 @@ fn true_pitches(wood: Shape) -> PerMode {
   per_mode(mode => [440.0, 1155.0, 2120.0][mode] * carved[mode] / blank[mode])
 }
 
-// Returns the figures in a row of the table of stages, from "now" on.
-fn stage_row(page: Str, title: Str) -> List<Text>? {
-  rows = (try page.cut_text("STAGED CUTS").1).lines()
-  cells = try rows.filter_map(row => row.trim().strip_prefix("{title} ")).first()
-  cells.words().map(word => Text(word))
-}
-
-fn steps_in(size: Str) -> Int {
-  (Millimeters.read(size) else panic("not a size")).units / 100
-}
+fn steps_in(word: Str) -> Int { size(word).units / padauk.step.units }
 
 // Makes this stage of the page's table exactly. It's a trim if its trim is new, and else a cut.
 fn after_stage(wood: Shape, page: Str, stage: Int) -> Shape {
@@ -186,7 +178,7 @@ test "each stage that's made exactly sounds as the page says, and the last is wi
     if stage > 0 { wood = after_stage(wood, page, stage) }
     for mode, real in true_pitches(wood) {
       // The page rounds these to a tenth.
-      printed = rows[mode][stage].to_float() else panic("not a number")
+      printed = number(rows[mode][stage])
       expect (printed - real).abs() <= 0.05 + 1e-5 * real
     }
   }
