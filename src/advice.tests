@@ -1,12 +1,8 @@
 import ./bar { Step }
-import ./report { Report }
-import ./samples { blank_notes, first_cut, fully_tapped }
+import ./samples { blank_notes, first_cut, fully_tapped, page_for, report_on, tapped_line, wood_in }
 
 fn cautions_on(notes: Str) -> List<Text> {
-  Report(notebook.parse(notes))
-    .text()
-    .lines()
-    .filter_map(line => line.strip_prefix("CAUTION: ").map(rest => Text(rest)))
+  page_for(notes).lines().filter_map(line => line.strip_prefix("CAUTION: ").map(rest => Text(rest)))
 }
 
 fn is_only_caution(notes: Str, start: Str) -> Bool {
@@ -53,7 +49,7 @@ test "an untunable bar gets the remedy that fits" {
     ("C3\nstep 8", "Try other ratios"),
   )
 
-  expect Report(notebook.parse(blank_notes.replace("C3", lines))).text().contains(remedy)
+  expect page_for(blank_notes.replace("C3", lines)).contains(remedy)
 }
 
 // No arch brings this blank down to C1, so the nearest is as deep as the tool can go.
@@ -61,7 +57,7 @@ test "the minimum is blamed just when whole steps come within 1 mm of it" {
   step: Step = each(0.1, 0.7, 1.5, 2, 3, 4, 5, 10)
   for minimum in ["4.999", "5", "6", "7.5"] {
     notes = "{blank_notes.replace("C3", "C1")}step {step}\nminimum {minimum}\nshortest 450"
-    report = Report(notebook.parse(notes))
+    report = report_on(notes)
     blank = report.notebook.bar
     spare = (blank.thickness - blank.minimum) % step
     expect report.text()
@@ -85,25 +81,22 @@ table Sequel   | cut: Str  | taps: Int | modes_heard: Int {
   cuts_less    | first_cut | 2         | 1
 }
 
-fn tapped(pitches: [F64]) -> Text { "tapped {pitches.map(pitch => "{pitch}").join(" ")}\n" }
-
 test "no plan rests on an overtone that's far from the wood's own without a caution that names it" {
   (mode, sequel) = (each(1, 2), each(Sequel.all))
   error = each(-700.0, -250.0, -150.0, 150.0, 250.0, 700.0)
-  wood = notebook.parse(blank_notes)
-  real = Model.fit(wood.bar, wood.taps)
+  real = wood_in(blank_notes)
   var misheard = copy real
   misheard.scales[mode] *= (error / 1200.0).exp2()
 
-  var notes = blank_notes + tapped(misheard.pitches(wood.removed)) + sequel.cut
+  var notes = blank_notes + tapped_line(misheard.pitches(real.bar.blank())) + sequel.cut
   removed = notebook.parse(notes).removed
-  notes.add(tapped(misheard.pitches(removed)[..sequel.modes_heard]).repeat(sequel.taps))
+  notes.add(tapped_line(misheard.pitches(removed)[..sequel.modes_heard]).repeat(sequel.taps))
 
   warning = "The {mode_names[mode]} was expected near"
   expect cautions_on(notes).any(caution => caution.starts_with(warning)) == (error.abs() > 200.0)
 
   // Hearing it right, twice, puts an end to the caution.
-  expect cautions_on(notes + tapped(real.pitches(removed)).repeat(2)).is_empty()
+  expect cautions_on(notes + tapped_line(real.pitches(removed)).repeat(2)).is_empty()
 }
 
 // What's written between the last two taps, and whether it removes any wood.
@@ -119,16 +112,15 @@ table Between | line: Text                          | removes_wood: Bool {
 
 test "a pitch may move 50 cents if both taps have it and no wood was removed, and else 200" {
   (mode, between, had_overtones) = (each(0..3), each(Between.all), each(true, false))
-  cut = notebook.parse(blank_notes + first_cut)
-  wood = Model.fit(cut.bar, cut.taps)
-  earlier = tapped(wood.pitches(cut.removed)[..if had_overtones { 3 } else { 1 }])
+  (wood, cut) = (wood_in(blank_notes), notebook.parse(blank_notes + first_cut).removed)
+  earlier = tapped_line(wood.pitches(cut)[..if had_overtones { 3 } else { 1 }])
   notes = blank_notes + first_cut + earlier + between.line
   limit = if between.removes_wood or (mode > 0 and not had_overtones) { 200.0 } else { 50.0 }
   for move in [-201.0, -199.0, -51.0, -49.0, 49.0, 51.0, 199.0, 201.0] {
     var pitches = wood.pitches(notebook.parse(notes).removed)
     pitches[mode] *= (move / 1200.0).exp2()
     warning = "The {mode_names[mode]} was expected near"
-    expect cautions_on(notes + tapped(pitches)).any(caution => caution.starts_with(warning))
+    expect cautions_on(notes + tapped_line(pitches)).any(caution => caution.starts_with(warning))
       == (move.abs() > limit)
   }
 }
@@ -148,8 +140,7 @@ const three_hollows =
 
 test "a strange arch gets the last caution, and is still offered" {
   expect cautions_on(three_hollows) is [_, last] and last == strange_arch
-  expect Report(notebook.parse(three_hollows))
-    .text()
+  expect page_for(three_hollows)
     .contains("\n  cut 9.5 9.5 9.5 9.5 9.5 9.5 7.6 0.0 0.0 3.2 8.0 9.5 8.0\n")
 
   cautions = cautions_on(blank_notes.replace("440", "440 2120"))
@@ -164,6 +155,6 @@ test "only a tunable page cautions about its arch" {
   )
 
   notes = "{three_hollows}cut 19 19 19 19 19 19 15.2 0 0 6.5 16 18.9 16.1\n{lines}"
-  expect Report(notebook.parse(notes)).plan.verdict == verdict
+  expect report_on(notes).plan.verdict == verdict
   expect not cautions_on(notes).has(strange_arch)
 }

@@ -2,7 +2,7 @@
 import ./bar { Arch, size_text }
 import ./pitch { PerMode }
 import ./report { Report }
-import ./samples { cut_flat, fully_tapped, padauk }
+import ./samples { cut_flat, fully_tapped, padauk, page_for, report_on, wood_in }
 
 // What the maker can add to the notebook.
 type Entry = cuts | hears_all | misses_second | misses_third | hears_one | mishears_one | skips_mode
@@ -25,8 +25,7 @@ fn Entry.line(self, arch: [Int], pitches: PerMode) -> Text {
 
 // The first cut takes this much of the finished arch, and each later one takes 1% more.
 fn report_after(entries: [Entry], first_percent: Int) -> Report {
-  blank = notebook.parse(fully_tapped)
-  wood = Model.fit(blank.bar, blank.taps)
+  wood = wood_in(fully_tapped)
   var notes = Text(fully_tapped), arch = padauk.uncut(), percent = first_percent
   for entry in entries {
     if entry is :cuts {
@@ -37,7 +36,7 @@ fn report_after(entries: [Entry], first_percent: Int) -> Report {
     notes.add(entry.line(arch, wood.pitches(Shape.even(arch))))
   }
 
-  Report(notebook.parse(notes))
+  report_on(notes)
 }
 
 fn offers_cut(page: Str) -> Bool { page.contains("\n  cut ") or page.contains("NEXT, cut") }
@@ -58,15 +57,14 @@ test "a page never offers a cut while one of its cautions says to tap first" {
 
 // No arch brings this blank down to C2.
 test "an untunable page ends by asking for a tap just when one of its cautions does" {
-  blank = notebook.parse(fully_tapped)
-  wood = Model.fit(blank.bar, blank.taps)
+  wood = wood_in(fully_tapped)
   var notes = fully_tapped.replace("C3", "C2") + "shortest 450\n", arch = padauk.uncut()
   for entry in [each(Entry.all), each(Entry.all)] {
     if entry is :cuts { arch = arch.map(steps => steps + 10) }
     notes.add(entry.line(arch, wood.pitches(Shape.even(arch))))
   }
 
-  page = Report(notebook.parse(notes)).text()
+  page = page_for(notes)
   ending = page.split_text("\n\n").last() else panic("a page has a section")
   expect page.contains("\nNOT TUNABLE") and not offers_cut(page)
   expect ending.starts_with("NEXT, don't cut yet") == says_to_tap(page)
@@ -93,9 +91,8 @@ test "a cut to within a semitone of a target is offered only after all three pit
 // The bar starts far flat. Here `:cuts` trims 0.1 mm more off each end.
 test "a trim is offered just when all three pitches have been heard since, and none is in doubt" {
   var notes = cut_flat.replace("C3-18 C5-12 E6-21", "C3-78 C5-62 E6-61")
-  flat = notebook.parse(notes)
-  wood = Model.fit(flat.bar, flat.taps)
-  var shape = copy flat.removed
+  wood = wood_in(notes)
+  var shape = notebook.parse(notes).removed
   entries = [each(Entry.all[..5]), each(Entry.all)]
   for entry in entries {
     if entry is :cuts {
@@ -106,7 +103,7 @@ test "a trim is offered just when all three pitches have been heard since, and n
     }
   }
 
-  page = Report(notebook.parse(notes)).text()
+  page = page_for(notes)
   is_offered = entries[1] is :hears_all
   expect page.contains("\n  trim ") == is_offered and not offers_cut(page)
   expect page.contains("NEXT, don't cut yet")
@@ -115,7 +112,7 @@ test "a trim is offered just when all three pitches have been heard since, and n
 
 test "a tap with all three pitches doesn't get a trim if it's a surprise" {
   notes = cut_flat.replace("tapped C3-18", "tapped E3 E5 G6\ntapped C3-18")
-  page = Report(notebook.parse(notes)).text()
+  page = page_for(notes)
   expect page.contains("\nTrim: 1.2 mm") and says_to_tap(page)
   expect page.contains("NEXT, don't cut yet") and not page.contains("\n  trim ")
 }

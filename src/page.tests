@@ -3,11 +3,10 @@ import random
 import ./bar { Arch, Bar, Millimeters, Shape }
 import ./figures { Distance }
 import ./goal { Goal }
-import ./notebook
 import ./pitch { PerMode, cents, per_mode }
 import ./reading { depth_rows, number, size, stage_depths, stage_row, template_rows, words_under }
 import ./reference { Corner }
-import ./report { Report }
+import ./samples { page_for, report_on, tapped_line }
 
 // The blank was tapped, and then `arch` was cut on both sides, and `trimmed` steps were taken off
 // each end.
@@ -94,8 +93,7 @@ fn expect_cautious(totals: [Int]) {
 
 // The page may wait for a tap, and once it has had one, it offers stage 1 of its table.
 fn Job.expect_cut_after_tap(self, pitches: PerMode) {
-  notes = "{@notes()}\ntapped {pitches[0]} {pitches[1]} {pitches[2]}"
-  page = Report(notebook.parse(notes)).text()
+  page = page_for("{@notes()}\n{tapped_line(pitches)}")
   offered = words_under(page, "NEXT")[1]
   if stage_row(page, "trim each end") is some(trims) and trims[1] != trims[0] {
     expect offered == ["trim", trims[1]]
@@ -142,7 +140,7 @@ fn expect_fair_warning(page: Str, half: [List<Text>]) {
 }
 
 fn Job.expect_fair_page(self) {
-  report = Report(notebook.parse(@notes()))
+  report = report_on(@notes())
   page = report.text()
   expect page.contains("\nTUNABLE")
   template = template_rows(page)

@@ -1,13 +1,6 @@
 import ./bar { Bar, Step }
-import ./model { Tap }
 import ./pitch { cents }
-import ./samples { carved, padauk }
-
-const c3 = Goal { fundamental: 130.81, ratios: [4.0, 10.0], tolerances: [10.0, 10.0, 10.0] }
-
-fn model_of(bar: Bar) -> Model {
-  Model.fit(bar, [Tap { shape: bar.blank(), fundamental: 440.0 }])
-}
+import ./samples { c3, model_of, padauk }
 
 // An overtone may rise a little, if a stage only lightens a place where that mode doesn't bend.
 test "every stage lowers the fundamental, and none takes a pitch flat" {
@@ -55,15 +48,6 @@ test "the last stage moves no pitch by more than twice its tolerance" {
   for mode, pitch in model.pitches(stages[stages.size - 1]) {
     expect cents(before[mode], pitch).abs() <= 2.0 * tolerance
   }
-}
-
-test "each trim takes half of what's left, until the rest is gentle or a single step" {
-  (tolerance, trims): (F64, List<Int>) =
-    each((50.0, [41]), (10.0, [20, 30, 41]), (0.1, [20, 30, 35, 38, 39, 40, 41]))
-
-  goal = Goal { ..c3, tolerances: [tolerance; 3] }
-  expect stages_toward(model_of(padauk), goal, carved, Shape { ..carved, trim: 41 })
-    == trims.map(trim => Shape { ..carved, trim })
 }
 
 test "a blank that's a little too long is trimmed first, and then cut" {

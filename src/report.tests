@@ -2,13 +2,11 @@ import ./bar { Bar, Breadth, Grams, Length, Step }
 import ./goal { Goal }
 import ./pitch { Hertz }
 import ./reading { depth_rows, size, stage_depths, template_rows }
-import ./samples { blank_notes }
-
-fn report_on(notes: Str) -> Report { Report(notebook.parse(notes)) }
+import ./samples { blank_notes, page_for, report_on }
 
 test "the printed template is symmetric, in whole steps, and no thinner than the minimum" {
   step = each("0.1", "0.25", "0.397", "1")
-  text = report_on("{blank_notes}step {step}\nminimum 7").text()
+  text = page_for("{blank_notes}step {step}\nminimum 7")
   rows = template_rows(text)
   expect rows.size == 27
   for at, cells in rows {
@@ -20,7 +18,7 @@ test "the printed template is symmetric, in whole steps, and no thinner than the
 }
 
 test "the printed stages deepen from what's been cut to the template" {
-  text = report_on("{blank_notes}cut 7 7 7 7 7 6.5 6 6 5 4 3 2 3").text()
+  text = page_for("{blank_notes}cut 7 7 7 7 7 6.5 6 6 5 4 3 2 3")
   template = template_rows(text)
   expect stage_depths(text, 0).join(" ") == "7.0 7.0 7.0 7.0 7.0 6.5 6.0 6.0 5.0 4.0 3.0 2.0 3.0"
   for station, cells in depth_rows(text) {
@@ -52,7 +50,7 @@ test "any bar that can be entered gets a report whose numbers are finite" (
   cut = gouges[..bar.station_count()].map(share => bar.depth(bar.deepest() * share / 255).text())
   ratios = goal.ratios.sorted()
   if ratios[0] == ratios[1] { return }
-  text = report_on("""
+  text = page_for("""
     length {length}
     width {bar.width}
     thickness {thickness}
@@ -66,7 +64,6 @@ test "any bar that can be entered gets a report whose numbers are finite" (
     cut {cut.join(" ")}
     trim {step * (bar.most_trim() * trim_share / 255)}
     """)
-    .text()
 
   expect not text.lower_ascii().contains("nan") and not text.lower_ascii().contains("inf")
 }

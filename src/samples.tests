@@ -1,5 +1,29 @@
-// Bars that several modules' tests use.
+// Bars, notebooks and helpers that several modules' tests use.
 import ./bar { Bar, Shape }
+import ./goal { Goal }
+import ./model { Model, Tap }
+import ./notebook
+import ./report { Report }
+
+pub fn report_on(notes: Str) -> Report { Report(notebook.parse(notes)) }
+pub fn page_for(notes: Str) -> Text { report_on(notes).text() }
+
+// The blank's fundamental is 440 Hz.
+pub fn model_of(bar: Bar) -> Model {
+  Model.fit(bar, [Tap { shape: bar.blank(), fundamental: 440.0 }])
+}
+
+// Returns wood that sounds just as these notes' taps predict.
+pub fn wood_in(notes: Str) -> Model {
+  written = notebook.parse(notes)
+  Model.fit(written.bar, written.taps)
+}
+
+pub fn tapped_line(pitches: [F64]) -> Text {
+  "tapped {pitches.map(pitch => "{pitch}").join(" ")}\n"
+}
+
+pub const c3 = Goal { fundamental: 130.81, ratios: [4.0, 10.0], tolerances: [10.0, 10.0, 10.0] }
 
 // A padauk blank for C3.
 pub const padauk = Bar {

@@ -1,15 +1,8 @@
 import random
 import ./bar { Millimeters, Step }
 import ./goal { Tolerance }
-import ./model { Tap }
 import ./pitch { Hertz }
-import ./samples { padauk }
-
-fn model_of(bar: Bar) -> Model {
-  Model.fit(bar, [Tap { shape: bar.blank(), fundamental: 440.0 }])
-}
-
-const c3 = Goal { fundamental: 130.81, ratios: [4.0, 10.0], tolerances: [10.0, 10.0, 10.0] }
+import ./samples { c3, model_of, padauk }
 
 fn goal_at(pitches: [F64], tolerances: [Tolerance; 3]) -> Goal {
   Goal {

@@ -1,9 +1,8 @@
-import ./model { Tap }
-import ./samples { padauk }
+import ./samples { model_of, padauk }
 
 fn objective_for(fundamental: F64, ratios: [F64; 2]) -> Objective {
   Objective {
-    model: Model.fit(padauk, [Tap { shape: padauk.blank(), fundamental: 440.0 }]),
+    model: model_of(padauk),
     goal: Goal { fundamental, ratios: [ratios[0], ratios[1]], tolerances: [10.0, 10.0, 10.0] },
     trim: 0,
     weights: [0.1, 0.1, 0.1],

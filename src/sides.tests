@@ -1,15 +1,15 @@
 // Checks the pages of bars whose two sides weren't cut alike.
 import random
 import ./bar { Bar, Shape, Sides }
-import ./model { Model }
 import ./notebook
 import ./pitch { PerMode, cents, mode_names, per_mode }
 import ./reading { depth_rows, number, size, stage_depths, stage_row }
 import ./reference
 import ./report { Report }
-import ./samples { cut_flat, first_cut, fully_tapped, left_shallow, nearly_done, padauk }
-
-fn report_on(notes: Str) -> Report { Report(notebook.parse(notes)) }
+import ./samples {
+  cut_flat, first_cut, fully_tapped, left_shallow, nearly_done, padauk, page_for, report_on,
+  tapped_line, wood_in,
+}
 
 const far_off = "{fully_tapped}{first_cut}tapped D4-34 890 1825\n"
 const in_tune = cut_flat.replace("C3-18 C5-12 E6-21", "C3 C5 E6-14")
@@ -44,8 +44,8 @@ test "a page that asks for no cut is the means' page, however far apart the side
     (cut_flat + "shortest 450", "\nNOT TUNABLE"),
   )
 
-  page = report_on(notes.replace("13.9", "13.4/14.4")).text()
-  expect page == report_on(notes).text() and page.contains(part)
+  page = page_for(notes.replace("13.9", "13.4/14.4"))
+  expect page == page_for(notes) and page.contains(part)
 }
 
 // Here the means' first stage has 13.7, and takes 23 of the 47 steps that are left.
@@ -55,7 +55,7 @@ test "a stage that would be shallower than a side reaches it, and still takes ha
   (stage, means_stage) = (report.plan.stages[0], means.plan.stages[0])
   expect means_stage.printed_depths()[5] == 137 and stage.printed_depths()[5] == 139
   expect stage.printed_depths().sum() == means_stage.printed_depths().sum()
-  expect report_on(nearly_done.replace("13.5", "13.3/13.7")).text() == means.text()
+  expect page_for(nearly_done.replace("13.5", "13.3/13.7")) == means.text()
 }
 
 test "if evening up the sides takes more than half of what's left, stage 1 does no more" {
@@ -64,8 +64,7 @@ test "if evening up the sides takes more than half of what's left, stage 1 does 
     "14.1/14.9 14.9/14.1 14/14.8 13.6/14.4 13.1/13.9 12.4/13.2 11.5/12.3 10.7",
   )
 
-  expect report_on(notes)
-    .text()
+  expect page_for(notes)
     .contains("\n  cut 14.5 14.9 14.9 14.8 14.4 13.9 13.2 12.3 10.7 9.1 7.2 5.0 2.6\n")
 }
 
@@ -85,8 +84,7 @@ fn random_sides(edit rng: random.Rng, percent: Int, gap: Int, is_whole: Bool = f
 
 // The bar sounds just as the blank's tap predicts.
 fn notes_with(sides: Sides) -> Text {
-  blank = notebook.parse(fully_tapped)
-  tapped_with(sides, Model.fit(blank.bar, blank.taps).pitches(Shape { sides }))
+  tapped_with(sides, wood_in(fully_tapped).pitches(Shape { sides }))
 }
 
 fn tapped_with(sides: Sides, pitches: PerMode) -> Text {
@@ -95,7 +93,7 @@ fn tapped_with(sides: Sides, pitches: PerMode) -> Text {
     if first == second { "{first}" } else { "{first}/{second}" }
   })
 
-  "{fully_tapped}cut {depths.join(" ")}\ntapped {pitches[0]} {pitches[1]} {pitches[2]}\n"
+  "{fully_tapped}cut {depths.join(" ")}\n{tapped_line(pitches)}"
 }
 
 // Returns a `cut` line for each column in the page's table of stages that cuts something.
@@ -112,8 +110,8 @@ test "no page puts back wood on either side, or changes when the sides are swapp
   for percent in [50, 85, 95, 98, 100, 102] {
     for gap in [0, 1, 3, 8] {
       sides = random_sides(edit rng, percent, gap)
-      page = report_on(notes_with(sides)).text()
-      expect report_on(notes_with(Sides { left: sides.right, right: sides.left })).text() == page
+      page = page_for(notes_with(sides))
+      expect page_for(notes_with(Sides { left: sides.right, right: sides.left })) == page
 
       // A line that puts back wood on either side is refused.
       expect is_accepted(notes_with(sides) + printed_cuts(page).join(""))
@@ -128,8 +126,8 @@ test "if the means are whole steps, the page is theirs unless that puts back woo
     for gap in [1, 2, 3, 8] {
       sides = random_sides(edit rng, percent, gap, is_whole: true)
       means = List.filled_by(13, at => (sides.left[at] + sides.right[at]) / 2)
-      page = report_on(notes_with(sides)).text()
-      means_page = report_on(notes_with(Sides { left: means, right: means })).text()
+      page = page_for(notes_with(sides))
+      means_page = page_for(notes_with(Sides { left: means, right: means }))
       expect (page == means_page)
         == is_accepted(notes_with(sides) + printed_cuts(means_page).join(""))
       if page == means_page { kept += 1 } else { changed += 1 }
@@ -171,7 +169,7 @@ test "each stage that's made exactly sounds as the page says, and the last is wi
   set_time_limit(120s)
   var rng = random.new(u64(each(1..=3)))
   var wood = Shape { sides: random_sides(edit rng, each(90, 97, 98, 101, 102), each(0, 1, 4)) }
-  page = report_on(tapped_with(wood.sides, true_pitches(wood))).text()
+  page = page_for(tapped_with(wood.sides, true_pitches(wood)))
   expect page.contains("\nTUNABLE")
   rows = mode_names.map(name => stage_row(page, "{name} Hz") else panic("no pitches"))
   for stage in 0..rows[0].size {
@@ -207,23 +205,22 @@ fn Ending.cut_again(self, depth: Str) -> Text {
 test "any cut that changes a side needs a tap, even if it changes no printed depth" {
   ending = each(Ending.all)
   notes = ending.cut_again(ending.later)
-  page = report_on(notes).text()
+  page = page_for(notes)
   expect not page.contains(ending.part) and page.contains("The last cut hasn't been tapped")
   expect page.contains(if ending is :tuned { "\nUNCONFIRMED" } else { "NEXT, don't cut yet" })
-  expect report_on(notes + ending.notes.lines()[7]).text()
-    == report_on(ending.with_depth(ending.later)).text()
+  expect page_for(notes + ending.notes.lines()[7]) == page_for(ending.with_depth(ending.later))
 }
 
 test "such a cut is mentioned even if the tap before it was partial or doubtful" {
   tap = each("140.6 549.9", "160 549.9 1349.4")
   notes = Ending.near.cut_again(Ending.near.later).replace("140.6 549.9 1349.4", tap)
-  expect report_on(notes).text().contains("The last cut hasn't been tapped")
+  expect page_for(notes).contains("The last cut hasn't been tapped")
 }
 
 test "a cut that repeats both sides needs no new tap" {
   ending = each(Ending.all)
-  page = report_on(ending.cut_again(ending.tapped)).text()
-  expect page == report_on(ending.with_depth(ending.tapped)).text() and page.contains(ending.part)
+  page = page_for(ending.cut_again(ending.tapped))
+  expect page == page_for(ending.with_depth(ending.tapped)) and page.contains(ending.part)
 }
 
 test "evening up the sides may be the whole plan, though it changes no printed depth" {
@@ -235,7 +232,7 @@ test "evening up the sides may be the whole plan, though it changes no printed d
 
 test "a flat bar's nearest pitches are those of the wood as it is, and not of its printed depths" {
   notes = "{left_shallow}tapped C3-18 C5-12 E6-21\nshortest 450"
-  expect report_on(notes).text().contains("129.5  -18.0       129.5  -18.0")
+  expect page_for(notes).contains("129.5  -18.0       129.5  -18.0")
 }
 
 // The third mode is just flat, so a small cut, a small trim or both may be what the bar needs.
@@ -270,8 +267,8 @@ test "the sides are blamed just when the bar is untunable and its means aren't" 
       for frame in ["shortest 450", "shortest 447"] {
         sides = random_sides(edit rng, percent, gap, is_whole: true)
         means = List.filled_by(13, at => (sides.left[at] + sides.right[at]) / 2)
-        page = report_on(notes_with(sides) + frame).text()
-        means_page = report_on(notes_with(Sides { left: means, right: means }) + frame).text()
+        page = page_for(notes_with(sides) + frame)
+        means_page = page_for(notes_with(Sides { left: means, right: means }) + frame)
         if not page.contains("NOT TUNABLE") { continue }
         if means_page.contains("NOT TUNABLE") {
           expect page == means_page and not page.contains("uneven")

@@ -4,6 +4,7 @@ import ./bar { Bar, size_text }
 import ./notebook
 import ./pitch { PerMode, per_mode }
 import ./report { Report }
+import ./samples { report_on }
 
 // Three blanks of about the same wood, for the bottom of a five-octave marimba and upward.
 table Blank | note: Str | length: Int | width: Int | thickness: Int | weight: Int {
@@ -102,7 +103,7 @@ fn Maker.carve(self, settings: Str, edit rng: random.Rng) -> Outcome {
   var carving = Carving { depths: List.filled(bar.station_count(), 0.0) }, cuts = 0
   var sides = List.filled(bar.station_count(), [0.0, 0.0])
   var notes = "{settings}{wood.tap(carving, @modes_heard, edit rng)}"
-  var report = Report(notebook.parse(notes))
+  var report = report_on(notes)
   unrevised = wood.pitches(Carving {
     depths: report.plan.finished.printed_depths().map(steps => F64(bar.depth(steps))),
   })
@@ -142,7 +143,7 @@ fn Maker.carve(self, settings: Str, edit rng: random.Rng) -> Outcome {
       notes.add(wood.tap(carving, 3, edit rng))
     }
 
-    report = Report(notebook.parse(notes))
+    report = report_on(notes)
   }
 
   Outcome { report, cuts, pitches: wood.pitches(carving), unrevised }
@@ -264,13 +265,13 @@ test "a blank that's called tunable stays so, for as long as it's cut as planned
       var notes = "{blank.notes()}step {step}\ntolerance {tolerance}\n"
       bar = notebook.parse("{notes}tapped 100").bar
       notes.add("tapped {bar.frequencies(bar.blank())[0] * speed}\n")
-      var plan = Report(notebook.parse(notes)).plan
+      var plan = report_on(notes).plan
       while plan.stages.first() is some(stage) {
         notes.add("trim {bar.step * stage.trim}\n")
         notes.add(
           "cut {stage.printed_depths().map(steps => size_text(bar.depth(steps))).join(" ")}\n"
         )
-        plan = Report(notebook.parse(notes)).plan
+        plan = report_on(notes).plan
         expect plan.verdict is not :untunable(_)
       }
 
