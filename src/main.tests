@@ -1,8 +1,11 @@
 // These tests run the real main on a simulated machine.
 import server/scenarios { CommandResult, run_command }
-import ./samples { blank_notes, cut_flat, first_cut, fully_tapped, left_shallow, nearly_done }
+import ./samples {
+  blank_notes, cut_flat, deep_cut, finished_cut, first_cut, fully_tapped, left_shallow, nearly_done,
+}
 
-const finished_cut = "cut 14.8 14.8 14.8 14.8 14.6 14.0 13.3 12.3 10.9 9.1 7.1 4.8 2.3"
+// The outermost mark is one step short of the finished arch, which is within tolerance too.
+const one_step_short = finished_cut.replace("2.4", "2.3")
 
 fn with_tool(scene: fn()) {
   scenarios.run(main, autostart: false, files: [("c3.txt", blank_notes)], scene)
@@ -34,11 +37,11 @@ test "a bar is only called in tune once all three pitches are heard after its la
     ("tapped 130.8", "UNCONFIRMED."),
     ("tapped 130.8 523", "UNCONFIRMED."),
     ("tapped 130.8 - 1308", "UNCONFIRMED."),
-    ("tapped 130.8 523 1308\n{finished_cut.replace("2.3", "2.4")}", "UNCONFIRMED."),
+    ("tapped 130.8 523 1308\n{finished_cut}", "UNCONFIRMED."),
   )
 
   with_tool(() => {
-    run = run_command("", input: "{blank_notes}{finished_cut}\n{taps}")
+    run = run_command("", input: "{blank_notes}{one_step_short}{taps}")
     expect run.exit_code == 0 and run.stdout.contains("\n{verdict}")
     expect run.stdout.contains("IN TUNE") == (verdict == "IN TUNE.")
     expect run.stdout.contains("CORD HOLES") and not run.stdout.contains("STAGED CUTS")
@@ -49,7 +52,7 @@ test "a bar that the tuner shows at the very edge of its tolerance is in tune" w
   with_tool(() => {
     run = run_command(
       "",
-      input: "{blank_notes}{finished_cut}\ntapped C3{each("-10", "+10")} C5 E6-14",
+      input: "{blank_notes}{one_step_short}tapped C3{each("-10", "+10")} C5 E6-14",
     )
     expect run.exit_code == 0 and run.stdout.contains("\nIN TUNE")
   })
@@ -99,10 +102,7 @@ test "a page waits for a tap after a doubtful pitch, or a cut that wasn't tapped
 const late_cut = "cut 14.0 14.1 14.0 13.9 13.6 13.0 12.3 11.5 10.3 8.8 7.0 4.8 2.5\n"
 
 test "a page waits for all three pitches before it cuts near a target" with scenarios {
-  notes = each(
-    "{blank_notes}cut 15 15 15 14.8 14.5 13.9 13.1 12.2 11 9.4 7.5 5.2 2.7\ntapped 130.8",
-    "{fully_tapped}{late_cut}tapped 149 578",
-  )
+  notes = each("{blank_notes}{deep_cut}tapped 130.8", "{fully_tapped}{late_cut}tapped 149 578")
 
   with_tool(() => expect_plan(notes, ending: wait_for_tap))
 }
@@ -282,13 +282,11 @@ test "a pair that breaks a rule is refused by its line" with scenarios {
   with_tool(() => expect_refused(fully_tapped + lines, line: number))
 }
 
-const evening_cut = "cut 14.8 14.8 14.8 14.8 14.6 14.0 13.3 12.3 10.9 9.1 7.1 4.8 2.4\n"
-
 test "the half step that a mean is rounded by lowers the pitch when it's cut" with scenarios {
   too_deep = "cut 14.8 14.8 14.9 14.9 14.6 14.1 13.3 12.3 11.0 9.2 7.1 4.9 2.6\n"
   with_tool(() => {
     expect_page("{left_shallow}tapped 131.8 526.5 1313.4\n{too_deep}", "cut_flat_from_pairs")
-    expect_page("{left_shallow}tapped 131.8 526.5 1313.9\n{evening_cut}", "evened_up")
+    expect_page("{left_shallow}tapped 131.8 526.5 1313.9\n{finished_cut}", "evened_up")
   })
 }
 
@@ -310,7 +308,7 @@ test "an uneven bar that a trim would tune gets that trim alone" with scenarios 
 }
 
 test "a tap that's a semitone from the last one, with nothing cut, is doubted" with scenarios {
-  notes = "{fully_tapped}{finished_cut}\ntapped C3 C5 E6-14\ntapped B2 C5 E6-14"
+  notes = "{fully_tapped}{one_step_short}tapped C3 C5 E6-14\ntapped B2 C5 E6-14"
   with_tool(() => expect_page(notes, "misread_letter"))
 }
 

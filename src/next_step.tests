@@ -1,19 +1,17 @@
 // Checks what the page says to do next, after any run of good, partial and mistaken entries.
-import ./bar { Arch, size_text }
 import ./pitch { PerMode }
 import ./report { Report }
-import ./samples { cut_flat, fully_tapped, padauk, page_for, report_on, wood_in }
+import ./samples {
+  cut_flat, cut_line, finished_arch, fully_tapped, padauk, page_for, report_on, wood_in,
+}
 
 // What the maker can add to the notebook.
 type Entry = cuts | hears_all | misses_second | misses_third | hears_one | mishears_one | skips_mode
 
-// The arch that tunes the blank.
-const finished: Arch = [148, 148, 148, 148, 146, 140, 133, 123, 109, 91, 71, 48, 24]
-
 fn Entry.line(self, arch: [Int], pitches: PerMode) -> Text {
   (first, second, third) = (pitches[0], pitches[1], pitches[2])
   match self {
-    :cuts => "cut {arch.map(steps => size_text(padauk.depth(steps))).join(" ")}\n"
+    :cuts => cut_line(arch)
     :hears_all => "tapped {first} {second} {third}\n"
     :misses_second => "tapped {first} - {third}\n"
     :misses_third => "tapped {first} {second}\n"
@@ -29,7 +27,7 @@ fn report_after(entries: [Entry], first_percent: Int) -> Report {
   var notes = Text(fully_tapped), arch = padauk.uncut(), percent = first_percent
   for entry in entries {
     if entry is :cuts {
-      arch = finished.map(steps => steps * percent / 100)
+      arch = finished_arch.map(steps => steps * percent / 100)
       percent += 1
     }
 

@@ -1,6 +1,7 @@
 import ./samples { blank_notes, padauk }
 
-const first_cut = "cut 7 7 7 7 7 6.5 6 6 5 4 3 2 0.1"
+// Only the sixth mark has 6.5, and only the last has 0.1, so a test can replace either.
+const plain_cut = "cut 7 7 7 7 7 6.5 6 6 5 4 3 2 0.1"
 
 fn complaint(text: Str) -> Text {
   _ = parse(text) catch e { return "{e.line else 0}: {e.message}" }
@@ -28,7 +29,7 @@ test "each setting is read, among comments and Windows line endings" {
 }
 
 test "a tap belongs to the cut above it" {
-  notebook = parse("{blank_notes}{first_cut}\ntapped 300 - A6\n{first_cut.replace("0.1", "1")}")
+  notebook = parse("{blank_notes}{plain_cut}\ntapped 300 - A6\n{plain_cut.replace("0.1", "1")}")
   tapped: List<Int> = [70, 70, 70, 70, 70, 65, 60, 60, 50, 40, 30, 20, 1]
   expect notebook.taps[1]
     == Tap { shape: Shape.even(tapped), fundamental: 300.0, overtones: [none, 1760.0] }
@@ -36,23 +37,23 @@ test "a tap belongs to the cut above it" {
 }
 
 test "a cut that breaks a rule is refused" {
-  expect complaint("{blank_notes}{first_cut}\n{first_cut.replace("6.5", "6.4")}")
+  expect complaint("{blank_notes}{plain_cut}\n{plain_cut.replace("6.5", "6.4")}")
     == "8: 6.4 mm, at 55 mm from the center, is shallower than before, and wood can't be put back"
-  expect complaint(blank_notes + first_cut.replace("6.5", "17.1"))
+  expect complaint(blank_notes + plain_cut.replace("6.5", "17.1"))
     == "7: 17.1 mm, at 55 mm from the center, leaves less than the minimum of 5 mm"
-  expect complaint(blank_notes + first_cut.replace("6.5", "17")) == "accepted"
-  expect complaint(blank_notes + first_cut.replace("6.5", "6.55"))
+  expect complaint(blank_notes + plain_cut.replace("6.5", "17")) == "accepted"
+  expect complaint(blank_notes + plain_cut.replace("6.5", "6.55"))
     == "7: 6.55 mm, at 55 mm from the center, isn't a whole number of 0.1 mm steps"
-  expect complaint(blank_notes + first_cut.replace("6.5", "-1")).contains("can't be put back")
+  expect complaint(blank_notes + plain_cut.replace("6.5", "-1")).contains("can't be put back")
   expect complaint(blank_notes + "cut 7 7")
     == "7: cut takes 13 depths in mm, from the center outward, 11 mm apart"
-  expect complaint("{first_cut}\n{blank_notes}")
+  expect complaint("{plain_cut}\n{blank_notes}")
     == "1: the blank's tapped line has to come before any cut"
 }
 
 // Returns a notebook with a `cut` line for each of these depths, which are at the sixth mark.
 fn cut_to(depths: Str) -> Text {
-  blank_notes + depths.words().map(depth => first_cut.replace("6.5", depth)).join("\n")
+  blank_notes + depths.words().map(depth => plain_cut.replace("6.5", depth)).join("\n")
 }
 
 test "a pair's printed depth is its mean, rounded up to a whole step" {
@@ -96,13 +97,13 @@ test "a pair is exactly two numbers, and isn't at the center" {
   word = each("7.3/7.4/7.5", "7.3/", "/7.5", "/", "7.3//7.5", "7.3/7.5/")
   expect complaint(cut_to(word)) == "7: a pair is two depths, such as 7.3/7.5, but {word} isn't"
   expect complaint(cut_to(each("7.3/x", "-/7.5"))).starts_with("7: cut takes depths")
-  expect complaint(blank_notes + first_cut.replace("6.5", "6.4 / 6.6")).starts_with("7: cut takes")
-  expect complaint(blank_notes + first_cut.replace("cut 7", "cut 7/7"))
+  expect complaint(blank_notes + plain_cut.replace("6.5", "6.4 / 6.6")).starts_with("7: cut takes")
+  expect complaint(blank_notes + plain_cut.replace("cut 7", "cut 7/7"))
     == "7: the center takes one depth, but 7/7 is a pair"
 }
 
 test "a tap belongs to the trim above it" {
-  notebook = parse("{blank_notes}trim 1.2\ntapped 445\n{first_cut}\ntrim 1.2\ntapped 300\nTrim 3")
+  notebook = parse("{blank_notes}trim 1.2\ntapped 445\n{plain_cut}\ntrim 1.2\ntapped 300\nTrim 3")
   expect notebook.taps.map(tap => tap.shape.trim) == [0, 12, 12]
   expect notebook.removed == Shape.even(notebook.taps[2].shape.printed_depths(), trim: 30)
 }
@@ -184,8 +185,8 @@ const sized_notes: List<Text> = [
   "{blank_notes}shortest 440@",
   "{blank_notes}step 1@",
   "{blank_notes}trim 1@",
-  blank_notes + first_cut.replace("cut 7", "cut 7@"),
-  blank_notes + first_cut.replace("0.1", "1@"),
+  blank_notes + plain_cut.replace("cut 7", "cut 7@"),
+  blank_notes + plain_cut.replace("0.1", "1@"),
   cut_to("6@/7"),
   cut_to("6/7@"),
 ]
@@ -234,7 +235,7 @@ test "a damaged notebook is refused, or still gives a bar that keeps its minimum
   new_byte: u8?,
 ) {
   var text =
-    copy "{blank_notes}ratios 4 10\ntolerance 9\n{first_cut}\ntrim 2\ntapped C#4+8 - 1800".bytes
+    copy "{blank_notes}ratios 4 10\ntolerance 9\n{plain_cut}\ntrim 2\ntapped C#4+8 - 1800".bytes
   at = Int(position) % text.size
   if new_byte is some(byte) { text[at] = byte } else { text.truncate(at) }
   notebook = parse(text.utf8_lossy()) catch _ { return }

@@ -1,5 +1,5 @@
 // Bars, notebooks and helpers that several modules' tests use.
-import ./bar { Bar, Shape }
+import ./bar { Arch, Bar, Shape }
 import ./goal { Goal }
 import ./model { Model, Tap }
 import ./notebook
@@ -17,6 +17,11 @@ pub fn model_of(bar: Bar) -> Model {
 pub fn wood_in(notes: Str) -> Model {
   written = notebook.parse(notes)
   Model.fit(written.bar, written.taps)
+}
+
+// The arch is in tenths of a millimeter, and is written as a page offers it.
+pub fn cut_line(arch: [Int]) -> Text {
+  "cut {arch.map(tenths => "{tenths / 10}.{tenths % 10}").join(" ")}\n"
 }
 
 pub fn tapped_line(pitches: [F64]) -> Text {
@@ -49,13 +54,17 @@ pub const fully_tapped = blank_notes.replace("440", "440 1155 2120")
 // About the first stage for that blank.
 pub const first_cut = "cut 7.4 7.4 7.4 7.4 7.3 7 6.6 6.2 5.4 4.6 3.5 2.4 1.2\n"
 
+// The arch that tunes that blank to C3.
+pub const finished_arch: Arch = [148, 148, 148, 148, 146, 140, 133, 123, 109, 91, 71, 48, 24]
+pub const finished_cut = cut_line(finished_arch)
+
 // The template for this bar goes on to 13.9 where it has 13.5, and to 5.1 where it has 5.0.
 pub const nearly_done = fully_tapped
   + "cut 14.5 14.5 14.5 14.4 14.0 13.5 12.8 11.9 10.7 9.1 7.2 5.0 2.6\ntapped 140.6 549.9 1349.4\n"
 
 // The same blank, cut a little too deep.
-pub const cut_flat = fully_tapped
-  + "cut 15 15 15 14.8 14.5 13.9 13.1 12.2 11 9.4 7.5 5.2 2.7\ntapped C3-18 C5-12 E6-21\n"
+pub const deep_cut = "cut 15 15 15 14.8 14.5 13.9 13.1 12.2 11 9.4 7.5 5.2 2.7\n"
+pub const cut_flat = fully_tapped + deep_cut + "tapped C3-18 C5-12 E6-21\n"
 
 // The left side is one step short of the finished arch, at every mark but the center.
 pub const left_shallow = fully_tapped

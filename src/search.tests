@@ -2,7 +2,7 @@ import random
 import ./bar { Millimeters, Step }
 import ./goal { Tolerance }
 import ./pitch { Hertz }
-import ./samples { c3, model_of, padauk }
+import ./samples { c3, finished_arch, model_of, padauk }
 
 fn goal_at(pitches: [F64], tolerances: [Tolerance; 3]) -> Goal {
   Goal {
@@ -94,11 +94,10 @@ test "if some trim and arch have the pitches, a shape is found with no more trim
 // README.md says how near the least it gets.
 test "the trim is at most a step more than the least for which the whole search finds an arch" {
   set_time_limit(120s)
-  (step, fundamental, arch): (Step, Hertz, Arch) = each(
-    (0.5, 220.0, padauk.uncut()),
-    (1, 207.65, padauk.uncut()),
-    (0.1, 130.81, [155, 148, 148, 148, 146, 140, 133, 123, 109, 91, 71, 48, 24]),
-  )
+  var gouged = copy finished_arch
+  gouged[0] = 155
+  (step, fundamental, arch): (Step, Hertz, Arch) =
+    each((0.5, 220.0, padauk.uncut()), (1, 207.65, padauk.uncut()), (0.1, 130.81, gouged))
 
   (model, goal) = (model_of(Bar { ..padauk, step }), Goal { ..c3, fundamental })
   var least = 0

@@ -7,8 +7,8 @@ import ./reading { depth_rows, number, size, stage_depths, stage_row }
 import ./reference
 import ./report { Report }
 import ./samples {
-  cut_flat, first_cut, fully_tapped, left_shallow, nearly_done, padauk, page_for, report_on,
-  tapped_line, wood_in,
+  cut_flat, finished_cut, first_cut, fully_tapped, left_shallow, nearly_done, padauk, page_for,
+  report_on, tapped_line, wood_in,
 }
 
 const far_off = "{fully_tapped}{first_cut}tapped D4-34 890 1825\n"
@@ -226,8 +226,7 @@ test "a cut that repeats both sides needs no new tap" {
 test "evening up the sides may be the whole plan, though it changes no printed depth" {
   report = report_on("{left_shallow}tapped 131.76 526.53 1313.5")
   expect report.plan.stages == [report.notebook.removed.evened_up()]
-  expect report.text()
-    .contains("\n  cut 14.8 14.8 14.8 14.8 14.6 14.0 13.3 12.3 10.9 9.1 7.1 4.8 2.4\n")
+  expect report.text().contains("\n  {finished_cut}")
 }
 
 test "a flat bar's nearest pitches are those of the wood as it is, and not of its printed depths" {
