@@ -19,13 +19,18 @@ data Wood { bar: Bar, softness: List<F64>, drift: PerMode }
 
 fn spread(edit rng: random.Rng, limit: F64) -> F64 { limit * (2.0 * rng.float() - 1.0) }
 
-// The depths and the trim are in millimeters, and needn't be whole steps.
-data Carving { depths: List<F64>, trim: F64 = 0.0 }
+// Each station has its left depth and its right. These and the trim are in millimeters, and needn't
+// be whole steps.
+data Carving { depths: List<[F64; 2]>, trim: F64 = 0.0 }
 
+fn Carving.exact(bar: Bar, arch: [Int]) -> Carving {
+  Carving { depths: arch.map(steps => [F64(bar.depth(steps)); 2]) }
+}
+
+// The wood sounds as the mean of its sides does.
 fn Wood.pitches(self, carving: Carving) -> PerMode {
-  depths = carving.depths
-  thicknesses = depths.map(depth => F64(@bar.thickness) - depth)
-  effective = List.filled_by(depths.size, at => thicknesses[at] * (1.0 - @softness[at]))
+  thicknesses = carving.depths.map(pair => F64(@bar.thickness) - pair.sum() / 2.0)
+  effective = List.filled_by(thicknesses.size, at => thicknesses[at] * (1.0 - @softness[at]))
   trim = (carving.trim * 100.0).round().to_int() else panic("a trim is a number")
   modes = Bar { ..@bar, step: 0.01 }.beam(effective, trim).modes()
   carved = 1.0 - thicknesses[0] / F64(@bar.thickness)
@@ -66,26 +71,32 @@ fn Maker.slip(self, edit rng: random.Rng) -> F64 {
   if range == 0.0 { 0.0 } else { range * rng.float() - @too_shallow }
 }
 
-// Cuts each side that's a step or more short of the arch, and returns the `cut` line.
-fn Maker.cut_sides(
+// Returns one side's new depth. It's left alone unless it's a step or more short of its aim.
+fn Maker.deepened(self, bar: Bar, depth: F64, steps: Int, edit rng: random.Rng) -> F64 {
+  aim = F64(bar.step * steps)
+  if depth <= aim - F64(bar.step) + 1e-9 { max(depth, aim + @slip(edit rng)) } else { depth }
+}
+
+// Cuts toward the arch, and returns the `cut` line.
+fn Maker.cut(
   self,
   bar: Bar,
   arch: [Int],
   is_last: Bool,
-  edit sides: [[F64; 2]],
+  edit carving: Carving,
   edit rng: random.Rng,
 ) -> Text {
   var line = "cut"
-  for station, edit pair in sides {
-    for side, edit depth in pair {
-      lag = if @lags and side == 0 and station > 0 and not is_last { 1 } else { 0 }
-      aim = F64(bar.step * (arch[station] - lag))
-      if depth <= aim - F64(bar.step) + 1e-9 { depth = max(depth, aim + @slip(edit rng)) }
-    }
+  for station, edit pair in carving.depths {
+    lag = if @lags and station > 0 and not is_last { 1 } else { 0 }
+    left = @deepened(bar, pair[0], arch[station] - lag, edit rng)
+    right = if @is_uneven { @deepened(bar, pair[1], arch[station], edit rng) } else { left }
 
-    if station == 0 { pair[1] = pair[0] }
-    (left, right) = (rounded_up(bar, pair[0]), rounded_up(bar, pair[1]))
-    line.add(if station == 0 { " {left}" } else { " {left}/{right}" })
+    // The two sides meet at the center, which has only one depth.
+    is_pair = @is_uneven and station > 0
+    pair = [left, if is_pair { right } else { left }]
+    line.add(" {rounded_up(bar, left)}")
+    if is_pair { line.add("/{rounded_up(bar, right)}") }
   }
 
   line + "\n"
@@ -100,14 +111,10 @@ fn Maker.carve(self, settings: Str, edit rng: random.Rng) -> Outcome {
   for _ in 0..bar.station_count() { wood.softness.push(spread(edit rng, 0.04)) }
   for edit drift in wood.drift { drift = spread(edit rng, 0.03) }
 
-  var carving = Carving { depths: List.filled(bar.station_count(), 0.0) }, cuts = 0
-  var sides = List.filled(bar.station_count(), [0.0, 0.0])
+  var carving = Carving.exact(bar, bar.uncut()), cuts = 0
   var notes = "{settings}{wood.tap(carving, @modes_heard, edit rng)}"
   var report = report_on(notes)
-  unrevised = wood.pitches(Carving {
-    depths: report.plan.finished.printed_depths().map(steps => F64(bar.depth(steps))),
-  })
-
+  unrevised = wood.pitches(Carving.exact(bar, report.plan.finished.printed_depths()))
   while report.plan.verdict is :tunable | :unconfirmed {
     is_waiting = not @hurries and report.text().contains("NEXT, don't cut yet")
     if report.plan.stages.first() is some(stage) and not is_waiting {
@@ -115,27 +122,9 @@ fn Maker.carve(self, settings: Str, edit rng: random.Rng) -> Outcome {
       if stage.trim > report.notebook.removed.trim {
         carving.trim = max(carving.trim, F64(bar.step * stage.trim) + @slip(edit rng))
         notes.add("trim {rounded_up(bar, carving.trim)}\n")
-      } else if @is_uneven {
-        notes.add(
-          @cut_sides(
-            bar,
-            stage.printed_depths(),
-            report.plan.stages.size == 1,
-            edit sides,
-            edit rng,
-          )
-        )
-        carving.depths = sides.map(pair => pair.sum() / 2.0)  // The wood sounds as their mean does.
       } else {
-        for station, edit depth in carving.depths {
-          if stage.printed_depths()[station] == report.notebook.removed.printed_depths()[station] {
-            continue
-          }
-
-          depth = max(depth, F64(bar.depth(stage.printed_depths()[station])) + @slip(edit rng))
-        }
-
-        notes.add("cut {carving.depths.map(depth => rounded_up(bar, depth)).join(" ")}\n")
+        is_last = report.plan.stages.size == 1
+        notes.add(@cut(bar, stage.printed_depths(), is_last, edit carving, edit rng))
       }
 
       notes.add(wood.tap(carving, @modes_heard, edit rng))
