@@ -90,12 +90,12 @@ test "an untunable page ends by asking for a tap just when one of its cautions d
 // 87%.
 test "a cut to within a semitone of a target is offered only after all three pitches are heard" {
   (earlier, latest) = (each(Entry.hears_all, :hears_one), each([Entry.cuts] + true_taps))
+  (targets, semitone) = ([130.8128, 523.2511, 1308.128], 1.059463)
   var pages_near = 0, pages_far = 0
   for percent in [70, 84, 85, 86, 87, 88, 89, 90, 97] {
     report = report_after([:cuts, earlier, latest], percent)
     pitches = report.model.pitches(report.plan.stages[0])
-    targets = [130.8128, 523.2511, 1308.128]
-    is_near = any mode in 0..3 { pitches[mode] < targets[mode] * 1.059463 }
+    is_near = any mode in 0..3 { pitches[mode] < targets[mode] * semitone }
     if is_near { pages_near += 1 } else { pages_far += 1 }
     expect offers_cut(report.text())
       == (latest is :hears_all or (latest is not :cuts and not is_near))

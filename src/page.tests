@@ -6,7 +6,7 @@ import ./goal { Goal }
 import ./pitch { PerMode, cents, per_mode }
 import ./reading { depth_rows, number, size, stage_depths, stage_row, template_rows, words_under }
 import ./reference { Corner }
-import ./samples { page_for, report_on, tapped_line }
+import ./samples { page_for, report_on, speed_of_sound, tapped_line }
 
 // The blank was tapped, and then `arch` was cut on both sides, and `trimmed` steps were taken off
 // each end.
@@ -40,7 +40,8 @@ fn Job.fair_trim(self, page: Str) -> Millimeters {
     return 0
   }
 
-  (trim, length) = (size(heading[2][1]), size(heading[2][12]))
+  ["Trim:", trim_word, .., length_word, "mm"] = heading[2] else panic("no Trim line")
+  (trim, length) = (size(trim_word), size(length_word))
   expect trim > 0 and trim >= @bar.step * @trimmed and trim % @bar.step == 0
   expect length + trim * 2 == @bar.length
   expect length * 10 >= @bar.length * 9 and length >= @bar.thickness * 5
@@ -109,6 +110,8 @@ fn Job.expect_true_pitches(self, page: Str, half: [List<Text>], trim: Millimeter
   corners.push(Corner { distance: end, thickness: F64(@bar.thickness) })
   blank = reference.frequencies(reference.outline(@bar, @bar.uncut()))
   finished = reference.frequencies(corners)
+
+  // The table of pitches has no title, so it's found by its column names.
   for mode, row in words_under(page, "             target Hz") {
     fitted = if mode < @tapped.size { mode } else { 0 }
     pitch = finished[mode] * @tapped[fitted] / blank[fitted]
@@ -120,10 +123,11 @@ fn Job.expect_true_pitches(self, page: Str, half: [List<Text>], trim: Millimeter
     expect (number(row[row.size - 2]) - error).abs() <= 0.06
   }
 
-  holes = words_under(page, "CORD HOLES")[0]
+  ["They", "are", from_end, "mm", "from", "each", "end", "and", apart, ..] =
+    words_under(page, "CORD HOLES")[0] else panic("no cord holes")
   still_point = reference.still_point(corners)
-  expect (number(holes[2]) - (end - still_point)).abs() <= 0.1
-  expect (number(holes[8]) - 2.0 * still_point).abs() <= 0.1
+  expect (number(from_end) - (end - still_point)).abs() <= 0.1
+  expect (number(apart) - 2.0 * still_point).abs() <= 0.1
 }
 
 // The caution about a steep or wavy arch, by the printed template's own figures.
@@ -190,11 +194,11 @@ fn random_job(edit rng: random.Rng, is_jagged: Bool, is_trimmed: Bool = false) -
   Job {
     bar,
     goal: Goal {
-      fundamental: carved[0] * 4.1e6,
+      fundamental: carved[0] * speed_of_sound,
       ratios: [carved[1] / carved[0], carved[2] / carved[0]],
       tolerances: per_mode(mode => tolerances[mode]),
     },
-    tapped: blank[..=rng.below(3)].map(frequency => frequency * 4.1e6),
+    tapped: blank[..=rng.below(3)].map(frequency => frequency * speed_of_sound),
     arch: known.map(depth => depth * tenths_cut / 10),
     trimmed: trim / 4,
   }

@@ -40,6 +40,9 @@ pub const padauk = Bar {
   minimum: 5,
 }
 
+// About the speed of sound in such wood, in mm/s. It turns a beam's frequency into hertz.
+pub const speed_of_sound = 4.1e6
+
 // An arch for that blank, in its steps.
 pub const parabola: List<Int> = [150, 149, 146, 142, 136, 128, 118, 106, 93, 78, 61, 43, 22]
 

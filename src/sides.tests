@@ -11,6 +11,9 @@ import ./samples {
   report_on, tapped_line, wood_in,
 }
 
+// The three pitches that `note C3` asks for, in hertz.
+const c3_targets = per_mode(mode => 130.8128 * [1.0, 4.0, 10.0][mode])
+
 const far_off = "{fully_tapped}{first_cut}tapped D4-34 890 1825\n"
 const in_tune = cut_flat.replace("C3-18 C5-12 E6-21", "C3 C5 E6-14")
 
@@ -144,8 +147,10 @@ fn is_accepted(notes: Str) -> Bool {
 
 // Solves the bar directly, at the exact mean of its sides, and scales it to the blank's tap.
 fn true_pitches(wood: Shape) -> PerMode {
+  // A mean is a whole number of half steps, so the solver is given a tool with half the step.
   half_steps = List.filled_by(13, at => wood.sides.left[at] + wood.sides.right[at])
-  outline = reference.outline(Bar { ..padauk, step: 0.05 }, half_steps, 2 * wood.trim)
+  outline =
+    reference.outline(Bar { ..padauk, step: padauk.step.div(2, :down) }, half_steps, 2 * wood.trim)
   carved = reference.frequencies(outline)
   blank = reference.frequencies(reference.outline(padauk, padauk.uncut()))
   per_mode(mode => [440.0, 1155.0, 2120.0][mode] * carved[mode] / blank[mode])
@@ -158,7 +163,7 @@ fn after_stage(wood: Shape, page: Str, stage: Int) -> Shape {
   trim = if stage_row(page, "trim each end") is some(trims) { steps_in(trims[stage]) } else { 0 }
   if trim != wood.trim { return Shape { ..wood, trim } }
   arch = List.filled_by(13, at => {
-    steps_in((stage_row(page, "{11 * at}") else panic("a mark has no row"))[stage])
+    steps_in((stage_row(page, "{at * padauk.spacing()}") else panic("a mark has no row"))[stage])
   })
 
   expect every at, steps in arch { steps >= max(wood.sides.left[at], wood.sides.right[at]) }
@@ -181,9 +186,7 @@ test "each stage that's made exactly sounds as the page says, and the last is wi
     }
   }
 
-  for mode, real in true_pitches(wood) {
-    expect cents(real, 130.8128 * [1.0, 4.0, 10.0][mode]).abs() <= 10.01
-  }
+  for mode, real in true_pitches(wood) { expect cents(real, c3_targets[mode]).abs() <= 10.01 }
 }
 
 // Each of these notebooks ends with a cut and a tap of all three pitches. Its `depth` is the mean,
@@ -197,9 +200,13 @@ table Ending | notes: Text | depth: Str | tapped: Str | later: Str | part: Str {
 
 fn Ending.with_depth(self, depth: Str) -> Text { @notes.replace(@depth, depth) }
 
+fn last_line(notes: Str, key: Str) -> Text {
+  notes.lines().last_where(line => line.starts_with(key)) else panic("no {key} line")
+}
+
 // Returns the notebook with `tapped`, and then one more `cut` line that has `depth` in its place.
 fn Ending.cut_again(self, depth: Str) -> Text {
-  "{@with_depth(@tapped)}{@with_depth(depth).lines()[6]}\n"
+  "{@with_depth(@tapped)}{last_line(@with_depth(depth), "cut")}\n"
 }
 
 test "any cut that changes a side needs a tap, even if it changes no printed depth" {
@@ -208,7 +215,8 @@ test "any cut that changes a side needs a tap, even if it changes no printed dep
   page = page_for(notes)
   expect not page.contains(ending.part) and page.contains("The last cut hasn't been tapped")
   expect page.contains(if ending is :tuned { "\nUNCONFIRMED" } else { "NEXT, don't cut yet" })
-  expect page_for(notes + ending.notes.lines()[7]) == page_for(ending.with_depth(ending.later))
+  expect page_for(notes + last_line(ending.notes, "tapped"))
+    == page_for(ending.with_depth(ending.later))
 }
 
 test "such a cut is mentioned even if the tap before it was partial or doubtful" {
@@ -242,7 +250,7 @@ test "if the bar isn't tuned by a cut and some allowed trim alone would do, that
   for _ in 0..20 {
     sides = random_sides(edit rng, 100, gap: 1 + rng.below(4), is_whole)
     errors = [10.0 * rng.float() - 2.0, 10.0 * rng.float() - 2.0, -10.01 - 0.3 * rng.float()]
-    heard = per_mode(mode => 130.8128 * [1.0, 4.0, 10.0][mode] * (errors[mode] / 1200.0).exp2())
+    heard = per_mode(mode => c3_targets[mode] * (errors[mode] / 1200.0).exp2())
     Report { notebook: read, model, plan } =
       report_on("{tapped_with(sides, heard)}shortest {448 + rng.below(3)}")
     if plan.verdict is :tunable and plan.finished.trim == 0 { continue }

@@ -4,7 +4,7 @@ import ./bar { Bar, size_text }
 import ./notebook
 import ./pitch { PerMode, per_mode }
 import ./report { Report }
-import ./samples { report_on }
+import ./samples { report_on, speed_of_sound }
 
 // Three blanks of about the same wood, for the bottom of a five-octave marimba and upward.
 table Blank | note: Str | length: Int | width: Int | thickness: Int | weight: Int {
@@ -31,13 +31,19 @@ fn Carving.exact(bar: Bar, arch: [Int]) -> Carving {
 fn Wood.pitches(self, carving: Carving) -> PerMode {
   thicknesses = carving.depths.map(pair => F64(@bar.thickness) - pair.sum() / 2.0)
   effective = List.filled_by(thicknesses.size, at => thicknesses[at] * (1.0 - @softness[at]))
-  trim = (carving.trim * 100.0).round().to_int() else panic("a trim is a number")
-  modes = Bar { ..@bar, step: 0.01 }.beam(effective, trim).modes()
+
+  // A beam's trim is in whole steps and a slip isn't, so it's counted in the finest step there is.
+  fine = Bar { ..@bar, step: 0.01 }
+  trim = (carving.trim / F64(fine.step)).round().to_int() else panic("a trim is a number")
+  modes = fine.beam(effective, trim).modes()
   carved = 1.0 - thicknesses[0] / F64(@bar.thickness)
-  per_mode(at => modes[at].frequency * 4.1e6 * (1.0 + @drift[at] * carved))
+  per_mode(at => modes[at].frequency * speed_of_sound * (1.0 + @drift[at] * carved))
 }
 
 const tuner_error = 1.0  // in cents
+
+// A depth of whole steps can be out by a hair as a float, which mustn't count as another step.
+const float_error = 1e-9
 
 fn Wood.tap(self, carving: Carving, modes_heard: Int, edit rng: random.Rng) -> Text {
   var line = "tapped"
@@ -51,6 +57,9 @@ fn Wood.tap(self, carving: Carving, modes_heard: Int, edit rng: random.Rng) -> T
 fn Blank.notes(self) -> Text {
   "length {@length}\nwidth {@width}\nthickness {@thickness}\nweight {@weight}\nnote {@note}\n"
 }
+
+// A notebook is refused until it has a tap, and any pitch will do for reading its bar.
+fn bar_in(settings: Str) -> Bar { notebook.parse("{settings}tapped 100").bar }
 
 // Each depth or trim that this maker cuts may be `too_shallow` or `too_deep` by up to that many mm.
 // A tap has the lowest `modes_heard` pitches, unless the page asks for all three. A maker who
@@ -74,7 +83,7 @@ fn Maker.slip(self, edit rng: random.Rng) -> F64 {
 // Returns one side's new depth. It's left alone unless it's a step or more short of its aim.
 fn Maker.deepened(self, bar: Bar, depth: F64, steps: Int, edit rng: random.Rng) -> F64 {
   aim = F64(bar.step * steps)
-  if depth <= aim - F64(bar.step) + 1e-9 { max(depth, aim + @slip(edit rng)) } else { depth }
+  if depth <= aim - F64(bar.step) + float_error { max(depth, aim + @slip(edit rng)) } else { depth }
 }
 
 // Cuts toward the arch, and returns the `cut` line.
@@ -106,7 +115,7 @@ fn Maker.cut(
 data Outcome { report: Report, cuts: Int, pitches: PerMode, unrevised: PerMode }
 
 fn Maker.carve(self, settings: Str, edit rng: random.Rng) -> Outcome {
-  bar = notebook.parse("{settings}tapped 100").bar
+  bar = bar_in(settings)
   var wood = Wood { bar, softness: [], drift: [0.0; 3] }
   for _ in 0..bar.station_count() { wood.softness.push(spread(edit rng, 0.04)) }
   for edit drift in wood.drift { drift = spread(edit rng, 0.03) }
@@ -140,7 +149,7 @@ fn Maker.carve(self, settings: Str, edit rng: random.Rng) -> Outcome {
 
 // README.md has the maker round each depth up to a whole step.
 fn rounded_up(bar: Bar, depth: F64) -> Text {
-  steps = (depth / F64(bar.step) - 1e-9).ceil().to_int() else panic("a depth is a number")
+  steps = (depth / F64(bar.step) - float_error).ceil().to_int() else panic("a depth is a number")
   size_text(bar.step * steps)
 }
 
@@ -252,7 +261,7 @@ test "a blank that's called tunable stays so, for as long as it's cut as planned
   for tolerance in ["10", "5", "3", "2 5 10"] {
     for speed in [3.9e6, 4.0e6, 4.1e6, 4.2e6, 4.3e6] {
       var notes = "{blank.notes()}step {step}\ntolerance {tolerance}\n"
-      bar = notebook.parse("{notes}tapped 100").bar
+      bar = bar_in(notes)
       notes.add("tapped {bar.frequencies(bar.blank())[0] * speed}\n")
       var plan = report_on(notes).plan
       while plan.stages.first() is some(stage) {
