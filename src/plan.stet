@@ -135,27 +135,27 @@ fn find_shape(model: Model, goal: Goal, removed: Shape) -> (Verdict, Shape) {
 
   claim if result.0 is :untunable(:uneven_sides) { not removed.is_even() }
 
-  // The search only knows even shapes. It starts from the means, so that a bar with pairs gets the
-  // plan that an even one would, wherever that puts back no wood.
-  rounded = removed.rounded_up()
+  (rounded, evened) = (removed.rounded_up(), removed.evened_up())
   prove rounded.sides.left == removed.sides.rounded_means()
+  prove can_follow(rounded.sides.left, evened.sides.left)
   prove if removed.is_even() { rounded.sides.left == removed.sides.left }
+
+  // The first way is a cut alone. The search starts from the means, so that a bar with pairs gets
+  // the plan that an even one would, wherever that puts back no wood.
   means_cut = search.best_arch(model, goal, rounded)
-  cut = cut_alone(model, goal, removed, means_cut)
-  prove can_follow(removed.sides.rounded_means(), cut.sides.left)
-  if is_tuned(model, goal, cut) { return (:tunable, cut) }
+  if removed.can_become(means_cut) and is_tuned(model, goal, means_cut) {
+    return (:tunable, means_cut)
+  }
+
+  // A cut from the deeper sides never puts back wood. The same depths aren't searched twice.
+  deeper_cut = if evened == rounded { means_cut } else { search.best_arch(model, goal, evened) }
+  if is_tuned(model, goal, deeper_cut) { return (:tunable, deeper_cut) }
+
+  // The second way leaves the arch as it is, even if its sides differ.
   if trim_alone(model, goal, removed) is some(trimmed) { return (:tunable, trimmed) }
-  trim_and_cut(model, goal, removed, means_cut, deeper_cut: cut)
-}
 
-// Returns the best cut that's found which reaches both sides. It may not be in tune.
-fn cut_alone(model: Model, goal: Goal, removed: Shape, means_cut: Shape) -> Shape {
-  // A second search from the same depths would only find the same arch.
-  evened = removed.evened_up()
-  if evened == removed.rounded_up() { return means_cut }
-
-  is_usable = removed.can_become(means_cut) and is_tuned(model, goal, means_cut)
-  if is_usable { means_cut } else { search.best_arch(model, goal, evened) }
+  // The third way takes wood from both the ends and the arch, so it comes last.
+  trim_and_cut(model, goal, removed, means_cut, deeper_cut)
 }
 
 // Returns the best trim that leaves the arch as it is, if that's in tune.
@@ -164,8 +164,8 @@ fn trim_alone(model: Model, goal: Goal, from: Shape) -> Shape? {
   if is_tuned(model, goal, trimmed) { trimmed } else { none }
 }
 
-// This is the last way, so it also says why a bar is untunable. The two cuts are the best with no
-// more trimming, from the means and from the deeper sides, and one is then the nearest miss.
+// Finds a trim and a cut that tune the bar, or else says why it's untunable. The two cuts that it's
+// given are the best with no more trimming, from the means and from the deeper sides.
 fn trim_and_cut(
   model: Model,
   goal: Goal,
